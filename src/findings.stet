@@ -1,0 +1,13 @@
+// What the checker has to say about a place in the source.
+import ./forms { Form }
+
+pub table Category | label: Str {
+  syntax           | "syntax error"
+  bad_declaration  | "bad declaration"
+}
+
+pub data Finding { offset: Size, category: Category, message: Text }
+
+pub fn Category.at(self, form: Form, take message: Text) -> Finding {
+  Finding { offset: form.offset, category: self, message }
+}
