@@ -2,6 +2,7 @@
 import scan
 import ./findings { Finding }
 import ./forms
+import ./kinding
 import ./language { Language, read_declarations }
 
 // `rule_count` is none if a mistake in the syntax or a declaration left the rules unchecked.
@@ -15,12 +16,14 @@ pub fn check(source: Str) -> Report {
 
   var findings = List<Finding>()
   declarations = read_declarations(top_forms, edit findings)
-  _ = Language.read(declarations, edit findings)
+  language = Language.read(declarations, edit findings)
 
   // One bad declaration would make many good rules look wrong.
   if not findings.is_empty() { return Report { findings, rule_count: none } }
 
-  Report { findings, rule_count: declarations.count(each => each.keyword is :rule) }
+  written_rules = declarations.filter(each => each.keyword is :rule)
+  _ = written_rules.filter_map(each => kinding.read_rule(language, each, edit findings))
+  Report { findings, rule_count: written_rules.size }
 }
 
 // Gives a line for each finding, in the order of the source, and then a summary.

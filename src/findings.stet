@@ -1,9 +1,11 @@
 // What the checker has to say about a place in the source.
 import ./forms { Form }
 
-pub table Category | label: Str {
-  syntax           | "syntax error"
-  bad_declaration  | "bad declaration"
+pub table Category   | label: Str {
+  syntax             | "syntax error"
+  bad_declaration    | "bad declaration"
+  malformed_rule     | "malformed rule"
+  malformed_judgment | "malformed judgment"
 }
 
 pub data Finding { offset: Size, category: Category, message: Text }

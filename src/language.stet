@@ -31,7 +31,7 @@ pub type Keyword = kind | relation | rule
 // A top-level form, `(KEYWORD NAME BODY...)`.
 pub data Declaration { offset: Size, keyword: Keyword, name: Str, body: [Form] }
 
-pub fn is_variable(word: Str) -> Bool { word.starts_with("?") }
+pub fn is_variable(word: Str) -> Bool { word.starts_with("?") or word == "_" }
 
 // The line between a rule's premises and its conclusion.
 pub fn is_bar(word: Str) -> Bool { word.size >= 3 and word.trim_chars("-").is_empty() }
@@ -40,10 +40,10 @@ fn bad(form: Form, take message: Text) -> Finding { Category.bad_declaration.at(
 
 fn check_name(form: Form, name: Str) {
   if is_variable(name) {
-    fail bad(form, "{name} can't be a name, since ? begins a variable")
+    fail bad(form, "{name} can't be a name, since it's a variable")
   }
 
-  if is_bar(name) or name is "_" | "..." { fail bad(form, "{name} is reserved") }
+  if is_bar(name) or name == ellipsis { fail bad(form, "{name} is reserved") }
 }
 
 fn read_declaration(form: Form) -> Declaration {

@@ -30,8 +30,8 @@ test "each mistake in a declaration is named" {
     ("(kind)", "this kind needs a name"),
     ("(rule (r a))", "this rule needs a name"),
     ("(kind T)", "T has no constructs; for names or numbers, write (kind T ...)"),
-    ("(kind T ?a)", "?a can't be a name, since ? begins a variable"),
-    ("(kind T _)", "_ is reserved"),
+    ("(kind T ?a)", "?a can't be a name, since it's a variable"),
+    ("(kind T _)", "_ can't be a name, since it's a variable"),
     ("(relation ----)", "---- is reserved"),
     ("(kind T ((a)))", "expected NAME or (NAME KIND ...)"),
     ("(kind T (f U))", "there is no kind U"),

@@ -1,0 +1,124 @@
+// Reads a rule, and verifies the kind of each term in it.
+import ./findings { Category, Finding }
+import ./forms { Form }
+import ./language { Declaration, Language, is_bar, is_variable }
+import ./rules { Argument, Judgment, Rule }
+import ./terms { Term, Variable }
+
+// The variables that one rule has used so far, by name. The first use decides the kind.
+type Scope = Map<Text, FirstUse>
+data FirstUse { variable: Variable, kind: Text }
+
+// Reports the first mistake in each judgment. Returns none if there's no well-formed conclusion.
+pub fn read_rule(
+  language: Language,
+  declaration: Declaration,
+  edit findings: List<Finding>,
+) -> Rule? {
+  Declaration { offset, name, body, .. } = declaration
+  (premise_forms, conclusion_form) = split_at_bar(body) else {
+    message = "in {name}, expected premises, --- and one conclusion, or a conclusion alone"
+    findings.push(Finding { offset, category: :malformed_rule, message })
+    return none
+  }
+
+  // The conclusion goes first, so that a premise that disagrees with it gets the blame.
+  var scope = Scope(), mistakes = List<Finding>()
+  conclusions = read_judgments(language, [conclusion_form], edit scope, edit mistakes)
+  premises = read_judgments(language, premise_forms, edit scope, edit mistakes)
+  for mistake in mistakes {
+    findings.push(Finding { ..mistake, message: "in {name}, {mistake.message}" })
+  }
+
+  [conclusion] = conclusions else return none
+  has_malformed_premise = premises.size < premise_forms.size
+  Rule { offset, name, premises, has_malformed_premise, conclusion }
+}
+
+fn split_at_bar(body: [Form]) -> ([Form], Form)? {
+  match body.find_where(form => form.word() is some(word) and is_bar(word)) {
+    none if body.size == 1 => (body[..0], body[0])
+    some(bar) if bar == body.size - 2 => (body[..bar], body[bar + 1])
+    else => none
+  }
+}
+
+fn malformed(form: Form, take message: Text) -> Finding {
+  Category.malformed_judgment.at(form, message)
+}
+
+fn read_judgments(
+  language: Language,
+  forms: [Form],
+  edit scope: Scope,
+  edit mistakes: List<Finding>,
+) -> List<Judgment> {
+  var judgments = List<Judgment>()
+  for form in forms {
+    trusted_count = scope.size
+    judgments.push(read_judgment(language, form, edit scope)) catch mistake {
+      mistakes.push(mistake)
+
+      // The kinds that a malformed judgment gave to variables could make good ones look wrong.
+      while scope.size > trusted_count { scope.swap_remove(scope.key_at(scope.size - 1)) }
+    }
+  }
+
+  judgments
+}
+
+fn read_judgment(language: Language, form: Form, edit scope: Scope) -> Judgment {
+  (name, rest) = form.head_and_rest() else fail malformed(form, "expected (RELATION TERM ...)")
+  relation = language.relations.get(name) else fail malformed(form, "there is no relation {name}")
+  check_count(form, name, relation.positions.size, rest.size)
+
+  var arguments = List<Argument>()
+  for at, position in relation.positions {
+    term = read_term(language, rest[at], position.kind, edit scope)
+    arguments.push(Argument { mode: position.mode, term })
+  }
+
+  Judgment { offset: form.offset, relation: name, arguments }
+}
+
+fn read_term(language: Language, form: Form, kind: Str, edit scope: Scope) -> Term {
+  if form.word() is some(word) and is_variable(word) {
+    return :variable(read_variable(form, word, kind, edit scope))
+  }
+
+  (name, rest) = form.head_and_rest() else fail malformed(form, "expected (CONSTRUCT TERM ...)")
+  construct = language.constructs.get(name) else {
+    hint = if form.shape is :word(_) { " (a variable is written ?{name})" } else { "" }
+    fail malformed(form, "there is no construct {name}{hint}")
+  }
+
+  if construct.kind != kind {
+    fail malformed(form, "{name} has kind {construct.kind}, but {kind} is expected here")
+  }
+
+  check_count(form, name, construct.part_kinds.size, rest.size)
+  var parts = List<Term>()
+  for at, part_kind in construct.part_kinds {
+    parts.push(read_term(language, rest[at], part_kind, edit scope))
+  }
+
+  :construct(name, parts)
+}
+
+fn read_variable(form: Form, name: Str, kind: Str, edit scope: Scope) -> Variable {
+  variable = Variable { offset: form.offset, name }
+  if name == "_" { return variable }
+
+  first = scope.get_or_insert(name, FirstUse { variable, kind })
+  if first.kind != kind {
+    fail malformed(form, "{name} has kind {first.kind} elsewhere, but {kind} is expected here")
+  }
+
+  first.variable
+}
+
+fn check_count(form: Form, name: Str, expected: Size, given: Size) {
+  if given != expected {
+    fail malformed(form, "{name} takes {expected.with_noun("term", "terms")}, but is given {given}")
+  }
+}

@@ -1,0 +1,110 @@
+import ./checker
+
+const declarations = """
+  (kind Nat zero (succ Nat))
+  (kind List nil (cons Nat List))
+  (relation length (in List) (out Nat) partial)
+  (relation holds partial)
+
+  """
+
+// Only what this module finds, so that the rules below needn't pass the later checks.
+fn mistakes(rules: Str) -> List<Text> {
+  checker.check(declarations + rules).findings
+    .filter(finding => finding.category is :malformed_judgment | :malformed_rule)
+    .map(finding => finding.message)
+}
+
+test "well-formed rules pass" {
+  expect mistakes("""
+    (rule Axiom (length nil zero))
+    (rule Barred ----- (length (nil) zero))
+    (rule Bare holds --- (holds))
+    (rule Cons (length ?rest ?n) --- (length (cons _ ?rest) (succ ?n)))
+    (rule Blanks (length (cons _ _) zero))
+    """)
+    == []
+}
+
+test "each malformed judgment is named, in a premise or a conclusion" {
+  (judgment, message) = each(
+    ("()", "expected (RELATION TERM ...)"),
+    ("(size nil zero)", "there is no relation size"),
+    ("(length nil)", "length takes 2 terms, but is given 1"),
+    ("(length nil zero zero)", "length takes 2 terms, but is given 3"),
+    ("(length nil succ)", "succ takes 1 term, but is given 0"),
+    ("(length nil ())", "expected (CONSTRUCT TERM ...)"),
+    ("(length nil n)", "there is no construct n (a variable is written ?n)"),
+    ("(length nil (?f zero))", "there is no construct ?f"),
+    ("(length (cons nil nil) zero)", "nil has kind List, but Nat is expected here"),
+    ("(length ?x (succ ?x))", "?x has kind List elsewhere, but Nat is expected here"),
+  )
+  expect mistakes("(rule R {judgment})") == ["in R, {message}"]
+  expect mistakes("(rule R {judgment} --- holds)") == ["in R, {message}"]
+}
+
+test "a rule has exactly one conclusion" {
+  body = each("", "---", "holds ---", "holds holds", "--- holds holds", "--- --- holds")
+  expect mistakes("(rule R {body})")
+    == ["in R, expected premises, --- and one conclusion, or a conclusion alone"]
+}
+
+test "a variable keeps its kind within a rule, but not from one rule to the next" {
+  expect mistakes("(rule R (length nil ?x) --- (length ?x zero))")
+    == ["in R, ?x has kind List elsewhere, but Nat is expected here"]
+  expect mistakes("(rule R (length ?x zero)) (rule S (length (cons ?x nil) ?x))") == []
+}
+
+test "a malformed premise doesn't put the blame on a good one" {
+  expect mistakes("(rule R (length ?n nil) (length nil ?n) --- holds)")
+    == ["in R, nil has kind List, but Nat is expected here"]
+}
+
+// Any tree of these words, whether or not it's well formed.
+type Word = zero | succ | nil | cons | x | y
+type Tree { word: Word, children: List<Tree> }
+
+fn written(tree: Tree) -> Text {
+  if tree.word is :x | :y { return "?{tree.word.name}" }
+  "({tree.word.name} {tree.children.map(written).join(" ")})"
+}
+
+// The grammar, for a given choice of which variables are lists.
+fn fits(tree: Tree, wants_list: Bool, lists: [Word]) -> Bool {
+  match (tree.word, tree.children) {
+    (:x | :y, _) => lists.has(tree.word) == wants_list
+    (:zero, []) => not wants_list
+    (:nil, []) => wants_list
+    (:succ, [n]) => not wants_list and fits(n, false, lists)
+    (:cons, [n, rest]) => wants_list and fits(n, false, lists) and fits(rest, true, lists)
+    else => false
+  }
+}
+
+fn small_trees() -> List<Tree> {
+  leaves = Word.all.map(word => Tree { word, children: [] })
+  var trees = copy leaves
+  for word in [Word.succ, Word.cons] {
+    for a in leaves {
+      trees.push(Tree { word, children: [a] })
+      for b in leaves { trees.push(Tree { word, children: [a, b] }) }
+    }
+  }
+
+  trees
+}
+
+fn agrees_with_grammar(list: Tree, nat: Tree) -> Bool {
+  choices: List<List<Word>> = [[], [:x], [:y], [:x, :y]]
+  is_well_formed = choices.any(lists => fits(list, true, lists) and fits(nat, false, lists))
+  mistakes("(rule R (length {written(list)} {written(nat)}))").is_empty() == is_well_formed
+}
+
+test "a small judgment passes just if some kinds for its variables fit the grammar" {
+  trees = small_trees()
+  for list in trees {
+    for nat in trees { expect agrees_with_grammar(list, nat) }
+  }
+}
+
+test "so does a generated one" (list: Tree, nat: Tree) { expect agrees_with_grammar(list, nat) }

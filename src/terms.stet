@@ -1,0 +1,23 @@
+// A variable is identified by where it's first used, and not by its name alone. That keeps the
+// variables of different rules distinct, and makes each `_` a variable of its own.
+pub data Variable { offset: Size, name: Text }
+
+pub type Term = variable(Variable) | construct(Text, List<Term>)
+
+// Lists the variables from left to right, once for each use.
+pub fn Term.variables(self) -> List<Variable> {
+  match self {
+    :variable(variable) => [variable]
+    :construct(_, parts) => parts.flat_map(part => part.variables())
+  }
+}
+
+pub Term is Shown {
+  fn text(self) -> Text {
+    match self {
+      :variable(variable) => variable.name
+      :construct(name, []) => name
+      :construct(name, parts) => "({name} {parts.map(part => part.text()).join(" ")})"
+    }
+  }
+}
