@@ -1,6 +1,7 @@
 // Runs each check on a source text, and words the report.
 import scan
 import ./findings { Finding }
+import ./flow
 import ./forms
 import ./kinding
 import ./language { Language, read_declarations }
@@ -22,7 +23,9 @@ pub fn check(source: Str) -> Report {
   if not findings.is_empty() { return Report { findings, rule_count: none } }
 
   written_rules = declarations.filter(each => each.keyword is :rule)
-  _ = written_rules.filter_map(each => kinding.read_rule(language, each, edit findings))
+  rules = written_rules.filter_map(each => kinding.read_rule(language, each, edit findings))
+  for rule in rules { findings.append(flow.check(rule)) }
+
   Report { findings, rule_count: written_rules.size }
 }
 

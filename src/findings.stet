@@ -6,6 +6,9 @@ pub table Category   | label: Str {
   bad_declaration    | "bad declaration"
   malformed_rule     | "malformed rule"
   malformed_judgment | "malformed judgment"
+  unbound_input      | "unbound input"
+  unbound_output     | "unbound output"
+  circular_premises  | "circular premises"
 }
 
 pub data Finding { offset: Size, category: Category, message: Text }

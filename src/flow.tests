@@ -1,0 +1,82 @@
+import ./helpers
+
+fn problems(rules: Str) -> List<Text> {
+  helpers.problems("(kind T leaf (pair T T)) (relation f (in T) (out T) partial) {rules}")
+}
+
+test "values flow through patterns, and through premises in any order" {
+  expect problems("""
+    (rule R
+      (f (pair ?c ?b) ?d)
+      (f ?a (pair ?c _))
+      (f ?b ?a)  ; An output that's already known is a comparison.
+      ---
+      (f (pair ?a ?b) (pair ?d ?d)))
+    """)
+    == []
+}
+
+test "an output that nothing gives is reported once" {
+  expect problems("(rule R (f ?a (pair ?b ?b)))")
+    == ["unbound output: in R, ?b comes from nowhere in (f ?a (pair ?b ?b))"]
+}
+
+test "one blank doesn't give another" {
+  expect problems("(rule R (f _ _))") == ["unbound output: in R, _ comes from nowhere in (f _ _)"]
+}
+
+test "a variable isn't known from another rule" {
+  expect problems("(rule R (f ?a ?a)) (rule S (f leaf ?a))")
+    == ["unbound output: in S, ?a comes from nowhere in (f leaf ?a)"]
+}
+
+test "an input that nothing gives is reported, and not what follows from it" {
+  expect problems("(rule R (f ?typo ?b) (f ?b ?c) --- (f ?a ?c))")
+    == ["unbound input: in R, ?typo comes from nowhere in (f ?typo ?b)"]
+}
+
+test "premises can't wait for each other, or for themselves" {
+  expect problems("(rule R (f (pair ?a ?b) ?c) (f ?c ?b) (f ?a _) --- (f ?a ?c))")
+    == ["circular premises: in R, (f (pair ?a ?b) ?c) waits for ?b; (f ?c ?b) waits for ?c"]
+  expect problems("(rule R (f ?b ?b) --- (f ?a ?a))")
+    == ["circular premises: in R, (f ?b ?b) waits for ?b"]
+}
+
+test "a malformed premise isn't reported a second time, as a missing value" {
+  expect problems("(rule R (g ?a ?b) --- (f ?a ?b))")
+    == ["malformed judgment: in R, there is no relation g"]
+}
+
+type Name = a | b | c | d
+type Sketch { inputs: [Name?; 2], outputs: [Name?; 2] }
+type Sketches = List<Sketch> where it.size <= 5
+
+fn written(sketch: Sketch) -> Text {
+  sides = [sketch.inputs, sketch.outputs].map(names => {
+    "(pair {names.map(name => name.map(each => "?{each.name}") else "leaf").join(" ")})"
+  })
+
+  "(f {sides.join(" ")})"
+}
+
+fn knows(known: [Name?], names: [Name?]) -> Bool {
+  names.all(name => name is none or known.has(name))
+}
+
+// Tries every order.
+fn some_order_works(known: [Name?], premises: [Sketch], wanted: [Name?]) -> Bool {
+  if premises.is_empty() { return knows(known, wanted) }
+  for at, premise in premises {
+    if not knows(known, premise.inputs) { continue }
+    others = premises[..at] + premises[at + 1..]
+    if some_order_works(known + premise.outputs, others, wanted) { return true }
+  }
+
+  false
+}
+
+test "a rule passes just if some order works" (premises: Sketches, conclusion: Sketch) {
+  rule = "(rule R {premises.map(written).join(" ")} --- {written(conclusion)})"
+  expect problems(rule).is_empty()
+    == some_order_works(conclusion.inputs, premises, conclusion.outputs)
+}
