@@ -1,0 +1,179 @@
+// Finds the most general term that matches two patterns, by Robinson's algorithm.
+import ./terms { Term, Variable }
+
+pub data Binding { variable: Variable, term: Term }
+
+// Applying `bindings` to either pattern, one after another, gives `instance`.
+pub data Unifier { bindings: List<Binding>, instance: Term }
+
+// A choice of a term for each of some variables.
+type Choice = Map<Variable, Term>
+
+spec fn chosen(term: Term, choice: Choice) -> Term {
+  match term {
+    :variable(variable) => choice.get(variable) else term
+    :construct(name, parts) => :construct(name, parts.map(part => chosen(part, choice)))
+  }
+}
+
+spec fn agree(a: Term, b: Term, choice: Choice) -> Bool { chosen(a, choice) == chosen(b, choice) }
+
+spec fn bound(term: Term, binding: Binding) -> Term {
+  match term {
+    :variable(variable) => if variable == binding.variable { binding.term } else { term }
+    :construct(name, parts) => :construct(name, parts.map(part => bound(part, binding)))
+  }
+}
+
+spec fn all_bound(term: Term, bindings: [Binding]) -> Term {
+  last = bindings.last() else return term
+  bound(all_bound(term, bindings[..bindings.size - 1]), last)
+}
+
+pub fn unify(a: Term, b: Term) -> Unifier? {
+  // The instance matches both patterns.
+  claim if result is some(found) {
+    found.instance == all_bound(a, found.bindings)
+      and found.instance == all_bound(b, found.bindings)
+  }
+
+  // If any term matches both, an instance is found, and that term matches it too.
+  claim every choice: Choice {
+    if agree(a, b, choice) { result is some(found) and agree(found.instance, a, choice) }
+  }
+
+  var left = copy a, right = copy b, bindings = List<Binding>()
+  loop {
+    invariant left == all_bound(a, bindings) and right == all_bound(b, bindings)
+    invariant every choice: Choice {
+      if agree(a, b, choice) { agree(left, a, choice) and agree(right, a, choice) }
+    }
+
+    match first_difference(left, right) {
+      :same => return Unifier { bindings, instance: left }
+      :clash => return none
+      :needs(binding) => {
+        prove every choice: Choice {
+          if agree(a, b, choice) {
+            agree(bound(left, binding), a, choice) and agree(bound(right, binding), a, choice)
+          }
+        } by {
+          needed_binding_changes_nothing(left, binding, choice)
+          needed_binding_changes_nothing(right, binding, choice)
+        }
+
+        left = binding.apply(left)
+        right = binding.apply(right)
+        bindings.push(binding)
+      }
+    }
+  }
+}
+
+fn Binding.apply(self, term: Term) -> Term {
+  claim result == bound(term, self)
+
+  match term {
+    :variable(variable) => if variable == @variable { copy @term } else { term }
+    :construct(name, parts) => :construct(name, parts.map(part => @apply(part)))
+  }
+}
+
+type Difference = same | clash | needs(Binding)
+
+spec fn Difference.allows(self, choice: Choice) -> Bool {
+  match self {
+    :same => true
+    :clash => false
+    :needs(binding) => agree(:variable(binding.variable), binding.term, choice)
+  }
+}
+
+fn first_difference(a: Term, b: Term) -> Difference {
+  claim if result is :same { a == b }
+  claim every choice: Choice {
+    if agree(a, b, choice) { result.allows(choice) }
+  }
+
+  match a {
+    :variable(variable) => equate(variable, b)
+    :construct(name, parts) => match b {
+      :variable(variable) => equate(variable, a)
+      :construct(other_name, other_parts) => {
+        if name != other_name or parts.size != other_parts.size { return :clash }
+        for at, part in parts {
+          invariant parts[..at] == other_parts[..at]
+
+          prove every choice: Choice {
+            if agree(a, b, choice) { agree(part, other_parts[at], choice) }
+          }
+
+          difference = first_difference(part, other_parts[at])
+          if difference is not :same { return difference }
+        }
+
+        :same
+      }
+    }
+  }
+}
+
+fn equate(variable: Variable, term: Term) -> Difference {
+  claim if result is :same { term == :variable(variable) }
+  claim every choice: Choice {
+    if agree(:variable(variable), term, choice) { result.allows(choice) }
+  } by {
+    term_outgrows_its_variable(term, variable, choice)
+  }
+
+  if term is :variable(other) and other == variable { return :same }
+  if mentions(term, variable) { :clash } else { :needs(Binding { variable, term }) }
+}
+
+spec fn occurs(variable: Variable, term: Term) -> Bool {
+  match term {
+    :variable(other) => other == variable
+    :construct(_, parts) => any part in parts { occurs(variable, part) }
+  }
+}
+
+fn mentions(term: Term, variable: Variable) -> Bool {
+  claim result == occurs(variable, term)
+
+  match term {
+    :variable(other) => other == variable
+    :construct(_, parts) => parts.any(part => mentions(part, variable))
+  }
+}
+
+proof fn needed_binding_changes_nothing(term: Term, binding: Binding, choice: Choice) {
+  require agree(:variable(binding.variable), binding.term, choice)
+  claim agree(bound(term, binding), term, choice)
+
+  if term is :construct(_, parts) {
+    prove every part in parts { agree(bound(part, binding), part, choice) } by {
+      needed_binding_changes_nothing(part, binding, choice)
+    }
+  }
+}
+
+spec fn weight(term: Term) -> Int {
+  claim result >= 1
+
+  match term {
+    :variable(_) => 1
+    :construct(_, parts) => 1 + parts.sum(part => weight(part))
+  }
+}
+
+// So a variable can never equal a construct that it's inside.
+proof fn term_outgrows_its_variable(term: Term, variable: Variable, choice: Choice) {
+  claim if term is :construct(_, _) and occurs(variable, term) {
+    weight(chosen(term, choice)) > weight(chosen(:variable(variable), choice))
+  }
+
+  if term is :construct(_, parts) and parts.find_where(part => occurs(variable, part)) is some(at) {
+    term_outgrows_its_variable(parts[at], variable, choice)
+    prove weight(chosen(term, choice)) > weight(parts.map(part => chosen(part, choice))[at])
+  }
+}
