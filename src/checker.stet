@@ -5,6 +5,7 @@ import ./flow
 import ./forms
 import ./kinding
 import ./language { Language, read_declarations }
+import ./overlap
 
 // `rule_count` is none if a mistake in the syntax or a declaration left the rules unchecked.
 pub data Report { findings: List<Finding>, rule_count: Size? }
@@ -25,6 +26,11 @@ pub fn check(source: Str) -> Report {
   written_rules = declarations.filter(each => each.keyword is :rule)
   rules = written_rules.filter_map(each => kinding.read_rule(language, each, edit findings))
   for rule in rules { findings.append(flow.check(rule)) }
+
+  for name, relation in language.relations {
+    own_rules = rules.filter(rule => rule.conclusion.relation == name)
+    if relation.is_unique { findings.append(overlap.check(own_rules)) }
+  }
 
   Report { findings, rule_count: written_rules.size }
 }

@@ -4,6 +4,9 @@ pub data Variable { offset: Size, name: Text }
 
 pub type Term = variable(Variable) | construct(Text, List<Term>)
 
+// Stands for any term, in a report.
+pub fn blank() -> Term { :construct("_", []) }
+
 // Lists the variables from left to right, once for each use.
 pub fn Term.variables(self) -> List<Variable> {
   match self {
