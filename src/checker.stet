@@ -1,5 +1,6 @@
 // Runs each check on a source text, and words the report.
 import scan
+import ./coverage
 import ./findings { Finding }
 import ./flow
 import ./forms
@@ -30,6 +31,9 @@ pub fn check(source: Str) -> Report {
   for name, relation in language.relations {
     own_rules = rules.filter(rule => rule.conclusion.relation == name)
     if relation.is_unique { findings.append(overlap.check(own_rules)) }
+    if not relation.is_partial {
+      findings.append(coverage.check(language, relation, own_rules))
+    }
   }
 
   Report { findings, rule_count: written_rules.size }

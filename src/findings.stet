@@ -10,6 +10,7 @@ pub table Category   | label: Str {
   unbound_output     | "unbound output"
   circular_premises  | "circular premises"
   overlap            | "overlap"
+  uncovered          | "uncovered"
 }
 
 pub data Finding { offset: Size, category: Category, message: Text }
