@@ -47,6 +47,16 @@ test "a malformed premise isn't reported a second time, as a missing value" {
     == ["malformed judgment: in R, there is no relation g"]
 }
 
+test "an inequality needs both sides, and gives nothing" {
+  expect problems("(rule R (!= ?a ?b) (f ?a ?b) --- (f ?a ?b))") == []
+  expect problems("(rule R (!= ?a ?b) --- (f ?a ?a))")
+    == ["unbound input: in R, ?b comes from nowhere in (!= ?a ?b)"]
+  expect problems("(rule R (!= ?b ?c) --- (f ?a ?a))") == [
+    "unbound input: in R, ?b comes from nowhere in (!= ?b ?c)",
+    "unbound input: in R, ?c comes from nowhere in (!= ?b ?c)",
+  ]
+}
+
 type Name = a | b | c | d
 type Sketch { inputs: [Name?; 2], outputs: [Name?; 2] }
 type Sketches = List<Sketch> where it.size <= 5

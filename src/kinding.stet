@@ -1,7 +1,7 @@
 // Reads a rule, and verifies the kind of each term in it.
 import ./findings { Category, Finding }
 import ./forms { Form }
-import ./language { Declaration, Language, is_bar, is_variable }
+import ./language { Declaration, Language, differs, is_bar, is_variable }
 import ./rules { Argument, Judgment, Rule }
 import ./terms { Term, Variable }
 
@@ -22,10 +22,17 @@ pub fn read_rule(
     return none
   }
 
+  if is_inequality(conclusion_form) {
+    findings.push(malformed(conclusion_form, "in {name}, {differs} can only be a premise"))
+    return none
+  }
+
   // The conclusion goes first, so that a premise that disagrees with it gets the blame.
+  // Inequalities go last, since they take their kinds from the other judgments.
   var scope = Scope(), mistakes = List<Finding>()
   conclusions = read_judgments(language, [conclusion_form], edit scope, edit mistakes)
-  premises = read_judgments(language, premise_forms, edit scope, edit mistakes)
+  premises =
+    read_judgments(language, premise_forms.sorted_by(is_inequality), edit scope, edit mistakes)
   for mistake in mistakes {
     findings.push(Finding { ..mistake, message: "in {name}, {mistake.message}" })
   }
@@ -69,6 +76,8 @@ fn read_judgments(
 
 fn read_judgment(language: Language, form: Form, edit scope: Scope) -> Judgment {
   (name, rest) = form.head_and_rest() else fail malformed(form, "expected (RELATION TERM ...)")
+  if name == differs { return read_inequality(language, form, rest, edit scope) }
+
   relation = language.relations.get(name) else fail malformed(form, "there is no relation {name}")
   check_count(form, name, relation.positions.size, rest.size)
 
@@ -79,6 +88,28 @@ fn read_judgment(language: Language, form: Form, edit scope: Scope) -> Judgment 
   }
 
   Judgment { offset: form.offset, relation: name, arguments }
+}
+
+fn is_inequality(form: Form) -> Bool { form.head_and_rest() is some((name, _)) and name == differs }
+
+fn read_inequality(language: Language, form: Form, sides: [Form], edit scope: Scope) -> Judgment {
+  check_count(form, differs, 2, sides.size)
+  known_kind = kind_of(language, sides[0], scope) else kind_of(language, sides[1], scope)
+  terms = sides.map(side => {
+    if known_kind is some(kind) { return read_term(language, side, kind, edit scope) }
+
+    // This side is malformed, or is a variable that nothing gives, which the flow check reports.
+    var unshared = Scope()
+    read_term(language, side, "unknown", edit unshared)
+  })
+
+  arguments = terms.map(term => Argument { mode: :input, term })
+  Judgment { offset: form.offset, relation: differs, arguments }
+}
+
+fn kind_of(language: Language, form: Form, scope: Scope) -> Text? {
+  (name, _) = try form.head_and_rest()
+  if is_variable(name) { scope.get(name)?.kind } else { language.constructs.get(name)?.kind }
 }
 
 fn read_term(language: Language, form: Form, kind: Str, edit scope: Scope) -> Term {

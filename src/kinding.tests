@@ -60,6 +60,15 @@ test "a malformed premise doesn't put the blame on a good one" {
     == ["in R, nil has kind List, but Nat is expected here"]
 }
 
+test "an inequality is a premise about two terms of one kind" {
+  expect mistakes("(rule R (!= ?n zero) (!= nil ?l) (length ?l ?n) --- holds)") == []
+  expect mistakes("(rule R (!= ?l ?n) (length ?l ?n) --- holds)")
+    == ["in R, ?n has kind Nat elsewhere, but List is expected here"]
+  expect mistakes("(rule R (!= ?n (one)) --- holds)") == ["in R, there is no construct one"]
+  expect mistakes("(rule R (!= nil) --- holds)") == ["in R, != takes 2 terms, but is given 1"]
+  expect mistakes("(rule R (!= nil nil))") == ["in R, != can only be a premise"]
+}
+
 // Any tree of these words, whether or not it's well formed.
 type Word = zero | succ | nil | cons | x | y
 type Tree { word: Word, children: List<Tree> }

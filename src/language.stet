@@ -5,6 +5,9 @@ import ./forms { Form }
 // Ends the list of an open kind's constructs, and stands for the constants that it doesn't list.
 pub const ellipsis = "..."
 
+// The built-in premise that two known terms differ.
+pub const differs = "!="
+
 // An open kind, such as names or numbers, has endlessly many constants besides `constructs`.
 pub data Kind { constructs: List<Text> = [], is_open: Bool = false }
 pub data Construct { kind: Text, part_kinds: List<Text> }
@@ -43,7 +46,7 @@ fn check_name(form: Form, name: Str) {
     fail bad(form, "{name} can't be a name, since it's a variable")
   }
 
-  if is_bar(name) or name == ellipsis { fail bad(form, "{name} is reserved") }
+  if is_bar(name) or name == ellipsis or name == differs { fail bad(form, "{name} is reserved") }
 }
 
 fn read_declaration(form: Form) -> Declaration {

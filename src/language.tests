@@ -33,6 +33,7 @@ test "each mistake in a declaration is named" {
     ("(kind T ?a)", "?a can't be a name, since it's a variable"),
     ("(kind T _)", "_ can't be a name, since it's a variable"),
     ("(relation ----)", "---- is reserved"),
+    ("(relation !=)", "!= is reserved"),
     ("(kind T ((a)))", "expected NAME or (NAME KIND ...)"),
     ("(kind T (f U))", "there is no kind U"),
     ("(kind T a) (kind T b)", "there is already a kind T"),

@@ -37,6 +37,16 @@ test "no finite term is equal to a part of itself" {
   expect overlap("(pair ?x ?x)", "(pair ?y (wrap ?y))") is none
 }
 
+test "an inequality parts two rules only if it fails on all that they share" {
+  same = "(rule Same (f (pair ?a ?a) leaf))"
+  apart = "(rule Apart (!= ?a ?b) --- (f (pair ?a ?b) leaf))"
+  expect overlaps("{same} {apart}") == [] and overlaps("{apart} {same}") == []
+  expect overlaps("{apart} (rule Left (f (pair leaf ?a) leaf))")
+    == ["overlap: Apart and Left both match (f (pair leaf ?a) _)"]
+  expect overlaps("{same} (rule Asks (f ?a ?b) --- (f (pair ?a ?b) leaf))")
+    == ["overlap: Same and Asks both match (f (pair ?b ?b) _)"]
+}
+
 test "the reported term matches both patterns, and stands for every small term that does" {
   set_time_limit(120s)
   patterns = trees_up_to(2, [:x, :y, :leaf]).map(tree => form_of(written(tree)))

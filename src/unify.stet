@@ -30,6 +30,10 @@ spec fn all_bound(term: Term, bindings: [Binding]) -> Term {
   bound(all_bound(term, bindings[..bindings.size - 1]), last)
 }
 
+spec fn obeys(choice: Choice, bindings: [Binding]) -> Bool {
+  every binding in bindings { agree(:variable(binding.variable), binding.term, choice) }
+}
+
 pub fn unify(a: Term, b: Term) -> Unifier? {
   // The instance matches both patterns.
   claim if result is some(found) {
@@ -42,11 +46,20 @@ pub fn unify(a: Term, b: Term) -> Unifier? {
     if agree(a, b, choice) { result is some(found) and agree(found.instance, a, choice) }
   }
 
+  // No binding is made unless the patterns force it.
+  claim every choice: Choice {
+    if agree(a, b, choice) and result is some(found) { obeys(choice, found.bindings) }
+  }
+
   var left = copy a, right = copy b, bindings = List<Binding>()
   loop {
     invariant left == all_bound(a, bindings) and right == all_bound(b, bindings)
     invariant every choice: Choice {
       if agree(a, b, choice) { agree(left, a, choice) and agree(right, a, choice) }
+    }
+
+    invariant every choice: Choice {
+      if agree(a, b, choice) { obeys(choice, bindings) }
     }
 
     match first_difference(left, right) {
@@ -68,6 +81,32 @@ pub fn unify(a: Term, b: Term) -> Unifier? {
       }
     }
   }
+}
+
+// Whether two more terms have to be equal whenever the unified patterns are.
+pub fn Unifier.equates(self, a: Term, b: Term) -> Bool {
+  claim result == (all_bound(a, @bindings) == all_bound(b, @bindings))
+  claim every choice: Choice {
+    if result and obeys(choice, @bindings) { agree(a, b, choice) }
+  } by {
+    needed_bindings_change_nothing(a, @bindings, choice)
+    needed_bindings_change_nothing(b, @bindings, choice)
+  }
+
+  @apply(a) == @apply(b)
+}
+
+fn Unifier.apply(self, term: Term) -> Term {
+  claim result == all_bound(term, @bindings)
+
+  var applied = copy term
+  for at, binding in @bindings {
+    invariant applied == all_bound(term, @bindings[..at])
+
+    applied = binding.apply(applied)
+  }
+
+  applied
 }
 
 fn Binding.apply(self, term: Term) -> Term {
@@ -154,6 +193,17 @@ proof fn needed_binding_changes_nothing(term: Term, binding: Binding, choice: Ch
     prove every part in parts { agree(bound(part, binding), part, choice) } by {
       needed_binding_changes_nothing(part, binding, choice)
     }
+  }
+}
+
+proof fn needed_bindings_change_nothing(term: Term, bindings: [Binding], choice: Choice) {
+  require obeys(choice, bindings)
+  claim agree(all_bound(term, bindings), term, choice)
+
+  if bindings.last() is some(last) {
+    earlier = bindings[..bindings.size - 1]
+    needed_bindings_change_nothing(term, earlier, choice)
+    needed_binding_changes_nothing(all_bound(term, earlier), last, choice)
   }
 }
 
