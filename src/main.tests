@@ -1,7 +1,26 @@
 // These tests run the real main on a simulated machine.
 import server/scenarios { CommandResult, run_command, write_file }
 
+const stlc: [u8] = embed "../examples/stlc.rules"
+const draft: [u8] = embed "../examples/draft.rules"
+const draft_report: Str = embed "../examples/draft.out"
+
 fn with_tool(scene: fn()) { scenarios.run(main, autostart: false, scene) }
+
+test "the simply typed lambda calculus passes" with scenarios {
+  with_tool(() => {
+    write_file("stlc.rules", stlc)
+    expect run_command("stlc.rules")
+      == CommandResult { stdout: "8 rules checked, 0 problems found.\n" }
+  })
+}
+
+test "one run finds all of a draft's mistakes" with scenarios {
+  with_tool(() => {
+    write_file("draft.rules", draft)
+    expect run_command("draft.rules") == CommandResult { exit_code: 1, stdout: draft_report }
+  })
+}
 
 test "problems are printed with their places, and the exit code is 1" with scenarios {
   with_tool(() => {

@@ -22,6 +22,36 @@ echo '(kind Nat zero (succ Nat))' > in
 expect_exit 0 "$PROGRAM" in
 expect_text out '0 rules checked, 0 problems found.'
 
+# Far more rules than any thesis has, each compared with all the others. The last construct has none.
+awk 'BEGIN {
+  printf "(relation f (in T) (out T) unique) (kind T"
+  for (i = 0; i <= 2000; i++) printf " (c%d T T)", i
+  print ")"
+  for (i = 0; i < 2000; i++) printf "(rule R%d (f ?a ?t) (f ?b ?t) --- (f (c%d ?a ?b) ?t))\n", i, i
+}' > many
+expect_exit 1 "$PROGRAM" many
+expect_text out 'no rule covers c2000'
+expect_text out '2,000 rules checked, 1 problem found.'
+
+# A long chain of premises, written in the worst order.
+awk 'BEGIN {
+  print "(kind T ...) (relation f (in T) (out T) partial) (rule R"
+  for (i = 5000; i > 0; i--) printf "(f ?v%d ?v%d)\n", i - 1, i
+  print "--- (f ?v0 ?v5000))"
+}' > chain
+expect_exit 0 "$PROGRAM" < chain
+
+# The deepest nesting that's accepted, through every check.
+awk 'BEGIN {
+  for (i = 0; i < 997; i++) { left = left "(s "; right = right ")" }
+  print "(kind N z (s N)) (relation f (in N) unique)"
+  print "(rule A (f " left "?n" right "))"
+  print "(rule B (f " left "z" right "))"
+}' > deep
+expect_exit 1 "$PROGRAM" deep
+expect_text out 'A and B both match'
+expect_text out '2 rules checked, 3 problems found.'
+
 expect_exit 2 "$PROGRAM" missing
 expect_text err 'no such file or folder'
 
