@@ -7,8 +7,17 @@ pub type Term = variable(Variable) | construct(Text, List<Term>)
 // Stands for any term, in a report.
 pub fn blank() -> Term { :construct("_", []) }
 
+pub spec fn occurs(variable: Variable, term: Term) -> Bool {
+  match term {
+    :variable(other) => other == variable
+    :construct(_, parts) => any part in parts { occurs(variable, part) }
+  }
+}
+
 // Lists the variables from left to right, once for each use.
 pub fn Term.variables(self) -> List<Variable> {
+  claim every variable: Variable { result.has(variable) == occurs(variable, self) }
+
   match self {
     :variable(variable) => [variable]
     :construct(_, parts) => parts.flat_map(part => part.variables())

@@ -1,5 +1,7 @@
 // Finds the most general term that matches two patterns, by Robinson's algorithm.
-import ./terms { Term, Variable }
+import ./terms { Term, Variable, occurs }
+
+part unify_lemmas
 
 pub data Binding { variable: Variable, term: Term }
 
@@ -51,8 +53,16 @@ pub fn unify(a: Term, b: Term) -> Unifier? {
     if agree(a, b, choice) and result is some(found) { obeys(choice, found.bindings) }
   }
 
+  claim terminates
+
   var left = copy a, right = copy b, bindings = List<Binding>()
+  spec var unbound = variable_list(a) + variable_list(b)
   loop {
+    decreases unbound.size
+    invariant every each: Variable {
+      if occurs(each, left) or occurs(each, right) { unbound.has(each) }
+    }
+
     invariant left == all_bound(a, bindings) and right == all_bound(b, bindings)
     invariant every choice: Choice {
       if agree(a, b, choice) { agree(left, a, choice) and agree(right, a, choice) }
@@ -73,6 +83,17 @@ pub fn unify(a: Term, b: Term) -> Unifier? {
         } by {
           needed_binding_changes_nothing(left, binding, choice)
           needed_binding_changes_nothing(right, binding, choice)
+        }
+
+        prove unbound.has(binding.variable)
+        spec unbound = unbound.filter(each => each != binding.variable)
+        prove every each: Variable {
+          if occurs(each, bound(left, binding)) or occurs(each, bound(right, binding)) {
+            unbound.has(each)
+          }
+        } by {
+          binding_removes_its_variable(left, binding, each)
+          binding_removes_its_variable(right, binding, each)
         }
 
         left = binding.apply(left)
@@ -128,7 +149,17 @@ spec fn Difference.allows(self, choice: Choice) -> Bool {
   }
 }
 
+// The binding takes one variable out of the two terms, and brings no new one in.
+spec fn makes_progress(binding: Binding, a: Term, b: Term) -> Bool {
+  (occurs(binding.variable, a) or occurs(binding.variable, b))
+    and not occurs(binding.variable, binding.term)
+    and every each: Variable {
+      if occurs(each, binding.term) { occurs(each, a) or occurs(each, b) }
+    }
+}
+
 fn first_difference(a: Term, b: Term) -> Difference {
+  claim if result is :needs(binding) { makes_progress(binding, a, b) }
   claim if result is :same { a == b }
   claim every choice: Choice {
     if agree(a, b, choice) { result.allows(choice) }
@@ -158,6 +189,7 @@ fn first_difference(a: Term, b: Term) -> Difference {
 }
 
 fn equate(variable: Variable, term: Term) -> Difference {
+  claim if result is :needs(binding) { makes_progress(binding, :variable(variable), term) }
   claim if result is :same { term == :variable(variable) }
   claim every choice: Choice {
     if agree(:variable(variable), term, choice) { result.allows(choice) }
@@ -169,61 +201,11 @@ fn equate(variable: Variable, term: Term) -> Difference {
   if mentions(term, variable) { :clash } else { :needs(Binding { variable, term }) }
 }
 
-spec fn occurs(variable: Variable, term: Term) -> Bool {
-  match term {
-    :variable(other) => other == variable
-    :construct(_, parts) => any part in parts { occurs(variable, part) }
-  }
-}
-
 fn mentions(term: Term, variable: Variable) -> Bool {
   claim result == occurs(variable, term)
 
   match term {
     :variable(other) => other == variable
     :construct(_, parts) => parts.any(part => mentions(part, variable))
-  }
-}
-
-proof fn needed_binding_changes_nothing(term: Term, binding: Binding, choice: Choice) {
-  require agree(:variable(binding.variable), binding.term, choice)
-  claim agree(bound(term, binding), term, choice)
-
-  if term is :construct(_, parts) {
-    prove every part in parts { agree(bound(part, binding), part, choice) } by {
-      needed_binding_changes_nothing(part, binding, choice)
-    }
-  }
-}
-
-proof fn needed_bindings_change_nothing(term: Term, bindings: [Binding], choice: Choice) {
-  require obeys(choice, bindings)
-  claim agree(all_bound(term, bindings), term, choice)
-
-  if bindings.last() is some(last) {
-    earlier = bindings[..bindings.size - 1]
-    needed_bindings_change_nothing(term, earlier, choice)
-    needed_binding_changes_nothing(all_bound(term, earlier), last, choice)
-  }
-}
-
-spec fn weight(term: Term) -> Int {
-  claim result >= 1
-
-  match term {
-    :variable(_) => 1
-    :construct(_, parts) => 1 + parts.sum(part => weight(part))
-  }
-}
-
-// So a variable can never equal a construct that it's inside.
-proof fn term_outgrows_its_variable(term: Term, variable: Variable, choice: Choice) {
-  claim if term is :construct(_, _) and occurs(variable, term) {
-    weight(chosen(term, choice)) > weight(chosen(:variable(variable), choice))
-  }
-
-  if term is :construct(_, parts) and parts.find_where(part => occurs(variable, part)) is some(at) {
-    term_outgrows_its_variable(parts[at], variable, choice)
-    prove weight(chosen(term, choice)) > weight(parts.map(part => chosen(part, choice))[at])
   }
 }

@@ -1,0 +1,67 @@
+// The inductions behind the claims in unify.stet.
+part of unify
+
+proof fn needed_binding_changes_nothing(term: Term, binding: Binding, choice: Choice) {
+  require agree(:variable(binding.variable), binding.term, choice)
+  claim agree(bound(term, binding), term, choice)
+
+  if term is :construct(_, parts) {
+    prove every part in parts { agree(bound(part, binding), part, choice) } by {
+      needed_binding_changes_nothing(part, binding, choice)
+    }
+  }
+}
+
+proof fn needed_bindings_change_nothing(term: Term, bindings: [Binding], choice: Choice) {
+  require obeys(choice, bindings)
+  claim agree(all_bound(term, bindings), term, choice)
+
+  if bindings.last() is some(last) {
+    earlier = bindings[..bindings.size - 1]
+    needed_bindings_change_nothing(term, earlier, choice)
+    needed_binding_changes_nothing(all_bound(term, earlier), last, choice)
+  }
+}
+
+spec fn variable_list(term: Term) -> List<Variable> {
+  claim every each: Variable {
+    if occurs(each, term) { result.has(each) }
+  }
+
+  match term {
+    :variable(variable) => [variable]
+    :construct(_, parts) => parts.flat_map(part => variable_list(part))
+  }
+}
+
+spec fn weight(term: Term) -> Int {
+  claim result >= 1
+
+  match term {
+    :variable(_) => 1
+    :construct(_, parts) => 1 + parts.sum(part => weight(part))
+  }
+}
+
+// So a variable can never equal a construct that it's inside.
+proof fn term_outgrows_its_variable(term: Term, variable: Variable, choice: Choice) {
+  claim if term is :construct(_, _) and occurs(variable, term) {
+    weight(chosen(term, choice)) > weight(chosen(:variable(variable), choice))
+  }
+
+  if term is :construct(_, parts) and parts.find_where(part => occurs(variable, part)) is some(at) {
+    term_outgrows_its_variable(parts[at], variable, choice)
+    prove weight(chosen(term, choice)) > weight(parts.map(part => chosen(part, choice))[at])
+  }
+}
+
+proof fn binding_removes_its_variable(term: Term, binding: Binding, variable: Variable) {
+  claim if occurs(variable, bound(term, binding)) {
+    occurs(variable, binding.term) or (occurs(variable, term) and variable != binding.variable)
+  }
+
+  if term is :construct(_, parts)
+      and parts.find_where(part => occurs(variable, bound(part, binding))) is some(at) {
+    binding_removes_its_variable(parts[at], binding, variable)
+  }
+}
