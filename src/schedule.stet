@@ -58,10 +58,7 @@ pub fn Flow.schedule(self) -> Schedule {
   prove every other: List<Step> {
     if is_working_order(self, other) { sourceless.is_empty() and stuck.is_empty() }
   } by {
-    every_use_has_a_source(self, other)
     prove sourceless.is_empty()
-    prove assumed == @given
-    prove every step in other { @steps.has(step) }
     no_order_gets_further(@given, order, stuck, other)
     prove every step in stuck { @steps.has(step) and other.has(step) }
   }
@@ -93,11 +90,6 @@ fn Flow.sourceless(self) -> List<Variable> {
   sources = Set.of(@given + gives)
   prove every each: Variable { sources.has(each) == is_known(each, @given, @steps) }
   (needs + @wanted).filter(variable => not sources.has(variable))
-}
-
-proof fn every_use_has_a_source(flow: Flow, order: [Step]) {
-  require is_working_order(flow, order)
-  claim has_all_sources(flow)
 }
 
 // The first stuck step in `other` would need a variable that none of the steps before it gives.

@@ -68,14 +68,11 @@ pub fn unify(a: Term, b: Term) -> Unifier? {
       if agree(a, b, choice) { agree(left, a, choice) and agree(right, a, choice) }
     }
 
-    invariant every choice: Choice {
-      if agree(a, b, choice) { obeys(choice, bindings) }
-    }
-
     match first_difference(left, right) {
       :same => return Unifier { bindings, instance: left }
       :clash => return none
       :needs(binding) => {
+        // The binding loses no term that matches both patterns.
         prove every choice: Choice {
           if agree(a, b, choice) {
             agree(bound(left, binding), a, choice) and agree(bound(right, binding), a, choice)
@@ -85,8 +82,9 @@ pub fn unify(a: Term, b: Term) -> Unifier? {
           needed_binding_changes_nothing(right, binding, choice)
         }
 
-        prove unbound.has(binding.variable)
         spec unbound = unbound.filter(each => each != binding.variable)
+
+        // Its variable is gone from both sides for good, which is why the loop ends.
         prove every each: Variable {
           if occurs(each, bound(left, binding)) or occurs(each, bound(right, binding)) {
             unbound.has(each)
@@ -121,11 +119,7 @@ fn Unifier.apply(self, term: Term) -> Term {
   claim result == all_bound(term, @bindings)
 
   var applied = copy term
-  for at, binding in @bindings {
-    invariant applied == all_bound(term, @bindings[..at])
-
-    applied = binding.apply(applied)
-  }
+  for binding in @bindings { applied = binding.apply(applied) }
 
   applied
 }
@@ -172,12 +166,6 @@ fn first_difference(a: Term, b: Term) -> Difference {
       :construct(other_name, other_parts) => {
         if name != other_name or parts.size != other_parts.size { return :clash }
         for at, part in parts {
-          invariant parts[..at] == other_parts[..at]
-
-          prove every choice: Choice {
-            if agree(a, b, choice) { agree(part, other_parts[at], choice) }
-          }
-
           difference = first_difference(part, other_parts[at])
           if difference is not :same { return difference }
         }

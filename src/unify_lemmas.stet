@@ -51,7 +51,6 @@ proof fn term_outgrows_its_variable(term: Term, variable: Variable, choice: Choi
 
   if term is :construct(_, parts) and parts.find_where(part => occurs(variable, part)) is some(at) {
     term_outgrows_its_variable(parts[at], variable, choice)
-    prove weight(chosen(term, choice)) > weight(parts.map(part => chosen(part, choice))[at])
   }
 }
 
