@@ -3,6 +3,9 @@
 ## Open questions
 - **Do two conclusions overlap if their outputs differ?** Taken as yes, since that is just how a
   relation gets two answers. Only inputs are compared, and the reported term has `_` for outputs.
+- **Can premises excuse an overlap?** Only a `!=` whose sides are equal throughout the overlap.
+  Other premises aren't run, so small-step rules that are kept apart by "values don't step" are
+  still reported.
 - **Which relations have to cover the language?** Taken as all that aren't marked `partial`, so
   that forgetting a mark can't hide a gap.
 - **Does every combination of inputs need a rule?** Taken as no. Each input position is covered on
@@ -18,3 +21,20 @@
 6. I'm told of each construct that no rule covers, and never shown a gap that a rule does cover.
 7. A judgment with an unknown name, the wrong number of terms or a term of the wrong kind never
    passes.
+
+## Other rules
+- Problems are printed in the order of the source. A gap is placed at its relation, and an overlap
+  at the later rule. Columns count characters.
+- Kinds, constructs, relations and rules each have their own names, which are compared exactly. A
+  construct belongs to one kind, and there are no subkinds: write "is a value" as a relation.
+- `zero` and `(zero)` are the same term.
+- Every kind is taken to have terms, even one with no base case.
+- Only a judgment's first mistake is reported. A variable's kind comes from the conclusion, or else
+  from the first premise that uses it.
+- A rule with a malformed conclusion covers and overlaps nothing. One with a malformed premise does
+  both, but its flow isn't checked until that's mended.
+- A premise's output may be a pattern, or already known. Either way, it gives all of its variables.
+- A construct that's covered only for some of its parts is reported once, with one example.
+- For coverage, premises are assumed to hold and a repeated variable counts as any term. But a rule
+  like subsumption, which hands an input unchanged to its own relation, covers nothing at that input.
+- `unique` compares pairs of rules. It doesn't ask that the relations in their premises be unique.

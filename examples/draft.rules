@@ -1,4 +1,4 @@
-; A draft with one of each kind of mistake.
+; A draft with six common mistakes.
 
 (kind Type bool nat (sum Type Type))
 (kind Term true zero (succ Term) (pred Term) (inl Term) (if Term Term Term) (cast Term))
