@@ -25,7 +25,7 @@ pub fn check(source: Str) -> Report {
   if not findings.is_empty() { return Report { findings, rule_count: none } }
 
   written_rules = declarations.filter(each => each.keyword is :rule)
-  rules = written_rules.filter_map(each => kinding.read_rule(language, each, edit findings))
+  rules = kinding.read_rules(language, written_rules, edit findings)
   for rule in rules { findings.append(flow.check(rule)) }
 
   for name, relation in language.relations {

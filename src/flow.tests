@@ -57,6 +57,11 @@ test "an inequality needs both sides, and gives nothing" {
   ]
 }
 
+test "a name is one variable, even if only inequalities use it" {
+  expect problems("(rule R (!= ?x ?x) --- (f ?a ?a))")
+    == ["unbound input: in R, ?x comes from nowhere in (!= ?x ?x)"]
+}
+
 type Name = a | b | c | d
 type Sketch { inputs: [Name?; 2], outputs: [Name?; 2] }
 type Sketches = List<Sketch> where it.size <= 5

@@ -5,13 +5,27 @@ import ./language { Declaration, Language, differs, is_bar, is_variable }
 import ./rules { Argument, Judgment, Rule }
 import ./terms { Term, Variable }
 
-// The variables that one rule has used so far, by name. The first use decides the kind.
-type Scope = Map<Text, FirstUse>
-data FirstUse { variable: Variable, kind: Text }
+// The kind of each variable that one rule has used so far, by name. The first use decides it.
+type Scope = Map<Text, Text>
+
+// Leaves out the rules that have no well-formed conclusion.
+pub fn read_rules(
+  language: Language,
+  declarations: [Declaration],
+  edit findings: List<Finding>,
+) -> List<Rule> {
+  var rules = List<Rule>()
+  for number, declaration in declarations {
+    if read_rule(language, number, declaration, edit findings) is some(rule) { rules.push(rule) }
+  }
+
+  rules
+}
 
 // Reports the first mistake in each judgment. Returns none if there's no well-formed conclusion.
-pub fn read_rule(
+fn read_rule(
   language: Language,
+  number: Size,
   declaration: Declaration,
   edit findings: List<Finding>,
 ) -> Rule? {
@@ -30,9 +44,14 @@ pub fn read_rule(
   // The conclusion goes first, so that a premise that disagrees with it gets the blame.
   // Inequalities go last, since they take their kinds from the other judgments.
   var scope = Scope(), mistakes = List<Finding>()
-  conclusions = read_judgments(language, [conclusion_form], edit scope, edit mistakes)
-  premises =
-    read_judgments(language, premise_forms.sorted_by(is_inequality), edit scope, edit mistakes)
+  conclusions = read_judgments(language, number, [conclusion_form], edit scope, edit mistakes)
+  premises = read_judgments(
+    language,
+    number,
+    premise_forms.sorted_by(is_inequality),
+    edit scope,
+    edit mistakes,
+  )
   for mistake in mistakes {
     findings.push(Finding { ..mistake, message: "in {name}, {mistake.message}" })
   }
@@ -56,6 +75,7 @@ fn malformed(form: Form, take message: Text) -> Finding {
 
 fn read_judgments(
   language: Language,
+  rule: Size,
   forms: [Form],
   edit scope: Scope,
   edit mistakes: List<Finding>,
@@ -63,7 +83,7 @@ fn read_judgments(
   var judgments = List<Judgment>()
   for form in forms {
     trusted_count = scope.size
-    judgments.push(read_judgment(language, form, edit scope)) catch mistake {
+    judgments.push(read_judgment(language, rule, form, edit scope)) catch mistake {
       mistakes.push(mistake)
 
       // The kinds that a malformed judgment gave to variables could make good ones look wrong.
@@ -74,16 +94,18 @@ fn read_judgments(
   judgments
 }
 
-fn read_judgment(language: Language, form: Form, edit scope: Scope) -> Judgment {
+fn read_judgment(language: Language, rule: Size, form: Form, edit scope: Scope) -> Judgment {
   (name, rest) = form.head_and_rest() else fail malformed(form, "expected (RELATION TERM ...)")
-  if name == differs { return read_inequality(language, form, rest, edit scope) }
+  if name == differs {
+    return read_inequality(language, rule, form, rest, edit scope)
+  }
 
   relation = language.relations.get(name) else fail malformed(form, "there is no relation {name}")
   check_count(form, name, relation.positions.size, rest.size)
 
   var arguments = List<Argument>()
   for at, position in relation.positions {
-    term = read_term(language, rest[at], position.kind, edit scope)
+    term = read_term(language, rule, rest[at], position.kind, edit scope)
     arguments.push(Argument { mode: position.mode, term })
   }
 
@@ -92,15 +114,21 @@ fn read_judgment(language: Language, form: Form, edit scope: Scope) -> Judgment 
 
 fn is_inequality(form: Form) -> Bool { form.head_and_rest() is some((name, _)) and name == differs }
 
-fn read_inequality(language: Language, form: Form, sides: [Form], edit scope: Scope) -> Judgment {
+fn read_inequality(
+  language: Language,
+  rule: Size,
+  form: Form,
+  sides: [Form],
+  edit scope: Scope,
+) -> Judgment {
   check_count(form, differs, 2, sides.size)
   known_kind = kind_of(language, sides[0], scope) else kind_of(language, sides[1], scope)
   terms = sides.map(side => {
-    if known_kind is some(kind) { return read_term(language, side, kind, edit scope) }
+    if known_kind is some(kind) { return read_term(language, rule, side, kind, edit scope) }
 
     // This side is malformed, or is a variable that nothing gives, which the flow check reports.
     var unshared = Scope()
-    read_term(language, side, "unknown", edit unshared)
+    read_term(language, rule, side, "unknown", edit unshared)
   })
 
   arguments = terms.map(term => Argument { mode: :input, term })
@@ -109,12 +137,12 @@ fn read_inequality(language: Language, form: Form, sides: [Form], edit scope: Sc
 
 fn kind_of(language: Language, form: Form, scope: Scope) -> Text? {
   (name, _) = try form.head_and_rest()
-  if is_variable(name) { scope.get(name)?.kind } else { language.constructs.get(name)?.kind }
+  if is_variable(name) { scope.get(name) } else { language.constructs.get(name)?.kind }
 }
 
-fn read_term(language: Language, form: Form, kind: Str, edit scope: Scope) -> Term {
+fn read_term(language: Language, rule: Size, form: Form, kind: Str, edit scope: Scope) -> Term {
   if form.word() is some(word) and is_variable(word) {
-    return :variable(read_variable(form, word, kind, edit scope))
+    return :variable(read_variable(rule, form, word, kind, edit scope))
   }
 
   (name, rest) = form.head_and_rest() else fail malformed(form, "expected (CONSTRUCT TERM ...)")
@@ -130,22 +158,21 @@ fn read_term(language: Language, form: Form, kind: Str, edit scope: Scope) -> Te
   check_count(form, name, construct.part_kinds.size, rest.size)
   var parts = List<Term>()
   for at, part_kind in construct.part_kinds {
-    parts.push(read_term(language, rest[at], part_kind, edit scope))
+    parts.push(read_term(language, rule, rest[at], part_kind, edit scope))
   }
 
   :construct(name, parts)
 }
 
-fn read_variable(form: Form, name: Str, kind: Str, edit scope: Scope) -> Variable {
-  variable = Variable { offset: form.offset, name }
-  if name == "_" { return variable }
+fn read_variable(rule: Size, form: Form, name: Str, kind: Str, edit scope: Scope) -> Variable {
+  if name == "_" { return Variable { rule, name, blank_at: form.offset } }
 
-  first = scope.get_or_insert(name, FirstUse { variable, kind })
-  if first.kind != kind {
-    fail malformed(form, "{name} has kind {first.kind} elsewhere, but {kind} is expected here")
+  first_kind = scope.get_or_insert(name, kind)
+  if first_kind != kind {
+    fail malformed(form, "{name} has kind {first_kind} elsewhere, but {kind} is expected here")
   }
 
-  first.variable
+  Variable { rule, name }
 }
 
 fn check_count(form: Form, name: Str, expected: Size, given: Size) {

@@ -1,6 +1,6 @@
-// A variable is identified by where it's first used, and not by its name alone. That keeps the
-// variables of different rules distinct, and makes each `_` a variable of its own.
-pub data Variable { offset: Size, name: Text }
+// A variable is identified by its rule's number and its name. Each `_` is a variable of its own, so
+// it also has its offset in the source.
+pub data Variable { rule: Size, name: Text, blank_at: Size? = none }
 
 pub type Term = variable(Variable) | construct(Text, List<Term>)
 

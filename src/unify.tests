@@ -1,4 +1,4 @@
-fn named(name: Str, offset: Size = 0) -> Term { :variable(Variable { offset, name }) }
+fn named(name: Str, rule: Size = 0) -> Term { :variable(Variable { rule, name }) }
 fn leaf() -> Term { :construct("leaf", []) }
 fn pair(take a: Term, take b: Term) -> Term { :construct("pair", [a, b]) }
 
