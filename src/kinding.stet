@@ -2,11 +2,17 @@
 import ./findings { Category, Finding }
 import ./forms { Form }
 import ./language { Declaration, Language, differs, is_bar, is_variable }
-import ./rules { Argument, Judgment, Rule }
-import ./terms { Term, Variable }
+import ./rules { Argument, Judgment, Rule, are_apart }
+import ./terms { Term, Variable, occurs }
 
 // The kind of each variable that one rule has used so far, by name. The first use decides it.
 type Scope = Map<Text, Text>
+
+spec fn belongs_to(judgment: Judgment, rule: Size) -> Bool {
+  every variable: Variable {
+    if judgment.uses(variable) { variable.rule == rule }
+  }
+}
 
 // Leaves out the rules that have no well-formed conclusion.
 pub fn read_rules(
@@ -14,8 +20,18 @@ pub fn read_rules(
   declarations: [Declaration],
   edit findings: List<Finding>,
 ) -> List<Rule> {
+  // Variables in different rules are distinct, whatever their names.
+  claim are_apart(result)
+
   var rules = List<Rule>()
   for number, declaration in declarations {
+    invariant are_apart(rules)
+    invariant every rule in rules {
+      every variable: Variable {
+        if rule.uses(variable) { variable.rule < number }
+      }
+    }
+
     if read_rule(language, number, declaration, edit findings) is some(rule) { rules.push(rule) }
   }
 
@@ -29,6 +45,12 @@ fn read_rule(
   declaration: Declaration,
   edit findings: List<Finding>,
 ) -> Rule? {
+  claim if result is some(rule) {
+    every variable: Variable {
+      if rule.uses(variable) { variable.rule == number }
+    }
+  }
+
   Declaration { offset, name, body, .. } = declaration
   (premise_forms, conclusion_form) = split_at_bar(body) else {
     message = "in {name}, expected premises, --- and one conclusion, or a conclusion alone"
@@ -80,6 +102,8 @@ fn read_judgments(
   edit scope: Scope,
   edit mistakes: List<Finding>,
 ) -> List<Judgment> {
+  claim every judgment in result { belongs_to(judgment, rule) }
+
   var judgments = List<Judgment>()
   for form in forms {
     trusted_count = scope.size
@@ -95,6 +119,8 @@ fn read_judgments(
 }
 
 fn read_judgment(language: Language, rule: Size, form: Form, edit scope: Scope) -> Judgment {
+  claim if succeeds { belongs_to(result, rule) }
+
   (name, rest) = form.head_and_rest() else fail malformed(form, "expected (RELATION TERM ...)")
   if name == differs {
     return read_inequality(language, rule, form, rest, edit scope)
@@ -121,6 +147,8 @@ fn read_inequality(
   sides: [Form],
   edit scope: Scope,
 ) -> Judgment {
+  claim if succeeds { belongs_to(result, rule) }
+
   check_count(form, differs, 2, sides.size)
   known_kind = kind_of(language, sides[0], scope) else kind_of(language, sides[1], scope)
   terms = sides.map(side => {
@@ -141,6 +169,12 @@ fn kind_of(language: Language, form: Form, scope: Scope) -> Text? {
 }
 
 fn read_term(language: Language, rule: Size, form: Form, kind: Str, edit scope: Scope) -> Term {
+  claim if succeeds {
+    every variable: Variable {
+      if occurs(variable, result) { variable.rule == rule }
+    }
+  }
+
   if form.word() is some(word) and is_variable(word) {
     return :variable(read_variable(rule, form, word, kind, edit scope))
   }

@@ -1,6 +1,6 @@
 // Rules and their judgments, once they're known to be well formed.
 import ./language { Mode }
-import ./terms { Term }
+import ./terms { Term, Variable, occurs }
 
 pub data Argument { mode: Mode, term: Term }
 pub data Judgment { offset: Size, relation: Text, arguments: List<Argument> }
@@ -11,6 +11,24 @@ pub data Rule {
   premises: List<Judgment>,  // Malformed premises are left out.
   has_malformed_premise: Bool,
   conclusion: Judgment,
+}
+
+pub spec fn Judgment.uses(self, variable: Variable) -> Bool {
+  any argument in @arguments { occurs(variable, argument.term) }
+}
+
+pub spec fn Rule.uses(self, variable: Variable) -> Bool {
+  @conclusion.uses(variable) or any premise in @premises { premise.uses(variable) }
+}
+
+pub spec fn share_no_variable(a: Rule, b: Rule) -> Bool {
+  every variable: Variable { not (a.uses(variable) and b.uses(variable)) }
+}
+
+pub spec fn are_apart(rules: [Rule]) -> Bool {
+  every later in 0..rules.size {
+    every earlier in 0..later { share_no_variable(rules[earlier], rules[later]) }
+  }
 }
 
 pub fn Judgment.terms(self, mode: Mode) -> List<Term> {
