@@ -30,7 +30,7 @@
 - `zero` and `(zero)` are the same term.
 - Every kind is taken to have terms, even one with no base case.
 - Only a judgment's first mistake is reported. A variable's kind comes from the conclusion, or else
-  from the first premise that uses it.
+  from the first premise that uses it. A `!=` comes last, and waits until one side has a kind.
 - A rule with a malformed conclusion covers and overlaps nothing. One with a malformed premise does
   both, but its flow isn't checked until that's mended.
 - A premise's output may be a pattern, or already known. Either way, it gives all of its variables.

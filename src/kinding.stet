@@ -8,6 +8,10 @@ import ./terms { Term, Variable, occurs }
 // The kind of each variable that one rule has used so far, by name. The first use decides it.
 type Scope = Map<Text, Text>
 
+// The kind of variables that are only ever compared with each other. Nothing gives them a value
+// either, which the flow check reports. No declared kind has this name.
+const no_kind = ""
+
 spec fn belongs_to(judgment: Judgment, rule: Size) -> Bool {
   every variable: Variable {
     if judgment.uses(variable) { variable.rule == rule }
@@ -104,8 +108,9 @@ fn read_judgments(
 ) -> List<Judgment> {
   claim every judgment in result { belongs_to(judgment, rule) }
 
-  var judgments = List<Judgment>()
-  for form in forms {
+  var judgments = List<Judgment>(), unread = copy forms
+  while not unread.is_empty() {
+    form = unread.remove(unread.find_where(each => not awaits_kind(language, each, scope)) else 0)
     trusted_count = scope.size
     judgments.push(read_judgment(language, rule, form, edit scope)) catch mistake {
       mistakes.push(mistake)
@@ -150,17 +155,16 @@ fn read_inequality(
   claim if succeeds { belongs_to(result, rule) }
 
   check_count(form, differs, 2, sides.size)
-  known_kind = kind_of(language, sides[0], scope) else kind_of(language, sides[1], scope)
-  terms = sides.map(side => {
-    if known_kind is some(kind) { return read_term(language, rule, side, kind, edit scope) }
+  kind = kind_of(language, sides[0], scope) else kind_of(language, sides[1], scope) else no_kind
+  left = Argument { mode: :input, term: read_term(language, rule, sides[0], kind, edit scope) }
+  right = Argument { mode: :input, term: read_term(language, rule, sides[1], kind, edit scope) }
+  Judgment { offset: form.offset, relation: differs, arguments: [left, right] }
+}
 
-    // This side is malformed, or is a variable that nothing gives, which the flow check reports.
-    var unshared = Scope()
-    read_term(language, rule, side, "unknown", edit unshared)
-  })
-
-  arguments = terms.map(term => Argument { mode: :input, term })
-  Judgment { offset: form.offset, relation: differs, arguments }
+// Whether this is an inequality that has no kind yet. Another one may still give it a kind.
+fn awaits_kind(language: Language, form: Form, scope: Scope) -> Bool {
+  (name, sides) = form.head_and_rest() else return false
+  name == differs and sides.all(side => kind_of(language, side, scope) is none)
 }
 
 fn kind_of(language: Language, form: Form, scope: Scope) -> Text? {

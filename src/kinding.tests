@@ -69,6 +69,12 @@ test "an inequality is a premise about two terms of one kind" {
   expect mistakes("(rule R (!= nil nil))") == ["in R, != can only be a premise"]
 }
 
+test "inequalities hand kinds on to each other, in any order" {
+  expect mistakes("(rule R (!= ?a ?b) (!= ?a zero) (!= ?b nil) --- holds)")
+    == ["in R, nil has kind List, but Nat is expected here"]
+  expect mistakes("(rule R (!= ?a ?b) (!= ?b ?c) (!= ?c nil) --- holds)") == []
+}
+
 // Any tree of these words, whether or not it's well formed.
 type Word = zero | succ | nil | cons | x | y
 type Tree { word: Word, children: List<Tree> }
@@ -117,3 +123,58 @@ test "a small judgment passes just if some kinds for its variables fit the gramm
 }
 
 test "so does a generated one" (list: Tree, nat: Tree) { expect agrees_with_grammar(list, nat) }
+
+type Sketch = holds | length(Tree, Tree) | differ(Tree, Tree)
+
+fn written_sketch(sketch: Sketch) -> Text {
+  match sketch {
+    :holds => "holds"
+    :length(list, nat) => "(length {written(list)} {written(nat)})"
+    :differ(a, b) => "(!= {written(a)} {written(b)})"
+  }
+}
+
+fn sketch_fits(sketch: Sketch, lists: [Word]) -> Bool {
+  match sketch {
+    :holds => true
+    :length(list, nat) => fits(list, true, lists) and fits(nat, false, lists)
+    :differ(a, b) =>
+      [true, false].any(wants_list => fits(a, wants_list, lists) and fits(b, wants_list, lists))
+  }
+}
+
+fn tree(word: Word, take children: List<Tree> = []) -> Tree { Tree { word, children } }
+
+test "a rule passes just if one choice of kinds fits all of its judgments" {
+  set_time_limit(120s)
+  x = tree(:x)
+  y = tree(:y)
+  conclusions: List<Sketch> = [:holds, :length(x, tree(:zero)), :length(tree(:nil), y)]
+  premises: List<Sketch> = conclusions + [
+    :length(x, y),
+    :length(y, x),
+    :length(tree(:cons, [x, y]), tree(:succ, [x])),
+    :differ(x, x),
+    :differ(x, y),
+    :differ(x, tree(:zero)),
+    :differ(tree(:nil), x),
+    :differ(y, tree(:nil)),
+    :differ(tree(:succ, [x]), y),
+    :differ(x, tree(:cons, [y, x])),
+    :differ(tree(:zero), tree(:nil)),
+  ]
+
+  choices: List<List<Word>> = [[], [:x], [:y], [:x, :y]]
+  for conclusion in conclusions {
+    for a in premises {
+      for b in premises {
+        for c in premises {
+          rule =
+            "(rule R {[a, b, c].map(written_sketch).join(" ")} --- {written_sketch(conclusion)})"
+          expect mistakes(rule).is_empty()
+            == choices.any(lists => [a, b, c, conclusion].all(each => sketch_fits(each, lists)))
+        }
+      }
+    }
+  }
+}
