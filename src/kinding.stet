@@ -4,9 +4,10 @@ import ./forms { Form }
 import ./language { Declaration, Language, differs, is_bar, is_variable }
 import ./rules { Argument, Judgment, Rule, are_apart }
 import ./terms { Term, Variable, occurs }
-
-// The kind of each variable that one rule has used so far, by name. The first use decides it.
-type Scope = Map<Text, Text>
+import ./well_formed {
+  Scope, compares, extends, fits, fits_relation, has_kind, is_well_formed, is_well_formed_in,
+  is_well_formed_rule,
+}
 
 // The kind of variables that are only ever compared with each other. Nothing gives them a value
 // either, which the flow check reports. No declared kind has this name.
@@ -26,10 +27,24 @@ pub fn read_rules(
 ) -> List<Rule> {
   // Variables in different rules are distinct, whatever their names.
   claim are_apart(result)
+  claim every rule in result { fits_relation(language, rule.conclusion) }
+
+  // A malformed judgment never passes.
+  claim findings.size >= (old findings).size
+  claim if findings.size == (old findings).size {
+    result.size == declarations.size
+      and every rule in result { is_well_formed_rule(language, rule) }
+  }
 
   var rules = List<Rule>()
   for number, declaration in declarations {
     invariant are_apart(rules)
+    invariant every rule in rules { fits_relation(language, rule.conclusion) }
+    invariant findings.size >= (old findings).size
+    invariant if findings.size == (old findings).size {
+      rules.size == number and every rule in rules { is_well_formed_rule(language, rule) }
+    }
+
     invariant every rule in rules {
       every variable: Variable {
         if rule.uses(variable) { variable.rule < number }
@@ -49,6 +64,12 @@ fn read_rule(
   declaration: Declaration,
   edit findings: List<Finding>,
 ) -> Rule? {
+  claim if result is some(rule) { fits_relation(language, rule.conclusion) }
+  claim findings.size >= (old findings).size
+  claim if findings.size == (old findings).size {
+    result is some(rule) and is_well_formed_rule(language, rule)
+  }
+
   claim if result is some(rule) {
     every variable: Variable {
       if rule.uses(variable) { variable.rule == number }
@@ -84,7 +105,9 @@ fn read_rule(
 
   [conclusion] = conclusions else return none
   has_malformed_premise = premises.size < premise_forms.size
-  Rule { offset, name, premises, has_malformed_premise, conclusion }
+  rule = Rule { offset, name, premises, has_malformed_premise, conclusion }
+  prove if mistakes.is_empty() { is_well_formed_in(language, scope, rule) }
+  rule
 }
 
 fn split_at_bar(body: [Form]) -> ([Form], Form)? {
@@ -107,9 +130,35 @@ fn read_judgments(
   edit mistakes: List<Finding>,
 ) -> List<Judgment> {
   claim every judgment in result { belongs_to(judgment, rule) }
+  claim if not forms.any(is_inequality) {
+    every judgment in result { fits_relation(language, judgment) }
+  }
+
+  claim mistakes.size >= (old mistakes).size
+  claim mistakes.size - (old mistakes).size == forms.size - result.size
+  claim if result.size == forms.size { extends(scope, old scope) }
+  claim every wider: Scope {
+    if result.size == forms.size and extends(wider, scope) {
+      every judgment in result { is_well_formed(language, wider, judgment) }
+    }
+  }
 
   var judgments = List<Judgment>(), unread = copy forms
   while not unread.is_empty() {
+    invariant every form in unread { forms.has(form) }
+    invariant if not forms.any(is_inequality) {
+      every judgment in judgments { fits_relation(language, judgment) }
+    }
+
+    invariant mistakes.size >= (old mistakes).size
+    invariant mistakes.size - (old mistakes).size == forms.size - unread.size - judgments.size
+    invariant if mistakes.size == (old mistakes).size { extends(scope, old scope) }
+    invariant every wider: Scope {
+      if mistakes.size == (old mistakes).size and extends(wider, scope) {
+        every judgment in judgments { is_well_formed(language, wider, judgment) }
+      }
+    }
+
     form = unread.remove(unread.find_where(each => not awaits_kind(language, each, scope)) else 0)
     trusted_count = scope.size
     judgments.push(read_judgment(language, rule, form, edit scope)) catch mistake {
@@ -124,7 +173,12 @@ fn read_judgments(
 }
 
 fn read_judgment(language: Language, rule: Size, form: Form, edit scope: Scope) -> Judgment {
-  claim if succeeds { belongs_to(result, rule) }
+  claim if succeeds { belongs_to(result, rule) and extends(scope, old scope) }
+  claim every wider: Scope {
+    if succeeds and extends(wider, scope) { is_well_formed(language, wider, result) }
+  }
+
+  claim if succeeds and not is_inequality(form) { fits_relation(language, result) }
 
   (name, rest) = form.head_and_rest() else fail malformed(form, "expected (RELATION TERM ...)")
   if name == differs {
@@ -136,6 +190,20 @@ fn read_judgment(language: Language, rule: Size, form: Form, edit scope: Scope) 
 
   var arguments = List<Argument>()
   for at, position in relation.positions {
+    invariant arguments.size == at and extends(scope, old scope)
+    invariant every i, argument in arguments {
+      argument.mode == relation.positions[i].mode
+        and fits(language, argument.term, relation.positions[i].kind)
+    }
+
+    invariant every wider: Scope {
+      if extends(wider, scope) {
+        every i, argument in arguments {
+          has_kind(language, wider, argument.term, relation.positions[i].kind)
+        }
+      }
+    }
+
     term = read_term(language, rule, rest[at], position.kind, edit scope)
     arguments.push(Argument { mode: position.mode, term })
   }
@@ -152,13 +220,21 @@ fn read_inequality(
   sides: [Form],
   edit scope: Scope,
 ) -> Judgment {
-  claim if succeeds { belongs_to(result, rule) }
+  claim if succeeds { belongs_to(result, rule) and extends(scope, old scope) }
+  claim every wider: Scope {
+    if succeeds and extends(wider, scope) { is_well_formed(language, wider, result) }
+  }
 
   check_count(form, differs, 2, sides.size)
   kind = kind_of(language, sides[0], scope) else kind_of(language, sides[1], scope) else no_kind
   left = Argument { mode: :input, term: read_term(language, rule, sides[0], kind, edit scope) }
   right = Argument { mode: :input, term: read_term(language, rule, sides[1], kind, edit scope) }
-  Judgment { offset: form.offset, relation: differs, arguments: [left, right] }
+  judgment = Judgment { offset: form.offset, relation: differs, arguments: [left, right] }
+  prove every wider: Scope {
+    if extends(wider, scope) { compares(language, wider, judgment, kind) }
+  }
+
+  judgment
 }
 
 // Whether this is an inequality that has no kind yet. Another one may still give it a kind.
@@ -173,6 +249,11 @@ fn kind_of(language: Language, form: Form, scope: Scope) -> Text? {
 }
 
 fn read_term(language: Language, rule: Size, form: Form, kind: Str, edit scope: Scope) -> Term {
+  claim if succeeds { fits(language, result, kind) and extends(scope, old scope) }
+  claim every wider: Scope {
+    if succeeds and extends(wider, scope) { has_kind(language, wider, result, kind) }
+  }
+
   claim if succeeds {
     every variable: Variable {
       if occurs(variable, result) { variable.rule == rule }
@@ -196,6 +277,14 @@ fn read_term(language: Language, rule: Size, form: Form, kind: Str, edit scope: 
   check_count(form, name, construct.part_kinds.size, rest.size)
   var parts = List<Term>()
   for at, part_kind in construct.part_kinds {
+    invariant parts.size == at and extends(scope, old scope)
+    invariant every i, part in parts { fits(language, part, construct.part_kinds[i]) }
+    invariant every wider: Scope {
+      if extends(wider, scope) {
+        every i, part in parts { has_kind(language, wider, part, construct.part_kinds[i]) }
+      }
+    }
+
     parts.push(read_term(language, rule, rest[at], part_kind, edit scope))
   }
 

@@ -85,13 +85,13 @@ fn written(tree: Tree) -> Text {
 }
 
 // The grammar, for a given choice of which variables are lists.
-fn fits(tree: Tree, wants_list: Bool, lists: [Word]) -> Bool {
+fn tree_fits(tree: Tree, wants_list: Bool, lists: [Word]) -> Bool {
   match (tree.word, tree.children) {
     (:x | :y, _) => lists.has(tree.word) == wants_list
     (:zero, []) => not wants_list
     (:nil, []) => wants_list
-    (:succ, [n]) => not wants_list and fits(n, false, lists)
-    (:cons, [n, rest]) => wants_list and fits(n, false, lists) and fits(rest, true, lists)
+    (:succ, [n]) => not wants_list and tree_fits(n, false, lists)
+    (:cons, [n, rest]) => wants_list and tree_fits(n, false, lists) and tree_fits(rest, true, lists)
     else => false
   }
 }
@@ -111,7 +111,8 @@ fn small_trees() -> List<Tree> {
 
 fn agrees_with_grammar(list: Tree, nat: Tree) -> Bool {
   choices: List<List<Word>> = [[], [:x], [:y], [:x, :y]]
-  is_well_formed = choices.any(lists => fits(list, true, lists) and fits(nat, false, lists))
+  is_well_formed =
+    choices.any(lists => tree_fits(list, true, lists) and tree_fits(nat, false, lists))
   mistakes("(rule R (length {written(list)} {written(nat)}))").is_empty() == is_well_formed
 }
 
@@ -137,9 +138,10 @@ fn written_sketch(sketch: Sketch) -> Text {
 fn sketch_fits(sketch: Sketch, lists: [Word]) -> Bool {
   match sketch {
     :holds => true
-    :length(list, nat) => fits(list, true, lists) and fits(nat, false, lists)
-    :differ(a, b) =>
-      [true, false].any(wants_list => fits(a, wants_list, lists) and fits(b, wants_list, lists))
+    :length(list, nat) => tree_fits(list, true, lists) and tree_fits(nat, false, lists)
+    :differ(a, b) => [true, false].any(
+      wants_list => tree_fits(a, wants_list, lists) and tree_fits(b, wants_list, lists)
+    )
   }
 }
 

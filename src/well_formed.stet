@@ -1,0 +1,70 @@
+// What it means for terms, judgments and rules to be well formed. Only claims use these.
+import ./language { Language, differs }
+import ./rules { Judgment, Rule }
+import ./terms { Term }
+
+// The kind of each of a rule's variables, by name.
+pub type Scope = Map<Text, Text>
+
+// Each construct is declared, has the right number of parts, and stands where its kind is expected.
+pub spec fn fits(language: Language, term: Term, kind: Str) -> Bool {
+  :construct(name, parts) = term else return true
+  construct = language.constructs.get(name) else return false
+  construct.kind == kind
+    and parts.size == construct.part_kinds.size
+    and every at, part in parts { fits(language, part, construct.part_kinds[at]) }
+}
+
+// The same, and each named variable stands where its kind in `scope` is expected.
+pub spec fn has_kind(language: Language, scope: Scope, term: Term, kind: Str) -> Bool {
+  match term {
+    :variable(variable) => variable.name == "_" or scope.get(variable.name) == kind
+    :construct(name, parts) => language.constructs.get(name) is some(construct)
+      and construct.kind == kind
+      and parts.size == construct.part_kinds.size
+      and every at, part in parts { has_kind(language, scope, part, construct.part_kinds[at]) }
+  }
+}
+
+// The relation is declared, and each of its positions has a term that fits, with the right mode.
+pub spec fn fits_relation(language: Language, judgment: Judgment) -> Bool {
+  relation = language.relations.get(judgment.relation) else return false
+  judgment.arguments.size == relation.positions.size and every at, position in relation.positions {
+    judgment.arguments[at].mode == position.mode
+      and fits(language, judgment.arguments[at].term, position.kind)
+  }
+}
+
+pub spec fn compares(language: Language, scope: Scope, judgment: Judgment, kind: Str) -> Bool {
+  judgment.arguments.size == 2 and every side in judgment.arguments {
+    side.mode is :input and has_kind(language, scope, side.term, kind)
+  }
+}
+
+pub spec fn is_well_formed(language: Language, scope: Scope, judgment: Judgment) -> Bool {
+  if judgment.relation == differs {
+    return any kind: Text { compares(language, scope, judgment, kind) }
+  }
+
+  relation = language.relations.get(judgment.relation) else return false
+  judgment.arguments.size == relation.positions.size and every at, position in relation.positions {
+    judgment.arguments[at].mode == position.mode
+      and has_kind(language, scope, judgment.arguments[at].term, position.kind)
+  }
+}
+
+pub spec fn is_well_formed_in(language: Language, scope: Scope, rule: Rule) -> Bool {
+  is_well_formed(language, scope, rule.conclusion)
+    and every premise in rule.premises { is_well_formed(language, scope, premise) }
+}
+
+// One choice of kinds for the rule's variables suits all of its judgments.
+pub spec fn is_well_formed_rule(language: Language, rule: Rule) -> Bool {
+  not rule.has_malformed_premise and any scope: Scope { is_well_formed_in(language, scope, rule) }
+}
+
+pub spec fn extends(wider: Scope, scope: Scope) -> Bool {
+  every name: Text {
+    if scope.has(name) { wider.get(name) == scope.get(name) }
+  }
+}
