@@ -30,3 +30,31 @@ test "what's printed reads back the same" (source: Text) {
   once = reprinted(source) catch _ { return }
   expect reprinted(once) == once
 }
+
+fn offsets_in(form: Form, source: Str) -> List<Size> {
+  match form.shape {
+    :word(word) => {
+      expect source[form.offset..].starts_with(word)
+      [form.offset]
+    }
+    :group(items) => {
+      expect source[form.offset..].starts_with("(")
+      [form.offset] + items.flat_map(item => offsets_in(item, source))
+    }
+  }
+}
+
+// Only its offset tells one `_` from another in the same rule.
+test "each form has an offset of its own, where it's written" {
+  pieces = ["_", "τ", "(", ")", " ", ";_\n", "(_ _)"]
+  for a in pieces {
+    for b in pieces {
+      for c in pieces {
+        source = "({a}{b}{c}) {a}{c}"
+        top_forms = parse(source) catch _ { continue }
+        offsets = top_forms.flat_map(form => offsets_in(form, source))
+        expect offsets.is_sorted() and Set.of(offsets).size == offsets.size
+      }
+    }
+  }
+}

@@ -3,6 +3,7 @@ import ./findings { Category, Finding }
 import ./forms { Form }
 import ./language { Declaration, Language, differs, is_bar, is_variable }
 import ./rules { Argument, Judgment, Rule, are_apart }
+import ./spelling { spell_judgments, spells, spells_judgment, spells_rule }
 import ./terms { Term, Variable, occurs }
 import ./well_formed {
   Scope, compares, extends, fits, fits_relation, has_kind, is_well_formed, is_well_formed_in,
@@ -36,9 +37,20 @@ pub fn read_rules(
       and every rule in result { is_well_formed_rule(language, rule) }
   }
 
+  // The rules that are checked are the ones that were written.
+  claim if findings.size == (old findings).size {
+    result.size == declarations.size
+      and every at, rule in result { spells_rule(declarations[at].body, rule) }
+  }
+
   var rules = List<Rule>()
   for number, declaration in declarations {
     invariant are_apart(rules)
+    invariant rules.size <= number
+    invariant if rules.size == number {
+      every at, rule in rules { spells_rule(declarations[at].body, rule) }
+    }
+
     invariant every rule in rules { fits_relation(language, rule.conclusion) }
     invariant findings.size >= (old findings).size
     invariant if findings.size == (old findings).size {
@@ -64,6 +76,7 @@ fn read_rule(
   declaration: Declaration,
   edit findings: List<Finding>,
 ) -> Rule? {
+  claim if result is some(rule) { spells_rule(declaration.body, rule) }
   claim if result is some(rule) { fits_relation(language, rule.conclusion) }
   claim findings.size >= (old findings).size
   claim if findings.size == (old findings).size {
@@ -130,6 +143,7 @@ fn read_judgments(
   edit mistakes: List<Finding>,
 ) -> List<Judgment> {
   claim every judgment in result { belongs_to(judgment, rule) }
+  claim if result.size == forms.size { spell_judgments(forms, result) }
   claim if not forms.any(is_inequality) {
     every judgment in result { fits_relation(language, judgment) }
   }
@@ -146,6 +160,16 @@ fn read_judgments(
   var judgments = List<Judgment>(), unread = copy forms
   while not unread.is_empty() {
     invariant every form in unread { forms.has(form) }
+    invariant every judgment in judgments {
+      any form in forms { spells_judgment(form, judgment) }
+    }
+
+    invariant if mistakes.size == (old mistakes).size {
+      every form in forms {
+        unread.has(form) or any judgment in judgments { spells_judgment(form, judgment) }
+      }
+    }
+
     invariant if not forms.any(is_inequality) {
       every judgment in judgments { fits_relation(language, judgment) }
     }
@@ -179,6 +203,7 @@ fn read_judgment(language: Language, rule: Size, form: Form, edit scope: Scope) 
   }
 
   claim if succeeds and not is_inequality(form) { fits_relation(language, result) }
+  claim if succeeds { spells_judgment(form, result) }
 
   (name, rest) = form.head_and_rest() else fail malformed(form, "expected (RELATION TERM ...)")
   if name == differs {
@@ -191,6 +216,7 @@ fn read_judgment(language: Language, rule: Size, form: Form, edit scope: Scope) 
   var arguments = List<Argument>()
   for at, position in relation.positions {
     invariant arguments.size == at and extends(scope, old scope)
+    invariant every i, argument in arguments { spells(rest[i], argument.term) }
     invariant every i, argument in arguments {
       argument.mode == relation.positions[i].mode
         and fits(language, argument.term, relation.positions[i].kind)
@@ -225,6 +251,13 @@ fn read_inequality(
     if succeeds and extends(wider, scope) { is_well_formed(language, wider, result) }
   }
 
+  claim if succeeds {
+    result.offset == form.offset
+      and result.relation == differs
+      and result.arguments.size == sides.size
+      and every at, side in sides { spells(side, result.arguments[at].term) }
+  }
+
   check_count(form, differs, 2, sides.size)
   kind = kind_of(language, sides[0], scope) else kind_of(language, sides[1], scope) else no_kind
   left = Argument { mode: :input, term: read_term(language, rule, sides[0], kind, edit scope) }
@@ -249,6 +282,7 @@ fn kind_of(language: Language, form: Form, scope: Scope) -> Text? {
 }
 
 fn read_term(language: Language, rule: Size, form: Form, kind: Str, edit scope: Scope) -> Term {
+  claim if succeeds { spells(form, result) }
   claim if succeeds { fits(language, result, kind) and extends(scope, old scope) }
   claim every wider: Scope {
     if succeeds and extends(wider, scope) { has_kind(language, wider, result, kind) }
@@ -278,6 +312,7 @@ fn read_term(language: Language, rule: Size, form: Form, kind: Str, edit scope: 
   var parts = List<Term>()
   for at, part_kind in construct.part_kinds {
     invariant parts.size == at and extends(scope, old scope)
+    invariant every i, part in parts { spells(rest[i], part) }
     invariant every i, part in parts { fits(language, part, construct.part_kinds[i]) }
     invariant every wider: Scope {
       if extends(wider, scope) {
