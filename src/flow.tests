@@ -95,3 +95,24 @@ test "a rule passes just if some order works" (premises: Sketches, conclusion: S
   expect problems(rule).is_empty()
     == some_order_works(conclusion.inputs, premises, conclusion.outputs)
 }
+
+test "just the variables that nothing gives are said to come from nowhere" (
+  premises: Sketches,
+  conclusion: Sketch,
+) {
+  given = conclusion.inputs + premises.flat_map(premise => copy premise.outputs[..])
+  var expected = List<Text>()
+  for name in Name.all.filter(each => not given.has(each)) {
+    lost = "in R, ?{name.name} comes from nowhere in"
+    for premise in premises.filter(each => each.inputs.has(name)) {
+      expected.push("unbound input: {lost} {written(premise)}")
+    }
+
+    if conclusion.outputs.has(name) {
+      expected.push("unbound output: {lost} {written(conclusion)}")
+    }
+  }
+
+  found = problems("(rule R {premises.map(written).join(" ")} --- {written(conclusion)})")
+  expect found.filter(problem => problem.starts_with("unbound")).sorted() == expected.sorted()
+}

@@ -17,6 +17,10 @@ pub spec fn Judgment.uses(self, variable: Variable) -> Bool {
   any argument in @arguments { occurs(variable, argument.term) }
 }
 
+pub spec fn Judgment.uses_as(self, mode: Mode, variable: Variable) -> Bool {
+  any argument in @arguments { argument.mode == mode and occurs(variable, argument.term) }
+}
+
 pub spec fn Rule.uses(self, variable: Variable) -> Bool {
   @conclusion.uses(variable) or any premise in @premises { premise.uses(variable) }
 }
@@ -32,6 +36,10 @@ pub spec fn are_apart(rules: [Rule]) -> Bool {
 }
 
 pub fn Judgment.terms(self, mode: Mode) -> List<Term> {
+  claim every variable: Variable {
+    (any term in result { occurs(variable, term) }) == @uses_as(mode, variable)
+  }
+
   @arguments.filter(argument => argument.mode == mode).map(argument => argument.term)
 }
 

@@ -16,20 +16,24 @@ pub data Schedule {
   stuck: List<Step>,
 }
 
-spec fn is_known(variable: Variable, given: [Variable], done: [Step]) -> Bool {
+pub spec fn is_known(variable: Variable, given: [Variable], done: [Step]) -> Bool {
   given.has(variable) or any step in done { step.gives.has(variable) }
 }
 
-spec fn can_run(given: [Variable], order: [Step]) -> Bool {
+pub spec fn can_run(given: [Variable], order: [Step]) -> Bool {
   every at, step in order {
     every variable in step.needs { is_known(variable, given, order[..at]) }
   }
 }
 
-spec fn is_working_order(flow: Flow, order: [Step]) -> Bool {
+pub spec fn is_working_order(flow: Flow, order: [Step]) -> Bool {
   is_permutation(order, flow.steps)
     and can_run(flow.given, order)
     and every variable in flow.wanted { is_known(variable, flow.given, order) }
+}
+
+pub spec fn is_needed(flow: Flow, variable: Variable) -> Bool {
+  flow.wanted.has(variable) or any step in flow.steps { step.needs.has(variable) }
 }
 
 pub fn Schedule.passes(self) -> Bool { @sourceless.is_empty() and @stuck.is_empty() }
@@ -39,6 +43,8 @@ pub fn Flow.schedule(self) -> Schedule {
   claim every order: List<Step> {
     if is_working_order(self, order) { result.passes() }
   }
+
+  claim every variable in result.sourceless { is_needed(self, variable) }
 
   sourceless = @sourceless()
   assumed = @given + sourceless
@@ -76,6 +82,7 @@ spec fn has_all_sources(flow: Flow) -> Bool {
 
 fn Flow.sourceless(self) -> List<Variable> {
   claim result.is_empty() == has_all_sources(self)
+  claim every variable in result { is_needed(self, variable) }
 
   gives = @steps.flat_map(step => step.gives)
   needs = @steps.flat_map(step => step.needs)
