@@ -1,4 +1,5 @@
 // Finds the most general term that matches two patterns, by Robinson's algorithm.
+import ./matching { Choice, agree, chosen, instance_of_instance, is_instance, variable_list }
 import ./terms { Term, Variable, occurs }
 
 part unify_lemmas
@@ -7,18 +8,6 @@ pub data Binding { variable: Variable, term: Term }
 
 // Applying `bindings` to either pattern, one after another, gives `instance`.
 pub data Unifier { bindings: List<Binding>, instance: Term }
-
-// A choice of a term for each of some variables.
-type Choice = Map<Variable, Term>
-
-spec fn chosen(term: Term, choice: Choice) -> Term {
-  match term {
-    :variable(variable) => choice.get(variable) else term
-    :construct(name, parts) => :construct(name, parts.map(part => chosen(part, choice)))
-  }
-}
-
-spec fn agree(a: Term, b: Term, choice: Choice) -> Bool { chosen(a, choice) == chosen(b, choice) }
 
 spec fn bound(term: Term, binding: Binding) -> Term {
   match term {
@@ -32,7 +21,7 @@ spec fn all_bound(term: Term, bindings: [Binding]) -> Term {
   bound(all_bound(term, bindings[..bindings.size - 1]), last)
 }
 
-spec fn obeys(choice: Choice, bindings: [Binding]) -> Bool {
+pub spec fn obeys(choice: Choice, bindings: [Binding]) -> Bool {
   every binding in bindings { agree(:variable(binding.variable), binding.term, choice) }
 }
 
@@ -41,6 +30,10 @@ pub fn unify(a: Term, b: Term) -> Unifier? {
   claim if result is some(found) {
     found.instance == all_bound(a, found.bindings)
       and found.instance == all_bound(b, found.bindings)
+  }
+
+  claim if result is some(found) {
+    is_instance(found.instance, a) and is_instance(found.instance, b)
   }
 
   // If any term matches both, an instance is found, and that term matches it too.
@@ -69,7 +62,11 @@ pub fn unify(a: Term, b: Term) -> Unifier? {
     }
 
     match first_difference(left, right) {
-      :same => return Unifier { bindings, instance: left }
+      :same => {
+        proof bindings_give_an_instance(a, bindings)
+        proof bindings_give_an_instance(b, bindings)
+        return Unifier { bindings, instance: left }
+      }
       :clash => return none
       :needs(binding) => {
         // The binding loses no term that matches both patterns.

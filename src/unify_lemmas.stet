@@ -23,15 +23,27 @@ proof fn needed_bindings_change_nothing(term: Term, bindings: [Binding], choice:
   }
 }
 
-spec fn variable_list(term: Term) -> List<Variable> {
-  claim every each: Variable {
-    if occurs(each, term) { result.has(each) }
-  }
+proof fn bindings_give_an_instance(term: Term, bindings: [Binding]) {
+  claim is_instance(all_bound(term, bindings), term)
 
-  match term {
-    :variable(variable) => [variable]
-    :construct(_, parts) => parts.flat_map(part => variable_list(part))
+  if bindings.last() is some(last) {
+    earlier = bindings[..bindings.size - 1]
+    middle = all_bound(term, earlier)
+    bindings_give_an_instance(term, earlier)
+    binding_is_a_choice(middle, last)
+    instance_of_instance(bound(middle, last), middle, term)
+  } else {
+    choosing_nothing_changes_nothing(term)
   }
+}
+
+proof fn binding_is_a_choice(term: Term, binding: Binding) {
+  claim bound(term, binding)
+    == chosen(term, SpecMap<Variable, Term>().with_entry(binding.variable, binding.term))
+}
+
+proof fn choosing_nothing_changes_nothing(term: Term) {
+  claim chosen(term, SpecMap<Variable, Term>()) == term
 }
 
 spec fn weight(term: Term) -> Int {
