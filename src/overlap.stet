@@ -1,8 +1,9 @@
 // Reports the pairs of rules whose conclusions accept the same inputs.
 import ./findings { Finding }
 import ./language { differs }
+import ./naming { with_distinct_names }
 import ./rules { Judgment, Rule }
-import ./terms { Term, Variable, blank }
+import ./terms { Term, blank }
 import ./unify { Unifier, unify }
 
 // Takes the rules of one relation, and reports each pair at its later rule.
@@ -34,27 +35,4 @@ fn is_ruled_out(rule: Rule, unifier: Unifier) -> Bool {
 fn question(conclusion: Judgment) -> Term {
   parts = conclusion.arguments.map(each => if each.mode is :input { each.term } else { blank() })
   :construct(conclusion.relation, parts)
-}
-
-// The term mixes variables from two rules, which may share a name, and may repeat a `_`. This
-// renames them, so that the printed term means what it would if it were written in a rule.
-fn with_distinct_names(term: Term) -> Term {
-  var use_counts = Map<Variable, Int>()
-  for variable in term.variables() { use_counts.increment(variable) }
-
-  var names = Map<Variable, Text>(), taken = Set<Text>()
-  for variable, use_count in use_counts {
-    var name = if variable.name == "_" and use_count > 1 { "?x" } else { copy variable.name }
-    while name != "_" and not taken.add(name) { name.push('\'') }
-    names[variable] = name
-  }
-
-  renamed(term, names)
-}
-
-fn renamed(term: Term, names: Map<Variable, Text>) -> Term {
-  match term {
-    :variable(variable) => :variable(Variable { ..variable, name: names[variable] })
-    :construct(name, parts) => :construct(name, parts.map(part => renamed(part, names)))
-  }
 }

@@ -14,9 +14,17 @@ pub spec fn occurs(variable: Variable, term: Term) -> Bool {
   }
 }
 
+pub spec fn use_count(variable: Variable, term: Term) -> Int {
+  match term {
+    :variable(other) => if other == variable { 1 } else { 0 }
+    :construct(_, parts) => parts.sum(part => use_count(variable, part))
+  }
+}
+
 // Lists the variables from left to right, once for each use.
 pub fn Term.variables(self) -> List<Variable> {
   claim every variable: Variable { result.has(variable) == occurs(variable, self) }
+  claim every variable: Variable { result.count_of(variable) == use_count(variable, self) }
 
   match self {
     :variable(variable) => [variable]
