@@ -1,38 +1,186 @@
 // Reports the pairs of rules whose conclusions accept the same inputs.
 import ./findings { Finding }
 import ./language { differs }
-import ./naming { with_distinct_names }
-import ./rules { Judgment, Rule }
-import ./terms { Term, blank }
-import ./unify { Unifier, unify }
+import ./matching {
+  Choice, agree, choice_of, chosen, instance_of_instance, is_instance, variable_list,
+}
+import ./naming { reads_as_meant, with_distinct_names }
+import ./rules { Judgment, Rule, are_apart, share_no_variable }
+import ./terms { Term, Variable, blank, occurs }
+import ./unify { Unifier, obeys, unify }
+
+part overlap_lemmas
+
+// The choice makes the conclusion's inputs equal to those of `terms`, which has one per position.
+spec fn takes_inputs(conclusion: Judgment, choice: Choice, terms: [Term]) -> Bool {
+  terms.size == conclusion.arguments.size and every at, argument in conclusion.arguments {
+    argument.mode is :output or chosen(argument.term, choice) == terms[at]
+  }
+}
+
+spec fn keeps_inequalities(rule: Rule, choice: Choice) -> Bool {
+  every premise in rule.premises {
+    if premise.relation == differs and premise.arguments.size == 2 {
+      not agree(premise.arguments[0].term, premise.arguments[1].term, choice)
+    }
+  }
+}
+
+// Any premise but an inequality is supposed to hold.
+spec fn could_apply(rule: Rule, choice: Choice, terms: [Term]) -> Bool {
+  takes_inputs(rule.conclusion, choice, terms) and keeps_inequalities(rule, choice)
+}
+
+// Each rule has a choice of its own, so this doesn't depend on what their variables are called.
+pub spec fn could_both_apply(a: Rule, b: Rule) -> Bool {
+  any terms: List<Term>, of_a: Choice, of_b: Choice {
+    could_apply(a, of_a, terms) and could_apply(b, of_b, terms)
+  }
+}
+
+// The term has the conclusion's relation, an instance of its inputs, and `_` for each output.
+spec fn matches_conclusion(term: Term, conclusion: Judgment) -> Bool {
+  term is :construct(relation, terms)
+    and relation == conclusion.relation
+    and any choice: Choice { takes_inputs(conclusion, choice, terms) }
+    and every at, argument in conclusion.arguments {
+      argument.mode is :input or terms.get(at) is some(:construct("_", []))
+    }
+}
+
+spec fn are_alike(a: Judgment, b: Judgment) -> Bool {
+  a.relation == b.relation
+    and a.arguments.size == b.arguments.size
+    and every at, argument in a.arguments { argument.mode == b.arguments[at].mode }
+}
+
+pub spec fn are_of_one_relation(rules: [Rule]) -> Bool {
+  every a in rules {
+    every b in rules { are_alike(a.conclusion, b.conclusion) }
+  }
+}
+
+pub spec fn none_overlap(rules: [Rule]) -> Bool {
+  every later in 0..rules.size {
+    every earlier in 0..later { not could_both_apply(rules[earlier], rules[later]) }
+  }
+}
 
 // Takes the rules of one relation, and reports each pair at its later rule.
 pub fn check(rules: [Rule]) -> List<Finding> {
-  questions = rules.map(rule => question(rule.conclusion))
-  var findings = List<Finding>()
-  for later, rule in rules {
-    for earlier, other in rules[..later] {
-      unifier = unify(questions[earlier], questions[later]) else continue
-      if is_ruled_out(rule, unifier) or is_ruled_out(other, unifier) { continue }
+  proved require are_of_one_relation(rules) and are_apart(rules)
+  claim if result.is_empty() { none_overlap(rules) }
 
-      message = "{other.name} and {rule.name} both match {with_distinct_names(unifier.instance)}"
-      findings.push(Finding { offset: rule.offset, category: :overlap, message })
+  overlaps_among(rules).map(found => {
+    rule = rules[found.later]
+    message = "{rules[found.earlier].name} and {rule.name} both match {found.term}"
+    Finding { offset: rule.offset, category: :overlap, message }
+  })
+}
+
+// Two rules, by their places, and the term that's printed for them.
+data Overlap { earlier: Size, later: Size, term: Term }
+
+spec fn is_true_of(found: Overlap, rules: [Rule]) -> Bool {
+  found.earlier < found.later < rules.size
+    and matches_conclusion(found.term, rules[found.earlier].conclusion)
+    and matches_conclusion(found.term, rules[found.later].conclusion)
+    and reads_as_meant(found.term)
+}
+
+spec fn has_pair(overlaps: [Overlap], earlier: Int, later: Int) -> Bool {
+  any found in overlaps { found.earlier == earlier and found.later == later }
+}
+
+fn overlaps_among(rules: [Rule]) -> List<Overlap> {
+  proved require are_of_one_relation(rules) and are_apart(rules)
+  claim every found in result { is_true_of(found, rules) }
+  claim every later in 0..rules.size {
+    every earlier in 0..later {
+      if could_both_apply(rules[earlier], rules[later]) { has_pair(result, earlier, later) }
     }
   }
 
-  findings
+  questions = rules.map(rule => question(rule.conclusion))
+  var overlaps = List<Overlap>()
+  for later, rule in rules {
+    invariant every found in overlaps { is_true_of(found, rules) }
+    invariant every j in 0..later {
+      every i in 0..j {
+        if could_both_apply(rules[i], rules[j]) { has_pair(overlaps, i, j) }
+      }
+    }
+
+    for earlier, other in rules[..later] {
+      invariant every found in overlaps { is_true_of(found, rules) }
+      invariant every j in 0..later {
+        every i in 0..j {
+          if could_both_apply(rules[i], rules[j]) { has_pair(overlaps, i, j) }
+        }
+      }
+
+      invariant every i in 0..earlier {
+        if could_both_apply(rules[i], rule) { has_pair(overlaps, i, later) }
+      }
+
+      term = shared_term(other, questions[earlier], rule, questions[later]) else continue
+      overlaps.push(Overlap { earlier, later, term })
+    }
+  }
+
+  overlaps
+}
+
+fn shared_term(a: Rule, question_a: Term, b: Rule, question_b: Term) -> Term? {
+  proved require is_question(question_a, a.conclusion) and is_question(question_b, b.conclusion)
+  proved require are_alike(a.conclusion, b.conclusion) and share_no_variable(a, b)
+  claim if could_both_apply(a, b) { result is not none }
+  claim if result is some(term) {
+    matches_conclusion(term, a.conclusion)
+      and matches_conclusion(term, b.conclusion)
+      and reads_as_meant(term)
+  }
+
+  proof one_choice_serves_both(a, question_a, b, question_b)
+  unifier = try unify(question_a, question_b)
+  if is_ruled_out(a, unifier) or is_ruled_out(b, unifier) { return none }
+
+  term = with_distinct_names(unifier.instance)
+  proof instance_matches_conclusion(term, unifier.instance, question_a, a.conclusion)
+  proof instance_matches_conclusion(term, unifier.instance, question_b, b.conclusion)
+  term
 }
 
 // Whether the rule needs two terms to differ that are equal wherever the conclusions overlap.
 fn is_ruled_out(rule: Rule, unifier: Unifier) -> Bool {
+  claim every choice: Choice {
+    if result and obeys(choice, unifier.bindings) { not keeps_inequalities(rule, choice) }
+  }
+
   rule.premises.any(premise => {
     premise.relation == differs
-      and unifier.equates(premise.arguments[0].term, premise.arguments[1].term)
+      and premise.arguments is [left, right]
+      and unifier.equates(left.term, right.term)
   })
+}
+
+spec fn is_question(term: Term, conclusion: Judgment) -> Bool {
+  term is :construct(relation, parts)
+    and relation == conclusion.relation
+    and parts.size == conclusion.arguments.size
+    and every at, argument in conclusion.arguments {
+      if argument.mode is :input {
+        parts[at] == argument.term
+      } else {
+        parts[at] is :construct("_", [])
+      }
+    }
 }
 
 // Outputs are left blank, since two rules that give different ones are the worst overlap of all.
 fn question(conclusion: Judgment) -> Term {
+  claim is_question(result, conclusion)
+
   parts = conclusion.arguments.map(each => if each.mode is :input { each.term } else { blank() })
   :construct(conclusion.relation, parts)
 }

@@ -1,0 +1,98 @@
+// The steps between what unify proves of two terms, and what overlap.stet claims of two rules.
+part of overlap
+
+proof fn instance_matches_conclusion(term: Term, middle: Term, asked: Term, conclusion: Judgment) {
+  require is_instance(term, middle), is_instance(middle, asked), is_question(asked, conclusion)
+  claim matches_conclusion(term, conclusion)
+
+  instance_of_instance(term, middle, asked)
+  prove every choice: Choice {
+    if chosen(asked, choice) == term { matches_conclusion(term, conclusion) }
+  } by {
+    prove term is :construct(_, terms) and takes_inputs(conclusion, choice, terms)
+  }
+}
+
+spec fn serves_both(choice: Choice, a: Rule, question_a: Term, b: Rule, question_b: Term) -> Bool {
+  agree(question_a, question_b, choice)
+    and keeps_inequalities(a, choice)
+    and keeps_inequalities(b, choice)
+}
+
+// This is where it matters that the rules share no variable, since unify makes a single choice.
+proof fn one_choice_serves_both(a: Rule, question_a: Term, b: Rule, question_b: Term) {
+  require is_question(question_a, a.conclusion), is_question(question_b, b.conclusion)
+  require are_alike(a.conclusion, b.conclusion), share_no_variable(a, b)
+  claim if could_both_apply(a, b) {
+    any choice: Choice { serves_both(choice, a, question_a, b, question_b) }
+  }
+
+  prove every terms: List<Term>, of_a: Choice, of_b: Choice {
+    if could_apply(a, of_a, terms) and could_apply(b, of_b, terms) {
+      any choice: Choice { serves_both(choice, a, question_a, b, question_b) }
+    }
+  } by {
+    both = of_a.filter((each, _) => a.uses(each)).union(of_b.filter((each, _) => b.uses(each)))
+    only_its_variables_affect_rule(a, of_a, both, terms)
+    only_its_variables_affect_rule(b, of_b, both, terms)
+    same_inputs_agree(a.conclusion, question_a, b.conclusion, question_b, both, terms)
+    prove serves_both(both, a, question_a, b, question_b)
+  }
+}
+
+proof fn same_inputs_agree(
+  a: Judgment,
+  question_a: Term,
+  b: Judgment,
+  question_b: Term,
+  choice: Choice,
+  terms: [Term],
+) {
+  require is_question(question_a, a), is_question(question_b, b), are_alike(a, b)
+  require takes_inputs(a, choice, terms), takes_inputs(b, choice, terms)
+  claim agree(question_a, question_b, choice)
+}
+
+proof fn only_its_variables_affect_rule(rule: Rule, one: Choice, other: Choice, terms: [Term]) {
+  require every each: Variable {
+    if rule.uses(each) { one.get(each) == other.get(each) }
+  }
+
+  require could_apply(rule, one, terms)
+  claim could_apply(rule, other, terms)
+
+  only_its_variables_affect_judgment(rule.conclusion, one, other)
+  prove every premise in rule.premises {
+    every argument in premise.arguments {
+      chosen(argument.term, one) == chosen(argument.term, other)
+    }
+  } by {
+    only_its_variables_affect_judgment(premise, one, other)
+  }
+}
+
+proof fn only_its_variables_affect_judgment(judgment: Judgment, one: Choice, other: Choice) {
+  require every each: Variable {
+    if judgment.uses(each) { one.get(each) == other.get(each) }
+  }
+
+  claim every argument in judgment.arguments {
+    chosen(argument.term, one) == chosen(argument.term, other)
+  } by {
+    only_its_variables_affect_term(argument.term, one, other)
+  }
+}
+
+proof fn only_its_variables_affect_term(term: Term, one: Choice, other: Choice) {
+  require every each: Variable {
+    if occurs(each, term) { one.get(each) == other.get(each) }
+  }
+
+  claim chosen(term, one) == chosen(term, other)
+
+  if term is :construct(_, parts) {
+    prove every part in parts { chosen(part, one) == chosen(part, other) } by {
+      only_its_variables_affect_term(part, one, other)
+    }
+  }
+}
