@@ -30,7 +30,7 @@ pub spec fn variable_list(term: Term) -> List<Variable> {
 
 pub spec fn choice_of(variables: [Variable], value: fn(Variable) -> Term) -> Choice {
   claim every each: Variable {
-    if variables.has(each) { result.get(each) == value(each) }
+    result.get(each) == if variables.has(each) { some(value(each)) } else { none }
   }
 
   last = variables.last() else return SpecMap<Variable, Term>()

@@ -7,7 +7,7 @@ import ./matching {
 import ./naming { reads_as_meant, with_distinct_names }
 import ./rules { Judgment, Rule, are_apart, share_no_variable }
 import ./terms { Term, Variable, blank, occurs }
-import ./unify { Unifier, obeys, unify }
+import ./unify { Unifier, as_choice, obeys, unify }
 
 part overlap_lemmas
 
@@ -69,7 +69,7 @@ pub spec fn none_overlap(rules: [Rule]) -> Bool {
 // Takes the rules of one relation, and reports each pair at its later rule.
 pub fn check(rules: [Rule]) -> List<Finding> {
   proved require are_of_one_relation(rules) and are_apart(rules)
-  claim if result.is_empty() { none_overlap(rules) }
+  claim result.is_empty() == none_overlap(rules)
 
   overlaps_among(rules).map(found => {
     rule = rules[found.later]
@@ -83,6 +83,7 @@ data Overlap { earlier: Size, later: Size, term: Term }
 
 spec fn is_true_of(found: Overlap, rules: [Rule]) -> Bool {
   found.earlier < found.later < rules.size
+    and could_both_apply(rules[found.earlier], rules[found.later])
     and matches_conclusion(found.term, rules[found.earlier].conclusion)
     and matches_conclusion(found.term, rules[found.later].conclusion)
     and reads_as_meant(found.term)
@@ -134,7 +135,7 @@ fn overlaps_among(rules: [Rule]) -> List<Overlap> {
 fn shared_term(a: Rule, question_a: Term, b: Rule, question_b: Term) -> Term? {
   proved require is_question(question_a, a.conclusion) and is_question(question_b, b.conclusion)
   proved require are_alike(a.conclusion, b.conclusion) and share_no_variable(a, b)
-  claim if could_both_apply(a, b) { result is not none }
+  claim (result is not none) == could_both_apply(a, b)
   claim if result is some(term) {
     matches_conclusion(term, a.conclusion)
       and matches_conclusion(term, b.conclusion)
@@ -145,6 +146,7 @@ fn shared_term(a: Rule, question_a: Term, b: Rule, question_b: Term) -> Term? {
   unifier = try unify(question_a, question_b)
   if is_ruled_out(a, unifier) or is_ruled_out(b, unifier) { return none }
 
+  proof both_apply_to_the_answer(a, question_a, b, question_b, as_choice(unifier.bindings))
   term = with_distinct_names(unifier.instance)
   proof instance_matches_conclusion(term, unifier.instance, question_a, a.conclusion)
   proof instance_matches_conclusion(term, unifier.instance, question_b, b.conclusion)
@@ -153,6 +155,7 @@ fn shared_term(a: Rule, question_a: Term, b: Rule, question_b: Term) -> Term? {
 
 // Whether the rule needs two terms to differ that are equal wherever the conclusions overlap.
 fn is_ruled_out(rule: Rule, unifier: Unifier) -> Bool {
+  claim result or keeps_inequalities(rule, as_choice(unifier.bindings))
   claim every choice: Choice {
     if result and obeys(choice, unifier.bindings) { not keeps_inequalities(rule, choice) }
   }

@@ -40,6 +40,22 @@ proof fn one_choice_serves_both(a: Rule, question_a: Term, b: Rule, question_b: 
   }
 }
 
+proof fn both_apply_to_the_answer(
+  a: Rule,
+  question_a: Term,
+  b: Rule,
+  question_b: Term,
+  choice: Choice,
+) {
+  require is_question(question_a, a.conclusion), is_question(question_b, b.conclusion)
+  require serves_both(choice, a, question_a, b, question_b)
+  claim could_both_apply(a, b)
+
+  prove chosen(question_a, choice) is :construct(_, terms)
+    and could_apply(a, choice, terms)
+    and could_apply(b, choice, terms)
+}
+
 proof fn same_inputs_agree(
   a: Judgment,
   question_a: Term,

@@ -1,5 +1,5 @@
 // Finds the most general term that matches two patterns, by Robinson's algorithm.
-import ./matching { Choice, agree, chosen, instance_of_instance, is_instance, variable_list }
+import ./matching { Choice, agree, choice_of, chosen, is_instance, variable_list }
 import ./terms { Term, Variable, occurs }
 
 part unify_lemmas
@@ -36,6 +36,8 @@ pub fn unify(a: Term, b: Term) -> Unifier? {
     is_instance(found.instance, a) and is_instance(found.instance, b)
   }
 
+  claim if result is some(found) { agree(a, b, as_choice(found.bindings)) }
+
   // If any term matches both, an instance is found, and that term matches it too.
   claim every choice: Choice {
     if agree(a, b, choice) { result is some(found) and agree(found.instance, a, choice) }
@@ -63,8 +65,8 @@ pub fn unify(a: Term, b: Term) -> Unifier? {
 
     match first_difference(left, right) {
       :same => {
-        proof bindings_give_an_instance(a, bindings)
-        proof bindings_give_an_instance(b, bindings)
+        proof bindings_are_a_choice(a, bindings)
+        proof bindings_are_a_choice(b, bindings)
         return Unifier { bindings, instance: left }
       }
       :clash => return none
@@ -102,6 +104,11 @@ pub fn unify(a: Term, b: Term) -> Unifier? {
 // Whether two more terms have to be equal whenever the unified patterns are.
 pub fn Unifier.equates(self, a: Term, b: Term) -> Bool {
   claim result == (all_bound(a, @bindings) == all_bound(b, @bindings))
+  claim result == agree(a, b, as_choice(@bindings)) by {
+    bindings_are_a_choice(a, @bindings)
+    bindings_are_a_choice(b, @bindings)
+  }
+
   claim every choice: Choice {
     if result and obeys(choice, @bindings) { agree(a, b, choice) }
   } by {

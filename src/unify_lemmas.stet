@@ -23,27 +23,38 @@ proof fn needed_bindings_change_nothing(term: Term, bindings: [Binding], choice:
   }
 }
 
-proof fn bindings_give_an_instance(term: Term, bindings: [Binding]) {
-  claim is_instance(all_bound(term, bindings), term)
+// The choice that does at once what the bindings do one after another.
+pub spec fn as_choice(bindings: [Binding]) -> Choice {
+  choice_of(bindings.map(each => each.variable), each => all_bound(:variable(each), bindings))
+}
 
-  if bindings.last() is some(last) {
-    earlier = bindings[..bindings.size - 1]
-    middle = all_bound(term, earlier)
-    bindings_give_an_instance(term, earlier)
-    binding_is_a_choice(middle, last)
-    instance_of_instance(bound(middle, last), middle, term)
-  } else {
-    choosing_nothing_changes_nothing(term)
+pub proof fn bindings_are_a_choice(term: Term, bindings: [Binding]) {
+  claim chosen(term, as_choice(bindings)) == all_bound(term, bindings)
+
+  match term {
+    :variable(variable) => bindings_leave_others(variable, bindings)
+    :construct(_, parts) => {
+      bindings_go_into_parts(term, bindings)
+      prove every part in parts {
+        chosen(part, as_choice(bindings)) == all_bound(part, bindings)
+      } by {
+        bindings_are_a_choice(part, bindings)
+      }
+    }
   }
 }
 
-proof fn binding_is_a_choice(term: Term, binding: Binding) {
-  claim bound(term, binding)
-    == chosen(term, SpecMap<Variable, Term>().with_entry(binding.variable, binding.term))
+proof fn bindings_leave_others(variable: Variable, bindings: [Binding]) {
+  claim bindings.map(each => each.variable).has(variable)
+    or all_bound(:variable(variable), bindings) == :variable(variable)
 }
 
-proof fn choosing_nothing_changes_nothing(term: Term) {
-  claim chosen(term, SpecMap<Variable, Term>()) == term
+proof fn bindings_go_into_parts(term: Term, bindings: [Binding]) {
+  claim if term is :construct(name, parts) {
+    all_bound(term, bindings) == :construct(name, parts.map(part => all_bound(part, bindings)))
+  }
+
+  if bindings.size > 0 { bindings_go_into_parts(term, bindings[..bindings.size - 1]) }
 }
 
 spec fn weight(term: Term) -> Int {
