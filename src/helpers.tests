@@ -39,7 +39,7 @@ pub fn matches(pattern: Form, term: Form) -> Bool {
   matches_with(pattern, term, edit values)
 }
 
-fn matches_with(pattern: Form, term: Form, edit values: Map<Text, Text>) -> Bool {
+pub fn matches_with(pattern: Form, term: Form, edit values: Map<Text, Text>) -> Bool {
   match pattern.shape {
     :word("_") => true
     :word(word) if word.starts_with("?") => values.get_or_insert(word, "{term}") == "{term}"

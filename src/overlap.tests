@@ -1,4 +1,5 @@
-import ./helpers { Tree, form_of, matches, problems, tree_kind, trees_up_to, written }
+import random
+import ./helpers { Tree, form_of, matches, matches_with, problems, tree_kind, trees_up_to, written }
 
 fn overlaps(rules: Str) -> List<Text> {
   problems("{tree_kind} (relation f (in T) (out T) unique partial) {rules}")
@@ -69,4 +70,93 @@ test "the reported term matches both patterns, and stands for every small term t
 test "renaming one rule's variables makes no overlap come or go" (a: Tree, b: Tree) {
   renamed = written(b).replace("?", "?other-")
   expect (overlap(written(a), written(b)) is none) == (overlap(written(a), renamed) is none)
+}
+
+// A rule for (g IN OUT IN).
+type Sketch { first: Tree, second: Tree, apart: List<(Tree, Tree)> }
+
+fn draw_sketch(edit rng: random.Rng) -> Sketch {
+  // Variables are drawn more often than their share, so that many pairs of rules unify.
+  patterns = trees_up_to(1, [:x, :y, :leaf]) + [:x, :y, :x, :y, :x, :y]
+  sides: List<Tree> = [:x, :y, :x, :y, :leaf, :wrap(:x), :wrap(:y)]
+  apart =
+    List.filled_by(rng.below(3), _ => (sides[rng.below(sides.size)], sides[rng.below(sides.size)]))
+  Sketch {
+    first: patterns[rng.below(patterns.size)],
+    second: patterns[rng.below(patterns.size)],
+    apart,
+  }
+}
+
+fn written_rule(at: Int, sketch: Sketch) -> Text {
+  premises = sketch.apart.map(((a, b)) => "(!= {written(a)} {written(b)})").join(" ")
+  output = if at % 2 == 0 { "leaf" } else { "(wrap ?x)" }
+  "(rule R{at} {premises} --- (g {written(sketch.first)} {output} {written(sketch.second)}))"
+}
+
+fn filled(tree: Tree, x: Str, y: Str) -> Text { written(tree).replace("?x", x).replace("?y", y) }
+
+fn holds_apart(sketch: Sketch, x: Str, y: Str) -> Bool {
+  sketch.apart.all(((a, b)) => filled(a, x, y) != filled(b, x, y))
+}
+
+fn small_questions(sketch: Sketch) -> Set<Text> {
+  values = trees_up_to(2, [:leaf]).map(written)
+  var questions = Set<Text>()
+  for x in values {
+    for y in values.filter(each => holds_apart(sketch, x, each)) {
+      questions.add("(g {filled(sketch.first, x, y)} _ {filled(sketch.second, x, y)})")
+    }
+  }
+
+  questions
+}
+
+// The reported term's variables are taken as constants, which differ from all else.
+fn applies_to(sketch: Sketch, reported: Str) -> Bool {
+  var values = Map<Text, Text>()
+  conclusion = form_of("(g {written(sketch.first)} _ {written(sketch.second)})")
+  matches_with(conclusion, form_of(reported.replace("?", "some-")), edit values)
+    and holds_apart(sketch, values.get("?x") else "free-x", values.get("?y") else "free-y")
+}
+
+test "among several rules with inequalities, just the pairs that share inputs are reported" (
+  seed: u32,
+) {
+  var rng = random.new(seed)
+  sketches = List.filled_by(5, _ => draw_sketch(edit rng))
+  var source = "(relation g (in T) (out T) (in T) unique partial)"
+  for at, sketch in sketches { source.add(written_rule(at, sketch)) }
+
+  lines = overlaps(source).filter(line => line.starts_with("overlap"))
+  questions = sketches.map(small_questions)
+  var reported_count = 0
+  for later in 0..sketches.size {
+    for earlier in 0..later {
+      shared = questions[earlier].intersection(questions[later])
+      start = "overlap: R{earlier} and R{later} both match "
+      if lines.first_where(line => line.starts_with(start)) is some(line) {
+        reported = line.trim_prefix(start)
+        expect applies_to(sketches[earlier], reported) and applies_to(sketches[later], reported)
+        expect shared.all(each => matches(form_of(reported), form_of(each)))
+        reported_count += 1
+      } else {
+        expect shared.is_empty()
+      }
+    }
+  }
+
+  expect lines.size == reported_count
+}
+
+test "an inequality in a third rule, or between other variables, excuses nothing" {
+  expect overlaps("""
+    (rule A (f (pair ?a ?a) leaf))
+    (rule B (!= ?a ?b) --- (f (pair ?a ?b) leaf))
+    (rule C (f ?a ?c) (!= ?a ?c) --- (f (pair ?a ?b) leaf))
+    """)
+    == [
+      "overlap: A and C both match (f (pair ?b ?b) _)",
+      "overlap: B and C both match (f (pair ?a ?b) _)",
+    ]
 }
