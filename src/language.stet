@@ -23,11 +23,21 @@ pub data Relation {
   is_partial: Bool = false,  // It's meant to leave some constructs without a rule.
 }
 
-pub data Language {
-  kinds: Map<Text, Kind> = Map(),
-  constructs: Map<Text, Construct> = Map(),
-  relations: Map<Text, Relation> = Map(),
+pub type Language {
+  pub readonly kinds: Map<Text, Kind> = Map(),
+  pub readonly constructs: Map<Text, Construct> = Map(),
+  pub readonly relations: Map<Text, Relation> = Map(),
 }
+  // A kind lists just its own constructs, and all of them.
+  claim every kind_name, kind in @kinds {
+    every name in kind.constructs { @constructs.get(name)?.kind == kind_name }
+  }
+  claim every name, construct in @constructs {
+    @kinds.get(construct.kind) is some(kind) and kind.constructs.has(name)
+  }
+
+  // Reports give these two words meanings of their own.
+  claim not @constructs.has("_") and not @constructs.has(ellipsis)
 
 pub type Keyword = kind | relation | rule
 
@@ -78,11 +88,12 @@ pub fn read_declarations(forms: [Form], edit findings: List<Finding>) -> List<De
 
 // Declarations may come in any order. Whatever is reported in `findings` is left out of the result.
 pub fn Language.read(declarations: [Declaration], edit findings: List<Finding>) -> Language {
-  var language = Language {}
+  var kinds = Map<Text, Kind>()
   for declaration in declarations {
-    if declaration.keyword is :kind { language.kinds[declaration.name] = Kind {} }
+    if declaration.keyword is :kind { kinds[declaration.name] = Kind {} }
   }
 
+  var language = Language { kinds }
   for declaration in declarations {
     match declaration.keyword {
       :kind => language.fill_kind(declaration, edit findings)
