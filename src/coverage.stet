@@ -4,15 +4,88 @@ import ./findings { Finding }
 import ./language { Language, Relation, ellipsis }
 import ./rules { Rule }
 import ./terms { Term, blank }
+import ./well_formed { fits, fits_relation }
+
+part coverage_lemmas
+
+// A term with no variables. An open kind has every constant that no kind lists.
+pub spec fn is_term_of(language: Language, term: Term, kind: Str) -> Bool {
+  :construct(name, parts) = term else return false
+  construct = language.constructs.get(name)
+    else return parts.is_empty() and language.kinds.get(kind)?.is_open == true
+
+  construct.kind == kind
+    and parts.size == construct.part_kinds.size
+    and every at, part in parts { is_term_of(language, part, construct.part_kinds[at]) }
+}
+
+// A variable admits any term, even if it's repeated.
+spec fn admits(pattern: Term, term: Term) -> Bool {
+  :construct(name, patterns) = pattern else return true
+  :construct(term_name, parts) = term else return false
+  name == term_name
+    and patterns.size == parts.size
+    and every at, each in patterns { admits(each, parts[at]) }
+}
+
+spec fn passes_input_on(rule: Rule, at: Int) -> Bool {
+  any premise in rule.premises {
+    premise.relation == rule.conclusion.relation
+      and premise.arguments.get(at)?.term == rule.conclusion.arguments.get(at)?.term
+  }
+}
+
+spec fn is_covered(term: Term, rules: [Rule], at: Int) -> Bool {
+  any rule in rules {
+    rule.conclusion.arguments.get(at) is some(argument)
+      and admits(argument.term, term)
+      and not passes_input_on(rule, at)
+  }
+}
+
+pub spec fn covers_every_input(language: Language, relation: Relation, rules: [Rule]) -> Bool {
+  every at, position in relation.positions {
+    every term: Term {
+      if position.mode is :input and is_term_of(language, term, position.kind) {
+        is_covered(term, rules, at)
+      }
+    }
+  }
+}
+
+// Whether the example is for the construct that the term starts with.
+spec fn is_about(language: Language, example: Term, term: Term) -> Bool {
+  example is :construct(name, _)
+    and term is :construct(term_name, _)
+    and name == if language.constructs.has(term_name) { term_name } else { ellipsis }
+}
+
+spec fn conclude(language: Language, relation: Relation, rules: [Rule]) -> Bool {
+  language.relations.get(relation.name) == relation and every rule in rules {
+    rule.conclusion.relation == relation.name and fits_relation(language, rule.conclusion)
+  }
+}
 
 // Takes the relation's own rules, and looks at each input position on its own.
 pub fn check(language: Language, relation: Relation, rules: [Rule]) -> List<Finding> {
+  proved require conclude(language, relation, rules)
+  claim if result.is_empty() { covers_every_input(language, relation, rules) }
+
   var findings = List<Finding>()
   for at, position in relation.positions {
+    invariant every done, earlier in relation.positions[..at] {
+      every term: Term {
+        if findings.is_empty()
+            and earlier.mode is :input
+            and is_term_of(language, term, earlier.kind) {
+          is_covered(term, rules, done)
+        }
+      }
+    }
+
     if position.mode is :output { continue }
 
-    rows = rules.filter_map(rule => covered_by(rule, at))
-    for gap in gaps(language, position.kind, rows) {
+    for gap in gaps_at(language, position.kind, rules, at) {
       var arguments = List.filled(relation.positions.size, blank())
       arguments[at] = gap.example
       message = "no rule covers {gap.subject}: {Term.construct(relation.name, arguments)}"
@@ -28,9 +101,29 @@ type Row = List<Term>
 
 data Gap { subject: Text, example: Term }
 
+fn gaps_at(language: Language, kind: Str, rules: [Rule], at: Size) -> List<Gap> {
+  proved require every rule in rules {
+    rule.conclusion.arguments.get(at) is some(argument) and fits(language, argument.term, kind)
+  }
+
+  // If no rule covers a term, its construct is reported.
+  claim every term: Term {
+    if is_term_of(language, term, kind) and not is_covered(term, rules, at) {
+      any gap in result { is_about(language, gap.example, term) }
+    }
+  }
+
+  rows = rules.filter_map(rule => covered_by(rule, at))
+  prove every term: Term { is_covered(term, rules, at) == is_matched([term], rows) }
+  gaps(language, kind, rows)
+}
+
 // A rule like subsumption asks its own relation about the very term that it was given. It covers
 // nothing, since it only applies where another rule does, and counting it would hide every gap.
 fn covered_by(rule: Rule, at: Size) -> Row? {
+  claim (result is none) == passes_input_on(rule, at)
+  claim if result is some(row) { row == [rule.conclusion.arguments[at].term] }
+
   pattern = rule.conclusion.arguments[at].term
   passes_it_on = rule.premises.any(premise => {
     premise.relation == rule.conclusion.relation and premise.arguments[at].term == pattern
@@ -41,10 +134,30 @@ fn covered_by(rule: Rule, at: Size) -> Row? {
 
 // Gives one example for each construct that isn't fully covered.
 fn gaps(language: Language, kind_name: Str, rows: [Row]) -> List<Gap> {
+  proved require rows_fit(language, rows, [kind_name])
+  claim every term: Term {
+    if is_term_of(language, term, kind_name) and not is_matched([term], rows) {
+      any gap in result { is_about(language, gap.example, term) }
+    }
+  }
+
   kind = language.kinds[kind_name]
   var found = List<Gap>()
-  for name in kind.constructs {
-    terms = unmatched_starting_with(language, name, [], rows) else continue
+  for at, name in kind.constructs {
+    invariant every term: Term {
+      if is_term_of(language, term, kind_name)
+          and not is_matched([term], rows)
+          and term is :construct(head, _)
+          and kind.constructs[..at].has(head) {
+        any gap in found { is_about(language, gap.example, term) }
+      }
+    }
+
+    prove every term: Term {
+      if is_term_of(language, term, kind_name) { are_terms_of(language, [term], [kind_name]) }
+    }
+
+    terms = unmatched_starting_with(language, name, [kind_name], rows) else continue
     is_partly_covered = rows.any(row => accepts(row[0], name))
     subject = if is_partly_covered { "this case of {name}" } else { copy name }
     found.push(Gap { subject, example: terms[0] })
@@ -59,37 +172,103 @@ fn gaps(language: Language, kind_name: Str, rows: [Row]) -> List<Gap> {
 
 // Finds a term of each kind, such that the sequence matches no row, whatever fills its blanks.
 fn unmatched(language: Language, kinds: [Text], rows: [Row]) -> List<Term>? {
+  proved require rows_fit(language, rows, kinds)
+  claim if result is some(examples) { examples.size == kinds.size }
+  claim every terms: List<Term> {
+    if result is none and are_terms_of(language, terms, kinds) { is_matched(terms, rows) }
+  }
+
   if rows.is_empty() { return List.filled(kinds.size, blank()) }
   if rows.any(row => row.all(pattern => pattern is :variable(_))) { return none }
 
   if unmentioned(language, kinds[0], rows) is some(first) {
-    rests = rows.filter(row => row[0] is :variable(_)).map(row => copy row[1..])
+    rests = rests_after_variable(rows)
+    prove every terms: List<Term> {
+      if are_terms_of(language, terms, kinds) {
+        are_terms_of(language, terms[1..], kinds[1..])
+          and (not is_matched(terms[1..], rests) or is_matched(terms, rows))
+      }
+    }
+
     return [first] + try unmatched(language, kinds[1..], rests)
   }
 
-  for name in language.kinds[kinds[0]].constructs {
-    if unmatched_starting_with(language, name, kinds[1..], rows) is some(terms) { return terms }
+  names = language.kinds[kinds[0]].constructs
+  for at, name in names {
+    invariant every terms: List<Term> {
+      if are_terms_of(language, terms, kinds)
+          and terms[0] is :construct(head, _)
+          and names[..at].has(head) {
+        is_matched(terms, rows)
+      }
+    }
+
+    if unmatched_starting_with(language, name, kinds, rows) is some(terms) { return terms }
   }
 
   none
 }
 
-// The same, where the first term is the construct `name` and the others have `later_kinds`.
+// The same, where the first term is the construct `name`.
 fn unmatched_starting_with(
   language: Language,
   name: Str,
-  later_kinds: [Text],
+  kinds: [Text],
   rows: [Row],
 ) -> List<Term>? {
+  proved require rows_fit(language, rows, kinds)
+  proved require kinds.size > 0 and language.constructs.get(name)?.kind == kinds[0]
+  claim if result is some(examples) { examples.size == kinds.size and starts_with(examples, name) }
+  claim every terms: List<Term> {
+    if result is none and are_terms_of(language, terms, kinds) and starts_with(terms, name) {
+      is_matched(terms, rows)
+    }
+  }
+
   part_kinds = language.constructs[name].part_kinds
   count = part_kinds.size
-  opened = rows.filter(row => accepts(row[0], name)).map(row => parts_of(row[0], count) + row[1..])
-  terms = try unmatched(language, part_kinds + later_kinds, opened)
+  opened = opened_rows(rows, name, count)
+  prove every row in rows {
+    every other in opened {
+      if opens_to(row, name, count, other) { row_fits(language, other, part_kinds + kinds[1..]) }
+    }
+  }
+
+  prove every terms: List<Term> {
+    if are_terms_of(language, terms, kinds) and starts_with(terms, name) {
+      are_terms_of(language, spread(terms), part_kinds + kinds[1..])
+        and (not is_matched(spread(terms), opened) or is_matched(terms, rows))
+    }
+  } by {
+    opening_keeps_matches(rows, name, count, opened, terms)
+  }
+
+  terms = try unmatched(language, part_kinds + kinds[1..], opened)
   [Term.construct(name, terms[..count])] + terms[count..]
+}
+
+// The rows that start with a variable, without it.
+fn rests_after_variable(rows: [Row]) -> List<Row> {
+  claim every rest in result {
+    any row in rows { drops_to(row, rest) }
+  }
+
+  rows.filter(row => row[0] is :variable(_)).map(row => copy row[1..])
+}
+
+// The rows that accept the construct, with patterns for its `count` parts in its place.
+fn opened_rows(rows: [Row], name: Str, count: Size) -> List<Row> {
+  claim every opened in result {
+    any row in rows { opens_to(row, name, count, opened) }
+  }
+
+  rows.filter(row => accepts(row[0], name)).map(row => parts_of(row[0], count) + row[1..])
 }
 
 // Finds a term of the kind that, among the rows' first patterns, only a variable can match.
 fn unmentioned(language: Language, kind_name: Str, rows: [Row]) -> Term? {
+  claim if result is none { language.kinds.get(kind_name)?.is_open == false }
+
   var mentioned = Set<Text>()
   for row in rows {
     if row[0] is :construct(name, _) { mentioned.add(name) }

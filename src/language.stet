@@ -36,6 +36,8 @@ pub type Language {
     @kinds.get(construct.kind) is some(kind) and kind.constructs.has(name)
   }
 
+  claim every name, relation in @relations { relation.name == name }
+
   // Reports give these two words meanings of their own.
   claim not @constructs.has("_") and not @constructs.has(ellipsis)
 
