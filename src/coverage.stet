@@ -53,6 +53,30 @@ pub spec fn covers_every_input(language: Language, relation: Relation, rules: [R
   }
 }
 
+// An example is a term of its kind, but may have `_` for any term and `...` for an unlisted one.
+spec fn is_example_of(language: Language, example: Term, kind: Str) -> Bool {
+  :construct(name, parts) = example else return false
+  if name == "_" { return parts.is_empty() }
+  if name == ellipsis {
+    return parts.is_empty() and language.kinds.get(kind)?.is_open == true
+  }
+
+  language.constructs.get(name) is some(construct)
+    and construct.kind == kind
+    and parts.size == construct.part_kinds.size
+    and every at, part in parts { is_example_of(language, part, construct.part_kinds[at]) }
+}
+
+spec fn stands_for(language: Language, example: Term, term: Term) -> Bool {
+  :construct(name, examples) = example else return false
+  if name == "_" { return true }
+  :construct(term_name, parts) = term else return false
+  if name == ellipsis { return not language.constructs.has(term_name) }
+  name == term_name
+    and examples.size == parts.size
+    and every at, each in examples { stands_for(language, each, parts[at]) }
+}
+
 // Whether the example is for the construct that the term starts with.
 spec fn is_about(language: Language, example: Term, term: Term) -> Bool {
   example is :construct(name, _)
@@ -113,9 +137,27 @@ fn gaps_at(language: Language, kind: Str, rules: [Rule], at: Size) -> List<Gap> 
     }
   }
 
+  // Each example is well formed, and no rule covers any term that it stands for.
+  claim every gap in result {
+    is_example_of(language, gap.example, kind) and every term: Term {
+      not (stands_for(language, gap.example, term) and is_covered(term, rules, at))
+    }
+  }
+
   rows = rules.filter_map(rule => covered_by(rule, at))
   prove every term: Term { is_covered(term, rules, at) == is_matched([term], rows) }
-  gaps(language, kind, rows)
+  found = gaps(language, kind, rows)
+  prove every gap in found {
+    every row in rows {
+      every term: Term {
+        not (stands_for(language, gap.example, term) and admits(row[0], term))
+      }
+    }
+  } by {
+    clash_keeps_terms_out(language, gap.example, row[0], kind, term)
+  }
+
+  found
 }
 
 // A rule like subsumption asks its own relation about the very term that it was given. It covers
@@ -141,9 +183,12 @@ fn gaps(language: Language, kind_name: Str, rows: [Row]) -> List<Gap> {
     }
   }
 
+  claim every gap in result { escapes_first(language, gap.example, kind_name, rows) }
+
   kind = language.kinds[kind_name]
   var found = List<Gap>()
   for at, name in kind.constructs {
+    invariant every gap in found { escapes_first(language, gap.example, kind_name, rows) }
     invariant every term: Term {
       if is_term_of(language, term, kind_name)
           and not is_matched([term], rows)
@@ -173,7 +218,7 @@ fn gaps(language: Language, kind_name: Str, rows: [Row]) -> List<Gap> {
 // Finds a term of each kind, such that the sequence matches no row, whatever fills its blanks.
 fn unmatched(language: Language, kinds: [Text], rows: [Row]) -> List<Term>? {
   proved require rows_fit(language, rows, kinds)
-  claim if result is some(examples) { examples.size == kinds.size }
+  claim if result is some(examples) { escape(language, examples, kinds, rows) }
   claim every terms: List<Term> {
     if result is none and are_terms_of(language, terms, kinds) { is_matched(terms, rows) }
   }
@@ -190,7 +235,9 @@ fn unmatched(language: Language, kinds: [Text], rows: [Row]) -> List<Term>? {
       }
     }
 
-    return [first] + try unmatched(language, kinds[1..], rests)
+    later = try unmatched(language, kinds[1..], rests)
+    proof escape_after_first(language, first, later, kinds, rows, rests)
+    return [first] + later
   }
 
   names = language.kinds[kinds[0]].constructs
@@ -218,7 +265,10 @@ fn unmatched_starting_with(
 ) -> List<Term>? {
   proved require rows_fit(language, rows, kinds)
   proved require kinds.size > 0 and language.constructs.get(name)?.kind == kinds[0]
-  claim if result is some(examples) { examples.size == kinds.size and starts_with(examples, name) }
+  claim if result is some(examples) {
+    escape(language, examples, kinds, rows) and starts_with(examples, name)
+  }
+
   claim every terms: List<Term> {
     if result is none and are_terms_of(language, terms, kinds) and starts_with(terms, name) {
       is_matched(terms, rows)
@@ -244,13 +294,21 @@ fn unmatched_starting_with(
   }
 
   terms = try unmatched(language, part_kinds + kinds[1..], opened)
-  [Term.construct(name, terms[..count])] + terms[count..]
+  examples = [Term.construct(name, terms[..count])] + terms[count..]
+  proof closing_keeps_clashes(rows, name, count, opened, terms, examples)
+  examples
 }
 
 // The rows that start with a variable, without it.
 fn rests_after_variable(rows: [Row]) -> List<Row> {
   claim every rest in result {
     any row in rows { drops_to(row, rest) }
+  }
+
+  claim every row in rows {
+    if row.first() is some(:variable(_)) {
+      any rest in result { drops_to(row, rest) }
+    }
   }
 
   rows.filter(row => row[0] is :variable(_)).map(row => copy row[1..])
@@ -262,15 +320,30 @@ fn opened_rows(rows: [Row], name: Str, count: Size) -> List<Row> {
     any row in rows { opens_to(row, name, count, opened) }
   }
 
+  claim every row in rows {
+    if can_open(row, name) {
+      any opened in result { opens_to(row, name, count, opened) }
+    }
+  }
+
   rows.filter(row => accepts(row[0], name)).map(row => parts_of(row[0], count) + row[1..])
 }
 
 // Finds a term of the kind that, among the rows' first patterns, only a variable can match.
 fn unmentioned(language: Language, kind_name: Str, rows: [Row]) -> Term? {
+  proved require every row in rows { row.size > 0 and fits(language, row[0], kind_name) }
   claim if result is none { language.kinds.get(kind_name)?.is_open == false }
+  claim if result is some(example) {
+    is_example_of(language, example, kind_name)
+      and every row in rows { row[0] is :variable(_) or clashes(example, row[0]) }
+  }
 
   var mentioned = Set<Text>()
-  for row in rows {
+  for at, row in rows {
+    invariant every done in rows[..at] {
+      if done[0] is :construct(name, _) { mentioned.has(name) }
+    }
+
     if row[0] is :construct(name, _) { mentioned.add(name) }
   }
 

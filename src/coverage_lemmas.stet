@@ -35,6 +35,10 @@ spec fn drops_to(row: [Term], rest: [Term]) -> Bool {
   row.first() is some(:variable(_)) and rest == row[1..]
 }
 
+spec fn can_open(row: [Term], name: Str) -> Bool {
+  row.first() is some(:variable(_)) or starts_with(row, name)
+}
+
 spec fn opens_to(row: [Term], name: Str, count: Int, opened: [Term]) -> Bool {
   if row.first() is some(:variable(_)) {
     0 <= count <= opened.size
@@ -58,6 +62,115 @@ proof fn opening_keeps_matches(rows: [Row], name: Str, count: Int, opened: [Row]
     every other in opened {
       if opens_to(row, name, count, other) and row_admits(other, spread(terms)) {
         row_admits(row, terms)
+      }
+    }
+  }
+}
+
+// Somewhere the example and the pattern have different constructs.
+spec fn clashes(example: Term, pattern: Term) -> Bool {
+  :construct(name, examples) = example else return false
+  :construct(pattern_name, patterns) = pattern else return false
+  name != "_"
+    and (name != pattern_name
+      or any at, each in examples { at < patterns.size and clashes(each, patterns[at]) })
+}
+
+spec fn row_clashes(examples: [Term], row: [Term]) -> Bool {
+  any at, example in examples { at < row.size and clashes(example, row[at]) }
+}
+
+spec fn escape(language: Language, examples: [Term], kinds: [Text], rows: [Row]) -> Bool {
+  examples.size == kinds.size
+    and every at, example in examples { is_example_of(language, example, kinds[at]) }
+    and every row in rows { row_clashes(examples, row) }
+}
+
+spec fn escapes_first(language: Language, example: Term, kind: Str, rows: [Row]) -> Bool {
+  is_example_of(language, example, kind)
+    and every row in rows { row.size > 0 and clashes(example, row[0]) }
+}
+
+proof fn clash_keeps_terms_out(
+  language: Language,
+  example: Term,
+  pattern: Term,
+  kind: Str,
+  term: Term,
+) {
+  require clashes(example, pattern), fits(language, pattern, kind)
+  claim not (stands_for(language, example, term) and admits(pattern, term))
+
+  :construct(_, examples) = example else return
+  :construct(name, patterns) = pattern else return
+  :construct(_, parts) = term else return
+  construct = language.constructs.get(name) else return
+  prove every at, each in examples {
+    if at < patterns.size and at < parts.size and clashes(each, patterns[at]) {
+      not (stands_for(language, each, parts[at]) and admits(patterns[at], parts[at]))
+    }
+  } by {
+    clash_keeps_terms_out(language, each, patterns[at], construct.part_kinds[at], parts[at])
+  }
+}
+
+proof fn escape_after_first(
+  language: Language,
+  first: Term,
+  later: [Term],
+  kinds: [Text],
+  rows: [Row],
+  rests: [Row],
+) {
+  require kinds.size > 0,
+    is_example_of(language, first, kinds[0]),
+    escape(language, later, kinds[1..], rests)
+  require every row in rows {
+    row.size > 0 and (clashes(first, row[0]) or any rest in rests { drops_to(row, rest) })
+  }
+
+  claim escape(language, [first] + later, kinds, rows)
+
+  prove ([first] + later)[0] == first
+  prove every row in rows {
+    every rest in rests {
+      if drops_to(row, rest) { row_clashes([first] + later, row) }
+    }
+  }
+}
+
+proof fn closing_keeps_clashes(
+  rows: [Row],
+  name: Str,
+  count: Int,
+  opened: [Row],
+  terms: [Term],
+  examples: [Term],
+) {
+  require name != "_",
+    starts_with(examples, name),
+    spread(examples) == terms,
+    terms.size == count + examples.size - 1
+  require every row in rows { row.size == examples.size }
+  require every row in rows {
+    if can_open(row, name) {
+      any other in opened { opens_to(row, name, count, other) }
+    }
+  }
+
+  require every other in opened { other.size == terms.size and row_clashes(terms, other) }
+  claim every row in rows { row_clashes(examples, row) }
+
+  prove every row in rows {
+    every other in opened {
+      every at in 0..terms.size {
+        if opens_to(row, name, count, other) and clashes(terms[at], other[at]) {
+          if at < count {
+            clashes(examples[0], row[0])
+          } else {
+            clashes(examples[at - count + 1], row[at - count + 1])
+          }
+        }
       }
     }
   }
