@@ -5,8 +5,11 @@ import ./findings { Finding }
 import ./flow
 import ./forms
 import ./kinding
-import ./language { Language, read_declarations }
+import ./language { Declaration, Language, Relation, read_declarations }
 import ./overlap
+import ./rules { Rule }
+import ./spelling { spells_rule }
+import ./well_formed { is_well_formed_rule }
 
 // `rule_count` is none if a mistake in the syntax or a declaration left the rules unchecked.
 pub data Report { findings: List<Finding>, rule_count: Size? }
@@ -25,10 +28,50 @@ pub fn check(source: Str) -> Report {
   if not findings.is_empty() { return Report { findings, rule_count: none } }
 
   written_rules = declarations.filter(each => each.keyword is :rule)
-  rules = kinding.read_rules(language, written_rules, edit findings)
-  for rule in rules { findings.append(flow.check(rule)) }
+  Report { findings: check_rules(language, written_rules), rule_count: written_rules.size }
+}
 
+spec fn relation_passes(language: Language, relation: Relation, rules: [Rule]) -> Bool {
+  own_rules = rules.filter(rule => rule.conclusion.relation == relation.name)
+  (not relation.is_unique or overlap.none_overlap(own_rules))
+    and (relation.is_partial or coverage.covers_every_input(language, relation, own_rules))
+}
+
+spec fn all_pass(language: Language, written_rules: [Declaration], rules: [Rule]) -> Bool {
+  rules.size == written_rules.size
+    and every at, rule in rules {
+      spells_rule(written_rules[at].body, rule)
+        and is_well_formed_rule(language, rule)
+        and flow.can_be_ordered(rule)
+    }
+    and every _, relation in language.relations { relation_passes(language, relation, rules) }
+}
+
+fn check_rules(language: Language, written_rules: [Declaration]) -> List<Finding> {
+  // If nothing is reported, then no check was skipped, for any rule or relation.
+  claim if result.is_empty() {
+    any rules: List<Rule> { all_pass(language, written_rules, rules) }
+  }
+
+  var findings = List<Finding>()
+  rules = kinding.read_rules(language, written_rules, edit findings)
+  spec are_well_formed = findings.is_empty()
+  for at, rule in rules {
+    invariant if findings.is_empty() {
+      are_well_formed and every done in rules[..at] { flow.can_be_ordered(done) }
+    }
+
+    findings.append(flow.check(rule))
+  }
+
+  spec are_ordered = findings.is_empty()
   for name, relation in language.relations {
+    invariant if findings.is_empty() {
+      are_ordered and every other, done in language.relations {
+        _rest.has(other) or relation_passes(language, done, rules)
+      }
+    }
+
     own_rules = rules.filter(rule => rule.conclusion.relation == name)
     if relation.is_unique { findings.append(overlap.check(own_rules)) }
     if not relation.is_partial {
@@ -36,7 +79,8 @@ pub fn check(source: Str) -> Report {
     }
   }
 
-  Report { findings, rule_count: written_rules.size }
+  prove if findings.is_empty() { all_pass(language, written_rules, rules) }
+  findings
 }
 
 // Gives a line for each finding, in the order of the source, and then a summary.
