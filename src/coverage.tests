@@ -29,6 +29,17 @@ test "subsumption hides no gap, but a rule that asks about something else counts
   expect uncovered("(relation g (in T) partial) (rule R (g ?a) --- (f ?a ?a))") == []
 }
 
+test "a repeated variable counts as any term" {
+  expect uncovered(
+    "(rule A (f leaf leaf)) (rule B (f (wrap _) leaf)) (rule C (f (pair ?a ?a) leaf))"
+  ) == []
+}
+
+test "a kind with no base case still has to be covered" {
+  expect problems("(kind Stream (more Stream)) (relation f (in Stream))")
+    == ["uncovered: no rule covers more: (f (more _))"]
+}
+
 test "each input is covered on its own" {
   expect problems("""
     (kind Bit 0 1)

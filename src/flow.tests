@@ -23,6 +23,7 @@ test "an output that nothing gives is reported once" {
 
 test "one blank doesn't give another" {
   expect problems("(rule R (f _ _))") == ["unbound output: in R, _ comes from nowhere in (f _ _)"]
+  expect problems("(rule R (f _ (pair _ _)))").size == 2
 }
 
 test "a variable isn't known from another rule" {
