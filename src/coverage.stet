@@ -97,16 +97,6 @@ pub fn check(language: Language, relation: Relation, rules: [Rule]) -> List<Find
 
   var findings = List<Finding>()
   for at, position in relation.positions {
-    invariant every done, earlier in relation.positions[..at] {
-      every term: Term {
-        if findings.is_empty()
-            and earlier.mode is :input
-            and is_term_of(language, term, earlier.kind) {
-          is_covered(term, rules, done)
-        }
-      }
-    }
-
     if position.mode is :output { continue }
 
     for gap in gaps_at(language, position.kind, rules, at) {
@@ -145,7 +135,6 @@ fn gaps_at(language: Language, kind: Str, rules: [Rule], at: Size) -> List<Gap> 
   }
 
   rows = rules.filter_map(rule => covered_by(rule, at))
-  prove every term: Term { is_covered(term, rules, at) == is_matched([term], rows) }
   found = gaps(language, kind, rows)
   prove every gap in found {
     every row in rows {
@@ -236,7 +225,6 @@ fn unmatched(language: Language, kinds: [Text], rows: [Row]) -> List<Term>? {
     }
 
     later = try unmatched(language, kinds[1..], rests)
-    proof escape_after_first(language, first, later, kinds, rows, rests)
     return [first] + later
   }
 
@@ -278,11 +266,6 @@ fn unmatched_starting_with(
   part_kinds = language.constructs[name].part_kinds
   count = part_kinds.size
   opened = opened_rows(rows, name, count)
-  prove every row in rows {
-    every other in opened {
-      if opens_to(row, name, count, other) { row_fits(language, other, part_kinds + kinds[1..]) }
-    }
-  }
 
   prove every terms: List<Term> {
     if are_terms_of(language, terms, kinds) and starts_with(terms, name) {

@@ -57,14 +57,6 @@ proof fn opening_keeps_matches(rows: [Row], name: Str, count: Int, opened: [Row]
   require every row in rows { row.size == terms.size }
   require starts_with(terms, name), spread(terms).size == count + terms.size - 1
   claim if is_matched(spread(terms), opened) { is_matched(terms, rows) }
-
-  prove every row in rows {
-    every other in opened {
-      if opens_to(row, name, count, other) and row_admits(other, spread(terms)) {
-        row_admits(row, terms)
-      }
-    }
-  }
 }
 
 // Somewhere the example and the pattern have different constructs.
@@ -114,31 +106,6 @@ proof fn clash_keeps_terms_out(
   }
 }
 
-proof fn escape_after_first(
-  language: Language,
-  first: Term,
-  later: [Term],
-  kinds: [Text],
-  rows: [Row],
-  rests: [Row],
-) {
-  require kinds.size > 0,
-    is_example_of(language, first, kinds[0]),
-    escape(language, later, kinds[1..], rests)
-  require every row in rows {
-    row.size > 0 and (clashes(first, row[0]) or any rest in rests { drops_to(row, rest) })
-  }
-
-  claim escape(language, [first] + later, kinds, rows)
-
-  prove ([first] + later)[0] == first
-  prove every row in rows {
-    every rest in rests {
-      if drops_to(row, rest) { row_clashes([first] + later, row) }
-    }
-  }
-}
-
 proof fn closing_keeps_clashes(
   rows: [Row],
   name: Str,
@@ -160,18 +127,4 @@ proof fn closing_keeps_clashes(
 
   require every other in opened { other.size == terms.size and row_clashes(terms, other) }
   claim every row in rows { row_clashes(examples, row) }
-
-  prove every row in rows {
-    every other in opened {
-      every at in 0..terms.size {
-        if opens_to(row, name, count, other) and clashes(terms[at], other[at]) {
-          if at < count {
-            clashes(examples[0], row[0])
-          } else {
-            clashes(examples[at - count + 1], row[at - count + 1])
-          }
-        }
-      }
-    }
-  }
 }

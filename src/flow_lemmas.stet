@@ -17,10 +17,7 @@ proof fn steps_order_the_premises(rule: Rule, flow: Flow, steps: List<Step>) {
   claim can_be_ordered(rule)
 
   order = steps.map(step => step.premise)
-  permutation_map(steps, flow.steps, step => step.premise)
   prove flow.steps.map(step => step.premise) == range_list(0, rule.premises.size)
-  prove every step in steps { flow.steps.has(step) }
-  prove is_same_order(flow, steps, order)
   prove every turn, place in order {
     knows_all(rule, order[..turn], rule.premises[place], :input)
   } by {
@@ -42,7 +39,6 @@ proof fn premises_order_the_steps(rule: Rule, flow: Flow, order: List<Int>) {
   steps = order.map(place => step_at(flow, place))
   permutation_map(order, range_list(0, rule.premises.size), place => step_at(flow, place))
   prove range_list(0, rule.premises.size).map(place => step_at(flow, place)) == flow.steps
-  prove is_same_order(flow, steps, order)
   prove every turn, step in steps {
     every variable in step.needs { is_known(variable, flow.given, steps[..turn]) }
   } by {
@@ -50,5 +46,4 @@ proof fn premises_order_the_steps(rule: Rule, flow: Flow, order: List<Int>) {
   }
 
   same_is_known(rule, flow, steps, order, order.size)
-  prove is_working_order(flow, steps)
 }

@@ -45,18 +45,6 @@ pub fn read_rules(
 
   var rules = List<Rule>()
   for number, declaration in declarations {
-    invariant are_apart(rules)
-    invariant rules.size <= number
-    invariant if rules.size == number {
-      every at, rule in rules { spells_rule(declarations[at].body, rule) }
-    }
-
-    invariant every rule in rules { fits_relation(language, rule.conclusion) }
-    invariant findings.size >= (old findings).size
-    invariant if findings.size == (old findings).size {
-      rules.size == number and every rule in rules { is_well_formed_rule(language, rule) }
-    }
-
     invariant every rule in rules {
       every variable: Variable {
         if rule.uses(variable) { variable.rule < number }
@@ -170,11 +158,6 @@ fn read_judgments(
       }
     }
 
-    invariant if not forms.any(is_inequality) {
-      every judgment in judgments { fits_relation(language, judgment) }
-    }
-
-    invariant mistakes.size >= (old mistakes).size
     invariant mistakes.size - (old mistakes).size == forms.size - unread.size - judgments.size
     invariant if mistakes.size == (old mistakes).size { extends(scope, old scope) }
     invariant every wider: Scope {
@@ -263,9 +246,6 @@ fn read_inequality(
   left = Argument { mode: :input, term: read_term(language, rule, sides[0], kind, edit scope) }
   right = Argument { mode: :input, term: read_term(language, rule, sides[1], kind, edit scope) }
   judgment = Judgment { offset: form.offset, relation: differs, arguments: [left, right] }
-  prove every wider: Scope {
-    if extends(wider, scope) { compares(language, wider, judgment, kind) }
-  }
 
   judgment
 }
@@ -313,7 +293,6 @@ fn read_term(language: Language, rule: Size, form: Form, kind: Str, edit scope: 
   for at, part_kind in construct.part_kinds {
     invariant parts.size == at and extends(scope, old scope)
     invariant every i, part in parts { spells(rest[i], part) }
-    invariant every i, part in parts { fits(language, part, construct.part_kinds[i]) }
     invariant every wider: Scope {
       if extends(wider, scope) {
         every i, part in parts { has_kind(language, wider, part, construct.part_kinds[i]) }

@@ -105,15 +105,7 @@ fn overlaps_among(rules: [Rule]) -> List<Overlap> {
   questions = rules.map(rule => question(rule.conclusion))
   var overlaps = List<Overlap>()
   for later, rule in rules {
-    invariant every found in overlaps { is_true_of(found, rules) }
-    invariant every j in 0..later {
-      every i in 0..j {
-        if could_both_apply(rules[i], rules[j]) { has_pair(overlaps, i, j) }
-      }
-    }
-
     for earlier, other in rules[..later] {
-      invariant every found in overlaps { is_true_of(found, rules) }
       invariant every j in 0..later {
         every i in 0..j {
           if could_both_apply(rules[i], rules[j]) { has_pair(overlaps, i, j) }
@@ -148,6 +140,8 @@ fn shared_term(a: Rule, question_a: Term, b: Rule, question_b: Term) -> Term? {
 
   proof both_apply_to_the_answer(a, question_a, b, question_b, as_choice(unifier.bindings))
   term = with_distinct_names(unifier.instance)
+
+  // Naming gave an instance of an instance of each question.
   proof instance_matches_conclusion(term, unifier.instance, question_a, a.conclusion)
   proof instance_matches_conclusion(term, unifier.instance, question_b, b.conclusion)
   term

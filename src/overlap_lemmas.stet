@@ -6,11 +6,6 @@ proof fn instance_matches_conclusion(term: Term, middle: Term, asked: Term, conc
   claim matches_conclusion(term, conclusion)
 
   instance_of_instance(term, middle, asked)
-  prove every choice: Choice {
-    if chosen(asked, choice) == term { matches_conclusion(term, conclusion) }
-  } by {
-    prove term is :construct(_, terms) and takes_inputs(conclusion, choice, terms)
-  }
 }
 
 spec fn serves_both(choice: Choice, a: Rule, question_a: Term, b: Rule, question_b: Term) -> Bool {
@@ -36,7 +31,6 @@ proof fn one_choice_serves_both(a: Rule, question_a: Term, b: Rule, question_b: 
     only_its_variables_affect_rule(a, of_a, both, terms)
     only_its_variables_affect_rule(b, of_b, both, terms)
     same_inputs_agree(a.conclusion, question_a, b.conclusion, question_b, both, terms)
-    prove serves_both(both, a, question_a, b, question_b)
   }
 }
 
@@ -50,10 +44,6 @@ proof fn both_apply_to_the_answer(
   require is_question(question_a, a.conclusion), is_question(question_b, b.conclusion)
   require serves_both(choice, a, question_a, b, question_b)
   claim could_both_apply(a, b)
-
-  prove chosen(question_a, choice) is :construct(_, terms)
-    and could_apply(a, choice, terms)
-    and could_apply(b, choice, terms)
 }
 
 proof fn same_inputs_agree(

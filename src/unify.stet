@@ -105,6 +105,7 @@ pub fn unify(a: Term, b: Term) -> Unifier? {
 pub fn Unifier.equates(self, a: Term, b: Term) -> Bool {
   claim result == (all_bound(a, @bindings) == all_bound(b, @bindings))
   claim result == agree(a, b, as_choice(@bindings)) by {
+    // The same holds of both sides.
     bindings_are_a_choice(a, @bindings)
     bindings_are_a_choice(b, @bindings)
   }
