@@ -48,6 +48,12 @@ test "an inequality parts two rules only if it fails on all that they share" {
     == ["overlap: Same and Asks both match (f (pair ?b ?b) _)"]
 }
 
+test "a rule that needs a variable to differ from itself overlaps nothing" {
+  expect overlaps("(rule A (f ?a ?a)) (rule B (!= ?a ?a) --- (f ?a ?a))") == []
+  expect overlaps("(rule A (f ?a ?a)) (rule B (!= ?x ?x) --- (f ?a ?a))")
+    == ["unbound input: in B, ?x comes from nowhere in (!= ?x ?x)"]
+}
+
 test "the reported term matches both patterns, and stands for every small term that does" {
   set_time_limit(120s)
   patterns = trees_up_to(2, [:x, :y, :leaf]).map(tree => form_of(written(tree)))
