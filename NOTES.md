@@ -33,6 +33,9 @@
   from the first premise that uses it. A `!=` comes last, and waits until one side has a kind.
 - A rule with a malformed conclusion covers and overlaps nothing. One with a malformed premise does
   both, but its flow isn't checked until that's mended.
+- A variable that comes from nowhere is reported once for each judgment that needs it. Each `_` is
+  its own variable, so two in one judgment give two lines.
+- A rule with `(!= ?x ?x)` can never apply, so it overlaps nothing.
 - A premise's output may be a pattern, or already known. Either way, it gives all of its variables.
 - A construct that's covered only for some of its parts is reported once, with one example.
 - For coverage, premises are assumed to hold and a repeated variable counts as any term. But a rule

@@ -56,19 +56,39 @@ and 2 if it couldn't run. Among the draft's problems are these:
 
 ## What's proved
 
-- The flow check passes a rule if and only if its premises have an order in which every input is
-  known before use, and the conclusion's outputs are known at the end. Sorting a rule's terms into
-  inputs and outputs, and turning a failure into messages, are only tested.
-- The term that's found for an overlap matches the inputs of both conclusions. If any term matches
-  both, one is found, and the search always ends. Two sides of a `!=` are only taken as equal if
-  the overlap forces that. Keeping each rule's variables distinct, pairing up the rules and printing
-  the term are only tested.
+The proofs start from the parsed forms of the rules, with the declared kinds and relations, and end
+at what each check finds. They cover runs that finish.
 
-Reading the file, checking kinds and coverage are only tested. Kinds, flow, overlaps and coverage
-are each compared with a brute-force model on small cases.
+- **Reading a rule.** If nothing is reported as malformed, then each rule is taken as it was written,
+  with no premise lost or added. Each judgment has a declared relation, the right number of terms
+  and terms of the right kinds, and each variable has one kind throughout its rule. That a
+  well-formed rule is never called malformed is only tested.
+- **Variables.** No two rules share a variable, whatever the names. Two `_` in one rule are told
+  apart by their places in the file, and it's only tested that those differ.
+- **Flow.** A rule with no malformed premise gets a flow report if and only if its premises have no
+  order in which every input is known before use, and the conclusion's outputs are known at the end.
+  Which variables and premises the report names is only tested.
+- **Overlaps.** Two rules of a `unique` relation are found to overlap if and only if some inputs
+  match both conclusions without making the two sides of either rule's `!=` the same term. Those
+  inputs may have variables left in them. The term that's given matches the inputs of both
+  conclusions and has `_` for the outputs. In it, a name stands for one variable, and no two `_`
+  have to be equal. Unification always ends. That the term is the most general one is proved before
+  its variables are renamed, and only tested after.
+- **Coverage.** At each input of a relation that isn't `partial`, if no rule covers some term, a gap
+  is found for its construct. Each gap's example is a well-formed term of the input's kind, and no
+  rule covers any term that it stands for. NOTES.md says what counts as covering. That a construct
+  is reported just once, and that the search ends, are only tested.
+- **Passing.** If the rules are checked and nothing is found, then every rule and every relation has
+  passed each of these checks that applies to it.
+
+Only tested: parsing the file, reading the declarations (such as which positions are inputs, and
+which relations are `unique` or `partial`), the wording and places of reports, printing terms, and
+the exit code. Kinds, flow, overlaps and coverage are also each compared with a brute-force model on
+small cases, from the source text to the words of the report. No rule rests on a check at run time.
 
 ## Size
 
 3,000 rules in one relation take about a second. Parentheses may nest about 1,000 deep. The term
 that two conclusions share is built in full, so a pair that's contrived to double it at each of
-twenty or more repeated variables takes gigabytes.
+twenty or more repeated variables takes gigabytes. So does a pattern with many thousands of parts side by
+side: checking the coverage of 3,000 takes 500 MB, and that grows with their square.
