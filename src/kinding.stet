@@ -245,9 +245,7 @@ fn read_inequality(
   kind = kind_of(language, sides[0], scope) else kind_of(language, sides[1], scope) else no_kind
   left = Argument { mode: :input, term: read_term(language, rule, sides[0], kind, edit scope) }
   right = Argument { mode: :input, term: read_term(language, rule, sides[1], kind, edit scope) }
-  judgment = Judgment { offset: form.offset, relation: differs, arguments: [left, right] }
-
-  judgment
+  Judgment { offset: form.offset, relation: differs, arguments: [left, right] }
 }
 
 // Whether this is an inequality that has no kind yet. Another one may still give it a kind.
