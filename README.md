@@ -59,10 +59,10 @@ and 2 if it couldn't run. Among the draft's problems are these:
 The proofs start from the parsed forms of the rules, with the declared kinds and relations, and end
 at what each check finds. They cover runs that finish.
 
-- **Reading a rule.** If nothing is reported as malformed, then each rule is taken as it was written,
-  with no premise lost or added. Each judgment has a declared relation, the right number of terms
-  and terms of the right kinds, and each variable has one kind throughout its rule. That a
-  well-formed rule is never called malformed is only tested.
+- **Reading a rule.** If nothing is reported as malformed, then each rule is taken as it was
+  written, with no premise lost or added. Each judgment is a `!=` or has a declared relation, with
+  the right number of terms and terms of the right kinds. Each variable has one kind throughout its
+  rule. That a well-formed rule is never called malformed is only tested.
 - **Variables.** No two rules share a variable, whatever the names. Two `_` in one rule are told
   apart by their places in the file, and it's only tested that those differ.
 - **Flow.** A rule with no malformed premise gets a flow report if and only if its premises have no
@@ -82,13 +82,14 @@ at what each check finds. They cover runs that finish.
   passed each of these checks that applies to it.
 
 Only tested: parsing the file, reading the declarations (such as which positions are inputs, and
-which relations are `unique` or `partial`), the wording and places of reports, printing terms, and
-the exit code. Kinds, flow, overlaps and coverage are also each compared with a brute-force model on
-small cases, from the source text to the words of the report. No rule rests on a check at run time.
+which relations are `unique` or `partial`), turning each thing that's found into a line of the
+report, printing terms, and the exit code. Kinds, flow, overlaps and coverage are also each compared
+with a brute-force model on small cases, starting from the source text. No rule rests on a check at
+run time.
 
 ## Size
 
 3,000 rules in one relation take about a second. Parentheses may nest about 1,000 deep. The term
 that two conclusions share is built in full, so a pair that's contrived to double it at each of
-twenty or more repeated variables takes gigabytes. So does a pattern with many thousands of parts side by
-side: checking the coverage of 3,000 takes 500 MB, and that grows with their square.
+twenty or more repeated variables takes gigabytes. So does a pattern with many thousands of parts
+side by side: checking the coverage of 3,000 takes 500 MB, and that grows with their square.
