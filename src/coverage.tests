@@ -29,6 +29,20 @@ test "subsumption hides no gap, but a rule that asks about something else counts
   expect uncovered("(relation g (in T) partial) (rule R (g ?a) --- (f ?a ?a))") == []
 }
 
+test "symmetry hides no gap, and covers what the other input covers" {
+  expect problems("""
+    (kind Session end (send Session) (receive Session) (select Session Session))
+    (relation dual (in Session) (in Session))
+    (rule End (dual end end))
+    (rule Send (dual ?s ?r) --- (dual (send ?s) (receive ?r)))
+    (rule Symmetry (dual ?b ?a) --- (dual ?a ?b))
+    """)
+    == [
+      "uncovered: no rule covers select: (dual (select _ _) _)",
+      "uncovered: no rule covers select: (dual _ (select _ _))",
+    ]
+}
+
 test "a repeated variable counts as any term" {
   expect uncovered(
     "(rule A (f leaf leaf)) (rule B (f (wrap _) leaf)) (rule C (f (pair ?a ?a) leaf))"
