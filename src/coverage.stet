@@ -28,18 +28,48 @@ spec fn admits(pattern: Term, term: Term) -> Bool {
     and every at, each in patterns { admits(each, parts[at]) }
 }
 
-spec fn passes_input_on(rule: Rule, at: Int) -> Bool {
+// The rule hands its input at `from`, unchanged, to its own relation at `to`.
+spec fn passes_input_on(rule: Rule, from: Int, to: Int) -> Bool {
   any premise in rule.premises {
     premise.relation == rule.conclusion.relation
-      and premise.arguments.get(at)?.term == rule.conclusion.arguments.get(at)?.term
+      and premise.arguments.get(to)?.term == rule.conclusion.arguments.get(from)?.term
   }
 }
 
-spec fn is_covered(term: Term, rules: [Rule], at: Int) -> Bool {
-  any rule in rules {
-    rule.conclusion.arguments.get(at) is some(argument)
-      and admits(argument.term, term)
-      and not passes_input_on(rule, at)
+// Like symmetry, the rule takes any term at one input, and leaves it to the rules for another.
+spec fn moves_input(relation: Relation, rule: Rule, from: Int, to: Int) -> Bool {
+  rule.conclusion.arguments.get(from)?.term is some(:variable(_))
+    and relation.positions.get(to) == relation.positions.get(from)
+    and passes_input_on(rule, from, to)
+    and not passes_input_on(rule, from, from)
+}
+
+// A term at the input `from` can end up at `to`, within this many moves.
+spec fn leads_to(relation: Relation, rules: [Rule], from: Int, to: Int, moves: Int) -> Bool {
+  if moves <= 0 { return from == to }
+  from == to or any between in 0..relation.positions.size {
+    leads_to(relation, rules, from, between, moves - 1)
+      and any rule in rules { moves_input(relation, rule, between, to) }
+  }
+}
+
+spec fn reaches(relation: Relation, rules: [Rule], from: Int, to: Int) -> Bool {
+  any moves: Int { leads_to(relation, rules, from, to, moves) }
+}
+
+spec fn keeps_input(relation: Relation, rule: Rule, at: Int) -> Bool {
+  not passes_input_on(rule, at, at)
+    and every to in 0..relation.positions.size { not moves_input(relation, rule, at, to) }
+}
+
+// However the term is handed around, some rule has to deal with it in the end.
+spec fn is_covered(term: Term, relation: Relation, rules: [Rule], at: Int) -> Bool {
+  any last in 0..relation.positions.size {
+    reaches(relation, rules, at, last) and any rule in rules {
+      rule.conclusion.arguments.get(last) is some(argument)
+        and admits(argument.term, term)
+        and keeps_input(relation, rule, last)
+    }
   }
 }
 
@@ -47,7 +77,7 @@ pub spec fn covers_every_input(language: Language, relation: Relation, rules: [R
   every at, position in relation.positions {
     every term: Term {
       if position.mode is :input and is_term_of(language, term, position.kind) {
-        is_covered(term, rules, at)
+        is_covered(term, relation, rules, at)
       }
     }
   }
@@ -99,7 +129,7 @@ pub fn check(language: Language, relation: Relation, rules: [Rule]) -> List<Find
   for at, position in relation.positions {
     if position.mode is :output { continue }
 
-    for gap in gaps_at(language, position.kind, rules, at) {
+    for gap in gaps_at(language, relation, rules, at) {
       var arguments = List.filled(relation.positions.size, blank())
       arguments[at] = gap.example
       message = "no rule covers {gap.subject}: {Term.construct(relation.name, arguments)}"
@@ -115,25 +145,25 @@ type Row = List<Term>
 
 data Gap { subject: Text, example: Term }
 
-fn gaps_at(language: Language, kind: Str, rules: [Rule], at: Size) -> List<Gap> {
-  proved require every rule in rules {
-    rule.conclusion.arguments.get(at) is some(argument) and fits(language, argument.term, kind)
-  }
+fn gaps_at(language: Language, relation: Relation, rules: [Rule], at: Size) -> List<Gap> {
+  proved require conclude(language, relation, rules) and at < relation.positions.size
 
   // If no rule covers a term, its construct is reported.
   claim every term: Term {
-    if is_term_of(language, term, kind) and not is_covered(term, rules, at) {
+    if is_term_of(language, term, relation.positions[at].kind)
+        and not is_covered(term, relation, rules, at) {
       any gap in result { is_about(language, gap.example, term) }
     }
   }
 
   // Each example is well formed, and no rule covers any term that it stands for.
   claim every gap in result {
-    is_example_of(language, gap.example, kind) and every term: Term {
-      not (stands_for(language, gap.example, term) and is_covered(term, rules, at))
+    is_example_of(language, gap.example, relation.positions[at].kind) and every term: Term {
+      not (stands_for(language, gap.example, term) and is_covered(term, relation, rules, at))
     }
   }
 
+  kind = relation.positions[at].kind
   rows = rules.filter_map(rule => covered_by(rule, at))
   found = gaps(language, kind, rows)
   prove every gap in found {
@@ -152,7 +182,7 @@ fn gaps_at(language: Language, kind: Str, rules: [Rule], at: Size) -> List<Gap> 
 // A rule like subsumption asks its own relation about the very term that it was given. It covers
 // nothing, since it only applies where another rule does, and counting it would hide every gap.
 fn covered_by(rule: Rule, at: Size) -> Row? {
-  claim (result is none) == passes_input_on(rule, at)
+  claim (result is none) == passes_input_on(rule, at, at)
   claim if result is some(row) { row == [rule.conclusion.arguments[at].term] }
 
   pattern = rule.conclusion.arguments[at].term
