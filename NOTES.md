@@ -39,5 +39,7 @@
 - A premise's output may be a pattern, or already known. Either way, it gives all of its variables.
 - A construct that's covered only for some of its parts is reported once, with one example.
 - For coverage, premises are assumed to hold and a repeated variable counts as any term. But a rule
-  like subsumption, which hands an input unchanged to its own relation, covers nothing at that input.
+  like subsumption, which hands an input unchanged to the same input of its own relation, covers
+  nothing there. One like symmetry, whose input is a variable that it hands to other inputs of its
+  own relation, covers just what's covered at any of those.
 - `unique` compares pairs of rules. It doesn't ask that the relations in their premises be unique.

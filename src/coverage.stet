@@ -44,17 +44,22 @@ spec fn moves_input(relation: Relation, rule: Rule, from: Int, to: Int) -> Bool 
     and not passes_input_on(rule, from, from)
 }
 
-// A term at the input `from` can end up at `to`, within this many moves.
-spec fn leads_to(relation: Relation, rules: [Rule], from: Int, to: Int, moves: Int) -> Bool {
-  if moves <= 0 { return from == to }
-  from == to or any between in 0..relation.positions.size {
-    leads_to(relation, rules, from, between, moves - 1)
-      and any rule in rules { moves_input(relation, rule, between, to) }
+spec fn moves_stay_in(inputs: [Size], relation: Relation, rules: [Rule], from: Int) -> Bool {
+  every to in 0..relation.positions.size {
+    if any rule in rules { moves_input(relation, rule, from, to) } { inputs.has(to) }
   }
 }
 
+// Whether a term that starts at the input `from` can never leave `inputs`.
+spec fn confines(inputs: [Size], relation: Relation, rules: [Rule], from: Int) -> Bool {
+  inputs.has(from) and every each in inputs { moves_stay_in(inputs, relation, rules, each) }
+}
+
+// A term at the input `from` can end up at `to`, after any number of moves.
 spec fn reaches(relation: Relation, rules: [Rule], from: Int, to: Int) -> Bool {
-  any moves: Int { leads_to(relation, rules, from, to, moves) }
+  every inputs: List<Size> {
+    if confines(inputs, relation, rules, from) { inputs.has(to) }
+  }
 }
 
 spec fn keeps_input(relation: Relation, rule: Rule, at: Int) -> Bool {
@@ -164,7 +169,7 @@ fn gaps_at(language: Language, relation: Relation, rules: [Rule], at: Size) -> L
   }
 
   kind = relation.positions[at].kind
-  rows = rules.filter_map(rule => covered_by(rule, at))
+  rows = covering_rows(language, relation, rules, at)
   found = gaps(language, kind, rows)
   prove every gap in found {
     every row in rows {
@@ -179,18 +184,82 @@ fn gaps_at(language: Language, relation: Relation, rules: [Rule], at: Size) -> L
   found
 }
 
-// A rule like subsumption asks its own relation about the very term that it was given. It covers
-// nothing, since it only applies where another rule does, and counting it would hide every gap.
-fn covered_by(rule: Rule, at: Size) -> Row? {
-  claim (result is none) == passes_input_on(rule, at, at)
+fn covering_rows(language: Language, relation: Relation, rules: [Rule], at: Size) -> List<Row> {
+  proved require conclude(language, relation, rules) and at < relation.positions.size
+  claim rows_fit(language, result, [relation.positions[at].kind])
+  claim every term: Term {
+    is_covered(term, relation, rules, at) == any row in result { admits(row[0], term) }
+  }
+
+  inputs_reached(relation, rules, at)
+    .flat_map(last => rules.filter_map(rule => covered_by(relation, rule, last)))
+}
+
+// A rule like subsumption or symmetry asks its own relation about the very term that it was given.
+// It only applies where another rule does, and counting its pattern would hide every gap.
+fn covered_by(relation: Relation, rule: Rule, at: Size) -> Row? {
+  claim (result is not none) == keeps_input(relation, rule, at)
   claim if result is some(row) { row == [rule.conclusion.arguments[at].term] }
 
-  pattern = rule.conclusion.arguments[at].term
-  passes_it_on = rule.premises.any(premise => {
-    premise.relation == rule.conclusion.relation and premise.arguments[at].term == pattern
-  })
+  if is_passed_on(rule, at, at) or not moved_to(relation, [rule], at).is_empty() { return none }
+  [rule.conclusion.arguments[at].term]
+}
 
-  if passes_it_on { none } else { [pattern] }
+// The input `at`, and those that the rules can move its term to.
+fn inputs_reached(relation: Relation, rules: [Rule], at: Size) -> List<Size> {
+  proved require at < relation.positions.size
+  claim every to in result { relation.positions.get(to) == relation.positions[at] }
+  claim every to in 0..relation.positions.size {
+    result.has(to) == reaches(relation, rules, at, to)
+  }
+
+  var reached: List<Size> = [at], done = 0
+  while reached.get(done) is some(from) {
+    invariant 0 <= done <= reached.size and reached.has(at)
+    invariant every to in reached {
+      relation.positions.get(to) == relation.positions[at] and reaches(relation, rules, at, to)
+    }
+
+    invariant every each in reached[..done] { moves_stay_in(reached, relation, rules, each) }
+
+    reached.append(moved_to(relation, rules, from).filter(to => not reached.has(to)))
+    done += 1
+  }
+
+  prove confines(reached, relation, rules, at)
+  reached
+}
+
+fn moved_to(relation: Relation, rules: [Rule], from: Size) -> List<Size> {
+  claim every to in result { to < relation.positions.size }
+  claim every to in 0..relation.positions.size {
+    result.has(to) == any rule in rules { moves_input(relation, rule, from, to) }
+  }
+
+  var inputs = List<Size>()
+  for to in 0..relation.positions.size {
+    if rules.any(rule => is_moved(relation, rule, from, to)) { inputs.push(to) }
+  }
+
+  inputs
+}
+
+fn is_moved(relation: Relation, rule: Rule, from: Size, to: Size) -> Bool {
+  claim result == moves_input(relation, rule, from, to)
+
+  rule.conclusion.arguments[from].term is :variable(_)
+    and relation.positions[to] == relation.positions[from]
+    and is_passed_on(rule, from, to)
+    and not is_passed_on(rule, from, from)
+}
+
+fn is_passed_on(rule: Rule, from: Size, to: Size) -> Bool {
+  claim result == passes_input_on(rule, from, to)
+
+  pattern = rule.conclusion.arguments[from].term
+  rule.premises.any(premise => {
+    premise.relation == rule.conclusion.relation and premise.arguments[to].term == pattern
+  })
 }
 
 // Gives one example for each construct that isn't fully covered.

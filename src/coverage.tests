@@ -43,6 +43,23 @@ test "symmetry hides no gap, and covers what the other input covers" {
     ]
 }
 
+test "a term is followed through several moves, but not to an output" {
+  expect problems("""
+    (kind Bit 0 1) (relation f (in Bit) (in Bit) (in Bit))
+    (rule Base (f 0 0 1)) (rule Rotate (f ?b ?c ?a) --- (f ?a ?b ?c))
+    """)
+    == []
+  expect uncovered("(rule Back (f leaf ?a) --- (f ?a leaf))") == []
+}
+
+test "a rule that swaps the inputs for one construct covers that construct, and no other" {
+  expect problems("""
+    (kind T a b c) (relation f (in T) (in T))
+    (rule Base (f a b)) (rule Flip (f ?x b) --- (f b ?x))
+    """)
+    == ["uncovered: no rule covers c: (f c _)", "uncovered: no rule covers c: (f _ c)"]
+}
+
 test "a repeated variable counts as any term" {
   expect uncovered(
     "(rule A (f leaf leaf)) (rule B (f (wrap _) leaf)) (rule C (f (pair ?a ?a) leaf))"
