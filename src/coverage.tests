@@ -328,3 +328,39 @@ test "whatever the rules ask of their own relation, no gap can be derived" (seed
   true_gaps = underivable(sketches)
   expect reported_gaps(sketches).all(line => true_gaps.has(line))
 }
+
+// A machine's state has registers with `value_count` values each, and a mode, which is written at
+// `mode_at` among them. Each mode has a rule for every value of one register, and ignores the rest.
+data Machine { register_count: Size, value_count: Size, mode_at: Size }
+
+fn Machine.state(self, mode: Str, take registers: List<Text>) -> Text {
+  registers.insert(@mode_at, copy mode)
+  "(state {registers.join(" ")})"
+}
+
+fn Machine.judgment(self, mode: Size, value: Size) -> Text {
+  registers = List.filled_by(@register_count, at => if at == mode { "v{value}" } else { "_" })
+  "(step {@state("m{mode}", registers)})"
+}
+
+fn Machine.source(self, forgotten: Text? = none) -> Text {
+  var source = """
+    (kind Value {List.filled_by(@value_count, value => "v{value}").join(" ")})
+    (kind Mode {List.filled_by(@register_count, mode => "m{mode}").join(" ")})
+    (kind State {@state("Mode", List.filled(@register_count, "Value"))})
+    (relation step (in State))
+    """
+  for mode in 0..@register_count {
+    for value in 0..@value_count {
+      judgment = @judgment(mode, value)
+      if judgment != forgotten { source.add("(rule R{mode}-{value} {judgment})") }
+    }
+  }
+
+  source
+}
+
+// Trying each combination of the registers would take hours, and so fail on the time limit.
+test "a machine whose mode is written last is checked quickly" {
+  expect problems(Machine { register_count: 6, value_count: 35, mode_at: 6 }.source()) == []
+}
