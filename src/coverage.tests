@@ -364,3 +364,17 @@ fn Machine.source(self, forgotten: Text? = none) -> Text {
 test "a machine whose mode is written last is checked quickly" {
   expect problems(Machine { register_count: 6, value_count: 35, mode_at: 6 }.source()) == []
 }
+
+test "wherever a machine's mode is written, a forgotten rule is found in time" (seed: u32) {
+  var rng = random.new(seed)
+  register_count = 1 + rng.below(14)
+  value_count = 2 + rng.below(7)
+  machine = Machine { register_count, value_count, mode_at: rng.below(register_count + 1) }
+  expect problems(machine.source()) == []
+
+  forgotten = machine.judgment(rng.below(register_count), rng.below(value_count))
+  lines = problems(machine.source(forgotten))
+  expect lines.size == 1
+  example = lines[0].trim_prefix("uncovered: no rule covers this case of state: ")
+  expect matches(form_of(forgotten), form_of(example))
+}
