@@ -314,6 +314,24 @@ fn unmatched(language: Language, kinds: [Text], rows: [Row]) -> List<Term>? {
   if rows.is_empty() { return List.filled(kinds.size, blank()) }
   if rows.any(row => row.all(pattern => pattern is :variable(_))) { return none }
 
+  // Splitting on a column copies each row that has a variable there into every case. So it starts
+  // with the column that has the fewest, wherever that's written.
+  column = column_with_fewest_variables(rows)
+  if column > 0 {
+    reordered = rows.map(row => swapped_with_first(row, column))
+    reordered_kinds = swapped_with_first(kinds, column)
+    prove every terms: List<Term> {
+      if are_terms_of(language, terms, kinds) {
+        are_terms_of(language, swapped_with_first(terms, column), reordered_kinds)
+          and (not is_matched(swapped_with_first(terms, column), reordered)
+            or is_matched(terms, rows))
+      }
+    }
+
+    examples = try unmatched(language, reordered_kinds, reordered)
+    return swapped_with_first(examples, column)
+  }
+
   if unmentioned(language, kinds[0], rows) is some(first) {
     rests = rests_after_variable(rows)
     prove every terms: List<Term> {
@@ -379,6 +397,18 @@ fn unmatched_starting_with(
   examples = [Term.construct(name, terms[..count])] + terms[count..]
   proof closing_keeps_clashes(rows, name, count, opened, terms, examples)
   examples
+}
+
+// A tie goes to the first.
+fn column_with_fewest_variables(rows: [Row]) -> Size {
+  counts = List.filled_by(rows[0].size, at => rows.count(row => row[at] is :variable(_)))
+  counts.find_min_by(count => count) else panic("some row has a construct")
+}
+
+fn swapped_with_first<T: Copy>(items: [T], at: Size) -> List<T> {
+  var swapped = copy items
+  swapped.swap(0, at)
+  swapped
 }
 
 // The rows that start with a variable, without it.

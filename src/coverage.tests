@@ -375,6 +375,7 @@ test "wherever a machine's mode is written, a forgotten rule is found in time" (
   forgotten = machine.judgment(rng.below(register_count), rng.below(value_count))
   lines = problems(machine.source(forgotten))
   expect lines.size == 1
-  example = lines[0].trim_prefix("uncovered: no rule covers this case of state: ")
+  var example = copy lines[0].trim_prefix("uncovered: no rule covers this case of state: ")
+  if register_count == 1 { example = example.replace("_", "m0") }  // There's no other mode.
   expect matches(form_of(forgotten), form_of(example))
 }
