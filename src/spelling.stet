@@ -40,9 +40,13 @@ pub spec fn spell_judgments(forms: [Form], judgments: [Judgment]) -> Bool {
     }
 }
 
+spec fn spells_bar(form: Form) -> Bool {
+  form.shape is :word(word) and word.size >= 3 and every byte in word.bytes { byte == '-' }
+}
+
 // The last form is the conclusion, and those before the bar are the premises.
 pub spec fn spells_rule(body: [Form], rule: Rule) -> Bool {
-  body.size > 0
+  (body.size == 1 or (body.size > 1 and spells_bar(body[body.size - 2])))
     and spells_judgment(body[body.size - 1], rule.conclusion)
     and (rule.has_malformed_premise
       or spell_judgments(body[..max(body.size - 2, 0)], rule.premises))
