@@ -226,6 +226,7 @@ fn inputs_reached(relation: Relation, rules: [Rule], at: Size) -> List<Size> {
     done += 1
   }
 
+  // No move leads out of these inputs, so none has been missed.
   prove confines(reached, relation, rules, at)
   reached
 }

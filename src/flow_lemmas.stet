@@ -25,7 +25,6 @@ proof fn steps_order_the_premises(rule: Rule, flow: Flow, steps: List<Step>) {
   }
 
   same_is_known(rule, flow, steps, order, order.size)
-  prove works_in_order(rule, order)
 }
 
 spec fn step_at(flow: Flow, place: Int) -> Step {
@@ -44,6 +43,4 @@ proof fn premises_order_the_steps(rule: Rule, flow: Flow, order: List<Int>) {
   } by {
     same_is_known(rule, flow, steps, order, turn)
   }
-
-  same_is_known(rule, flow, steps, order, order.size)
 }

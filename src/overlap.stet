@@ -112,6 +112,7 @@ fn overlaps_among(rules: [Rule]) -> List<Overlap> {
         }
       }
 
+      // So far, this rule has been compared with those before `other`.
       invariant every i in 0..earlier {
         if could_both_apply(rules[i], rule) { has_pair(overlaps, i, later) }
       }

@@ -77,6 +77,7 @@ pub fn unify(a: Term, b: Term) -> Unifier? {
             agree(bound(left, binding), a, choice) and agree(bound(right, binding), a, choice)
           }
         } by {
+          // The same holds of both sides.
           needed_binding_changes_nothing(left, binding, choice)
           needed_binding_changes_nothing(right, binding, choice)
         }
@@ -89,6 +90,7 @@ pub fn unify(a: Term, b: Term) -> Unifier? {
             unbound.has(each)
           }
         } by {
+          // The same holds of both sides.
           binding_removes_its_variable(left, binding, each)
           binding_removes_its_variable(right, binding, each)
         }
