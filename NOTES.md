@@ -5,11 +5,20 @@
   relation gets two answers. Only inputs are compared, and the reported term has `_` for outputs.
 - **Can premises excuse an overlap?** Only a `!=` whose sides are equal throughout the overlap.
   Other premises aren't run, so small-step rules that are kept apart by "values don't step" are
-  still reported.
+  still reported. So are two that only their `!=` taken together keep apart: with just the bits 0
+  and 1, a rule for `(!= ?a 0)` overlaps one for `(!= ?a 1)`, though no bit suits both.
+- **Should `unique` look at premises?** Taken as no: it compares pairs of rules. So a `unique`
+  relation passes with one rule that takes its answer from a relation that has two.
 - **Which relations have to cover the language?** Taken as all that aren't marked `partial`, so
   that forgetting a mark can't hide a gap.
 - **Does every combination of inputs need a rule?** Taken as no. Each input position is covered on
-  its own, since a subtyping relation is meant to have no rule for `bool` against `nat`.
+  its own, since a subtyping relation is meant to have no rule for `bool` against `nat`. But then
+  a table for `and` passes with only the rows for 0 0 and 1 1.
+- **Does a rule cover a term that it hands to another relation?** Taken as yes, since that may be a
+  side condition with no rules here. But in bidirectional typing, "check ?e if it infers" then
+  covers every term, and `infer` is `partial`, so a construct that both forgot isn't reported.
+- **Does a rule cover what its own conditions leave out?** Taken as yes. A rule for `(f ?a)` with
+  `(!= ?a 0)` covers 0, and one for `(pair ?a ?a)` covers every pair, so those gaps aren't reported.
 
 ## Rules that must always hold
 1. My rule passes only if its premises can be ordered so that every input is known before use, and
@@ -27,7 +36,8 @@
   at the later rule. Columns count characters.
 - Kinds, constructs, relations and rules each have their own names, which are compared exactly. A
   construct belongs to one kind, and there are no subkinds: write "is a value" as a relation.
-- `zero` and `(zero)` are the same term.
+- `zero` and `(zero)` are the same term. A rule can only name the constants that are listed, even in
+  a kind with `...`.
 - Every kind is taken to have terms, even one with no base case.
 - Only a judgment's first mistake is reported. A variable's kind comes from the conclusion, or else
   from the first premise that uses it. A `!=` comes last, and waits until one side has a kind.
@@ -42,4 +52,3 @@
   like subsumption, which hands an input unchanged to the same input of its own relation, covers
   nothing there. One like symmetry, whose input is a variable that it hands to other inputs of its
   own relation, covers just what's covered at any of those.
-- `unique` compares pairs of rules. It doesn't ask that the relations in their premises be unique.

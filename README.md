@@ -69,27 +69,31 @@ at what each check finds. They cover runs that finish.
   order in which every input is known before use, and the conclusion's outputs are known at the end.
   Which variables and premises the report names is only tested.
 - **Overlaps.** Two rules of a `unique` relation are found to overlap if and only if some inputs
-  match both conclusions without making the two sides of either rule's `!=` the same term. Those
-  inputs may have variables left in them. The term that's given matches the inputs of both
-  conclusions and has `_` for the outputs. In it, a name stands for one variable, and no two `_`
-  have to be equal. Unification always ends. That the term is the most general one is proved before
-  its variables are renamed, and only tested after.
+  match both conclusions without making the two sides of either rule's `!=` the same term. A
+  variable that's left in those inputs is taken to differ from every other term, even if its kind
+  has too few terms for that. The term that's given matches the inputs of both conclusions and has
+  `_` for the outputs. In it, a name stands for one variable, and no two `_` have to be equal.
+  Unification always ends. That the term is the most general one is proved before its variables are
+  renamed, and only tested after.
 - **Coverage.** At each input of a relation that isn't `partial`, if no rule covers some term, a gap
   is found for its construct. Each gap's example is a well-formed term of the input's kind, and no
-  rule covers any term that it stands for. NOTES.md says what counts as covering. That a construct
-  is reported just once, and that the search ends, are only tested.
+  rule covers any term that it stands for. A rule can cover a term without being able to derive
+  anything about it, since most premises are assumed to hold: NOTES.md says what counts. That a
+  construct is reported just once, and that the search ends, are only tested.
 - **Passing.** If the rules are checked and nothing is found, then every rule and every relation has
   passed each of these checks that applies to it.
 
 Only tested: parsing the file, reading the declarations (such as which positions are inputs, and
-which relations are `unique` or `partial`), turning each thing that's found into a line of the
-report, printing terms, and the exit code. Kinds, flow, overlaps and coverage are also each compared
-with a brute-force model on small cases, starting from the source text. No rule rests on a check at
-run time.
+which relations are `unique` or `partial`), that a relation gets no check that it's exempt from,
+turning each thing that's found into a line of the report, printing terms, and the exit code. Kinds,
+flow, overlaps and coverage are also each compared with a brute-force model on small cases, starting
+from the source text. No rule rests on a check at run time.
 
 ## Size
 
 3,000 rules in one relation take about a second. Parentheses may nest about 1,000 deep. The term
 that two conclusions share is built in full, so a pair that's contrived to double it at each of
-twenty or more repeated variables takes gigabytes. So does a pattern with many thousands of parts
-side by side: checking the coverage of 3,000 takes 500 MB, and that grows with their square.
+twenty or more repeated variables takes gigabytes. So does a pattern that spells out many thousands
+of parts side by side: checking the coverage of 3,000 can take 500 MB, and that grows with their
+square. Rules that encode a hard puzzle in one construct's parts can make coverage take exponential
+time.
