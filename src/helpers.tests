@@ -7,6 +7,11 @@ pub fn problems(source: Str) -> List<Text> {
   findings.map(finding => "{finding.category.label}: {finding.message}")
 }
 
+// All that the command prints for a source on standard input.
+pub fn report(source: Str) -> List<Text> {
+  checker.check(source).render("<stdin>", source).lines().map(line => copy line)
+}
+
 // Terms of a small language, for models that try every term.
 pub const tree_kind = "(kind T leaf (wrap T) (pair T T))"
 pub type Tree = x | y | leaf | wrap(Tree) | pair(Tree, Tree)
