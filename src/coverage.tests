@@ -1,6 +1,6 @@
 import random
 import ./forms { Form }
-import ./helpers { Tree, form_of, matches, problems, tree_kind, trees_up_to, written }
+import ./helpers { Tree, applied, form_of, matches, problems, tree_kind, trees_up_to, written }
 
 fn uncovered(rules: Str) -> List<Text> {
   problems("{tree_kind} (relation f (in T) (out T)) {rules}")
@@ -141,17 +141,6 @@ fn heads(sort: Sort) -> List<(Text, List<Sort>)> {
     :b => [("yes", []), ("no", [])]
     :t => [("leaf", []), ("num", [:n]), ("tag", [:b, :t]), ("let", [:n, :t, :b])]
   }
-}
-
-// Gives the head with each combination of parts.
-fn applied(head: Str, choices: [List<Text>]) -> List<Text> {
-  if choices.is_empty() { return [head] }
-  var starts: List<Text> = ["({head}"]
-  for parts in choices {
-    starts = starts.flat_map(start => parts.map(part => "{start} {part}"))
-  }
-
-  starts.map(start => "{start})")
 }
 
 // Has every construct in the top `depth` levels, and one constant of each kind below those.

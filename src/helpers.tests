@@ -38,6 +38,17 @@ pub fn trees_up_to(depth: Int, leaves: [Tree]) -> List<Tree> {
   trees
 }
 
+// Gives the head with each combination of parts.
+pub fn applied(head: Str, choices: [List<Text>]) -> List<Text> {
+  if choices.is_empty() { return [head] }
+  var starts: List<Text> = ["({head}"]
+  for parts in choices {
+    starts = starts.flat_map(start => parts.map(part => "{start} {part}"))
+  }
+
+  starts.map(start => "{start})")
+}
+
 // Whether the variables of `pattern` can be replaced so as to give `term`.
 pub fn matches(pattern: Form, term: Form) -> Bool {
   var values = Map<Text, Text>()

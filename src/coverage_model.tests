@@ -1,0 +1,159 @@
+// Compares coverage with a model that tries each term, on relations that hand terms to each other.
+import random
+import ./forms { Form }
+import ./helpers { applied, form_of, matches, problems }
+
+// No kind is recursive, so every term can be listed. 7 stands for the unlisted constants.
+const kinds = """
+  (kind N 0 ...) (kind B yes no) (kind P nil (cell B N)) (kind T leaf (box P) (pair B P) ...)
+  """
+
+type Sort = n | b | p | t
+
+fn heads(sort: Sort) -> List<(Text, List<Sort>)> {
+  match sort {
+    :n => [("0", []), ("7", [])]
+    :b => [("yes", []), ("no", [])]
+    :p => [("nil", []), ("cell", [:b, :n])]
+    :t => [("leaf", []), ("box", [:p]), ("pair", [:b, :p]), ("7", [])]
+  }
+}
+
+fn terms_of(sort: Sort) -> List<Text> {
+  heads(sort).flat_map(((head, parts)) => applied(head, parts.map(terms_of)))
+}
+
+// Each relation has an input, an output and another input, all of kind T.
+const relations: List<Text> = ["f", "g", "h", "k"]
+const inputs: List<Size> = [0, 2]
+
+data Judgment { relation: Text, terms: List<Text> }
+data Rule { premises: List<Judgment>, conclusion: Judgment }
+
+// With so few names, variables are often repeated.
+fn draw_variable(sort: Sort, edit rng: random.Rng) -> Text { "?{sort.name}{rng.below(2)}" }
+
+fn draw_pattern(sort: Sort, variable_chance: F64, edit rng: random.Rng) -> Text {
+  if rng.chance(variable_chance) { return draw_variable(sort, edit rng) }
+  listed = heads(sort).filter(((head, _)) => head != "7")
+  (name, parts) = listed[rng.below(listed.size)]
+  applied(name, parts.map(part => [draw_pattern(part, 0.55, edit rng)]))[0]
+}
+
+fn draw_judgment(variable_chance: F64, edit rng: random.Rng) -> Judgment {
+  relation = relations[rng.below(relations.size)]
+  Judgment { relation, terms: List.filled_by(3, _ => draw_pattern(:t, variable_chance, edit rng)) }
+}
+
+// An axiom seldom has a whole variable, since that would cover everything.
+fn draw_rule(edit rng: random.Rng) -> Rule {
+  is_axiom = rng.chance(0.6)
+  premise_count = if is_axiom { 0 } else { 1 + rng.below(3) }
+  premises = List.filled_by(premise_count, _ => draw_judgment(0.85, edit rng))
+  Rule { premises, conclusion: draw_judgment(if is_axiom { 0.03 } else { 0.85 }, edit rng) }
+}
+
+fn Judgment.written(self) -> Text { "({@relation} {@terms.join(" ")})" }
+
+// Writes the relations, rules and premises in any order.
+fn draw_source(rules: [Rule], partial: [Text], edit rng: random.Rng) -> Text {
+  var declarations = relations.map(name => {
+    "(relation {name} (in T) (out T) (in T) {if partial.has(name) { "partial" } else { "" }})"
+  })
+
+  for number, rule in rules {
+    var premises = rule.premises.map(premise => premise.written())
+    rng.shuffle(edit premises)
+    declarations.push("(rule R{number} {premises.join(" ")} --- {rule.conclusion.written()})")
+  }
+
+  rng.shuffle(edit declarations)
+  "{kinds} {declarations.join("\n")}"
+}
+
+fn admits(pattern: Form, term: Form) -> Bool {
+  (head, patterns) = pattern.head_and_rest() else panic("no head")
+  (name, parts) = term.head_and_rest() else panic("no head")
+  if head.starts_with("?") { return true }
+  head == name and every at, each in patterns { admits(each, parts[at]) }
+}
+
+// Whether the rule covers the term at the input `at`, given where it's known to be covered.
+fn Rule.covers(self, term: Form, at: Size, rules: [Rule], covered: Set<(Text, Size)>) -> Bool {
+  pattern = @conclusion.terms[at]
+  for premise in @premises {
+    if not rules.any(rule => rule.conclusion.relation == premise.relation) { continue }
+    for to in inputs {
+      is_circle = premise.relation == @conclusion.relation and to == at
+      is_followed = premise.terms[to] == pattern and (pattern.starts_with("?") or is_circle)
+      if is_followed and not covered.has((premise.relation, to)) { return false }
+    }
+  }
+
+  admits(form_of(pattern), term)
+}
+
+// The relations and inputs at which the term is covered.
+fn covered_at(term: Form, rules: [Rule]) -> Set<(Text, Size)> {
+  var covered = Set<(Text, Size)>()
+  loop {
+    size_before = covered.size
+    for rule in rules {
+      for at in inputs {
+        if rule.covers(term, at, rules, covered) { covered.add((rule.conclusion.relation, at)) }
+      }
+    }
+
+    if covered.size == size_before { return covered }
+  }
+}
+
+// A line of the report. `construct` is the one that its example starts with.
+data Gap { subject: Text, relation: Text, at: Size, construct: Text, example: Text }
+
+fn read_gap(line: Str) -> Gap? {
+  rest = try line.strip_prefix("uncovered: no rule covers ")
+  (subject, some(shown)) = rest.cut(':') else panic("no example")
+  judgment = form_of(shown.replace("...", "7"))
+  (relation, terms) = judgment.head_and_rest() else panic("no head")
+  at = terms.find_where(term => term.word() != "_") else panic("no example")
+  (construct, _) = terms[at].head_and_rest() else panic("no head")
+  Gap { subject, relation, at, construct, example: "{terms[at]}" }
+}
+
+test "in any order, just the constructs with an uncovered term are reported" (seed: u32) {
+  set_time_limit(120s)
+  var rng = random.new(seed)
+  rules = List.filled_by(rng.below(30), _ => draw_rule(edit rng))
+  partial = relations.filter(_ => rng.chance(0.3))
+  lines = problems(draw_source(rules, partial, edit rng))
+  expect not lines.any(line => line.starts_with("malformed"))
+
+  var gaps = lines.filter_map(line => read_gap(line))
+  for (construct, parts) in heads(:t) {
+    terms = applied(construct, parts.map(terms_of)).map(form_of)
+    coverage = terms.map(term => (copy term, covered_at(term, rules)))
+    for relation in relations.filter(name => not partial.has(name)) {
+      for at in inputs {
+        missed = coverage.filter(each => not each.1.has((relation, at))).map(each => each.0)
+        if missed.is_empty() { continue }
+
+        found = gaps.find_where(gap => {
+          gap.relation == relation and gap.at == at and gap.construct == construct
+        })
+
+        gap = gaps.remove(found else panic("{missed[0]} isn't reported for {relation} at {at}"))
+        meant = terms.filter(term => matches(form_of(gap.example), term))
+        if missed == terms {
+          expect gap.subject == if construct == "7" { "an unlisted T" } else { construct }
+          expect meant == terms
+        } else {
+          expect gap.subject == "this case of {construct}"
+          expect not meant.is_empty() and meant.all(term => missed.has(term))
+        }
+      }
+    }
+  }
+
+  expect gaps == []
+}
