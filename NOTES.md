@@ -14,9 +14,6 @@
 - **Does every combination of inputs need a rule?** Taken as no. Each input position is covered on
   its own, since a subtyping relation is meant to have no rule for `bool` against `nat`. But then
   a table for `and` passes with only the rows for 0 0 and 1 1.
-- **Does a rule cover a term that it hands to another relation?** Taken as yes, since that may be a
-  side condition with no rules here. But in bidirectional typing, "check ?e if it infers" then
-  covers every term, and `infer` is `partial`, so a construct that both forgot isn't reported.
 - **Does a rule cover what its own conditions leave out?** Taken as yes. A rule for `(f ?a)` with
   `(!= ?a 0)` covers 0, and one for `(pair ?a ?a)` covers every pair, so those gaps aren't reported.
 
@@ -27,9 +24,11 @@
 3. Variables in different rules are always distinct, whatever I named them.
 4. Each reported overlap includes a term that matches both conclusions.
 5. If two rules of a one-answer relation could apply to the same inputs, I'm told.
-6. I'm told of each construct that no rule covers, and never shown a gap that a rule does cover.
+6. I'm told of each construct that no rule covers, however my rules hand it around.
 7. A judgment with an unknown name, the wrong number of terms or a term of the wrong kind never
    passes.
+8. I'm never shown a gap that has a term about which my rules can derive something at that input.
+9. The order of my rules, premises and relations never changes which constructs are reported.
 
 ## Other rules
 - Problems are printed in the order of the source. A gap is placed at its relation, and an overlap
@@ -47,8 +46,15 @@
   its own variable, so two in one judgment give two lines.
 - A rule with `(!= ?x ?x)` can never apply, so it overlaps nothing.
 - A premise's output may be a pattern, or already known. Either way, it gives all of its variables.
-- A construct that's covered only for some of its parts is reported once, with one example.
-- For coverage, premises are assumed to hold and a repeated variable counts as any term. But a rule
-  like subsumption, which hands an input unchanged to the same input of its own relation, covers
-  nothing there. One like symmetry, whose input is a variable that it hands to other inputs of its
-  own relation, covers just what's covered at any of those.
+- Each relation that isn't `partial` gets its own gaps, even where another has the same one. There's
+  one for each construct at each input, with one example. It says "this case of" if the construct
+  has some term covered.
+- Where a whole input of a conclusion is a variable that's also a whole input of a premise, the rule
+  covers there only what the premise's relation covers at that input. If it's handed to several
+  premises or inputs, even of its own relation, all of them have to cover the term. A variable
+  inside a construct isn't followed.
+- A term is followed through any number of relations, `partial` or not. Going round in a circle
+  covers nothing: some rule has to deal with the term in the end.
+- A premise limits nothing if it's malformed, or if its relation has no rules. A rule with a
+  malformed conclusion doesn't count as a rule for that.
+- For coverage, a repeated variable counts as any term, and all other premises are assumed to hold.

@@ -34,7 +34,7 @@ pub fn check(source: Str) -> Report {
 spec fn relation_passes(language: Language, relation: Relation, rules: [Rule]) -> Bool {
   own_rules = rules.filter(rule => rule.conclusion.relation == relation.name)
   (not relation.is_unique or overlap.none_overlap(own_rules))
-    and (relation.is_partial or coverage.covers_every_input(language, relation, own_rules))
+    and (relation.is_partial or coverage.covers_every_input(language, relation, rules))
 }
 
 spec fn all_pass(language: Language, written_rules: [Declaration], rules: [Rule]) -> Bool {
@@ -74,9 +74,7 @@ fn check_rules(language: Language, written_rules: [Declaration]) -> List<Finding
 
     own_rules = rules.filter(rule => rule.conclusion.relation == name)
     if relation.is_unique { findings.append(overlap.check(own_rules)) }
-    if not relation.is_partial {
-      findings.append(coverage.check(language, relation, own_rules))
-    }
+    if not relation.is_partial { findings.append(coverage.check(language, relation, rules)) }
   }
 
   prove if findings.is_empty() { all_pass(language, written_rules, rules) }

@@ -1,12 +1,15 @@
 // Reports the constructs that no rule of a relation accepts as an input. The search is Maranget's,
 // from "Warnings for pattern matching".
 import ./findings { Finding }
-import ./language { Language, Relation, ellipsis }
-import ./rules { Rule }
+import ./language { Language, Position, Relation, ellipsis }
+import ./rules { Judgment, Rule }
 import ./terms { Term, blank }
 import ./well_formed { fits, fits_relation }
 
-part coverage_lemmas
+part coverage_handing, coverage_lemmas
+
+// One of a relation's input positions.
+data Input { relation: Text, at: Size }
 
 // A term with no variables. An open kind has every constant that no kind lists.
 pub spec fn is_term_of(language: Language, term: Term, kind: Str) -> Bool {
@@ -28,61 +31,56 @@ spec fn admits(pattern: Term, term: Term) -> Bool {
     and every at, each in patterns { admits(each, parts[at]) }
 }
 
-// The rule hands its input at `from`, unchanged, to its own relation at `to`.
-spec fn passes_input_on(rule: Rule, from: Int, to: Int) -> Bool {
+spec fn position_of(language: Language, input: Input) -> Position? {
+  (try language.relations.get(input.relation)).positions.get(input.at)
+}
+
+// A premise has at `to` just what the conclusion has at `from`.
+spec fn passes_input_on(rule: Rule, from: Input, to: Input) -> Bool {
   any premise in rule.premises {
-    premise.relation == rule.conclusion.relation
-      and premise.arguments.get(to)?.term == rule.conclusion.arguments.get(from)?.term
+    premise.relation == to.relation
+      and premise.arguments.get(to.at)?.term == rule.conclusion.arguments.get(from.at)?.term
   }
 }
 
-// Like symmetry, the rule takes any term at one input, and leaves it to the rules for another.
-spec fn moves_input(relation: Relation, rule: Rule, from: Int, to: Int) -> Bool {
-  rule.conclusion.arguments.get(from)?.term is some(:variable(_))
-    and relation.positions.get(to) == relation.positions.get(from)
+// The rule has a variable at one input, and leaves its term to the rules for another. A relation
+// that has no rules is defined elsewhere, so nothing is left to it.
+spec fn hands_on(language: Language, rules: [Rule], rule: Rule, from: Input, to: Input) -> Bool {
+  rule.conclusion.arguments.get(from.at)?.term is some(:variable(_))
     and passes_input_on(rule, from, to)
-    and not passes_input_on(rule, from, from)
+    and position_of(language, to) == position_of(language, from)
+    and any other in rules { other.conclusion.relation == to.relation }
 }
 
-spec fn moves_stay_in(inputs: [Size], relation: Relation, rules: [Rule], from: Int) -> Bool {
-  every to in 0..relation.positions.size {
-    if any rule in rules { moves_input(relation, rule, from, to) } { inputs.has(to) }
-  }
+// The rule's conclusion admits the term, and no premise asks the very same of the same input.
+spec fn takes(rule: Rule, input: Input, term: Term) -> Bool {
+  rule.conclusion.relation == input.relation
+    and rule.conclusion.arguments.get(input.at) is some(argument)
+    and admits(argument.term, term)
+    and not passes_input_on(rule, input, input)
 }
 
-// Whether a term that starts at the input `from` can never leave `inputs`.
-spec fn confines(inputs: [Size], relation: Relation, rules: [Rule], from: Int) -> Bool {
-  inputs.has(from) and every each in inputs { moves_stay_in(inputs, relation, rules, each) }
-}
-
-// A term at the input `from` can end up at `to`, after any number of moves.
-spec fn reaches(relation: Relation, rules: [Rule], from: Int, to: Int) -> Bool {
-  every inputs: List<Size> {
-    if confines(inputs, relation, rules, from) { inputs.has(to) }
-  }
-}
-
-spec fn keeps_input(relation: Relation, rule: Rule, at: Int) -> Bool {
-  not passes_input_on(rule, at, at)
-    and every to in 0..relation.positions.size { not moves_input(relation, rule, at, to) }
-}
-
-// However the term is handed around, some rule has to deal with it in the end.
-spec fn is_covered(term: Term, relation: Relation, rules: [Rule], at: Int) -> Bool {
-  any last in 0..relation.positions.size {
-    reaches(relation, rules, at, last) and any rule in rules {
-      rule.conclusion.arguments.get(last) is some(argument)
-        and admits(argument.term, term)
-        and keeps_input(relation, rule, last)
+// Each rule that takes the term at one of these inputs hands it to one of them again.
+spec fn traps(inputs: [Input], language: Language, rules: [Rule], term: Term) -> Bool {
+  every from in inputs {
+    every rule in rules {
+      if takes(rule, from, term) {
+        any to in inputs { hands_on(language, rules, rule, from, to) }
+      }
     }
   }
+}
+
+// Wherever the term is handed, some rule has to deal with it in the end.
+spec fn is_covered(language: Language, rules: [Rule], input: Input, term: Term) -> Bool {
+  not any inputs: List<Input> { inputs.has(input) and traps(inputs, language, rules, term) }
 }
 
 pub spec fn covers_every_input(language: Language, relation: Relation, rules: [Rule]) -> Bool {
   every at, position in relation.positions {
     every term: Term {
       if position.mode is :input and is_term_of(language, term, position.kind) {
-        is_covered(term, relation, rules, at)
+        is_covered(language, rules, Input { relation: relation.name, at }, term)
       }
     }
   }
@@ -119,22 +117,21 @@ spec fn is_about(language: Language, example: Term, term: Term) -> Bool {
     and name == if language.constructs.has(term_name) { term_name } else { ellipsis }
 }
 
-spec fn conclude(language: Language, relation: Relation, rules: [Rule]) -> Bool {
-  language.relations.get(relation.name) == relation and every rule in rules {
-    rule.conclusion.relation == relation.name and fits_relation(language, rule.conclusion)
-  }
+spec fn conclusions_fit(language: Language, rules: [Rule]) -> Bool {
+  every rule in rules { fits_relation(language, rule.conclusion) }
 }
 
-// Takes the relation's own rules, and looks at each input position on its own.
+// Takes the rules of every relation, and looks at each of this one's inputs on its own.
 pub fn check(language: Language, relation: Relation, rules: [Rule]) -> List<Finding> {
-  proved require conclude(language, relation, rules)
+  proved require conclusions_fit(language, rules)
+  proved require language.relations.get(relation.name) == relation
   claim if result.is_empty() { covers_every_input(language, relation, rules) }
 
   var findings = List<Finding>()
   for at, position in relation.positions {
     if position.mode is :output { continue }
 
-    for gap in gaps_at(language, relation, rules, at) {
+    for gap in gaps_at(language, rules, Input { relation: relation.name, at }, position.kind) {
       var arguments = List.filled(relation.positions.size, blank())
       arguments[at] = gap.example
       message = "no rule covers {gap.subject}: {Term.construct(relation.name, arguments)}"
@@ -145,142 +142,93 @@ pub fn check(language: Language, relation: Relation, rules: [Rule]) -> List<Find
   findings
 }
 
-// The patterns that one rule has for a sequence of terms.
-type Row = List<Term>
+// The patterns that one rule has for a sequence of terms, which are parts of the term at `input`.
+// It covers what matches them, provided that this is also covered at each of `handed_to`.
+data Row { input: Input, patterns: List<Term>, handed_to: List<Input> }
 
 data Gap { subject: Text, example: Term }
 
-fn gaps_at(language: Language, relation: Relation, rules: [Rule], at: Size) -> List<Gap> {
-  proved require conclude(language, relation, rules) and at < relation.positions.size
+fn gaps_at(language: Language, rules: [Rule], goal: Input, kind: Str) -> List<Gap> {
+  proved require conclusions_fit(language, rules) and position_of(language, goal)?.kind == kind
 
   // If no rule covers a term, its construct is reported.
   claim every term: Term {
-    if is_term_of(language, term, relation.positions[at].kind)
-        and not is_covered(term, relation, rules, at) {
+    if is_term_of(language, term, kind) and not is_covered(language, rules, goal, term) {
       any gap in result { is_about(language, gap.example, term) }
     }
   }
 
   // Each example is well formed, and no rule covers any term that it stands for.
   claim every gap in result {
-    is_example_of(language, gap.example, relation.positions[at].kind) and every term: Term {
-      not (stands_for(language, gap.example, term) and is_covered(term, relation, rules, at))
+    is_example_of(language, gap.example, kind) and every term: Term {
+      not (stands_for(language, gap.example, term) and is_covered(language, rules, goal, term))
     }
   }
 
-  kind = relation.positions[at].kind
-  rows = covering_rows(language, relation, rules, at)
-  found = gaps(language, kind, rows)
-  prove every gap in found {
-    every row in rows {
-      every term: Term {
-        not (stands_for(language, gap.example, term) and admits(row[0], term))
-      }
-    }
-  } by {
-    clash_keeps_terms_out(language, gap.example, row[0], kind, term)
-  }
-
-  found
+  gaps(language, goal, kind, covering_rows(language, rules, goal))
 }
 
-fn covering_rows(language: Language, relation: Relation, rules: [Rule], at: Size) -> List<Row> {
-  proved require conclude(language, relation, rules) and at < relation.positions.size
-  claim rows_fit(language, result, [relation.positions[at].kind])
-  claim every term: Term {
-    is_covered(term, relation, rules, at) == any row in result { admits(row[0], term) }
+// The rows for `goal`, and for each input that a term can be handed to from there.
+fn covering_rows(language: Language, rules: [Rule], goal: Input) -> List<Row> {
+  var rows = List<Row>(), reached = Set<Input>(), waiting: List<Input> = [goal]
+  while waiting.pop() is some(input) {
+    if not reached.add(input) { continue }
+
+    found = rules.filter_map(rule => row_at(language, rules, rule, input))
+    waiting.append(found.flat_map(row => row.handed_to))
+    rows.append(found)
   }
 
-  inputs_reached(relation, rules, at)
-    .flat_map(last => rules.filter_map(rule => covered_by(relation, rule, last)))
+  rows
 }
 
-// A rule like subsumption or symmetry asks its own relation about the very term that it was given.
-// It only applies where another rule does, and counting its pattern would hide every gap.
-fn covered_by(relation: Relation, rule: Rule, at: Size) -> Row? {
-  claim (result is not none) == keeps_input(relation, rule, at)
-  claim if result is some(row) { row == [rule.conclusion.arguments[at].term] }
+fn row_at(language: Language, rules: [Rule], rule: Rule, input: Input) -> Row? {
+  if rule.conclusion.relation != input.relation { return none }
+  pattern = rule.conclusion.arguments[input.at].term
+  asked = rule.premises.flat_map(premise => places_of(pattern, premise))
 
-  if is_passed_on(rule, at, at) or not moved_to(relation, [rule], at).is_empty() { return none }
-  [rule.conclusion.arguments[at].term]
-}
+  // A rule like subsumption only applies where another rule does.
+  if asked.has(input) { return none }
 
-// The input `at`, and those that the rules can move its term to.
-fn inputs_reached(relation: Relation, rules: [Rule], at: Size) -> List<Size> {
-  proved require at < relation.positions.size
-  claim every to in result { relation.positions.get(to) == relation.positions[at] }
-  claim every to in 0..relation.positions.size {
-    result.has(to) == reaches(relation, rules, at, to)
-  }
-
-  var reached: List<Size> = [at], done = 0
-  while reached.get(done) is some(from) {
-    invariant 0 <= done <= reached.size and reached.has(at)
-    invariant every to in reached {
-      relation.positions.get(to) == relation.positions[at] and reaches(relation, rules, at, to)
-    }
-
-    invariant every each in reached[..done] { moves_stay_in(reached, relation, rules, each) }
-
-    reached.append(moved_to(relation, rules, from).filter(to => not reached.has(to)))
-    done += 1
-  }
-
-  // No move leads out of these inputs, so none has been missed.
-  prove confines(reached, relation, rules, at)
-  reached
-}
-
-fn moved_to(relation: Relation, rules: [Rule], from: Size) -> List<Size> {
-  claim every to in result { to < relation.positions.size }
-  claim every to in 0..relation.positions.size {
-    result.has(to) == any rule in rules { moves_input(relation, rule, from, to) }
-  }
-
-  var inputs = List<Size>()
-  for to in 0..relation.positions.size {
-    if rules.any(rule => is_moved(relation, rule, from, to)) { inputs.push(to) }
-  }
-
-  inputs
-}
-
-fn is_moved(relation: Relation, rule: Rule, from: Size, to: Size) -> Bool {
-  claim result == moves_input(relation, rule, from, to)
-
-  rule.conclusion.arguments[from].term is :variable(_)
-    and relation.positions[to] == relation.positions[from]
-    and is_passed_on(rule, from, to)
-    and not is_passed_on(rule, from, from)
-}
-
-fn is_passed_on(rule: Rule, from: Size, to: Size) -> Bool {
-  claim result == passes_input_on(rule, from, to)
-
-  pattern = rule.conclusion.arguments[from].term
-  rule.premises.any(premise => {
-    premise.relation == rule.conclusion.relation and premise.arguments[to].term == pattern
+  // An input that has the same variable has the same kind, so this only leaves out outputs.
+  handed_to = asked.filter(to => {
+    pattern is :variable(_)
+      and language.relations.get(to.relation)?.positions.get(to.at)
+        == language.relations[input.relation].positions[input.at]
+      and rules.any(other => other.conclusion.relation == to.relation)
   })
+
+  Row { input, patterns: [pattern], handed_to }
+}
+
+// The positions at which the premise has just this term.
+fn places_of(term: Term, premise: Judgment) -> List<Input> {
+  var places = List<Input>()
+  for at, argument in premise.arguments {
+    if argument.term == term { places.push(Input { relation: premise.relation, at }) }
+  }
+
+  places
 }
 
 // Gives one example for each construct that isn't fully covered.
-fn gaps(language: Language, kind_name: Str, rows: [Row]) -> List<Gap> {
+fn gaps(language: Language, goal: Input, kind_name: Str, rows: [Row]) -> List<Gap> {
   proved require rows_fit(language, rows, [kind_name])
   claim every term: Term {
-    if is_term_of(language, term, kind_name) and not is_matched([term], rows) {
+    if is_term_of(language, term, kind_name) and not is_matched(goal, [term], rows) {
       any gap in result { is_about(language, gap.example, term) }
     }
   }
 
-  claim every gap in result { escapes_first(language, gap.example, kind_name, rows) }
+  claim every gap in result { escape(language, goal, [gap.example], [kind_name], rows) }
 
   kind = language.kinds[kind_name]
   var found = List<Gap>()
   for at, name in kind.constructs {
-    invariant every gap in found { escapes_first(language, gap.example, kind_name, rows) }
+    invariant every gap in found { escape(language, goal, [gap.example], [kind_name], rows) }
     invariant every term: Term {
       if is_term_of(language, term, kind_name)
-          and not is_matched([term], rows)
+          and not is_matched(goal, [term], rows)
           and term is :construct(head, _)
           and kind.constructs[..at].has(head) {
         any gap in found { is_about(language, gap.example, term) }
@@ -291,13 +239,17 @@ fn gaps(language: Language, kind_name: Str, rows: [Row]) -> List<Gap> {
       if is_term_of(language, term, kind_name) { are_terms_of(language, [term], [kind_name]) }
     }
 
-    terms = unmatched_starting_with(language, name, [kind_name], rows) else continue
-    is_partly_covered = rows.any(row => accepts(row[0], name))
-    subject = if is_partly_covered { "this case of {name}" } else { copy name }
-    found.push(Gap { subject, example: terms[0] })
+    terms = unmatched_starting_with(language, goal, name, [kind_name], rows) else continue
+    found.push(
+      if matches_any_starting_with(language, goal, name, [kind_name], rows) {
+        Gap { subject: "this case of {name}", example: terms[0] }
+      } else {
+        Gap { subject: name, example: with_blank_parts(language, name) }
+      }
+    )
   }
 
-  if kind.is_open and not rows.any(row => row[0] is :variable(_)) {
+  if kind.is_open and unmatched(language, goal, [], rests_after_variable(rows)) is not none {
     found.push(Gap { subject: "an unlisted {kind_name}", example: unlisted() })
   }
 
@@ -305,31 +257,36 @@ fn gaps(language: Language, kind_name: Str, rows: [Row]) -> List<Gap> {
 }
 
 // Finds a term of each kind, such that the sequence matches no row, whatever fills its blanks.
-fn unmatched(language: Language, kinds: [Text], rows: [Row]) -> List<Term>? {
-  proved require rows_fit(language, rows, kinds)
-  claim if result is some(examples) { escape(language, examples, kinds, rows) }
+fn unmatched(
+  language: Language,
+  goal: Input,
+  kinds: [Text],
+  take all_rows: List<Row>,
+) -> List<Term>? {
+  proved require rows_fit(language, all_rows, kinds)
+  claim if result is some(examples) { escape(language, goal, examples, kinds, all_rows) }
   claim every terms: List<Term> {
-    if result is none and are_terms_of(language, terms, kinds) { is_matched(terms, rows) }
+    if result is none and are_terms_of(language, terms, kinds) { is_matched(goal, terms, all_rows) }
   }
 
+  rows = try undecided_rows(goal, all_rows)
   if rows.is_empty() { return List.filled(kinds.size, blank()) }
-  if rows.any(row => row.all(pattern => pattern is :variable(_))) { return none }
 
   // Splitting on a column copies each row that has a variable there into every case. So it starts
   // with the column that has the fewest, wherever that's written.
   column = column_with_fewest_variables(rows)
   if column > 0 {
-    reordered = rows.map(row => swapped_with_first(row, column))
+    reordered = with_column_first(rows, column)
     reordered_kinds = swapped_with_first(kinds, column)
     prove every terms: List<Term> {
       if are_terms_of(language, terms, kinds) {
         are_terms_of(language, swapped_with_first(terms, column), reordered_kinds)
-          and (not is_matched(swapped_with_first(terms, column), reordered)
-            or is_matched(terms, rows))
+          and (not is_matched(goal, swapped_with_first(terms, column), reordered)
+            or is_matched(goal, terms, rows))
       }
     }
 
-    examples = try unmatched(language, reordered_kinds, reordered)
+    examples = try unmatched(language, goal, reordered_kinds, reordered)
     return swapped_with_first(examples, column)
   }
 
@@ -338,11 +295,11 @@ fn unmatched(language: Language, kinds: [Text], rows: [Row]) -> List<Term>? {
     prove every terms: List<Term> {
       if are_terms_of(language, terms, kinds) {
         are_terms_of(language, terms[1..], kinds[1..])
-          and (not is_matched(terms[1..], rests) or is_matched(terms, rows))
+          and (not is_matched(goal, terms[1..], rests) or is_matched(goal, terms, rows))
       }
     }
 
-    later = try unmatched(language, kinds[1..], rests)
+    later = try unmatched(language, goal, kinds[1..], rests)
     return [first] + later
   }
 
@@ -352,11 +309,11 @@ fn unmatched(language: Language, kinds: [Text], rows: [Row]) -> List<Term>? {
       if are_terms_of(language, terms, kinds)
           and terms[0] is :construct(head, _)
           and names[..at].has(head) {
-        is_matched(terms, rows)
+        is_matched(goal, terms, rows)
       }
     }
 
-    if unmatched_starting_with(language, name, kinds, rows) is some(terms) { return terms }
+    if unmatched_starting_with(language, goal, name, kinds, rows) is some(terms) { return terms }
   }
 
   none
@@ -365,6 +322,7 @@ fn unmatched(language: Language, kinds: [Text], rows: [Row]) -> List<Term>? {
 // The same, where the first term is the construct `name`.
 fn unmatched_starting_with(
   language: Language,
+  goal: Input,
   name: Str,
   kinds: [Text],
   rows: [Row],
@@ -372,12 +330,12 @@ fn unmatched_starting_with(
   proved require rows_fit(language, rows, kinds)
   proved require kinds.size > 0 and language.constructs.get(name)?.kind == kinds[0]
   claim if result is some(examples) {
-    escape(language, examples, kinds, rows) and starts_with(examples, name)
+    escape(language, goal, examples, kinds, rows) and starts_with(examples, name)
   }
 
   claim every terms: List<Term> {
     if result is none and are_terms_of(language, terms, kinds) and starts_with(terms, name) {
-      is_matched(terms, rows)
+      is_matched(goal, terms, rows)
     }
   }
 
@@ -388,22 +346,57 @@ fn unmatched_starting_with(
   prove every terms: List<Term> {
     if are_terms_of(language, terms, kinds) and starts_with(terms, name) {
       are_terms_of(language, spread(terms), part_kinds + kinds[1..])
-        and (not is_matched(spread(terms), opened) or is_matched(terms, rows))
+        and (not is_matched(goal, spread(terms), opened) or is_matched(goal, terms, rows))
     }
-  } by {
-    opening_keeps_matches(rows, name, count, opened, terms)
   }
 
-  terms = try unmatched(language, part_kinds + kinds[1..], opened)
-  examples = [Term.construct(name, terms[..count])] + terms[count..]
-  proof closing_keeps_clashes(rows, name, count, opened, terms, examples)
-  examples
+  terms = try unmatched(language, goal, part_kinds + kinds[1..], opened)
+  [Term.construct(name, terms[..count])] + terms[count..]
+}
+
+// Whether the rows match any sequence at all.
+fn matches_any(
+  language: Language,
+  goal: Input,
+  all_kinds: [Text],
+  take all_rows: List<Row>,
+) -> Bool {
+  undecided = undecided_rows(goal, all_rows) else return true
+
+  // Each pattern matches something, though two that are both needed may have nothing in common.
+  if not undecided.any(row => row.handed_to.size > 1) { return not undecided.is_empty() }
+
+  column = column_with_fewest_variables(undecided)
+  rows = with_column_first(undecided, column)
+  kinds = swapped_with_first(all_kinds, column)
+  first_constructs(rows).any(name => matches_any_starting_with(language, goal, name, kinds, rows))
+}
+
+// The same, where the first term is the construct `name`.
+fn matches_any_starting_with(
+  language: Language,
+  goal: Input,
+  name: Str,
+  kinds: [Text],
+  rows: [Row],
+) -> Bool {
+  part_kinds = language.constructs[name].part_kinds
+  matches_any(language, goal, part_kinds + kinds[1..], opened_rows(rows, name, part_kinds.size))
 }
 
 // A tie goes to the first.
 fn column_with_fewest_variables(rows: [Row]) -> Size {
-  counts = List.filled_by(rows[0].size, at => rows.count(row => row[at] is :variable(_)))
+  width = rows[0].patterns.size
+  counts = List.filled_by(width, at => rows.count(row => row.patterns[at] is :variable(_)))
   counts.find_min_by(count => count) else panic("some row has a construct")
+}
+
+fn with_column_first(rows: [Row], column: Size) -> List<Row> {
+  rows.map(row => row.with_patterns(swapped_with_first(row.patterns, column)))
+}
+
+fn Row.with_patterns(self, take patterns: List<Term>) -> Row {
+  Row { input: @input, patterns, handed_to: @handed_to }
 }
 
 fn swapped_with_first<T: Copy>(items: [T], at: Size) -> List<T> {
@@ -419,12 +412,14 @@ fn rests_after_variable(rows: [Row]) -> List<Row> {
   }
 
   claim every row in rows {
-    if row.first() is some(:variable(_)) {
+    if row.patterns.first() is some(:variable(_)) {
       any rest in result { drops_to(row, rest) }
     }
   }
 
-  rows.filter(row => row[0] is :variable(_)).map(row => copy row[1..])
+  rows
+    .filter(row => row.patterns[0] is :variable(_))
+    .map(row => row.with_patterns(row.patterns[1..]))
 }
 
 // The rows that accept the construct, with patterns for its `count` parts in its place.
@@ -439,35 +434,48 @@ fn opened_rows(rows: [Row], name: Str, count: Size) -> List<Row> {
     }
   }
 
-  rows.filter(row => accepts(row[0], name)).map(row => parts_of(row[0], count) + row[1..])
+  rows
+    .filter(row => accepts(row.patterns[0], name))
+    .map(row => row.with_patterns(parts_of(row.patterns[0], count) + row.patterns[1..]))
 }
 
 // Finds a term of the kind that, among the rows' first patterns, only a variable can match.
 fn unmentioned(language: Language, kind_name: Str, rows: [Row]) -> Term? {
-  proved require every row in rows { row.size > 0 and fits(language, row[0], kind_name) }
+  proved require every row in rows {
+    row.patterns.size > 0 and fits(language, row.patterns[0], kind_name)
+  }
+
   claim if result is none { language.kinds.get(kind_name)?.is_open == false }
   claim if result is some(example) {
-    is_example_of(language, example, kind_name)
-      and every row in rows { row[0] is :variable(_) or clashes(example, row[0]) }
-  }
-
-  var mentioned = Set<Text>()
-  for at, row in rows {
-    invariant every done in rows[..at] {
-      if done[0] is :construct(name, _) { mentioned.has(name) }
+    is_example_of(language, example, kind_name) and every row in rows {
+      row.patterns[0] is :variable(_) or every term: Term {
+        not (stands_for(language, example, term) and admits(row.patterns[0], term))
+      }
     }
-
-    if row[0] is :construct(name, _) { mentioned.add(name) }
   }
 
+  mentioned = first_constructs(rows)
   if mentioned.is_empty() { return blank() }
 
   kind = language.kinds[kind_name]
   if kind.constructs.first_where(name => not mentioned.has(name)) is some(name) {
-    return :construct(name, language.constructs[name].part_kinds.map(_ => blank()))
+    return with_blank_parts(language, name)
   }
 
   if kind.is_open { unlisted() } else { none }
+}
+
+fn first_constructs(rows: [Row]) -> Set<Text> {
+  var names = Set<Text>()
+  for row in rows {
+    if row.patterns[0] is :construct(name, _) { names.add(name) }
+  }
+
+  names
+}
+
+fn with_blank_parts(language: Language, name: Str) -> Term {
+  :construct(name, language.constructs[name].part_kinds.map(_ => blank()))
 }
 
 fn unlisted() -> Term { :construct(ellipsis, []) }
@@ -480,7 +488,7 @@ fn accepts(pattern: Term, construct: Str) -> Bool {
 }
 
 // A variable accepts anything in each part, so it stands for all of them.
-fn parts_of(pattern: Term, count: Size) -> Row {
+fn parts_of(pattern: Term, count: Size) -> List<Term> {
   match pattern {
     :variable(_) => List.filled(count, pattern)
     :construct(_, parts) => parts

@@ -10,15 +10,23 @@ spec fn row_fits(language: Language, row: [Term], kinds: [Text]) -> Bool {
 }
 
 spec fn rows_fit(language: Language, rows: [Row], kinds: [Text]) -> Bool {
-  every row in rows { row_fits(language, row, kinds) }
+  every row in rows { row_fits(language, row.patterns, kinds) }
 }
 
 spec fn row_admits(row: [Term], terms: [Term]) -> Bool {
   row.size == terms.size and every at, pattern in row { admits(pattern, terms[at]) }
 }
 
-spec fn is_matched(terms: [Term], rows: [Row]) -> Bool {
-  any row in rows { row_admits(row, terms) }
+spec fn rows_trap(inputs: [Input], terms: [Term], rows: [Row]) -> Bool {
+  every row in rows {
+    if inputs.has(row.input) and row_admits(row.patterns, terms) {
+      any to in row.handed_to { inputs.has(to) }
+    }
+  }
+}
+
+spec fn is_matched(goal: Input, terms: [Term], rows: [Row]) -> Bool {
+  not any inputs: List<Input> { inputs.has(goal) and rows_trap(inputs, terms, rows) }
 }
 
 spec fn starts_with(terms: [Term], name: Str) -> Bool {
@@ -31,100 +39,46 @@ spec fn spread(terms: [Term]) -> [Term] {
   parts + terms[1..]
 }
 
-spec fn drops_to(row: [Term], rest: [Term]) -> Bool {
-  row.first() is some(:variable(_)) and rest == row[1..]
+spec fn is_same_rule(row: Row, other: Row) -> Bool {
+  row.input == other.input and row.handed_to == other.handed_to
 }
 
-spec fn can_open(row: [Term], name: Str) -> Bool {
-  row.first() is some(:variable(_)) or starts_with(row, name)
+spec fn drops_to(row: Row, rest: Row) -> Bool {
+  is_same_rule(row, rest)
+    and row.patterns.first() is some(:variable(_))
+    and rest.patterns == row.patterns[1..]
 }
 
-spec fn opens_to(row: [Term], name: Str, count: Int, opened: [Term]) -> Bool {
-  if row.first() is some(:variable(_)) {
-    0 <= count <= opened.size
-      and opened[count..] == row[1..]
-      and every at in 0..count { opened[at] is :variable(_) }
-  } else {
-    starts_with(row, name) and opened == spread(row)
-  }
+spec fn can_open(row: Row, name: Str) -> Bool {
+  row.patterns.first() is some(:variable(_)) or starts_with(row.patterns, name)
 }
 
-proof fn opening_keeps_matches(rows: [Row], name: Str, count: Int, opened: [Row], terms: [Term]) {
-  require every other in opened {
-    any row in rows { opens_to(row, name, count, other) }
-  }
-
-  require every row in rows { row.size == terms.size }
-  require starts_with(terms, name), spread(terms).size == count + terms.size - 1
-  claim if is_matched(spread(terms), opened) { is_matched(terms, rows) }
+spec fn opens_to(row: Row, name: Str, count: Int, opened: Row) -> Bool {
+  is_same_rule(row, opened)
+    and if row.patterns.first() is some(:variable(_)) {
+      0 <= count <= opened.patterns.size
+        and opened.patterns[count..] == row.patterns[1..]
+        and every at in 0..count { opened.patterns[at] is :variable(_) }
+    } else {
+      starts_with(row.patterns, name) and opened.patterns == spread(row.patterns)
+    }
 }
 
-// Somewhere the example and the pattern have different constructs.
-spec fn clashes(example: Term, pattern: Term) -> Bool {
-  :construct(name, examples) = example else return false
-  :construct(pattern_name, patterns) = pattern else return false
-  name != "_"
-    and (name != pattern_name
-      or any at, each in examples { at < patterns.size and clashes(each, patterns[at]) })
+spec fn stand_for(language: Language, examples: [Term], terms: [Term]) -> Bool {
+  examples.size == terms.size
+    and every at, example in examples { stands_for(language, example, terms[at]) }
 }
 
-spec fn row_clashes(examples: [Term], row: [Term]) -> Bool {
-  any at, example in examples { at < row.size and clashes(example, row[at]) }
-}
-
-spec fn escape(language: Language, examples: [Term], kinds: [Text], rows: [Row]) -> Bool {
+spec fn escape(
+  language: Language,
+  goal: Input,
+  examples: [Term],
+  kinds: [Text],
+  rows: [Row],
+) -> Bool {
   examples.size == kinds.size
     and every at, example in examples { is_example_of(language, example, kinds[at]) }
-    and every row in rows { row_clashes(examples, row) }
-}
-
-spec fn escapes_first(language: Language, example: Term, kind: Str, rows: [Row]) -> Bool {
-  is_example_of(language, example, kind)
-    and every row in rows { row.size > 0 and clashes(example, row[0]) }
-}
-
-proof fn clash_keeps_terms_out(
-  language: Language,
-  example: Term,
-  pattern: Term,
-  kind: Str,
-  term: Term,
-) {
-  require clashes(example, pattern), fits(language, pattern, kind)
-  claim not (stands_for(language, example, term) and admits(pattern, term))
-
-  :construct(_, examples) = example else return
-  :construct(name, patterns) = pattern else return
-  :construct(_, parts) = term else return
-  construct = language.constructs.get(name) else return
-  prove every at, each in examples {
-    if at < patterns.size and at < parts.size and clashes(each, patterns[at]) {
-      not (stands_for(language, each, parts[at]) and admits(patterns[at], parts[at]))
+    and every terms: List<Term> {
+      not (stand_for(language, examples, terms) and is_matched(goal, terms, rows))
     }
-  } by {
-    clash_keeps_terms_out(language, each, patterns[at], construct.part_kinds[at], parts[at])
-  }
-}
-
-proof fn closing_keeps_clashes(
-  rows: [Row],
-  name: Str,
-  count: Int,
-  opened: [Row],
-  terms: [Term],
-  examples: [Term],
-) {
-  require name != "_",
-    starts_with(examples, name),
-    spread(examples) == terms,
-    terms.size == count + examples.size - 1
-  require every row in rows { row.size == examples.size }
-  require every row in rows {
-    if can_open(row, name) {
-      any other in opened { opens_to(row, name, count, other) }
-    }
-  }
-
-  require every other in opened { other.size == terms.size and row_clashes(terms, other) }
-  claim every row in rows { row_clashes(examples, row) }
 }

@@ -1,5 +1,10 @@
 // How a rule's premises limit what it covers.
-import ./helpers { report }
+import ./helpers { problems, report }
+
+fn uncovered(source: Str) -> List<Text> {
+  problems(source)
+    .filter_map(line => line.strip_prefix("uncovered: no rule covers ").map(rest => copy rest))
+}
 
 const bidirectional = """
   (kind Type bool (prod Type Type))
@@ -64,4 +69,50 @@ test "a relation with no rules limits nothing, and a variable in a construct isn
     (rule R-Pred (number ?e) --- (runs (pred ?e)))
     """)
     == ["5 rules checked, 0 problems found."]
+}
+
+const both = """
+  (kind K a b) (kind T (pair K K))
+  (relation both (in T)) (relation p (in T) partial) (relation q (in T) partial)
+  (rule Both (p ?x) (q ?x) --- (both ?x))
+  """
+
+test "a term that's handed to two relations has to be covered by both" {
+  expect uncovered("{both} (rule P (p _)) (rule Q (q (pair _ _)))") == []
+  expect uncovered("{both} (rule P (p _)) (rule Q (q (pair _ a)))")
+    == ["this case of pair: (both (pair _ b))"]
+  expect uncovered("{both} (rule P (p (pair a _))) (rule Q (q (pair b _)))")
+    == ["pair: (both (pair _ _))"]
+}
+
+test "a term that's handed to two inputs of its own relation has to be covered at both" {
+  expect uncovered("""
+    (kind K a b) (relation f (in K) (in K) (in K))
+    (rule Base (f a _ a)) (rule Spread (f a ?x ?x) --- (f ?x a a))
+    """)
+    == ["b: (f b _ _)", "b: (f _ _ b)"]
+}
+
+test "a rule that asks the same input about the same construct doesn't cover it" {
+  expect uncovered("""
+    (kind N zero (succ N)) (relation f (in N))
+    (rule Zero (f zero)) (rule Again (f (succ ?n)) --- (f (succ ?n)))
+    """)
+    == ["succ: (f (succ _))"]
+}
+
+const f_and_g = "(kind K a b) (relation f (in K)) (relation g (in K) partial)"
+
+test "a malformed premise limits nothing, but the others still do" {
+  expect uncovered("{f_and_g} (rule G (g a)) (rule F (g ?x a) --- (f ?x))") == []
+  expect uncovered("{f_and_g} (rule G (g a)) (rule F (h ?x) (g ?x) --- (f ?x))") == ["b: (f b)"]
+}
+
+test "a relation whose only rule has a malformed conclusion is a side condition" {
+  expect uncovered("{f_and_g} (rule G (g a a)) (rule F (g ?x) --- (f ?x))") == []
+}
+
+test "a side condition that isn't partial has gaps of its own, and still limits nothing" {
+  expect uncovered("{f_and_g} (relation h (in K)) (rule F (h ?x) --- (f ?x))")
+    == ["a: (h a)", "b: (h b)"]
 }
