@@ -116,3 +116,36 @@ test "a side condition that isn't partial has gaps of its own, and still limits 
   expect uncovered("{f_and_g} (relation h (in K)) (rule F (h ?x) --- (f ?x))")
     == ["a: (h a)", "b: (h b)"]
 }
+
+test "a rule doesn't cover a constant that it shuts out" {
+  source = """
+    (kind Number 0 ...)
+    (kind Term (num Number) (div Term Number))
+    (relation safe (in Term))
+    (rule S-Num (safe (num _)))
+    (rule S-Div (safe ?e) (!= ?n 0) --- (safe (div ?e ?n)))
+    """
+  expect report(source) == [
+    "<stdin>:3:1: uncovered: no rule covers this case of div: (safe (div _ 0))",
+    "2 rules checked, 1 problem found.",
+  ]
+  expect report("{source} (rule S-Zero (safe (div _ 0)))") == ["3 rules checked, 0 problems found."]
+}
+
+test "a constant that's shut out counts when a term is followed" {
+  expect report("""
+    (kind K a b c)
+    (relation both (in K))
+    (relation p (in K) partial)
+    (relation q (in K) partial)
+    (rule P-A (p a))
+    (rule P-B (p b))
+    (rule Q (!= a ?x) --- (q ?x))
+    (rule Both (p ?x) (q ?x) --- (both ?x))
+    """)
+    == [
+      "<stdin>:2:1: uncovered: no rule covers a: (both a)",
+      "<stdin>:2:1: uncovered: no rule covers c: (both c)",
+      "4 rules checked, 2 problems found.",
+    ]
+}
