@@ -45,12 +45,22 @@ fn draw_judgment(variable_chance: F64, edit rng: random.Rng) -> Judgment {
   Judgment { relation, terms: List.filled_by(3, _ => draw_pattern(:t, variable_chance, edit rng)) }
 }
 
-// An axiom seldom has a whole variable, since that would cover everything.
+// Mostly between a variable and a constant, either way round.
+fn draw_inequality(edit rng: random.Rng) -> Judgment {
+  sort = Sort.all[rng.below(Sort.all.size)]
+  var terms: List<Text> = [draw_pattern(sort, 0.9, edit rng), draw_pattern(sort, 0.1, edit rng)]
+  rng.shuffle(edit terms)
+  Judgment { relation: "!=", terms }
+}
+
+// A rule that asks no relation seldom has a whole variable, since that would cover nearly
+// everything.
 fn draw_rule(edit rng: random.Rng) -> Rule {
-  is_axiom = rng.chance(0.6)
-  premise_count = if is_axiom { 0 } else { 1 + rng.below(3) }
-  premises = List.filled_by(premise_count, _ => draw_judgment(0.85, edit rng))
-  Rule { premises, conclusion: draw_judgment(if is_axiom { 0.03 } else { 0.85 }, edit rng) }
+  asked_count = if rng.chance(0.6) { 0 } else { 1 + rng.below(3) }
+  asked = List.filled_by(asked_count, _ => draw_judgment(0.85, edit rng))
+  inequalities = List.filled_by(rng.below(2) * rng.below(9), _ => draw_inequality(edit rng))
+  conclusion = draw_judgment(if asked.is_empty() { 0.03 } else { 0.85 }, edit rng)
+  Rule { premises: asked + inequalities, conclusion }
 }
 
 fn Judgment.written(self) -> Text { "({@relation} {@terms.join(" ")})" }
@@ -71,11 +81,16 @@ fn draw_source(rules: [Rule], partial: [Text], edit rng: random.Rng) -> Text {
   "{kinds} {declarations.join("\n")}"
 }
 
-fn admits(pattern: Form, term: Form) -> Bool {
+fn Rule.admits(self, pattern: Form, term: Form) -> Bool {
   (head, patterns) = pattern.head_and_rest() else panic("no head")
   (name, parts) = term.head_and_rest() else panic("no head")
-  if head.starts_with("?") { return true }
-  head == name and every at, each in patterns { admits(each, parts[at]) }
+  if head.starts_with("?") {
+    return not parts.is_empty() or not @premises.any(premise => {
+      premise.relation == "!=" and premise.terms.has(head) and premise.terms.has(name)
+    })
+  }
+
+  head == name and every at, each in patterns { @admits(each, parts[at]) }
 }
 
 // Whether the rule covers the term at the input `at`, given where it's known to be covered.
@@ -90,7 +105,7 @@ fn Rule.covers(self, term: Form, at: Size, rules: [Rule], covered: Set<(Text, Si
     }
   }
 
-  admits(form_of(pattern), term)
+  @admits(form_of(pattern), term)
 }
 
 // The relations and inputs at which the term is covered.
