@@ -14,8 +14,6 @@
 - **Does every combination of inputs need a rule?** Taken as no. Each input position is covered on
   its own, since a subtyping relation is meant to have no rule for `bool` against `nat`. But then
   a table for `and` passes with only the rows for 0 0 and 1 1.
-- **Does a rule cover what its own conditions leave out?** Taken as yes. A rule for `(f ?a)` with
-  `(!= ?a 0)` covers 0, and one for `(pair ?a ?a)` covers every pair, so those gaps aren't reported.
 
 ## Rules that must always hold
 1. My rule passes only if its premises can be ordered so that every input is known before use, and
@@ -57,4 +55,7 @@
   covers nothing: some rule has to deal with the term in the end.
 - A premise limits nothing if it's malformed, or if its relation has no rules. A rule with a
   malformed conclusion doesn't count as a rule for that.
+- With a `!=` between a variable and a constant, either way round, a rule covers no term that has
+  the constant where the conclusion's input has the variable, at any depth. Several count together,
+  and they count when a term is followed.
 - For coverage, a repeated variable counts as any term, and all other premises are assumed to hold.

@@ -1,7 +1,8 @@
 // Reports the constructs that no rule of a relation accepts as an input. The search is Maranget's,
 // from "Warnings for pattern matching".
 import ./findings { Finding }
-import ./language { Language, Position, Relation, ellipsis }
+import ./language { Language, Position, Relation, differs, ellipsis }
+import ./patterns { Pattern }
 import ./rules { Judgment, Rule }
 import ./terms { Term, blank }
 import ./well_formed { fits, fits_relation }
@@ -22,13 +23,23 @@ pub spec fn is_term_of(language: Language, term: Term, kind: Str) -> Bool {
     and every at, part in parts { is_term_of(language, part, construct.part_kinds[at]) }
 }
 
-// A variable admits any term, even if it's repeated.
-spec fn admits(pattern: Term, term: Term) -> Bool {
-  :construct(name, patterns) = pattern else return true
+// The rule has a `!=` between the variable and the constant, either way round.
+spec fn shuts_out(rule: Rule, variable: Term, constant: Str) -> Bool {
+  any premise in rule.premises {
+    premise.relation == differs
+      and any side in premise.arguments { side.term == variable }
+      and any side in premise.arguments { side.term is :construct(name, []) and name == constant }
+  }
+}
+
+// A variable admits any term that the rule doesn't shut out, even if it's repeated.
+spec fn admits(rule: Rule, written: Term, term: Term) -> Bool {
+  :construct(name, written_parts) =
+    written else return not (term is :construct(constant, _) and shuts_out(rule, written, constant))
   :construct(term_name, parts) = term else return false
   name == term_name
-    and patterns.size == parts.size
-    and every at, each in patterns { admits(each, parts[at]) }
+    and written_parts.size == parts.size
+    and every at, each in written_parts { admits(rule, each, parts[at]) }
 }
 
 spec fn position_of(language: Language, input: Input) -> Position? {
@@ -56,7 +67,7 @@ spec fn hands_on(language: Language, rules: [Rule], rule: Rule, from: Input, to:
 spec fn takes(rule: Rule, input: Input, term: Term) -> Bool {
   rule.conclusion.relation == input.relation
     and rule.conclusion.arguments.get(input.at) is some(argument)
-    and admits(argument.term, term)
+    and admits(rule, argument.term, term)
     and not passes_input_on(rule, input, input)
 }
 
@@ -144,7 +155,7 @@ pub fn check(language: Language, relation: Relation, rules: [Rule]) -> List<Find
 
 // The patterns that one rule has for a sequence of terms, which are parts of the term at `input`.
 // It covers what matches them, provided that this is also covered at each of `handed_to`.
-data Row { input: Input, patterns: List<Term>, handed_to: List<Input> }
+data Row { input: Input, patterns: List<Pattern>, handed_to: List<Input> }
 
 data Gap { subject: Text, example: Term }
 
@@ -161,7 +172,9 @@ fn gaps_at(language: Language, rules: [Rule], goal: Input, kind: Str) -> List<Ga
   // Each example is well formed, and no rule covers any term that it stands for.
   claim every gap in result {
     is_example_of(language, gap.example, kind) and every term: Term {
-      not (stands_for(language, gap.example, term) and is_covered(language, rules, goal, term))
+      if is_term_of(language, term, kind) and stands_for(language, gap.example, term) {
+        not is_covered(language, rules, goal, term)
+      }
     }
   }
 
@@ -184,21 +197,21 @@ fn covering_rows(language: Language, rules: [Rule], goal: Input) -> List<Row> {
 
 fn row_at(language: Language, rules: [Rule], rule: Rule, input: Input) -> Row? {
   if rule.conclusion.relation != input.relation { return none }
-  pattern = rule.conclusion.arguments[input.at].term
-  asked = rule.premises.flat_map(premise => places_of(pattern, premise))
+  written = rule.conclusion.arguments[input.at].term
+  asked = rule.premises.flat_map(premise => places_of(written, premise))
 
   // A rule like subsumption only applies where another rule does.
   if asked.has(input) { return none }
 
   // An input that has the same variable has the same kind, so this only leaves out outputs.
   handed_to = asked.filter(to => {
-    pattern is :variable(_)
+    written is :variable(_)
       and language.relations.get(to.relation)?.positions.get(to.at)
         == language.relations[input.relation].positions[input.at]
       and rules.any(other => other.conclusion.relation == to.relation)
   })
 
-  Row { input, patterns: [pattern], handed_to }
+  Row { input, patterns: [Pattern(rule, written)], handed_to }
 }
 
 // The positions at which the premise has just this term.
@@ -290,19 +303,13 @@ fn unmatched(
     return swapped_with_first(examples, column)
   }
 
-  if unmentioned(language, kinds[0], rows) is some(first) {
-    rests = rests_after_variable(rows)
-    prove every terms: List<Term> {
-      if are_terms_of(language, terms, kinds) {
-        are_terms_of(language, terms[1..], kinds[1..])
-          and (not is_matched(goal, terms[1..], rests) or is_matched(goal, terms, rows))
-      }
-    }
-
-    later = try unmatched(language, goal, kinds[1..], rests)
+  other = unmentioned(language, kinds[0], rows)
+  if other is some(first)
+      and unmatched(language, goal, kinds[1..], rests_after_variable(rows)) is some(later) {
     return [first] + later
   }
 
+  shut_out = first_shut_out(rows)
   names = language.kinds[kinds[0]].constructs
   for at, name in names {
     invariant every terms: List<Term> {
@@ -313,6 +320,8 @@ fn unmatched(
       }
     }
 
+    // If the rows that start with a variable were enough, only what they shut out is left.
+    if other is not none and not shut_out.has(name) { continue }
     if unmatched_starting_with(language, goal, name, kinds, rows) is some(terms) { return terms }
   }
 
@@ -363,13 +372,21 @@ fn matches_any(
 ) -> Bool {
   undecided = undecided_rows(goal, all_rows) else return true
 
-  // Each pattern matches something, though two that are both needed may have nothing in common.
-  if not undecided.any(row => row.handed_to.size > 1) { return not undecided.is_empty() }
+  // Only two things can leave a row with nothing to match: constants that use up a kind, and inputs
+  // that have no term in common.
+  if not undecided.any(row => row.handed_to.size > 1 or row.patterns.any(Pattern.shuts_any_out)) {
+    return not undecided.is_empty()
+  }
 
   column = column_with_fewest_variables(undecided)
   rows = with_column_first(undecided, column)
   kinds = swapped_with_first(all_kinds, column)
-  first_constructs(rows).any(name => matches_any_starting_with(language, goal, name, kinds, rows))
+  kind = language.kinds[kinds[0]]
+  named = first_constructs(rows).union(first_shut_out(rows))
+  names = kind.constructs.filter(name => named.has(name))
+  has_others = kind.is_open or kind.constructs.any(name => not named.has(name))
+  names.any(name => matches_any_starting_with(language, goal, name, kinds, rows))
+    or (has_others and matches_any(language, goal, kinds[1..], rests_after_variable(rows)))
 }
 
 // The same, where the first term is the construct `name`.
@@ -387,15 +404,15 @@ fn matches_any_starting_with(
 // A tie goes to the first.
 fn column_with_fewest_variables(rows: [Row]) -> Size {
   width = rows[0].patterns.size
-  counts = List.filled_by(width, at => rows.count(row => row.patterns[at] is :variable(_)))
-  counts.find_min_by(count => count) else panic("some row has a construct")
+  counts = List.filled_by(width, at => rows.count(row => row.patterns[at].accepts_all()))
+  counts.find_min_by(count => count) else panic("some row is undecided")
 }
 
 fn with_column_first(rows: [Row], column: Size) -> List<Row> {
   rows.map(row => row.with_patterns(swapped_with_first(row.patterns, column)))
 }
 
-fn Row.with_patterns(self, take patterns: List<Term>) -> Row {
+fn Row.with_patterns(self, take patterns: List<Pattern>) -> Row {
   Row { input: @input, patterns, handed_to: @handed_to }
 }
 
@@ -412,13 +429,13 @@ fn rests_after_variable(rows: [Row]) -> List<Row> {
   }
 
   claim every row in rows {
-    if row.patterns.first() is some(:variable(_)) {
+    if row.patterns.first() is some(:any_but(_)) {
       any rest in result { drops_to(row, rest) }
     }
   }
 
   rows
-    .filter(row => row.patterns[0] is :variable(_))
+    .filter(row => row.patterns[0] is :any_but(_))
     .map(row => row.with_patterns(row.patterns[1..]))
 }
 
@@ -435,21 +452,21 @@ fn opened_rows(rows: [Row], name: Str, count: Size) -> List<Row> {
   }
 
   rows
-    .filter(row => accepts(row.patterns[0], name))
-    .map(row => row.with_patterns(parts_of(row.patterns[0], count) + row.patterns[1..]))
+    .filter(row => row.patterns[0].accepts(name))
+    .map(row => row.with_patterns(row.patterns[0].parts(count) + row.patterns[1..]))
 }
 
 // Finds a term of the kind that, among the rows' first patterns, only a variable can match.
 fn unmentioned(language: Language, kind_name: Str, rows: [Row]) -> Term? {
   proved require every row in rows {
-    row.patterns.size > 0 and fits(language, row.patterns[0], kind_name)
+    row.patterns.size > 0 and pattern_fits(language, row.patterns[0], kind_name)
   }
 
   claim if result is none { language.kinds.get(kind_name)?.is_open == false }
   claim if result is some(example) {
     is_example_of(language, example, kind_name) and every row in rows {
-      row.patterns[0] is :variable(_) or every term: Term {
-        not (stands_for(language, example, term) and admits(row.patterns[0], term))
+      row.patterns[0] is :any_but(_) or every term: Term {
+        not (stands_for(language, example, term) and pattern_admits(row.patterns[0], term))
       }
     }
   }
@@ -474,23 +491,17 @@ fn first_constructs(rows: [Row]) -> Set<Text> {
   names
 }
 
+fn first_shut_out(rows: [Row]) -> Set<Text> {
+  var names = Set<Text>()
+  for row in rows {
+    if row.patterns[0] is :any_but(shut_out) { names.extend(shut_out) }
+  }
+
+  names
+}
+
 fn with_blank_parts(language: Language, name: Str) -> Term {
   :construct(name, language.constructs[name].part_kinds.map(_ => blank()))
 }
 
 fn unlisted() -> Term { :construct(ellipsis, []) }
-
-fn accepts(pattern: Term, construct: Str) -> Bool {
-  match pattern {
-    :variable(_) => true
-    :construct(name, _) => name == construct
-  }
-}
-
-// A variable accepts anything in each part, so it stands for all of them.
-fn parts_of(pattern: Term, count: Size) -> List<Term> {
-  match pattern {
-    :variable(_) => List.filled(count, pattern)
-    :construct(_, parts) => parts
-  }
-}

@@ -4,7 +4,7 @@ part of coverage
 // Keeps the rows that can still decide whether a sequence is matched at `goal`. So the list is
 // empty if no sequence can be. Returns none if every sequence is.
 fn undecided_rows(goal: Input, take rows: List<Row>) -> List<Row>? {
-  certain = inputs_covered(rows.filter(row => row.patterns.all(each => each is :variable(_))))
+  certain = inputs_covered(rows.filter(row => row.patterns.all(Pattern.accepts_all)))
   if certain.has(goal) { return none }
 
   rows.retain(row => not certain.has(row.input))

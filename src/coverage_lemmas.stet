@@ -5,16 +5,36 @@ spec fn are_terms_of(language: Language, terms: [Term], kinds: [Text]) -> Bool {
   terms.size == kinds.size and every at, term in terms { is_term_of(language, term, kinds[at]) }
 }
 
-spec fn row_fits(language: Language, row: [Term], kinds: [Text]) -> Bool {
-  row.size == kinds.size and every at, pattern in row { fits(language, pattern, kinds[at]) }
+spec fn pattern_fits(language: Language, pattern: Pattern, kind: Str) -> Bool {
+  match pattern {
+    :any_but(shut_out) => every name in shut_out { language.constructs.has(name) }
+    :construct(name, parts) => language.constructs.get(name) is some(construct)
+      and construct.kind == kind
+      and parts.size == construct.part_kinds.size
+      and every at, part in parts { pattern_fits(language, part, construct.part_kinds[at]) }
+  }
+}
+
+spec fn pattern_admits(pattern: Pattern, term: Term) -> Bool {
+  match pattern {
+    :any_but(shut_out) => not (term is :construct(name, _) and shut_out.has(name))
+    :construct(name, patterns) => term is :construct(term_name, parts)
+      and name == term_name
+      and patterns.size == parts.size
+      and every at, each in patterns { pattern_admits(each, parts[at]) }
+  }
+}
+
+spec fn row_fits(language: Language, row: [Pattern], kinds: [Text]) -> Bool {
+  row.size == kinds.size and every at, pattern in row { pattern_fits(language, pattern, kinds[at]) }
 }
 
 spec fn rows_fit(language: Language, rows: [Row], kinds: [Text]) -> Bool {
   every row in rows { row_fits(language, row.patterns, kinds) }
 }
 
-spec fn row_admits(row: [Term], terms: [Term]) -> Bool {
-  row.size == terms.size and every at, pattern in row { admits(pattern, terms[at]) }
+spec fn row_admits(row: [Pattern], terms: [Term]) -> Bool {
+  row.size == terms.size and every at, pattern in row { pattern_admits(pattern, terms[at]) }
 }
 
 spec fn rows_trap(inputs: [Input], terms: [Term], rows: [Row]) -> Bool {
@@ -45,23 +65,21 @@ spec fn is_same_rule(row: Row, other: Row) -> Bool {
 
 spec fn drops_to(row: Row, rest: Row) -> Bool {
   is_same_rule(row, rest)
-    and row.patterns.first() is some(:variable(_))
+    and row.patterns.first() is some(:any_but(_))
     and rest.patterns == row.patterns[1..]
 }
 
 spec fn can_open(row: Row, name: Str) -> Bool {
-  row.patterns.first() is some(:variable(_)) or starts_with(row.patterns, name)
+  row.patterns.first() is some(first) and first.accepts(name)
 }
 
 spec fn opens_to(row: Row, name: Str, count: Int, opened: Row) -> Bool {
-  is_same_rule(row, opened)
-    and if row.patterns.first() is some(:variable(_)) {
-      0 <= count <= opened.patterns.size
-        and opened.patterns[count..] == row.patterns[1..]
-        and every at in 0..count { opened.patterns[at] is :variable(_) }
-    } else {
-      starts_with(row.patterns, name) and opened.patterns == spread(row.patterns)
-    }
+  is_same_rule(row, opened) and can_open(row, name) and match row.patterns[0] {
+    :any_but(_) => 0 <= count <= opened.patterns.size
+      and opened.patterns[count..] == row.patterns[1..]
+      and every at in 0..count { opened.patterns[at].accepts_all() }
+    :construct(_, parts) => opened.patterns == parts + row.patterns[1..]
+  }
 }
 
 spec fn stand_for(language: Language, examples: [Term], terms: [Term]) -> Bool {

@@ -149,3 +149,29 @@ test "a constant that's shut out counts when a term is followed" {
       "4 rules checked, 2 problems found.",
     ]
 }
+
+const cells = "(kind K a b c) (kind Cell (cell K K)) (kind T (box Cell)) (relation f (in T))"
+
+fn uncovered_with(premises: Str) -> List<Text> {
+  uncovered("{cells} (rule R {premises} --- (f (box (cell ?x ?y))))")
+}
+
+test "constants that are shut out count together, at any depth, and can use up a kind" {
+  expect uncovered_with("(!= (b) ?x)") == ["this case of box: (f (box (cell b _)))"]
+  expect uncovered_with("(!= ?y c) (!= ?y b)") == ["this case of box: (f (box (cell _ b)))"]
+  expect uncovered_with("(!= ?y c) (!= ?y b) (!= a ?y)") == ["box: (f (box _))"]
+}
+
+test "any other inequality is assumed to hold, and so is a malformed one" {
+  premise =
+    each("(!= ?x ?y)", "(!= ?x ?x)", "(!= a a)", "(!= (cell ?x ?y) (cell a a))", "(!= ?x a a)")
+  expect uncovered_with(premise) == []
+  expect uncovered("{cells} (rule R (!= ?c (cell a a)) --- (f (box ?c)))") == []
+}
+
+test "a constant is shut out at each place that has the variable" {
+  expect uncovered("""
+    {cells} (rule R (!= ?x a) --- (f (box (cell ?x ?x)))) (rule A (f (box (cell a _))))
+    """)
+    == ["this case of box: (f (box (cell b a)))"]
+}
