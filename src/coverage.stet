@@ -1,5 +1,4 @@
-// Reports the constructs that no rule of a relation accepts as an input. The search is Maranget's,
-// from "Warnings for pattern matching".
+// Reports the constructs that no rule of a relation covers as an input.
 import ./findings { Finding }
 import ./language { Language, Position, Relation, differs, ellipsis }
 import ./patterns { Pattern }
@@ -7,7 +6,7 @@ import ./rules { Judgment, Rule }
 import ./terms { Term, blank }
 import ./well_formed { fits, fits_relation }
 
-part coverage_handing, coverage_lemmas
+part coverage_handing, coverage_lemmas, coverage_search, coverage_table
 
 // One of a relation's input positions.
 data Input { relation: Text, at: Size }
@@ -153,10 +152,6 @@ pub fn check(language: Language, relation: Relation, rules: [Rule]) -> List<Find
   findings
 }
 
-// The patterns that one rule has for a sequence of terms, which are parts of the term at `input`.
-// It covers what matches them, provided that this is also covered at each of `handed_to`.
-data Row { input: Input, patterns: List<Pattern>, handed_to: List<Input> }
-
 data Gap { subject: Text, example: Term }
 
 fn gaps_at(language: Language, rules: [Rule], goal: Input, kind: Str) -> List<Gap> {
@@ -178,7 +173,7 @@ fn gaps_at(language: Language, rules: [Rule], goal: Input, kind: Str) -> List<Ga
     }
   }
 
-  gaps(language, goal, kind, covering_rows(language, rules, goal))
+  gaps(language, Table { goal, kinds: [kind], rows: covering_rows(language, rules, goal) })
 }
 
 // The rows for `goal`, and for each input that a term can be handed to from there.
@@ -225,23 +220,23 @@ fn places_of(term: Term, premise: Judgment) -> List<Input> {
 }
 
 // Gives one example for each construct that isn't fully covered.
-fn gaps(language: Language, goal: Input, kind_name: Str, rows: [Row]) -> List<Gap> {
-  proved require rows_fit(language, rows, [kind_name])
+fn gaps(language: Language, table: Table) -> List<Gap> {
+  proved require table.fits(language) and table.kinds.size == 1
   claim every term: Term {
-    if is_term_of(language, term, kind_name) and not is_matched(goal, [term], rows) {
+    if is_term_of(language, term, table.kinds[0]) and not table.matches([term]) {
       any gap in result { is_about(language, gap.example, term) }
     }
   }
 
-  claim every gap in result { escape(language, goal, [gap.example], [kind_name], rows) }
+  claim every gap in result { table.misses(language, [gap.example]) }
 
-  kind = language.kinds[kind_name]
+  kind = language.kinds[table.kinds[0]]
   var found = List<Gap>()
   for at, name in kind.constructs {
-    invariant every gap in found { escape(language, goal, [gap.example], [kind_name], rows) }
+    invariant every gap in found { table.misses(language, [gap.example]) }
     invariant every term: Term {
-      if is_term_of(language, term, kind_name)
-          and not is_matched(goal, [term], rows)
+      if is_term_of(language, term, table.kinds[0])
+          and not table.matches([term])
           and term is :construct(head, _)
           and kind.constructs[..at].has(head) {
         any gap in found { is_about(language, gap.example, term) }
@@ -249,12 +244,12 @@ fn gaps(language: Language, goal: Input, kind_name: Str, rows: [Row]) -> List<Ga
     }
 
     prove every term: Term {
-      if is_term_of(language, term, kind_name) { are_terms_of(language, [term], [kind_name]) }
+      if is_term_of(language, term, table.kinds[0]) { are_terms_of(language, [term], table.kinds) }
     }
 
-    terms = unmatched_starting_with(language, goal, name, [kind_name], rows) else continue
+    terms = unmatched_starting_with(language, table, name) else continue
     found.push(
-      if matches_any_starting_with(language, goal, name, [kind_name], rows) {
+      if matches_any(language, table.opened(language, name)) {
         Gap { subject: "this case of {name}", example: terms[0] }
       } else {
         Gap { subject: name, example: with_blank_parts(language, name) }
@@ -262,246 +257,9 @@ fn gaps(language: Language, goal: Input, kind_name: Str, rows: [Row]) -> List<Ga
     )
   }
 
-  if kind.is_open and unmatched(language, goal, [], rests_after_variable(rows)) is not none {
-    found.push(Gap { subject: "an unlisted {kind_name}", example: unlisted() })
+  if kind.is_open and unmatched(language, table.after_variable()) is not none {
+    found.push(Gap { subject: "an unlisted {table.kinds[0]}", example: unlisted() })
   }
 
   found
 }
-
-// Finds a term of each kind, such that the sequence matches no row, whatever fills its blanks.
-fn unmatched(
-  language: Language,
-  goal: Input,
-  kinds: [Text],
-  take all_rows: List<Row>,
-) -> List<Term>? {
-  proved require rows_fit(language, all_rows, kinds)
-  claim if result is some(examples) { escape(language, goal, examples, kinds, all_rows) }
-  claim every terms: List<Term> {
-    if result is none and are_terms_of(language, terms, kinds) { is_matched(goal, terms, all_rows) }
-  }
-
-  rows = try undecided_rows(goal, all_rows)
-  if rows.is_empty() { return List.filled(kinds.size, blank()) }
-
-  // Splitting on a column copies each row that has a variable there into every case. So it starts
-  // with the column that has the fewest, wherever that's written.
-  column = column_with_fewest_variables(rows)
-  if column > 0 {
-    reordered = with_column_first(rows, column)
-    reordered_kinds = swapped_with_first(kinds, column)
-    prove every terms: List<Term> {
-      if are_terms_of(language, terms, kinds) {
-        are_terms_of(language, swapped_with_first(terms, column), reordered_kinds)
-          and (not is_matched(goal, swapped_with_first(terms, column), reordered)
-            or is_matched(goal, terms, rows))
-      }
-    }
-
-    examples = try unmatched(language, goal, reordered_kinds, reordered)
-    return swapped_with_first(examples, column)
-  }
-
-  other = unmentioned(language, kinds[0], rows)
-  if other is some(first)
-      and unmatched(language, goal, kinds[1..], rests_after_variable(rows)) is some(later) {
-    return [first] + later
-  }
-
-  shut_out = first_shut_out(rows)
-  names = language.kinds[kinds[0]].constructs
-  for at, name in names {
-    invariant every terms: List<Term> {
-      if are_terms_of(language, terms, kinds)
-          and terms[0] is :construct(head, _)
-          and names[..at].has(head) {
-        is_matched(goal, terms, rows)
-      }
-    }
-
-    // If the rows that start with a variable were enough, only what they shut out is left.
-    if other is not none and not shut_out.has(name) { continue }
-    if unmatched_starting_with(language, goal, name, kinds, rows) is some(terms) { return terms }
-  }
-
-  none
-}
-
-// The same, where the first term is the construct `name`.
-fn unmatched_starting_with(
-  language: Language,
-  goal: Input,
-  name: Str,
-  kinds: [Text],
-  rows: [Row],
-) -> List<Term>? {
-  proved require rows_fit(language, rows, kinds)
-  proved require kinds.size > 0 and language.constructs.get(name)?.kind == kinds[0]
-  claim if result is some(examples) {
-    escape(language, goal, examples, kinds, rows) and starts_with(examples, name)
-  }
-
-  claim every terms: List<Term> {
-    if result is none and are_terms_of(language, terms, kinds) and starts_with(terms, name) {
-      is_matched(goal, terms, rows)
-    }
-  }
-
-  part_kinds = language.constructs[name].part_kinds
-  count = part_kinds.size
-  opened = opened_rows(rows, name, count)
-
-  prove every terms: List<Term> {
-    if are_terms_of(language, terms, kinds) and starts_with(terms, name) {
-      are_terms_of(language, spread(terms), part_kinds + kinds[1..])
-        and (not is_matched(goal, spread(terms), opened) or is_matched(goal, terms, rows))
-    }
-  }
-
-  terms = try unmatched(language, goal, part_kinds + kinds[1..], opened)
-  [Term.construct(name, terms[..count])] + terms[count..]
-}
-
-// Whether the rows match any sequence at all.
-fn matches_any(
-  language: Language,
-  goal: Input,
-  all_kinds: [Text],
-  take all_rows: List<Row>,
-) -> Bool {
-  undecided = undecided_rows(goal, all_rows) else return true
-
-  // Only two things can leave a row with nothing to match: constants that use up a kind, and inputs
-  // that have no term in common.
-  if not undecided.any(row => row.handed_to.size > 1 or row.patterns.any(Pattern.shuts_any_out)) {
-    return not undecided.is_empty()
-  }
-
-  column = column_with_fewest_variables(undecided)
-  rows = with_column_first(undecided, column)
-  kinds = swapped_with_first(all_kinds, column)
-  kind = language.kinds[kinds[0]]
-  named = first_constructs(rows).union(first_shut_out(rows))
-  names = kind.constructs.filter(name => named.has(name))
-  has_others = kind.is_open or kind.constructs.any(name => not named.has(name))
-  names.any(name => matches_any_starting_with(language, goal, name, kinds, rows))
-    or (has_others and matches_any(language, goal, kinds[1..], rests_after_variable(rows)))
-}
-
-// The same, where the first term is the construct `name`.
-fn matches_any_starting_with(
-  language: Language,
-  goal: Input,
-  name: Str,
-  kinds: [Text],
-  rows: [Row],
-) -> Bool {
-  part_kinds = language.constructs[name].part_kinds
-  matches_any(language, goal, part_kinds + kinds[1..], opened_rows(rows, name, part_kinds.size))
-}
-
-// A tie goes to the first.
-fn column_with_fewest_variables(rows: [Row]) -> Size {
-  width = rows[0].patterns.size
-  counts = List.filled_by(width, at => rows.count(row => row.patterns[at].accepts_all()))
-  counts.find_min_by(count => count) else panic("some row is undecided")
-}
-
-fn with_column_first(rows: [Row], column: Size) -> List<Row> {
-  rows.map(row => row.with_patterns(swapped_with_first(row.patterns, column)))
-}
-
-fn Row.with_patterns(self, take patterns: List<Pattern>) -> Row {
-  Row { input: @input, patterns, handed_to: @handed_to }
-}
-
-fn swapped_with_first<T: Copy>(items: [T], at: Size) -> List<T> {
-  var swapped = copy items
-  swapped.swap(0, at)
-  swapped
-}
-
-// The rows that start with a variable, without it.
-fn rests_after_variable(rows: [Row]) -> List<Row> {
-  claim every rest in result {
-    any row in rows { drops_to(row, rest) }
-  }
-
-  claim every row in rows {
-    if row.patterns.first() is some(:any_but(_)) {
-      any rest in result { drops_to(row, rest) }
-    }
-  }
-
-  rows
-    .filter(row => row.patterns[0] is :any_but(_))
-    .map(row => row.with_patterns(row.patterns[1..]))
-}
-
-// The rows that accept the construct, with patterns for its `count` parts in its place.
-fn opened_rows(rows: [Row], name: Str, count: Size) -> List<Row> {
-  claim every opened in result {
-    any row in rows { opens_to(row, name, count, opened) }
-  }
-
-  claim every row in rows {
-    if can_open(row, name) {
-      any opened in result { opens_to(row, name, count, opened) }
-    }
-  }
-
-  rows
-    .filter(row => row.patterns[0].accepts(name))
-    .map(row => row.with_patterns(row.patterns[0].parts(count) + row.patterns[1..]))
-}
-
-// Finds a term of the kind that, among the rows' first patterns, only a variable can match.
-fn unmentioned(language: Language, kind_name: Str, rows: [Row]) -> Term? {
-  proved require every row in rows {
-    row.patterns.size > 0 and pattern_fits(language, row.patterns[0], kind_name)
-  }
-
-  claim if result is none { language.kinds.get(kind_name)?.is_open == false }
-  claim if result is some(example) {
-    is_example_of(language, example, kind_name) and every row in rows {
-      row.patterns[0] is :any_but(_) or every term: Term {
-        not (stands_for(language, example, term) and pattern_admits(row.patterns[0], term))
-      }
-    }
-  }
-
-  mentioned = first_constructs(rows)
-  if mentioned.is_empty() { return blank() }
-
-  kind = language.kinds[kind_name]
-  if kind.constructs.first_where(name => not mentioned.has(name)) is some(name) {
-    return with_blank_parts(language, name)
-  }
-
-  if kind.is_open { unlisted() } else { none }
-}
-
-fn first_constructs(rows: [Row]) -> Set<Text> {
-  var names = Set<Text>()
-  for row in rows {
-    if row.patterns[0] is :construct(name, _) { names.add(name) }
-  }
-
-  names
-}
-
-fn first_shut_out(rows: [Row]) -> Set<Text> {
-  var names = Set<Text>()
-  for row in rows {
-    if row.patterns[0] is :any_but(shut_out) { names.extend(shut_out) }
-  }
-
-  names
-}
-
-fn with_blank_parts(language: Language, name: Str) -> Term {
-  :construct(name, language.constructs[name].part_kinds.map(_ => blank()))
-}
-
-fn unlisted() -> Term { :construct(ellipsis, []) }

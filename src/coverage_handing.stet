@@ -1,11 +1,12 @@
 // Follows a term from input to input, through the rows that may still match it.
 part of coverage
 
-// Keeps the rows that can still decide whether a sequence is matched at `goal`. So the list is
-// empty if no sequence can be. Returns none if every sequence is.
-fn undecided_rows(goal: Input, take rows: List<Row>) -> List<Row>? {
+// Keeps the rows that can still decide whether a sequence is matched. So none are left if no
+// sequence can be. Returns none if every sequence is.
+fn Table.undecided(take self) -> Table? {
+  var rows = take @rows
   certain = inputs_covered(rows.filter(row => row.patterns.all(Pattern.accepts_all)))
-  if certain.has(goal) { return none }
+  if certain.has(@goal) { return none }
 
   rows.retain(row => not certain.has(row.input))
   for edit row in rows { row.handed_to.retain(to => not certain.has(to)) }
@@ -13,9 +14,9 @@ fn undecided_rows(goal: Input, take rows: List<Row>) -> List<Row>? {
   possible = inputs_covered(rows)
   rows.retain(row => row.handed_to.all(to => possible.has(to)))
 
-  reached = inputs_reached(goal, rows)
+  reached = inputs_reached(@goal, rows)
   rows.retain(row => reached.has(row.input))
-  rows
+  Table { goal: @goal, kinds: @kinds, rows }
 }
 
 // Where a term is covered if it matches all of these rows. Starting from nowhere is what keeps a

@@ -45,8 +45,16 @@ spec fn rows_trap(inputs: [Input], terms: [Term], rows: [Row]) -> Bool {
   }
 }
 
-spec fn is_matched(goal: Input, terms: [Term], rows: [Row]) -> Bool {
-  not any inputs: List<Input> { inputs.has(goal) and rows_trap(inputs, terms, rows) }
+spec fn Table.fits(self, language: Language) -> Bool { rows_fit(language, @rows, @kinds) }
+
+spec fn Table.matches(self, terms: [Term]) -> Bool {
+  not any inputs: List<Input> { inputs.has(@goal) and rows_trap(inputs, terms, @rows) }
+}
+
+spec fn Table.matches_all(self, language: Language) -> Bool {
+  every terms: List<Term> {
+    if are_terms_of(language, terms, @kinds) { @matches(terms) }
+  }
 }
 
 spec fn starts_with(terms: [Term], name: Str) -> Bool {
@@ -59,44 +67,18 @@ spec fn spread(terms: [Term]) -> [Term] {
   parts + terms[1..]
 }
 
-spec fn is_same_rule(row: Row, other: Row) -> Bool {
-  row.input == other.input and row.handed_to == other.handed_to
-}
-
-spec fn drops_to(row: Row, rest: Row) -> Bool {
-  is_same_rule(row, rest)
-    and row.patterns.first() is some(:any_but(_))
-    and rest.patterns == row.patterns[1..]
-}
-
-spec fn can_open(row: Row, name: Str) -> Bool {
-  row.patterns.first() is some(first) and first.accepts(name)
-}
-
-spec fn opens_to(row: Row, name: Str, count: Int, opened: Row) -> Bool {
-  is_same_rule(row, opened) and can_open(row, name) and match row.patterns[0] {
-    :any_but(_) => 0 <= count <= opened.patterns.size
-      and opened.patterns[count..] == row.patterns[1..]
-      and every at in 0..count { opened.patterns[at].accepts_all() }
-    :construct(_, parts) => opened.patterns == parts + row.patterns[1..]
-  }
-}
-
 spec fn stand_for(language: Language, examples: [Term], terms: [Term]) -> Bool {
   examples.size == terms.size
     and every at, example in examples { stands_for(language, example, terms[at]) }
 }
 
-spec fn escape(
-  language: Language,
-  goal: Input,
-  examples: [Term],
-  kinds: [Text],
-  rows: [Row],
-) -> Bool {
-  examples.size == kinds.size
-    and every at, example in examples { is_example_of(language, example, kinds[at]) }
+// The examples are well formed, and nothing that they stand for is matched.
+spec fn Table.misses(self, language: Language, examples: [Term]) -> Bool {
+  examples.size == @kinds.size
+    and every at, example in examples { is_example_of(language, example, @kinds[at]) }
     and every terms: List<Term> {
-      not (stand_for(language, examples, terms) and is_matched(goal, terms, rows))
+      if are_terms_of(language, terms, @kinds) and stand_for(language, examples, terms) {
+        not @matches(terms)
+      }
     }
 }

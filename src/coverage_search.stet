@@ -1,0 +1,99 @@
+// Searches for what a table matches, and for what it doesn't. The search for gaps is Maranget's,
+// from "Warnings for pattern matching".
+part of coverage
+
+// Finds a term for each column, such that the sequence isn't matched, whatever fills its blanks.
+fn unmatched(language: Language, take given: Table) -> List<Term>? {
+  proved require given.fits(language)
+  claim if result is some(examples) { given.misses(language, examples) }
+  claim if result is none { given.matches_all(language) }
+
+  undecided = try given.undecided()
+  if undecided.rows.is_empty() { return List.filled(undecided.kinds.size, blank()) }
+
+  // Splitting on a column copies each row that has a variable there into every case. So it starts
+  // with the column that has the fewest, wherever that's written.
+  column = undecided.column_with_fewest_variables()
+  examples = try unmatched_by_cases(language, undecided.with_column_first(column))
+  swapped_with_first(examples, column)
+}
+
+// The same, by trying the cases of the first column.
+fn unmatched_by_cases(language: Language, table: Table) -> List<Term>? {
+  proved require table.fits(language) and table.kinds.size > 0
+  claim if result is some(examples) { table.misses(language, examples) }
+  claim if result is none { table.matches_all(language) }
+
+  other = unmentioned(language, table)
+  if other is some(first) and unmatched(language, table.after_variable()) is some(later) {
+    return [first] + later
+  }
+
+  shut_out = table.first_shut_out()
+  for name in language.kinds[table.kinds[0]].constructs {
+    // If the rows that start with a variable were enough, only what they shut out is left.
+    if other is not none and not shut_out.has(name) { continue }
+    if unmatched_starting_with(language, table, name) is some(terms) { return terms }
+  }
+
+  none
+}
+
+// The same, where the first term is the construct `name`.
+fn unmatched_starting_with(language: Language, table: Table, name: Str) -> List<Term>? {
+  proved require table.fits(language) and table.kinds.size > 0
+  proved require language.constructs.get(name)?.kind == table.kinds[0]
+  claim if result is some(examples) {
+    table.misses(language, examples) and starts_with(examples, name)
+  }
+
+  claim every terms: List<Term> {
+    if result is none and are_terms_of(language, terms, table.kinds) and starts_with(terms, name) {
+      table.matches(terms)
+    }
+  }
+
+  count = language.constructs[name].part_kinds.size
+  found = try unmatched(language, table.opened(language, name))
+  [Term.construct(name, found[..count])] + found[count..]
+}
+
+// Whether any sequence at all is matched.
+fn matches_any(language: Language, take given: Table) -> Bool {
+  undecided = given.undecided() else return true
+  if not undecided.rows.any(may_cover_nothing) { return not undecided.rows.is_empty() }
+
+  table = undecided.with_column_first(undecided.column_with_fewest_variables())
+  kind = language.kinds[table.kinds[0]]
+  named = table.first_constructs().union(table.first_shut_out())
+  for name in kind.constructs {
+    if named.has(name) and matches_any(language, table.opened(language, name)) { return true }
+  }
+
+  has_others = kind.is_open or kind.constructs.any(name => not named.has(name))
+  has_others and matches_any(language, table.after_variable())
+}
+
+// Two inputs may cover no term in common, and the constants that are shut out may use up a kind.
+fn may_cover_nothing(row: Row) -> Bool {
+  row.handed_to.size > 1 or row.patterns.any(Pattern.shuts_any_out)
+}
+
+// Finds a term for the first column that only a variable can match there.
+fn unmentioned(language: Language, table: Table) -> Term? {
+  mentioned = table.first_constructs()
+  if mentioned.is_empty() { return blank() }
+
+  kind = language.kinds[table.kinds[0]]
+  if kind.constructs.first_where(name => not mentioned.has(name)) is some(name) {
+    return with_blank_parts(language, name)
+  }
+
+  if kind.is_open { unlisted() } else { none }
+}
+
+fn with_blank_parts(language: Language, name: Str) -> Term {
+  :construct(name, language.constructs[name].part_kinds.map(_ => blank()))
+}
+
+fn unlisted() -> Term { :construct(ellipsis, []) }
