@@ -176,14 +176,15 @@ fn gaps_at(language: Language, rules: [Rule], goal: Input, kind: Str) -> List<Ga
   gaps(language, Table { goal, kinds: [kind], rows: covering_rows(language, rules, goal) })
 }
 
-// The rows for `goal`, and for each input that a term can be handed to from there.
+// The rows for `goal`, and for each input that a term can be handed to from there. They come
+// depth first, so that those that settle one premise are together.
 fn covering_rows(language: Language, rules: [Rule], goal: Input) -> List<Row> {
   var rows = List<Row>(), reached = Set<Input>(), waiting: List<Input> = [goal]
   while waiting.pop() is some(input) {
     if not reached.add(input) { continue }
 
     found = rules.filter_map(rule => row_at(language, rules, rule, input))
-    waiting.append(found.flat_map(row => row.handed_to))
+    waiting.append(found.flat_map(row => row.link.handed_to).reversed())
     rows.append(found)
   }
 
@@ -206,7 +207,7 @@ fn row_at(language: Language, rules: [Rule], rule: Rule, input: Input) -> Row? {
       and rules.any(other => other.conclusion.relation == to.relation)
   })
 
-  Row { input, patterns: [Pattern(rule, written)], handed_to }
+  Row { patterns: [Pattern(rule, written)], link: Frozen.of(Link { input, handed_to }) }
 }
 
 // The positions at which the premise has just this term.
@@ -231,7 +232,7 @@ fn gaps(language: Language, table: Table) -> List<Gap> {
   claim every gap in result { table.misses(language, [gap.example]) }
 
   kind = language.kinds[table.kinds[0]]
-  var found = List<Gap>()
+  var found = List<Gap>(), full = Set<Table>(), empty = Set<Table>()
   for at, name in kind.constructs {
     invariant every gap in found { table.misses(language, [gap.example]) }
     invariant every term: Term {
@@ -247,9 +248,9 @@ fn gaps(language: Language, table: Table) -> List<Gap> {
       if is_term_of(language, term, table.kinds[0]) { are_terms_of(language, [term], table.kinds) }
     }
 
-    terms = unmatched_starting_with(language, table, name) else continue
+    terms = unmatched_starting_with(language, table, name, edit full) else continue
     found.push(
-      if matches_any(language, table.opened(language, name)) {
+      if matches_any(language, table.opened(language, name), edit empty) {
         Gap { subject: "this case of {name}", example: terms[0] }
       } else {
         Gap { subject: name, example: with_blank_parts(language, name) }
@@ -257,7 +258,7 @@ fn gaps(language: Language, table: Table) -> List<Gap> {
     )
   }
 
-  if kind.is_open and unmatched(language, table.after_variable()) is not none {
+  if kind.is_open and unmatched(language, table.after_variable(), edit full) is not none {
     found.push(Gap { subject: "an unlisted {table.kinds[0]}", example: unlisted() })
   }
 

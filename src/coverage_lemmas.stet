@@ -39,8 +39,8 @@ spec fn row_admits(row: [Pattern], terms: [Term]) -> Bool {
 
 spec fn rows_trap(inputs: [Input], terms: [Term], rows: [Row]) -> Bool {
   every row in rows {
-    if inputs.has(row.input) and row_admits(row.patterns, terms) {
-      any to in row.handed_to { inputs.has(to) }
+    if inputs.has(row.link.input) and row_admits(row.patterns, terms) {
+      any to in row.link.handed_to { inputs.has(to) }
     }
   }
 }
@@ -59,12 +59,6 @@ spec fn Table.matches_all(self, language: Language) -> Bool {
 
 spec fn starts_with(terms: [Term], name: Str) -> Bool {
   terms.first() is some(:construct(head, _)) and head == name
-}
-
-// Puts the first term's parts in its place.
-spec fn spread(terms: [Term]) -> [Term] {
-  some(:construct(_, parts)) = terms.first() else return terms
-  parts + terms[1..]
 }
 
 spec fn stand_for(language: Language, examples: [Term], terms: [Term]) -> Bool {

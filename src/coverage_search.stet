@@ -3,7 +3,8 @@
 part of coverage
 
 // Finds a term for each column, such that the sequence isn't matched, whatever fills its blanks.
-fn unmatched(language: Language, take given: Table) -> List<Term>? {
+// `full` has tables that were already found to match everything.
+fn unmatched(language: Language, take given: Table, edit full: Set<Table>) -> List<Term>? {
   proved require given.fits(language)
   claim if result is some(examples) { given.misses(language, examples) }
   claim if result is none { given.matches_all(language) }
@@ -11,21 +12,30 @@ fn unmatched(language: Language, take given: Table) -> List<Term>? {
   undecided = try given.undecided()
   if undecided.rows.is_empty() { return List.filled(undecided.kinds.size, blank()) }
 
-  // Splitting on a column copies each row that has a variable there into every case. So it starts
-  // with the column that has the fewest, wherever that's written.
-  column = undecided.column_with_fewest_variables()
-  examples = try unmatched_by_cases(language, undecided.with_column_first(column))
-  swapped_with_first(examples, column)
+  width = undecided.kinds.size
+  columns = undecided.column_order()
+  table = undecided.with_columns(columns)
+  if full.has(table) { return none }
+
+  found = unmatched_by_cases(language, table, edit full) else {
+    if table.needs_several_inputs() { full.put(table) }
+    return none
+  }
+
+  var examples = List.filled(width, blank())
+  for at, column in columns { examples[column] = found[at] }
+  examples
 }
 
 // The same, by trying the cases of the first column.
-fn unmatched_by_cases(language: Language, table: Table) -> List<Term>? {
+fn unmatched_by_cases(language: Language, table: Table, edit full: Set<Table>) -> List<Term>? {
   proved require table.fits(language) and table.kinds.size > 0
   claim if result is some(examples) { table.misses(language, examples) }
   claim if result is none { table.matches_all(language) }
 
   other = unmentioned(language, table)
-  if other is some(first) and unmatched(language, table.after_variable()) is some(later) {
+  if other is some(first)
+      and unmatched(language, table.after_variable(), edit full) is some(later) {
     return [first] + later
   }
 
@@ -33,14 +43,19 @@ fn unmatched_by_cases(language: Language, table: Table) -> List<Term>? {
   for name in language.kinds[table.kinds[0]].constructs {
     // If the rows that start with a variable were enough, only what they shut out is left.
     if other is not none and not shut_out.has(name) { continue }
-    if unmatched_starting_with(language, table, name) is some(terms) { return terms }
+    if unmatched_starting_with(language, table, name, edit full) is some(terms) { return terms }
   }
 
   none
 }
 
 // The same, where the first term is the construct `name`.
-fn unmatched_starting_with(language: Language, table: Table, name: Str) -> List<Term>? {
+fn unmatched_starting_with(
+  language: Language,
+  table: Table,
+  name: Str,
+  edit full: Set<Table>,
+) -> List<Term>? {
   proved require table.fits(language) and table.kinds.size > 0
   proved require language.constructs.get(name)?.kind == table.kinds[0]
   claim if result is some(examples) {
@@ -54,29 +69,39 @@ fn unmatched_starting_with(language: Language, table: Table, name: Str) -> List<
   }
 
   count = language.constructs[name].part_kinds.size
-  found = try unmatched(language, table.opened(language, name))
+  found = try unmatched(language, table.opened(language, name), edit full)
   [Term.construct(name, found[..count])] + found[count..]
 }
 
-// Whether any sequence at all is matched.
-fn matches_any(language: Language, take given: Table) -> Bool {
+// Whether any sequence at all is matched. `empty` has tables that were found to match nothing.
+fn matches_any(language: Language, take given: Table, edit empty: Set<Table>) -> Bool {
   undecided = given.undecided() else return true
   if not undecided.rows.any(may_cover_nothing) { return not undecided.rows.is_empty() }
 
-  table = undecided.with_column_first(undecided.column_with_fewest_variables())
+  table = undecided.with_columns(undecided.columns_in_use())
+  if empty.has(table) { return false }
+  if matches_any_by_cases(language, table, edit empty) { return true }
+  empty.put(table)
+  false
+}
+
+// The same, by trying the cases of the first column.
+fn matches_any_by_cases(language: Language, table: Table, edit empty: Set<Table>) -> Bool {
   kind = language.kinds[table.kinds[0]]
   named = table.first_constructs().union(table.first_shut_out())
   for name in kind.constructs {
-    if named.has(name) and matches_any(language, table.opened(language, name)) { return true }
+    if named.has(name) and matches_any(language, table.opened(language, name), edit empty) {
+      return true
+    }
   }
 
   has_others = kind.is_open or kind.constructs.any(name => not named.has(name))
-  has_others and matches_any(language, table.after_variable())
+  has_others and matches_any(language, table.after_variable(), edit empty)
 }
 
 // Two inputs may cover no term in common, and the constants that are shut out may use up a kind.
 fn may_cover_nothing(row: Row) -> Bool {
-  row.handed_to.size > 1 or row.patterns.any(Pattern.shuts_any_out)
+  row.link.handed_to.size > 1 or row.patterns.any(Pattern.shuts_any_out)
 }
 
 // Finds a term for the first column that only a variable can match there.

@@ -1,16 +1,16 @@
 // What's left of the rules' patterns, at some point in a search.
 part of coverage
 
-// The patterns that one rule has for a sequence of terms, which are parts of the term at `input`.
-// It covers what matches them, provided that this is also covered at each of `handed_to`.
-data Row { input: Input, patterns: List<Pattern>, handed_to: List<Input> }
+// A rule covers a term at `input`, provided that it's also covered at each of `handed_to`.
+data Link { input: Input, handed_to: List<Input> }
+
+// The patterns that one rule has for a sequence of a term's parts, and what follows if they match.
+data Row { patterns: List<Pattern>, link: Frozen<Link> }
 
 // Has a column for each of `kinds`, and matches the sequences that its rows cover at `goal`.
 data Table { goal: Input, kinds: List<Text>, rows: List<Row> }
 
-fn Row.with_patterns(self, take patterns: List<Pattern>) -> Row {
-  Row { input: @input, patterns, handed_to: @handed_to }
-}
+fn Row.with_patterns(self, take patterns: List<Pattern>) -> Row { Row { patterns, link: @link } }
 
 // The rows that start with a variable, without it.
 fn Table.after_variable(self) -> Table {
@@ -29,21 +29,37 @@ fn Table.opened(self, language: Language, name: Str) -> Table {
   Table { goal: @goal, kinds: part_kinds + @kinds[1..], rows }
 }
 
-fn Table.with_column_first(self, column: Size) -> Table {
-  rows = @rows.map(row => row.with_patterns(swapped_with_first(row.patterns, column)))
-  Table { goal: @goal, kinds: swapped_with_first(@kinds, column), rows }
+fn Table.needs_several_inputs(self) -> Bool { @rows.any(row => row.link.handed_to.size > 1) }
+
+// The columns in the order to split them in. It may leave out those that no row looks at.
+fn Table.column_order(self) -> List<Size> {
+  // Where a term has to be covered at several inputs, it pays to settle one before starting on the
+  // next. Its cases then leave the same table, which is only searched once.
+  if @needs_several_inputs() { return @columns_in_use() }
+
+  // Splitting on a column copies each row that has a variable there into every case. So it starts
+  // with the column that has the fewest, wherever that's written. A tie goes to the first.
+  var columns = List.filled_by(@kinds.size, at => Size(at))
+  best = columns.find_min_by(at => @rows.count(row => row.patterns[at].accepts_all()))
+  columns.swap(0, best else panic("an undecided table has a column"))
+  columns
 }
 
-fn swapped_with_first<T: Copy>(items: [T], at: Size) -> List<T> {
-  var swapped = copy items
-  swapped.swap(0, at)
-  swapped
+// The columns that the first row looks at, then those that the second adds, and so on.
+fn Table.columns_in_use(self) -> List<Size> {
+  var columns = Set<Size>()
+  for row in @rows {
+    for at, pattern in row.patterns {
+      if not pattern.accepts_all() { columns.add(at) }
+    }
+  }
+
+  columns.into_list()
 }
 
-// A tie goes to the first.
-fn Table.column_with_fewest_variables(self) -> Size {
-  counts = List.filled_by(@kinds.size, at => @rows.count(row => row.patterns[at].accepts_all()))
-  counts.find_min_by(count => count) else panic("some row is undecided")
+fn Table.with_columns(take self, columns: [Size]) -> Table {
+  rows = @rows.map(row => row.with_patterns(columns.map(at => row.patterns[at])))
+  Table { goal: @goal, kinds: columns.map(at => @kinds[at]), rows }
 }
 
 // The constructs that a row starts with.

@@ -33,6 +33,24 @@ expect_exit 1 "$PROGRAM" many
 expect_text out 'no rule covers c2000'
 expect_text out '2,000 rules checked, 1 problem found.'
 
+# A chapter of 30 relations in a ring, where each hands a term to the next three, two at a time.
+# Each has a rule for eight constructs, and none has one for c30.
+awk 'BEGIN {
+  printf "(kind T"
+  for (i = 0; i <= 30; i++) printf " (c%d T T)", i
+  print ")"
+  for (i = 0; i < 30; i++) {
+    printf "(relation r%d (in T))\n", i
+    for (j = 0; j < 8; j++) printf "(rule A%d-%d (r%d (c%d _ _)))\n", i, j, i, (i + j) % 30
+    for (j = 1; j <= 2; j++) {
+      printf "(rule H%d-%d (r%d ?e) (r%d ?e) --- (r%d ?e))\n", i, j, (i + j) % 30, (i + j + 1) % 30, i
+    }
+  }
+}' > chapter
+expect_exit 1 "$PROGRAM" chapter
+expect_text out 'no rule covers c30: (r29 (c30 _ _))'
+expect_text out '300 rules checked, 30 problems found.'
+
 # A long chain of premises, written in the worst order.
 awk 'BEGIN {
   print "(kind T ...) (relation f (in T) (out T) partial) (rule R"
