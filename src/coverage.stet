@@ -1,10 +1,10 @@
 // Reports the constructs that no rule of a relation covers as an input.
 import ./findings { Finding }
-import ./language { Language, Position, Relation, differs, ellipsis }
-import ./patterns { Pattern }
+import ./language { Language, Position, Relation, ellipsis }
+import ./patterns { Pattern, admits }
 import ./rules { Judgment, Rule }
 import ./terms { Term, blank }
-import ./well_formed { fits, fits_relation }
+import ./well_formed { fits_language }
 
 part coverage_handing, coverage_lemmas, coverage_search, coverage_table
 
@@ -20,25 +20,6 @@ pub spec fn is_term_of(language: Language, term: Term, kind: Str) -> Bool {
   construct.kind == kind
     and parts.size == construct.part_kinds.size
     and every at, part in parts { is_term_of(language, part, construct.part_kinds[at]) }
-}
-
-// The rule has a `!=` between the variable and the constant, either way round.
-spec fn shuts_out(rule: Rule, variable: Term, constant: Str) -> Bool {
-  any premise in rule.premises {
-    premise.relation == differs
-      and any side in premise.arguments { side.term == variable }
-      and any side in premise.arguments { side.term is :construct(name, []) and name == constant }
-  }
-}
-
-// A variable admits any term that the rule doesn't shut out, even if it's repeated.
-spec fn admits(rule: Rule, written: Term, term: Term) -> Bool {
-  :construct(name, written_parts) =
-    written else return not (term is :construct(constant, _) and shuts_out(rule, written, constant))
-  :construct(term_name, parts) = term else return false
-  name == term_name
-    and written_parts.size == parts.size
-    and every at, each in written_parts { admits(rule, each, parts[at]) }
 }
 
 spec fn position_of(language: Language, input: Input) -> Position? {
@@ -62,20 +43,23 @@ spec fn hands_on(language: Language, rules: [Rule], rule: Rule, from: Input, to:
     and any other in rules { other.conclusion.relation == to.relation }
 }
 
-// The rule's conclusion admits the term, and no premise asks the very same of the same input.
+// The rule is for this input, and no premise asks the very same of the same input.
+spec fn concerns(rule: Rule, input: Input) -> Bool {
+  rule.conclusion.relation == input.relation and not passes_input_on(rule, input, input)
+}
+
 spec fn takes(rule: Rule, input: Input, term: Term) -> Bool {
-  rule.conclusion.relation == input.relation
+  concerns(rule, input)
     and rule.conclusion.arguments.get(input.at) is some(argument)
     and admits(rule, argument.term, term)
-    and not passes_input_on(rule, input, input)
 }
 
 // Each rule that takes the term at one of these inputs hands it to one of them again.
-spec fn traps(inputs: [Input], language: Language, rules: [Rule], term: Term) -> Bool {
-  every from in inputs {
+spec fn traps(inputs: SpecSet<Input>, language: Language, rules: [Rule], term: Term) -> Bool {
+  every from: Input {
     every rule in rules {
-      if takes(rule, from, term) {
-        any to in inputs { hands_on(language, rules, rule, from, to) }
+      if inputs.has(from) and takes(rule, from, term) {
+        any to: Input { inputs.has(to) and hands_on(language, rules, rule, from, to) }
       }
     }
   }
@@ -83,7 +67,7 @@ spec fn traps(inputs: [Input], language: Language, rules: [Rule], term: Term) ->
 
 // Wherever the term is handed, some rule has to deal with it in the end.
 spec fn is_covered(language: Language, rules: [Rule], input: Input, term: Term) -> Bool {
-  not any inputs: List<Input> { inputs.has(input) and traps(inputs, language, rules, term) }
+  not any inputs: SpecSet<Input> { inputs.has(input) and traps(inputs, language, rules, term) }
 }
 
 pub spec fn covers_every_input(language: Language, relation: Relation, rules: [Rule]) -> Bool {
@@ -127,13 +111,13 @@ spec fn is_about(language: Language, example: Term, term: Term) -> Bool {
     and name == if language.constructs.has(term_name) { term_name } else { ellipsis }
 }
 
-spec fn conclusions_fit(language: Language, rules: [Rule]) -> Bool {
-  every rule in rules { fits_relation(language, rule.conclusion) }
+spec fn all_fit(language: Language, rules: [Rule]) -> Bool {
+  every rule in rules { fits_language(language, rule) }
 }
 
 // Takes the rules of every relation, and looks at each of this one's inputs on its own.
 pub fn check(language: Language, relation: Relation, rules: [Rule]) -> List<Finding> {
-  proved require conclusions_fit(language, rules)
+  proved require all_fit(language, rules)
   proved require language.relations.get(relation.name) == relation
   claim if result.is_empty() { covers_every_input(language, relation, rules) }
 
@@ -155,7 +139,7 @@ pub fn check(language: Language, relation: Relation, rules: [Rule]) -> List<Find
 data Gap { subject: Text, example: Term }
 
 fn gaps_at(language: Language, rules: [Rule], goal: Input, kind: Str) -> List<Gap> {
-  proved require conclusions_fit(language, rules) and position_of(language, goal)?.kind == kind
+  proved require all_fit(language, rules) and position_of(language, goal)?.kind == kind
 
   // If no rule covers a term, its construct is reported.
   claim every term: Term {
@@ -173,28 +157,76 @@ fn gaps_at(language: Language, rules: [Rule], goal: Input, kind: Str) -> List<Ga
     }
   }
 
-  gaps(language, Table { goal, kinds: [kind], rows: covering_rows(language, rules, goal) })
+  gaps(language, covering_table(language, rules, goal, kind))
 }
 
-// The rows for `goal`, and for each input that a term can be handed to from there. They come
+// Has the rows for `goal`, and for each input that a term can be handed to from there. They come
 // depth first, so that those that settle one premise are together.
-fn covering_rows(language: Language, rules: [Rule], goal: Input) -> List<Row> {
+fn covering_table(language: Language, rules: [Rule], goal: Input, kind: Str) -> Table {
+  proved require all_fit(language, rules) and position_of(language, goal)?.kind == kind
+  claim result.kinds.size == 1 and result.kinds[0] == kind and result.fits(language)
+  claim every term: Term {
+    result.matches([term]) == is_covered(language, rules, goal, term)
+  }
+
   var rows = List<Row>(), reached = Set<Input>(), waiting: List<Input> = [goal]
   while waiting.pop() is some(input) {
+    invariant reached.has(goal) or waiting.has(goal)
+    invariant every to in waiting { position_of(language, to)?.kind == kind }
+    invariant every row in rows {
+      row.patterns.size == 1 and row.patterns[0].fits_kind(language, kind)
+    }
+
+    invariant are_rows_of(rows, language, rules, reached, waiting)
+
     if not reached.add(input) { continue }
 
-    found = rules.filter_map(rule => row_at(language, rules, rule, input))
+    found = rows_at(language, rules, input)
+    spec earlier = waiting
     waiting.append(found.flat_map(row => row.link.handed_to).reversed())
+    prove every to in earlier { waiting.has(to) }
+    prove every row in found {
+      every to in row.link.handed_to { waiting.has(to) }
+    }
+
+    prove every row in rows {
+      every to in row.link.handed_to { reached.has(to) or waiting.has(to) }
+    }
+
     rows.append(found)
   }
 
-  rows
+  table = Table { goal, kinds: [kind], rows }
+  prove every term: Term {
+    table.matches([term]) == is_covered(language, rules, goal, term)
+  } by {
+    rows_match_what_rules_cover(table, language, rules, reached, term)
+  }
+
+  table
+}
+
+fn rows_at(language: Language, rules: [Rule], input: Input) -> List<Row> {
+  proved require all_fit(language, rules)
+  claim has_rows_for(input, result, language, rules)
+  claim every row in result {
+    suits(row, language, input) and any rule in rules { is_row_of(row, language, rules, rule) }
+  }
+
+  rules.filter_map(rule => row_at(language, rules, rule, input))
 }
 
 fn row_at(language: Language, rules: [Rule], rule: Rule, input: Input) -> Row? {
+  proved require fits_language(language, rule)
+  claim (result is not none) == concerns(rule, input)
+  claim if result is some(row) {
+    suits(row, language, input) and is_row_of(row, language, rules, rule)
+  }
+
   if rule.conclusion.relation != input.relation { return none }
   written = rule.conclusion.arguments[input.at].term
   asked = rule.premises.flat_map(premise => places_of(written, premise))
+  prove every to: Input { asked.has(to) == passes_input_on(rule, input, to) }
 
   // A rule like subsumption only applies where another rule does.
   if asked.has(input) { return none }
@@ -212,6 +244,11 @@ fn row_at(language: Language, rules: [Rule], rule: Rule, input: Input) -> Row? {
 
 // The positions at which the premise has just this term.
 fn places_of(term: Term, premise: Judgment) -> List<Input> {
+  claim every to: Input {
+    result.has(to)
+      == (premise.relation == to.relation and premise.arguments.get(to.at)?.term == term)
+  }
+
   var places = List<Input>()
   for at, argument in premise.arguments {
     if argument.term == term { places.push(Input { relation: premise.relation, at }) }

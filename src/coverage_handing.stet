@@ -4,6 +4,12 @@ part of coverage
 // Keeps the rows that can still decide whether a sequence is matched. So none are left if no
 // sequence can be. Returns none if every sequence is.
 fn Table.undecided(take self) -> Table? {
+  proved require @is_rectangular()
+  claim if result is some(table) { table.is_like(self) }
+  claim every terms: List<Term> {
+    if result is none and terms.size == @kinds.size { @matches(terms) }
+  }
+
   certain = inputs_covered(@rows.filter(row => row.patterns.all(Pattern.accepts_all)))
   if certain.has(@goal) { return none }
   @without_certain(certain).without_dead_ends().without_unreached()
@@ -11,33 +17,54 @@ fn Table.undecided(take self) -> Table? {
 
 // Takes inputs at which every sequence is matched.
 fn Table.without_certain(take self, certain: Set<Input>) -> Table {
+  proved require @covers_all_at(certain) and not certain.has(@goal)
+  claim result.is_like(self)
+
   if certain.is_empty() { return self }
   rows = @rows.filter(row => not certain.has(row.link.input)).map(row => {
     handed_to = row.link.handed_to.filter(to => not certain.has(to))
     Row { patterns: row.patterns, link: Frozen.of(Link { input: row.link.input, handed_to }) }
   })
 
-  Table { ..self, rows }
+  table = Table { ..self, rows }
+  proof certain_inputs_trap_nothing(old self, table, certain)
+  table
 }
 
 // Drops the rows that hand their term to an input where no sequence can be matched.
 fn Table.without_dead_ends(take self) -> Table {
+  claim result.is_like(self)
+
   possible = inputs_covered(@rows)
   var table = self
   table.rows.retain(row => row.link.handed_to.all(to => possible.has(to)))
+  proof dead_ends_trap_all(old self, table, possible)
   table
 }
 
 fn Table.without_unreached(take self) -> Table {
+  claim result.is_like(self)
+
   reached = inputs_reached(@goal, @rows)
   var table = self
   table.rows.retain(row => reached.has(row.link.input))
+  proof only_reached_inputs_matter(old self, table, reached)
   table
 }
 
 // Where a term is covered if it matches all of these rows. Starting from nowhere is what keeps a
 // circle from covering anything.
 fn inputs_covered(rows: [Row]) -> Set<Input> {
+  claim every row in rows {
+    result.has(row.link.input) or any to in row.link.handed_to { not result.has(to) }
+  }
+
+  claim every inputs: SpecSet<Input> {
+    if all_trap(inputs, rows) {
+      every input: Input { not (inputs.has(input) and result.has(input)) }
+    }
+  }
+
   var covered = Set<Input>()
   loop {
     size_before = covered.size
@@ -53,6 +80,13 @@ fn inputs_covered(rows: [Row]) -> Set<Input> {
 
 // The input `goal`, and those that the rows can hand its term to.
 fn inputs_reached(goal: Input, rows: [Row]) -> Set<Input> {
+  claim result.has(goal)
+  claim every row in rows {
+    if result.has(row.link.input) {
+      every to in row.link.handed_to { result.has(to) }
+    }
+  }
+
   var reached = Set.of([goal])
   loop {
     size_before = reached.size

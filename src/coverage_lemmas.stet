@@ -5,28 +5,8 @@ spec fn are_terms_of(language: Language, terms: [Term], kinds: [Text]) -> Bool {
   terms.size == kinds.size and every at, term in terms { is_term_of(language, term, kinds[at]) }
 }
 
-spec fn pattern_fits(language: Language, pattern: Pattern, kind: Str) -> Bool {
-  match pattern {
-    :any_but(shut_out) => every name in shut_out { language.constructs.has(name) }
-    :construct(name, parts) => language.constructs.get(name) is some(construct)
-      and construct.kind == kind
-      and parts.size == construct.part_kinds.size
-      and every at, part in parts { pattern_fits(language, part, construct.part_kinds[at]) }
-  }
-}
-
-spec fn pattern_admits(pattern: Pattern, term: Term) -> Bool {
-  match pattern {
-    :any_but(shut_out) => not (term is :construct(name, _) and shut_out.has(name))
-    :construct(name, patterns) => term is :construct(term_name, parts)
-      and name == term_name
-      and patterns.size == parts.size
-      and every at, each in patterns { pattern_admits(each, parts[at]) }
-  }
-}
-
 spec fn row_fits(language: Language, row: [Pattern], kinds: [Text]) -> Bool {
-  row.size == kinds.size and every at, pattern in row { pattern_fits(language, pattern, kinds[at]) }
+  row.size == kinds.size and every at, pattern in row { pattern.fits_kind(language, kinds[at]) }
 }
 
 spec fn rows_fit(language: Language, rows: [Row], kinds: [Text]) -> Bool {
@@ -34,10 +14,10 @@ spec fn rows_fit(language: Language, rows: [Row], kinds: [Text]) -> Bool {
 }
 
 spec fn row_admits(row: [Pattern], terms: [Term]) -> Bool {
-  row.size == terms.size and every at, pattern in row { pattern_admits(pattern, terms[at]) }
+  row.size == terms.size and every at, pattern in row { pattern.matches(terms[at]) }
 }
 
-spec fn rows_trap(inputs: [Input], terms: [Term], rows: [Row]) -> Bool {
+spec fn rows_trap(inputs: SpecSet<Input>, terms: [Term], rows: [Row]) -> Bool {
   every row in rows {
     if inputs.has(row.link.input) and row_admits(row.patterns, terms) {
       any to in row.link.handed_to { inputs.has(to) }
@@ -48,7 +28,7 @@ spec fn rows_trap(inputs: [Input], terms: [Term], rows: [Row]) -> Bool {
 spec fn Table.fits(self, language: Language) -> Bool { rows_fit(language, @rows, @kinds) }
 
 spec fn Table.matches(self, terms: [Term]) -> Bool {
-  not any inputs: List<Input> { inputs.has(@goal) and rows_trap(inputs, terms, @rows) }
+  not any inputs: SpecSet<Input> { inputs.has(@goal) and rows_trap(inputs, terms, @rows) }
 }
 
 spec fn Table.matches_all(self, language: Language) -> Bool {
@@ -75,4 +55,283 @@ spec fn Table.misses(self, language: Language, examples: [Term]) -> Bool {
         not @matches(terms)
       }
     }
+}
+
+spec fn Table.matches_none(self, language: Language) -> Bool {
+  every terms: List<Term> {
+    if are_terms_of(language, terms, @kinds) { not @matches(terms) }
+  }
+}
+
+// Puts the first term's parts in its place.
+spec fn spread(terms: [Term]) -> [Term] {
+  some(:construct(_, parts)) = terms.first() else return terms
+  parts + terms[1..]
+}
+
+spec fn picked(terms: [Term], columns: [Size]) -> [Term] {
+  columns.map(at => terms.get(at) else blank())
+}
+
+// Whatever follows from the terms in one table follows from the others in the other.
+spec fn links_carry_over(table: Table, terms: [Term], other: Table, others: [Term]) -> Bool {
+  table.goal == other.goal and every row in table.rows {
+    if row_admits(row.patterns, terms) {
+      any twin in other.rows { twin.link == row.link and row_admits(twin.patterns, others) }
+    }
+  }
+}
+
+proof fn match_carries_over(table: Table, terms: [Term], other: Table, others: [Term]) {
+  require links_carry_over(table, terms, other, others)
+  claim if table.matches(terms) { other.matches(others) }
+
+  prove every inputs: SpecSet<Input> {
+    if rows_trap(inputs, others, other.rows) { rows_trap(inputs, terms, table.rows) }
+  }
+}
+
+// The table has the same columns as `other`, and matches the same sequences.
+spec fn Table.is_like(self, other: Table) -> Bool {
+  @goal == other.goal
+    and @kinds == other.kinds
+    and every row in @rows {
+      any twin in other.rows { twin.patterns == row.patterns }
+    }
+    and every terms: List<Term> {
+      if terms.size == @kinds.size { @matches(terms) == other.matches(terms) }
+    }
+}
+
+// A sequence that all of the rows admit is trapped at these inputs.
+spec fn all_trap(inputs: SpecSet<Input>, rows: [Row]) -> Bool {
+  every row in rows {
+    if inputs.has(row.link.input) {
+      any to in row.link.handed_to { inputs.has(to) }
+    }
+  }
+}
+
+spec fn Table.covers_all_at(self, certain: Set<Input>) -> Bool {
+  every terms: List<Term>, inputs: SpecSet<Input> {
+    if terms.size == @kinds.size and rows_trap(inputs, terms, @rows) {
+      every input: Input { not (inputs.has(input) and certain.has(input)) }
+    }
+  }
+}
+
+spec fn Table.is_rectangular(self) -> Bool {
+  every row in @rows { row.patterns.size == @kinds.size }
+}
+
+// No variable that starts a row shuts the term out.
+spec fn Table.variables_take(self, term: Term) -> Bool {
+  every row in @rows {
+    if row.patterns.first() is some(first) and first is :any_but(_) { first.matches(term) }
+  }
+}
+
+// No construct that starts a row matches the term.
+spec fn Table.only_variables_take(self, term: Term) -> Bool {
+  every row in @rows {
+    if row.patterns.first() is some(first) and first.matches(term) { first is :any_but(_) }
+  }
+}
+
+// The columns are distinct, and no row looks at any other.
+spec fn Table.needs_only(self, columns: [Size]) -> Bool {
+  every i, column in columns {
+    column < @kinds.size and every j in 0..i { columns[j] != column }
+  }
+    and every row in @rows {
+      every at, pattern in row.patterns { pattern.accepts_all() or columns.has(at) }
+    }
+}
+
+spec fn are_full(tables: Set<Table>, language: Language) -> Bool {
+  every table: Table {
+    if tables.has(table) { table.matches_all(language) }
+  }
+}
+
+spec fn are_empty(tables: Set<Table>, language: Language) -> Bool {
+  every table: Table {
+    if tables.has(table) { table.matches_none(language) }
+  }
+}
+
+proof fn trapped_is_unmatched(table: Table, terms: [Term], inputs: SpecSet<Input>) {
+  require inputs.has(table.goal), rows_trap(inputs, terms, table.rows)
+  claim not table.matches(terms)
+}
+
+proof fn no_rows_match_nothing(table: Table) {
+  claim every terms: List<Term> {
+    if table.rows.is_empty() { not table.matches(terms) }
+  } by {
+    trapped_is_unmatched(table, terms, SpecSet<Input>().with_key(table.goal))
+  }
+}
+
+// The row says just what the rule does at the row's input.
+spec fn is_row_of(row: Row, language: Language, rules: [Rule], rule: Rule) -> Bool {
+  row.patterns.size == 1
+    and every term: Term {
+      row.patterns[0].matches(term) == takes(rule, row.link.input, term)
+    }
+    and every to: Input {
+      row.link.handed_to.has(to) == hands_on(language, rules, rule, row.link.input, to)
+    }
+}
+
+// The row is for this input, and its pattern and the inputs that it hands to have that one's kind.
+spec fn suits(row: Row, language: Language, input: Input) -> Bool {
+  row.link.input == input
+    and position_of(language, input) is some(position)
+    and row.patterns.size == 1
+    and row.patterns[0].fits_kind(language, position.kind)
+    and every to in row.link.handed_to { position_of(language, to) == position }
+}
+
+spec fn has_rows_for(input: Input, rows: [Row], language: Language, rules: [Rule]) -> Bool {
+  every rule in rules {
+    if concerns(rule, input) {
+      any row in rows {
+        row.link.input == input and is_row_of(row, language, rules, rule)
+      }
+    }
+  }
+}
+
+// These are all the rows of the inputs `reached`, and they hand terms only there or to `waiting`.
+spec fn are_rows_of(
+  rows: [Row],
+  language: Language,
+  rules: [Rule],
+  reached: Set<Input>,
+  waiting: [Input],
+) -> Bool {
+  every input: Input {
+    if reached.has(input) { has_rows_for(input, rows, language, rules) }
+  }
+    and every row in rows {
+      any rule in rules { is_row_of(row, language, rules, rule) }
+    }
+    and every row in rows {
+      every to in row.link.handed_to { reached.has(to) or waiting.has(to) }
+    }
+}
+
+proof fn rows_match_what_rules_cover(
+  table: Table,
+  language: Language,
+  rules: [Rule],
+  reached: Set<Input>,
+  term: Term,
+) {
+  require reached.has(table.goal), are_rows_of(table.rows, language, rules, reached, [])
+  claim table.matches([term]) == is_covered(language, rules, table.goal, term)
+
+  prove every inputs: SpecSet<Input> {
+    if traps(inputs, language, rules, term) { rows_trap(inputs, [term], table.rows) }
+  }
+
+  prove every inputs: SpecSet<Input> {
+    if inputs.has(table.goal) and rows_trap(inputs, [term], table.rows) {
+      not is_covered(language, rules, table.goal, term)
+    }
+  } by {
+    near = inputs.filter(input => reached.has(input))
+    prove near.has(table.goal) and traps(near, language, rules, term)
+  }
+}
+
+spec fn is_without(certain: Set<Input>, row: Row, whole: Row) -> Bool {
+  row.patterns == whole.patterns and row.link.input == whole.link.input and every to: Input {
+    row.link.handed_to.has(to) == (whole.link.handed_to.has(to) and not certain.has(to))
+  }
+}
+
+proof fn certain_inputs_trap_nothing(before: Table, after: Table, certain: Set<Input>) {
+  require after.goal == before.goal, after.kinds == before.kinds
+  require before.covers_all_at(certain), not certain.has(before.goal)
+  require every row in after.rows {
+    any whole in before.rows { is_without(certain, row, whole) }
+  }
+
+  require every whole in before.rows {
+    certain.has(whole.link.input) or any row in after.rows { is_without(certain, row, whole) }
+  }
+
+  claim after.is_like(before)
+
+  prove every terms: List<Term>, inputs: SpecSet<Input> {
+    if terms.size == before.kinds.size and rows_trap(inputs, terms, before.rows) {
+      rows_trap(inputs, terms, after.rows)
+    }
+  }
+
+  prove every terms: List<Term>, inputs: SpecSet<Input> {
+    if inputs.has(after.goal) and rows_trap(inputs, terms, after.rows) { not before.matches(terms) }
+  } by {
+    trapped_is_unmatched(before, terms, inputs.filter(input => not certain.has(input)))
+  }
+}
+
+spec fn Table.is_part_of(self, other: Table) -> Bool {
+  @goal == other.goal and @kinds == other.kinds and every row in @rows { other.rows.has(row) }
+}
+
+spec fn dead_ends(rows: [Row], possible: Set<Input>) -> SpecSet<Input> {
+  claim every input: Input { not (result.has(input) and possible.has(input)) }
+  claim every row in rows {
+    every to in row.link.handed_to { result.has(to) or possible.has(to) }
+  }
+
+  SpecSet.of(rows.flat_map(row => row.link.handed_to)).filter(to => not possible.has(to))
+}
+
+proof fn dead_ends_trap_all(before: Table, after: Table, possible: Set<Input>) {
+  require after.is_part_of(before)
+  require every row in before.rows {
+    (possible.has(row.link.input) and after.rows.has(row))
+      or any to in row.link.handed_to { not possible.has(to) }
+  }
+
+  claim after.is_like(before)
+
+  prove every terms: List<Term>, inputs: SpecSet<Input> {
+    if terms.size == before.kinds.size and rows_trap(inputs, terms, before.rows) {
+      rows_trap(inputs, terms, after.rows)
+    }
+  }
+
+  prove every terms: List<Term>, inputs: SpecSet<Input> {
+    if inputs.has(after.goal) and rows_trap(inputs, terms, after.rows) { not before.matches(terms) }
+  } by {
+    trapped_is_unmatched(before, terms, inputs.union(dead_ends(before.rows, possible)))
+  }
+}
+
+proof fn only_reached_inputs_matter(before: Table, after: Table, reached: Set<Input>) {
+  require after.is_part_of(before), reached.has(before.goal)
+  require every row in before.rows {
+    if reached.has(row.link.input) {
+      after.rows.has(row) and every to in row.link.handed_to { reached.has(to) }
+    }
+  }
+
+  claim after.is_like(before)
+
+  prove every terms: List<Term>, inputs: SpecSet<Input> {
+    if terms.size == before.kinds.size and rows_trap(inputs, terms, before.rows) {
+      rows_trap(inputs, terms, after.rows)
+    }
+  }
+
+  prove every terms: List<Term>, inputs: SpecSet<Input> {
+    if inputs.has(after.goal) and rows_trap(inputs, terms, after.rows) { not before.matches(terms) }
+  } by {
+    trapped_is_unmatched(before, terms, inputs.filter(input => reached.has(input)))
+  }
 }

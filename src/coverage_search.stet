@@ -6,10 +6,13 @@ part of coverage
 // `full` has tables that were already found to match everything.
 fn unmatched(language: Language, take given: Table, edit full: Set<Table>) -> List<Term>? {
   proved require given.fits(language)
+  proved require are_full(full, language)
+  claim are_full(full, language)
   claim if result is some(examples) { given.misses(language, examples) }
   claim if result is none { given.matches_all(language) }
 
   undecided = try given.undecided()
+  proof no_rows_match_nothing(undecided)
   if undecided.rows.is_empty() { return List.filled(undecided.kinds.size, blank()) }
 
   width = undecided.kinds.size
@@ -29,7 +32,10 @@ fn unmatched(language: Language, take given: Table, edit full: Set<Table>) -> Li
 
 // The same, by trying the cases of the first column.
 fn unmatched_by_cases(language: Language, table: Table, edit full: Set<Table>) -> List<Term>? {
-  proved require table.fits(language) and table.kinds.size > 0
+  require table.kinds.size > 0
+  proved require table.fits(language)
+  proved require are_full(full, language)
+  claim are_full(full, language)
   claim if result is some(examples) { table.misses(language, examples) }
   claim if result is none { table.matches_all(language) }
 
@@ -40,7 +46,29 @@ fn unmatched_by_cases(language: Language, table: Table, edit full: Set<Table>) -
   }
 
   shut_out = table.first_shut_out()
-  for name in language.kinds[table.kinds[0]].constructs {
+  names = language.kinds[table.kinds[0]].constructs
+  prove every terms: List<Term> {
+    if other is not none
+        and are_terms_of(language, terms, table.kinds)
+        and terms[0] is :construct(head, _)
+        and not (names.has(head) and shut_out.has(head)) {
+      table.matches(terms)
+    }
+  } by {
+    prove table.variables_take(terms[0])
+    prove are_terms_of(language, terms[1..], table.kinds[1..])
+  }
+
+  for at, name in names {
+    invariant are_full(full, language)
+    invariant every terms: List<Term> {
+      if are_terms_of(language, terms, table.kinds)
+          and terms[0] is :construct(head, _)
+          and names[..at].has(head) {
+        table.matches(terms)
+      }
+    }
+
     // If the rows that start with a variable were enough, only what they shut out is left.
     if other is not none and not shut_out.has(name) { continue }
     if unmatched_starting_with(language, table, name, edit full) is some(terms) { return terms }
@@ -58,6 +86,8 @@ fn unmatched_starting_with(
 ) -> List<Term>? {
   proved require table.fits(language) and table.kinds.size > 0
   proved require language.constructs.get(name)?.kind == table.kinds[0]
+  proved require are_full(full, language)
+  claim are_full(full, language)
   claim if result is some(examples) {
     table.misses(language, examples) and starts_with(examples, name)
   }
@@ -75,7 +105,13 @@ fn unmatched_starting_with(
 
 // Whether any sequence at all is matched. `empty` has tables that were found to match nothing.
 fn matches_any(language: Language, take given: Table, edit empty: Set<Table>) -> Bool {
+  proved require given.fits(language)
+  proved require are_empty(empty, language)
+  claim are_empty(empty, language)
+  claim result or given.matches_none(language)
+
   undecided = given.undecided() else return true
+  proof no_rows_match_nothing(undecided)
   if not undecided.rows.any(may_cover_nothing) { return not undecided.rows.is_empty() }
 
   table = undecided.with_columns(undecided.columns_in_use())
@@ -87,15 +123,39 @@ fn matches_any(language: Language, take given: Table, edit empty: Set<Table>) ->
 
 // The same, by trying the cases of the first column.
 fn matches_any_by_cases(language: Language, table: Table, edit empty: Set<Table>) -> Bool {
+  require table.kinds.size > 0
+  proved require table.fits(language)
+  proved require are_empty(empty, language)
+  claim are_empty(empty, language)
+  claim result or table.matches_none(language)
+
   kind = language.kinds[table.kinds[0]]
   named = table.first_constructs().union(table.first_shut_out())
-  for name in kind.constructs {
+  for at, name in kind.constructs {
+    invariant are_empty(empty, language)
+    invariant every terms: List<Term> {
+      if are_terms_of(language, terms, table.kinds)
+          and terms[0] is :construct(head, _)
+          and kind.constructs[..at].has(head)
+          and named.has(head) {
+        not table.matches(terms)
+      }
+    }
+
     if named.has(name) and matches_any(language, table.opened(language, name), edit empty) {
       return true
     }
   }
 
   has_others = kind.is_open or kind.constructs.any(name => not named.has(name))
+  prove every terms: List<Term> {
+    if are_terms_of(language, terms, table.kinds) and table.matches(terms) {
+      has_others
+        and table.only_variables_take(terms[0])
+        and are_terms_of(language, terms[1..], table.kinds[1..])
+    }
+  }
+
   has_others and matches_any(language, table.after_variable(), edit empty)
 }
 
@@ -106,6 +166,14 @@ fn may_cover_nothing(row: Row) -> Bool {
 
 // Finds a term for the first column that only a variable can match there.
 fn unmentioned(language: Language, table: Table) -> Term? {
+  proved require table.fits(language) and table.kinds.size > 0
+  claim if result is none { language.kinds.get(table.kinds[0])?.is_open == false }
+  claim if result is some(example) {
+    is_example_of(language, example, table.kinds[0]) and every term: Term {
+      if stands_for(language, example, term) { table.only_variables_take(term) }
+    }
+  }
+
   mentioned = table.first_constructs()
   if mentioned.is_empty() { return blank() }
 

@@ -14,6 +14,28 @@ fn Row.with_patterns(self, take patterns: List<Pattern>) -> Row { Row { patterns
 
 // The rows that start with a variable, without it.
 fn Table.after_variable(self) -> Table {
+  proved require @is_rectangular() and @kinds.size > 0
+  claim result.kinds == @kinds[1..]
+  claim every language: Language {
+    if @fits(language) { result.fits(language) }
+  }
+
+  claim every terms: List<Term> {
+    if terms.size == @kinds.size and @variables_take(terms[0]) and result.matches(terms[1..]) {
+      @matches(terms)
+    }
+  } by {
+    match_carries_over(result, terms[1..], self, terms)
+  }
+
+  claim every terms: List<Term> {
+    if terms.size == @kinds.size and @only_variables_take(terms[0]) and @matches(terms) {
+      result.matches(terms[1..])
+    }
+  } by {
+    match_carries_over(self, terms, result, terms[1..])
+  }
+
   rows = @rows
     .filter(row => row.patterns[0] is :any_but(_))
     .map(row => row.with_patterns(row.patterns[1..]))
@@ -22,6 +44,19 @@ fn Table.after_variable(self) -> Table {
 
 // The rows that accept the construct first, with patterns for its parts in its place.
 fn Table.opened(self, language: Language, name: Str) -> Table {
+  proved require @fits(language) and @kinds.size > 0
+  proved require language.constructs.get(name)?.kind == @kinds[0]
+  claim result.fits(language) and result.kinds == language.constructs[name].part_kinds + @kinds[1..]
+  claim every terms: List<Term> {
+    if are_terms_of(language, terms, @kinds) and starts_with(terms, name) {
+      are_terms_of(language, spread(terms), result.kinds)
+        and result.matches(spread(terms)) == @matches(terms)
+    }
+  } by {
+    match_carries_over(self, terms, result, spread(terms))
+    match_carries_over(result, spread(terms), self, terms)
+  }
+
   part_kinds = language.constructs[name].part_kinds
   rows = @rows
     .filter(row => row.patterns[0].accepts(name))
@@ -33,6 +68,9 @@ fn Table.needs_several_inputs(self) -> Bool { @rows.any(row => row.link.handed_t
 
 // The columns in the order to split them in. It may leave out those that no row looks at.
 fn Table.column_order(self) -> List<Size> {
+  proved require @is_rectangular()
+  claim @needs_only(result)
+
   // Where a term has to be covered at several inputs, it pays to settle one before starting on the
   // next. Its cases then leave the same table, which is only searched once.
   if @needs_several_inputs() { return @columns_in_use() }
@@ -47,23 +85,49 @@ fn Table.column_order(self) -> List<Size> {
 
 // The columns that the first row looks at, then those that the second adds, and so on.
 fn Table.columns_in_use(self) -> List<Size> {
-  var columns = Set<Size>()
-  for row in @rows {
-    for at, pattern in row.patterns {
-      if not pattern.accepts_all() { columns.add(at) }
-    }
+  proved require @is_rectangular()
+  claim @needs_only(result)
+
+  Set.of(@rows.flat_map(row => row.columns_in_use())).keys()
+}
+
+fn Row.columns_in_use(self) -> List<Size> {
+  claim every at in result { at < @patterns.size }
+  claim every at, pattern in @patterns { pattern.accepts_all() or result.has(at) }
+
+  var columns = List<Size>()
+  for at, pattern in @patterns {
+    if not pattern.accepts_all() { columns.push(at) }
   }
 
-  columns.into_list()
+  columns
 }
 
 fn Table.with_columns(take self, columns: [Size]) -> Table {
+  proved require @is_rectangular() and @needs_only(columns)
+  claim result.kinds.size == columns.size
+    and every i, at in columns { result.kinds[i] == @kinds[at] }
+  claim every language: Language {
+    if @fits(language) { result.fits(language) }
+  }
+
+  claim every terms: List<Term> {
+    if terms.size == @kinds.size { result.matches(picked(terms, columns)) == @matches(terms) }
+  } by {
+    match_carries_over(self, terms, result, picked(terms, columns))
+    match_carries_over(result, picked(terms, columns), self, terms)
+  }
+
   rows = @rows.map(row => row.with_patterns(columns.map(at => row.patterns[at])))
   Table { goal: @goal, kinds: columns.map(at => @kinds[at]), rows }
 }
 
 // The constructs that a row starts with.
 fn Table.first_constructs(self) -> Set<Text> {
+  claim every row in @rows {
+    if row.patterns.first() is some(:construct(name, _)) { result.has(name) }
+  }
+
   var names = Set<Text>()
   for row in @rows {
     if row.patterns[0] is :construct(name, _) { names.add(name) }
@@ -74,6 +138,12 @@ fn Table.first_constructs(self) -> Set<Text> {
 
 // The constants that a row's first variable shuts out.
 fn Table.first_shut_out(self) -> Set<Text> {
+  claim every row in @rows {
+    if row.patterns.first() is some(:any_but(shut_out)) {
+      every name in shut_out { result.has(name) }
+    }
+  }
+
   var names = Set<Text>()
   for row in @rows {
     if row.patterns[0] is :any_but(shut_out) { names.extend(shut_out) }

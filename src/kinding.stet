@@ -6,8 +6,8 @@ import ./rules { Argument, Judgment, Rule, are_apart }
 import ./spelling { spell_judgments, spells, spells_judgment, spells_rule }
 import ./terms { Term, Variable, occurs }
 import ./well_formed {
-  Scope, compares, extends, fits, fits_relation, has_kind, is_well_formed, is_well_formed_in,
-  is_well_formed_rule,
+  Scope, compares, extends, fits, fits_language, fits_relation, has_declared_heads, has_kind,
+  is_well_formed, is_well_formed_in, is_well_formed_rule,
 }
 
 // The kind of variables that are only ever compared with each other. Nothing gives them a value
@@ -28,7 +28,7 @@ pub fn read_rules(
 ) -> List<Rule> {
   // Variables in different rules are distinct, whatever their names.
   claim are_apart(result)
-  claim every rule in result { fits_relation(language, rule.conclusion) }
+  claim every rule in result { fits_language(language, rule) }
 
   // A malformed judgment never passes.
   claim findings.size >= (old findings).size
@@ -65,7 +65,7 @@ fn read_rule(
   edit findings: List<Finding>,
 ) -> Rule? {
   claim if result is some(rule) { spells_rule(declaration.body, rule) }
-  claim if result is some(rule) { fits_relation(language, rule.conclusion) }
+  claim if result is some(rule) { fits_language(language, rule) }
   claim findings.size >= (old findings).size
   claim if findings.size == (old findings).size {
     result is some(rule) and is_well_formed_rule(language, rule)
@@ -131,6 +131,7 @@ fn read_judgments(
   edit mistakes: List<Finding>,
 ) -> List<Judgment> {
   claim every judgment in result { belongs_to(judgment, rule) }
+  claim every judgment in result { has_declared_heads(language, judgment) }
   claim if result.size == forms.size { spell_judgments(forms, result) }
   claim if not forms.any(is_inequality) {
     every judgment in result { fits_relation(language, judgment) }
@@ -181,6 +182,7 @@ fn read_judgments(
 
 fn read_judgment(language: Language, rule: Size, form: Form, edit scope: Scope) -> Judgment {
   claim if succeeds { belongs_to(result, rule) and extends(scope, old scope) }
+  claim if succeeds { has_declared_heads(language, result) }
   claim every wider: Scope {
     if succeeds and extends(wider, scope) { is_well_formed(language, wider, result) }
   }
@@ -230,6 +232,7 @@ fn read_inequality(
   edit scope: Scope,
 ) -> Judgment {
   claim if succeeds { belongs_to(result, rule) and extends(scope, old scope) }
+  claim if succeeds { has_declared_heads(language, result) }
   claim every wider: Scope {
     if succeeds and extends(wider, scope) { is_well_formed(language, wider, result) }
   }

@@ -1,13 +1,60 @@
 // What a rule accepts at an input of its conclusion, as far as coverage looks.
-import ./language { differs }
+import ./language { Language, differs }
 import ./rules { Rule }
 import ./terms { Term }
+import ./well_formed { fits, fits_language }
+
+// The rule has a `!=` between the variable and the constant, either way round.
+spec fn shuts_out(rule: Rule, variable: Term, constant: Str) -> Bool {
+  any premise in rule.premises {
+    premise.relation == differs
+      and any side in premise.arguments { side.term == variable }
+      and any side in premise.arguments { side.term is :construct(name, []) and name == constant }
+  }
+}
+
+// A variable admits any term that the rule doesn't shut out, even if it's repeated.
+pub spec fn admits(rule: Rule, written: Term, term: Term) -> Bool {
+  :construct(name, written_parts) =
+    written else return not (term is :construct(constant, _) and shuts_out(rule, written, constant))
+  :construct(term_name, parts) = term else return false
+  name == term_name
+    and written_parts.size == parts.size
+    and every at, each in written_parts { admits(rule, each, parts[at]) }
+}
 
 // A variable accepts any term but the constants that its rule shuts out.
 pub type Pattern = any_but(List<Text>) | construct(Text, List<Pattern>)
 
+pub spec fn Pattern.matches(self, term: Term) -> Bool {
+  match self {
+    :any_but(shut_out) => not (term is :construct(name, _) and shut_out.has(name))
+    :construct(name, patterns) => term is :construct(term_name, parts)
+      and name == term_name
+      and patterns.size == parts.size
+      and every at, each in patterns { each.matches(parts[at]) }
+  }
+}
+
+pub spec fn Pattern.fits_kind(self, language: Language, kind: Str) -> Bool {
+  match self {
+    :any_but(shut_out) => every name in shut_out { language.constructs.has(name) }
+    :construct(name, parts) => language.constructs.get(name) is some(construct)
+      and construct.kind == kind
+      and parts.size == construct.part_kinds.size
+      and every at, part in parts { part.fits_kind(language, construct.part_kinds[at]) }
+  }
+}
+
 // Takes a term of the rule's conclusion.
 pub fn Pattern.new(rule: Rule, written: Term) -> Pattern {
+  claim every term: Term { result.matches(term) == admits(rule, written, term) }
+  claim every language: Language, kind: Text {
+    if fits_language(language, rule) and fits(language, written, kind) {
+      result.fits_kind(language, kind)
+    }
+  }
+
   match written {
     :variable(_) => :any_but(constants_shut_out(rule, written))
     :construct(name, parts) => :construct(name, parts.map(part => Pattern(rule, part)))
@@ -15,6 +62,9 @@ pub fn Pattern.new(rule: Rule, written: Term) -> Pattern {
 }
 
 fn constants_shut_out(rule: Rule, variable: Term) -> List<Text> {
+  proved require variable is :variable(_)
+  claim every name: Text { result.has(name) == shuts_out(rule, variable, name) }
+
   rule.premises.filter_map(premise => {
     if premise.relation != differs { return none }
     [left, right] = premise.arguments else panic("an inequality has two sides")

@@ -35,6 +35,19 @@ pub spec fn fits_relation(language: Language, judgment: Judgment) -> Bool {
   }
 }
 
+// Each of the judgment's terms is a variable, or starts with a declared construct.
+pub spec fn has_declared_heads(language: Language, judgment: Judgment) -> Bool {
+  every argument in judgment.arguments {
+    if argument.term is :construct(name, _) { language.constructs.has(name) }
+  }
+}
+
+// This holds of each rule that's checked, even if one of its premises was malformed.
+pub spec fn fits_language(language: Language, rule: Rule) -> Bool {
+  fits_relation(language, rule.conclusion)
+    and every premise in rule.premises { has_declared_heads(language, premise) }
+}
+
 pub spec fn compares(language: Language, scope: Scope, judgment: Judgment, kind: Str) -> Bool {
   judgment.arguments.size == 2 and every side in judgment.arguments {
     side.mode is :input and has_kind(language, scope, side.term, kind)
