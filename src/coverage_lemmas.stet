@@ -1,4 +1,4 @@
-// What the search in coverage.stet knows about its rows.
+// What the proof of coverage knows about tables and their rows.
 part of coverage
 
 spec fn are_terms_of(language: Language, terms: [Term], kinds: [Text]) -> Bool {
@@ -7,10 +7,6 @@ spec fn are_terms_of(language: Language, terms: [Term], kinds: [Text]) -> Bool {
 
 spec fn row_fits(language: Language, row: [Pattern], kinds: [Text]) -> Bool {
   row.size == kinds.size and every at, pattern in row { pattern.fits_kind(language, kinds[at]) }
-}
-
-spec fn rows_fit(language: Language, rows: [Row], kinds: [Text]) -> Bool {
-  every row in rows { row_fits(language, row.patterns, kinds) }
 }
 
 spec fn row_admits(row: [Pattern], terms: [Term]) -> Bool {
@@ -25,7 +21,9 @@ spec fn rows_trap(inputs: SpecSet<Input>, terms: [Term], rows: [Row]) -> Bool {
   }
 }
 
-spec fn Table.fits(self, language: Language) -> Bool { rows_fit(language, @rows, @kinds) }
+spec fn Table.fits(self, language: Language) -> Bool {
+  every row in @rows { row_fits(language, row.patterns, @kinds) }
+}
 
 spec fn Table.matches(self, terms: [Term]) -> Bool {
   not any inputs: SpecSet<Input> { inputs.has(@goal) and rows_trap(inputs, terms, @rows) }
@@ -73,21 +71,54 @@ spec fn picked(terms: [Term], columns: [Size]) -> [Term] {
   columns.map(at => terms.get(at) else blank())
 }
 
-// Whatever follows from the terms in one table follows from the others in the other.
-spec fn links_carry_over(table: Table, terms: [Term], other: Table, others: [Term]) -> Bool {
-  table.goal == other.goal and every row in table.rows {
-    if row_admits(row.patterns, terms) {
-      any twin in other.rows { twin.link == row.link and row_admits(twin.patterns, others) }
-    }
+spec fn can_open(row: Row, name: Str) -> Bool {
+  row.patterns.first() is some(first) and first.accepts(name)
+}
+
+spec fn opens_to(row: Row, name: Str, count: Int, opened: Row) -> Bool {
+  row.link == opened.link and can_open(row, name) and match row.patterns[0] {
+    :any_but(_) => 0 <= count <= opened.patterns.size
+      and opened.patterns[count..] == row.patterns[1..]
+      and every at in 0..count { opened.patterns[at].accepts_all() }
+    :construct(_, parts) => opened.patterns == parts + row.patterns[1..]
   }
 }
 
-proof fn match_carries_over(table: Table, terms: [Term], other: Table, others: [Term]) {
-  require links_carry_over(table, terms, other, others)
-  claim if table.matches(terms) { other.matches(others) }
+proof fn opened_row_admits_the_same(row: Row, name: Str, count: Int, opened: Row, terms: [Term]) {
+  require opens_to(row, name, count, opened), row.patterns.size == terms.size
+  require starts_with(terms, name), spread(terms).size == count + terms.size - 1
+  claim row_admits(opened.patterns, spread(terms)) == row_admits(row.patterns, terms)
+}
 
+proof fn opening_keeps_matches(before: Table, name: Str, count: Int, after: Table, terms: [Term]) {
+  require every opened in after.rows {
+    any row in before.rows { opens_to(row, name, count, opened) }
+  }
+
+  require every row in before.rows {
+    if can_open(row, name) {
+      any opened in after.rows { opens_to(row, name, count, opened) }
+    }
+  }
+
+  require after.goal == before.goal, before.is_rectangular(), terms.size == before.kinds.size
+  require starts_with(terms, name), spread(terms).size == count + terms.size - 1
+  claim after.matches(spread(terms)) == before.matches(terms)
+
+  // Row by row, the same is admitted.
+  prove every row in before.rows {
+    every opened in after.rows {
+      if opens_to(row, name, count, opened) {
+        row_admits(opened.patterns, spread(terms)) == row_admits(row.patterns, terms)
+      }
+    }
+  } by {
+    opened_row_admits_the_same(row, name, count, opened, terms)
+  }
+
+  // So the same inputs trap the sequence.
   prove every inputs: SpecSet<Input> {
-    if rows_trap(inputs, others, other.rows) { rows_trap(inputs, terms, table.rows) }
+    rows_trap(inputs, spread(terms), after.rows) == rows_trap(inputs, terms, before.rows)
   }
 }
 
@@ -233,10 +264,6 @@ proof fn rows_match_what_rules_cover(
   claim table.matches([term]) == is_covered(language, rules, table.goal, term)
 
   prove every inputs: SpecSet<Input> {
-    if traps(inputs, language, rules, term) { rows_trap(inputs, [term], table.rows) }
-  }
-
-  prove every inputs: SpecSet<Input> {
     if inputs.has(table.goal) and rows_trap(inputs, [term], table.rows) {
       not is_covered(language, rules, table.goal, term)
     }
@@ -252,6 +279,7 @@ spec fn is_without(certain: Set<Input>, row: Row, whole: Row) -> Bool {
   }
 }
 
+// A trap for the smaller table is one for the larger, once the certain inputs are taken out of it.
 proof fn certain_inputs_trap_nothing(before: Table, after: Table, certain: Set<Input>) {
   require after.goal == before.goal, after.kinds == before.kinds
   require before.covers_all_at(certain), not certain.has(before.goal)
@@ -291,6 +319,7 @@ spec fn dead_ends(rows: [Row], possible: Set<Input>) -> SpecSet<Input> {
   SpecSet.of(rows.flat_map(row => row.link.handed_to)).filter(to => not possible.has(to))
 }
 
+// A trap for the smaller table is one for the larger, once the dead ends are added to it.
 proof fn dead_ends_trap_all(before: Table, after: Table, possible: Set<Input>) {
   require after.is_part_of(before)
   require every row in before.rows {
@@ -301,18 +330,13 @@ proof fn dead_ends_trap_all(before: Table, after: Table, possible: Set<Input>) {
   claim after.is_like(before)
 
   prove every terms: List<Term>, inputs: SpecSet<Input> {
-    if terms.size == before.kinds.size and rows_trap(inputs, terms, before.rows) {
-      rows_trap(inputs, terms, after.rows)
-    }
-  }
-
-  prove every terms: List<Term>, inputs: SpecSet<Input> {
     if inputs.has(after.goal) and rows_trap(inputs, terms, after.rows) { not before.matches(terms) }
   } by {
     trapped_is_unmatched(before, terms, inputs.union(dead_ends(before.rows, possible)))
   }
 }
 
+// The part of a trap that the goal can reach is a trap too.
 proof fn only_reached_inputs_matter(before: Table, after: Table, reached: Set<Input>) {
   require after.is_part_of(before), reached.has(before.goal)
   require every row in before.rows {

@@ -24,16 +24,12 @@ fn Table.after_variable(self) -> Table {
     if terms.size == @kinds.size and @variables_take(terms[0]) and result.matches(terms[1..]) {
       @matches(terms)
     }
-  } by {
-    match_carries_over(result, terms[1..], self, terms)
   }
 
   claim every terms: List<Term> {
     if terms.size == @kinds.size and @only_variables_take(terms[0]) and @matches(terms) {
       result.matches(terms[1..])
     }
-  } by {
-    match_carries_over(self, terms, result, terms[1..])
   }
 
   rows = @rows
@@ -53,15 +49,28 @@ fn Table.opened(self, language: Language, name: Str) -> Table {
         and result.matches(spread(terms)) == @matches(terms)
     }
   } by {
-    match_carries_over(self, terms, result, spread(terms))
-    match_carries_over(result, spread(terms), self, terms)
+    opening_keeps_matches(self, name, language.constructs[name].part_kinds.size, result, terms)
   }
 
   part_kinds = language.constructs[name].part_kinds
-  rows = @rows
-    .filter(row => row.patterns[0].accepts(name))
-    .map(row => row.with_patterns(row.patterns[0].parts(part_kinds.size) + row.patterns[1..]))
+  rows = opened_rows(@rows, name, part_kinds.size)
   Table { goal: @goal, kinds: part_kinds + @kinds[1..], rows }
+}
+
+fn opened_rows(rows: [Row], name: Str, count: Size) -> List<Row> {
+  claim every opened in result {
+    any row in rows { opens_to(row, name, count, opened) }
+  }
+
+  claim every row in rows {
+    if can_open(row, name) {
+      any opened in result { opens_to(row, name, count, opened) }
+    }
+  }
+
+  rows
+    .filter(row => row.patterns[0].accepts(name))
+    .map(row => row.with_patterns(row.patterns[0].parts(count) + row.patterns[1..]))
 }
 
 fn Table.needs_several_inputs(self) -> Bool { @rows.any(row => row.link.handed_to.size > 1) }
@@ -113,9 +122,6 @@ fn Table.with_columns(take self, columns: [Size]) -> Table {
 
   claim every terms: List<Term> {
     if terms.size == @kinds.size { result.matches(picked(terms, columns)) == @matches(terms) }
-  } by {
-    match_carries_over(self, terms, result, picked(terms, columns))
-    match_carries_over(result, picked(terms, columns), self, terms)
   }
 
   rows = @rows.map(row => row.with_patterns(columns.map(at => row.patterns[at])))
