@@ -223,3 +223,13 @@ test "two among many relations are quickly found to have no term in common" {
     """
   expect uncovered(source).last() == "state: (both (state{" _".repeat(58)}))"
 }
+
+test "of two premises that disagree about a variable's kind, neither limits anything" {
+  premises = each("(g ?x) (p ?x ?y) (q ?x ?y)", "(q ?x ?y) (p ?x ?y) (g ?x)")
+  expect uncovered("""
+    (kind K a b c) (kind L l) (relation f (in K)) (relation g (in K) partial)
+    (relation p (in K) (out K) partial) (relation q (in K) (out L) partial)
+    (rule G (!= ?x c) --- (g ?x)) (rule P (p a a)) (rule Q (q b l)) (rule F {premises} --- (f ?x))
+    """)
+    == ["c: (f c)"]
+}
