@@ -172,3 +172,28 @@ test "in any order, just the constructs with an uncovered term are reported" (se
 
   expect gaps == []
 }
+
+// Swaps some of the premises' variables for others of any kind, and leaves some terms out.
+fn damage(edit rule: Rule, edit rng: random.Rng) {
+  for edit premise in rule.premises {
+    for edit term in premise.terms {
+      [from, to] = rng.sample(Sort.all, 2) else panic("there are enough kinds")
+      term = term.replace(draw_variable(from, edit rng), draw_variable(to, edit rng))
+    }
+
+    if rng.chance(0.05) { premise.terms.truncate(1) }
+  }
+}
+
+test "even with malformed premises, no order changes which constructs are reported" (seed: u32) {
+  set_time_limit(120s)
+  var rng = random.new(seed), rules = List.filled_by(rng.below(30), _ => draw_rule(edit rng))
+  for edit rule in rules { damage(edit rule, edit rng) }
+
+  reports = List.filled_by(2, _ => {
+    gaps = problems(draw_source(rules, [], edit rng)).filter_map(line => read_gap(line))
+    gaps.map(gap => "{gap.subject}, for {gap.relation} at {gap.at}").sorted()
+  })
+
+  expect reports[0] == reports[1]
+}
