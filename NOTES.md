@@ -54,7 +54,8 @@
 - A term is followed through any number of relations, `partial` or not. Going round in a circle
   covers nothing: some rule has to deal with the term in the end.
 - A premise limits nothing if it's malformed, or if its relation has no rules. A rule with a
-  malformed conclusion doesn't count as a rule for that.
+  malformed conclusion doesn't count as a rule for that. If premises disagree about a variable's
+  kind, none of them limits anything, whichever is reported.
 - With a `!=` between a variable and a constant, either way round, a rule covers no term that has
   the constant where the conclusion's input has the variable, at any depth. Several count together,
   and they count when a term is followed.

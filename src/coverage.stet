@@ -26,10 +26,11 @@ spec fn position_of(language: Language, input: Input) -> Position? {
   (try language.relations.get(input.relation)).positions.get(input.at)
 }
 
-// A premise has at `to` just what the conclusion has at `from`.
+// An undisputed premise has at `to` just what the conclusion has at `from`.
 spec fn passes_input_on(rule: Rule, from: Input, to: Input) -> Bool {
   any premise in rule.premises {
-    premise.relation == to.relation
+    not rule.disputed.has(premise.offset)
+      and premise.relation == to.relation
       and premise.arguments.get(to.at)?.term == rule.conclusion.arguments.get(from.at)?.term
   }
 }
@@ -225,7 +226,10 @@ fn row_at(language: Language, rules: [Rule], rule: Rule, input: Input) -> Row? {
 
   if rule.conclusion.relation != input.relation { return none }
   written = rule.conclusion.arguments[input.at].term
-  asked = rule.premises.flat_map(premise => places_of(written, premise))
+  asked = rule.premises.flat_map(premise => {
+    if rule.disputed.has(premise.offset) { List<Input>() } else { places_of(written, premise) }
+  })
+
   prove every to: Input { asked.has(to) == passes_input_on(rule, input, to) }
 
   // A rule like subsumption only applies where another rule does.

@@ -93,6 +93,7 @@ fn read_rule(
   // Inequalities go last, since they take their kinds from the other judgments.
   var scope = Scope(), mistakes = List<Finding>()
   conclusions = read_judgments(language, number, [conclusion_form], edit scope, edit mistakes)
+  conclusion_scope = copy scope
   premises = read_judgments(
     language,
     number,
@@ -106,9 +107,35 @@ fn read_rule(
 
   [conclusion] = conclusions else return none
   has_malformed_premise = premises.size < premise_forms.size
-  rule = Rule { offset, name, premises, has_malformed_premise, conclusion }
+  disputed = if has_malformed_premise {
+    disputed_among(language, number, premise_forms, conclusion_scope)
+  } else {
+    List<Size>()
+  }
+
+  rule = Rule { offset, name, premises, has_malformed_premise, disputed, conclusion }
   prove if mistakes.is_empty() { is_well_formed_in(language, scope, rule) }
   rule
+}
+
+// Finds the premises that each suit the conclusion, but give a variable different kinds. Which of
+// them get the blame depends on their order, and this doesn't.
+fn disputed_among(language: Language, rule: Size, premises: [Form], scope: Scope) -> List<Size> {
+  var scopes = List<(Size, Scope)>(), first_kinds = Scope(), variables = Set<Text>()
+  for form in premises {
+    if is_inequality(form) { continue }
+    var own = copy scope
+    _ = read_judgment(language, rule, form, edit own) catch _ { continue }
+    for name, kind in own {
+      if first_kinds.get_or_insert(name, kind) != kind { variables.add(name) }
+    }
+
+    scopes.push((form.offset, own))
+  }
+
+  scopes
+    .filter(((_, own)) => own.any((name, _) => variables.has(name)))
+    .map(((offset, _)) => offset)
 }
 
 fn split_at_bar(body: [Form]) -> ([Form], Form)? {

@@ -10,6 +10,7 @@ pub data Rule {
   name: Text,
   premises: List<Judgment>,  // Malformed premises are left out.
   has_malformed_premise: Bool,
+  disputed: List<Size>,  // The offsets of premises that disagree about a variable's kind.
   conclusion: Judgment,
 }
 

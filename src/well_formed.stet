@@ -73,7 +73,9 @@ pub spec fn is_well_formed_in(language: Language, scope: Scope, rule: Rule) -> B
 
 // One choice of kinds for the rule's variables suits all of its judgments.
 pub spec fn is_well_formed_rule(language: Language, rule: Rule) -> Bool {
-  not rule.has_malformed_premise and any scope: Scope { is_well_formed_in(language, scope, rule) }
+  not rule.has_malformed_premise
+    and rule.disputed.is_empty()
+    and any scope: Scope { is_well_formed_in(language, scope, rule) }
 }
 
 pub spec fn extends(wider: Scope, scope: Scope) -> Bool {
