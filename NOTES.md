@@ -1,19 +1,11 @@
 # Notes
 
 ## Open questions
-- **Do two conclusions overlap if their outputs differ?** Taken as yes, since that is just how a
-  relation gets two answers. Only inputs are compared, and the reported term has `_` for outputs.
-- **Can premises excuse an overlap?** Only a `!=` whose sides are equal throughout the overlap.
-  Other premises aren't run, so small-step rules that are kept apart by "values don't step" are
-  still reported. So are two that only their `!=` taken together keep apart: with just the bits 0
-  and 1, a rule for `(!= ?a 0)` overlaps one for `(!= ?a 1)`, though no bit suits both.
-- **Should `unique` look at premises?** Taken as no: it compares pairs of rules. So a `unique`
-  relation passes with one rule that takes its answer from a relation that has two.
-- **Which relations have to cover the language?** Taken as all that aren't marked `partial`, so
-  that forgetting a mark can't hide a gap.
-- **Does every combination of inputs need a rule?** Taken as no. Each input position is covered on
-  its own, since a subtyping relation is meant to have no rule for `bool` against `nat`. But then
-  a table for `and` passes with only the rows for 0 0 and 1 1.
+- **Does `(f (succ ?n)) --- (f (succ ?n))` cover `succ`?** Taken as no, since it only goes round in
+  a circle, though its input isn't a variable. A construct that's handed whole to any other input
+  isn't followed, so two relations that only hand `(succ ?n)` to each other both cover it.
+- **Which of two premises is malformed, if they disagree about a variable's kind?** The later one is
+  reported. For coverage it's taken as both, so that their order can't change the gaps.
 
 ## Rules that must always hold
 1. My rule passes only if its premises can be ordered so that every input is known before use, and
@@ -42,11 +34,14 @@
   both, but its flow isn't checked until that's mended.
 - A variable that comes from nowhere is reported once for each judgment that needs it. Each `_` is
   its own variable, so two in one judgment give two lines.
+- Inputs alone decide an overlap, and only a `!=` excuses one: a single one whose sides are equal
+  throughout the overlap.
+- `unique` compares pairs of rules, and doesn't look at where an answer comes from.
 - A rule with `(!= ?x ?x)` can never apply, so it overlaps nothing.
 - A premise's output may be a pattern, or already known. Either way, it gives all of its variables.
-- Each relation that isn't `partial` gets its own gaps, even where another has the same one. There's
-  one for each construct at each input, with one example. It says "this case of" if the construct
-  has some term covered.
+- Every relation that isn't `partial` is covered, one input at a time, even if it has no rules. It
+  gets its own gaps, even where another has the same one. There's one for each construct at each
+  input, with one example. It says "this case of" if the construct has some term covered.
 - Where a whole input of a conclusion is a variable that's also a whole input of a premise, the rule
   covers there only what the premise's relation covers at that input. If it's handed to several
   premises or inputs, even of its own relation, all of them have to cover the term. A variable
@@ -54,8 +49,7 @@
 - A term is followed through any number of relations, `partial` or not. Going round in a circle
   covers nothing: some rule has to deal with the term in the end.
 - A premise limits nothing if it's malformed, or if its relation has no rules. A rule with a
-  malformed conclusion doesn't count as a rule for that. If premises disagree about a variable's
-  kind, none of them limits anything, whichever is reported.
+  malformed conclusion doesn't count as a rule for that.
 - With a `!=` between a variable and a constant, either way round, a rule covers no term that has
   the constant where the conclusion's input has the variable, at any depth. Several count together,
   and they count when a term is followed.

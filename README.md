@@ -51,8 +51,32 @@ and 2 if it couldn't run. Among the draft's problems are these:
 | malformed judgment | An unknown name, the wrong number of terms, or a term or variable of the wrong kind. |
 | unbound input, unbound output | A premise's input or the conclusion's output has a variable that is in no input of the conclusion and no output of a premise. |
 | circular premises | The premises wait for each other, so no order works. |
-| uncovered | No conclusion accepts this construct at this input. `_` is any term, and `...` is an unlisted constant. |
+| uncovered | No rule covers this construct at this input. With "this case of", only some of its terms are covered. `_` is any term, and `...` is an unlisted constant. |
 | overlap | Two conclusions accept the same inputs. The term is the most general one that matches both, with `_` for the outputs. |
+
+A rule covers the terms that match an input of its conclusion, with two exceptions:
+
+- **It hands the term on.** `(infer ?e ?t) --- (check ?e ?t)` covers just the terms that `infer`
+  does. That goes for any variable that's a whole input of both the conclusion and a premise. With
+  several such premises or inputs, all of them have to cover the term. It's followed through any
+  number of relations, and going round in a circle covers nothing. A premise limits nothing if it's
+  malformed, or if its relation has no rules.
+- **It shuts a constant out.** `(!= ?n 0) --- (safe (div ?e ?n))` doesn't cover `(div _ 0)`.
+
+## Limits
+
+- **Inputs alone decide an overlap, and only a `!=` excuses one.** Two rules are reported whatever
+  their outputs, and even if a premise such as "values don't step" keeps them apart. So are two that
+  only their `!=` taken together keep apart: with just the bits 0 and 1, a rule for `(!= ?a 0)`
+  overlaps one for `(!= ?a 1)`.
+- **`unique` compares pairs of rules,** and doesn't look at where an answer comes from. One rule
+  passes even if it takes its answer from a relation that has two.
+- **Every relation that isn't `partial` is covered, one input at a time.** A table for `and` passes
+  with only the rows for 0 0 and 1 1.
+- **For coverage, a repeated variable counts as any term.** `(pair ?a ?a)` covers every pair.
+- **For coverage, all other premises are assumed to hold.** That includes `(!= ?a ?b)`, and a
+  premise about a variable inside a construct: `(number ?e) --- (runs (succ ?e))` covers all of
+  `succ`. But a rule never covers an input that it asks of the same relation again, unchanged.
 
 ## What's proved
 
@@ -76,24 +100,31 @@ at what each check finds. They cover runs that finish.
   Unification always ends. That the term is the most general one is proved before its variables are
   renamed, and only tested after.
 - **Coverage.** At each input of a relation that isn't `partial`, if no rule covers some term, a gap
-  is found for its construct. Each gap's example is a well-formed term of the input's kind, and no
-  rule covers any term that it stands for. A rule can cover a term without being able to derive
-  anything about it, since most premises are assumed to hold: NOTES.md says what counts. That a
-  construct is reported just once, and that the search ends, are only tested.
+  is found for its construct, however the rules hand it around and whichever constants they shut
+  out. Each gap's example is a well-formed term of the input's kind, and no rule covers any finite,
+  well-formed term that it stands for. These are only tested: that the rules can derive nothing
+  about a gap, that the order of rules, premises and relations doesn't change which constructs are
+  reported, when a gap says "this case of", that a construct is reported just once, and that the
+  search ends.
 - **Passing.** If the rules are checked and nothing is found, then every rule and every relation has
   passed each of these checks that applies to it.
 
 Only tested: parsing the file, reading the declarations (such as which positions are inputs, and
 which relations are `unique` or `partial`), that a relation gets no check that it's exempt from,
-turning each thing that's found into a line of the report, printing terms, and the exit code. Kinds,
-flow, overlaps and coverage are also each compared with a brute-force model on small cases, starting
-from the source text. No rule rests on a check at run time.
+finding the premises that disagree about a variable's kind, turning each thing that's found into a
+line of the report, printing terms, and the exit code. Kinds, flow, overlaps and coverage are also
+each compared with a brute-force model on small cases, starting from the source text. No rule rests
+on a check at run time.
 
 ## Size
 
-3,000 rules in one relation take about a second. Parentheses may nest about 1,000 deep. The term
-that two conclusions share is built in full, so a pair that's contrived to double it at each of
-twenty or more repeated variables takes gigabytes. So does a pattern that spells out many thousands
-of parts side by side: checking the coverage of 3,000 can take 500 MB, and that grows with their
-square. Rules that encode a hard puzzle in one construct's parts can make coverage take exponential
-time.
+3,000 rules in one relation take about a second. 300 rules in 30 relations that hand terms to each
+other take a few hundredths of a second, or nearly a second if they have thousands of gaps or
+their patterns are very tangled.
+
+Parentheses may nest about 1,000 deep. The term that two conclusions share is built in full, so a
+pair that's contrived to double it at each of twenty or more repeated variables takes gigabytes. So
+does a pattern that spells out many thousands of parts side by side: checking the coverage of 3,000
+can take 500 MB, and that grows with their square. Rules that encode a hard puzzle in one
+construct's parts can make coverage take exponential time, and memory too if they hand terms to
+several premises or shut constants out.
