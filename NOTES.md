@@ -1,11 +1,9 @@
 # Notes
 
 ## Open questions
-- **Does `(f (succ ?n)) --- (f (succ ?n))` cover `succ`?** Taken as no, since it only goes round in
-  a circle, though its input isn't a variable. A construct that's handed whole to any other input
-  isn't followed, so two relations that only hand `(succ ?n)` to each other both cover it.
-- **Which of two premises is malformed, if they disagree about a variable's kind?** The later one is
-  reported. For coverage it's taken as both, so that their order can't change the gaps.
+- **Is a `never` believed if just one of its two relations has no rules?** Taken as yes, since there
+  are no two rules to compare. So `(never N (local ?x) (bound ?x))` passes beside
+  `(local ?x) --- (bound ?x)`, though it's then only true if nothing is `local`.
 
 ## Rules that must always hold
 1. My rule passes only if its premises can be ordered so that every input is known before use, and
@@ -13,30 +11,42 @@
 2. If there is such an order, it's found, however I happened to list the premises.
 3. Variables in different rules are always distinct, whatever I named them.
 4. Each reported overlap includes a term that matches both conclusions.
-5. If two rules of a one-answer relation could apply to the same inputs, I'm told.
+5. If I'm told "0 problems", every `never` is true, and no `unique` relation has two answers, or two
+   rules that apply, for the same inputs. That assumes only that relations with no rules are as I
+   declared them.
 6. I'm told of each construct that no rule covers, however my rules hand it around.
 7. A judgment with an unknown name, the wrong number of terms or a term of the wrong kind never
    passes.
 8. I'm never shown a gap that has a term about which my rules can derive something at that input.
 9. The order of my rules, premises and relations never changes which constructs are reported.
+10. The order of my declarations and premises never changes which pairs are reported.
 
 ## Other rules
 - Problems are printed in the order of the source. A gap is placed at its relation, and an overlap
   at the later rule. Columns count characters.
-- Kinds, constructs, relations and rules each have their own names, which are compared exactly. A
-  construct belongs to one kind, and there are no subkinds: write "is a value" as a relation.
+- Kinds, constructs, relations, rules and `never`s each have their own names, which are compared
+  exactly. A construct belongs to one kind, and there are no subkinds: write "is a value" as a
+  relation.
 - `zero` and `(zero)` are the same term. A rule can only name the constants that are listed, even in
   a kind with `...`.
 - Every kind is taken to have terms, even one with no base case.
 - Only a judgment's first mistake is reported. A variable's kind comes from the conclusion, or else
   from the first premise that uses it. A `!=` comes last, and waits until one side has a kind.
-- A rule with a malformed conclusion covers and overlaps nothing. One with a malformed premise does
-  both, but its flow isn't checked until that's mended.
+- If premises disagree about a variable's kind, the later one is reported. But none of them limits
+  coverage or keeps rules apart, so that their order can't matter. In such a rule, a `!=` plays no
+  part either if it has, inside a construct, a variable that gets no kind from the conclusion or the
+  other premises that are left.
+- A rule with a malformed conclusion covers, overlaps and fits nothing, and doesn't count as one of
+  its relation's rules. One with a malformed premise does, but its flow and its answer aren't
+  checked until that's mended.
 - A variable that comes from nowhere is reported once for each judgment that needs it. Each `_` is
   its own variable, so two in one judgment give two lines.
-- Inputs alone decide an overlap, and only a `!=` excuses one: a single one whose sides are equal
-  throughout the overlap.
-- `unique` compares pairs of rules, and doesn't look at where an answer comes from.
+- A bar in a `never` makes it a bad declaration, and a `!=` there is a malformed judgment.
+- One premise may serve as both judgments of a `never`.
+- If two rules can give a `never`'s judgments either way round, each way gets a line.
+- Where two rules' variables are made equal, an overlap shows the later rule's name for them, and an
+  `unproved` line shows RULE2's. A `never`'s own names show only inside a term that the rules leave
+  open.
 - A rule with `(!= ?x ?x)` can never apply, so it overlaps nothing.
 - A premise's output may be a pattern, or already known. Either way, it gives all of its variables.
 - Every relation that isn't `partial` is covered, one input at a time, even if it has no rules. It
@@ -48,8 +58,10 @@
   inside a construct isn't followed.
 - A term is followed through any number of relations, `partial` or not. Going round in a circle
   covers nothing: some rule has to deal with the term in the end.
-- A premise limits nothing if it's malformed, or if its relation has no rules. A rule with a
-  malformed conclusion doesn't count as a rule for that.
+- `(f (succ ?n)) --- (f (succ ?n))` covers nothing, since it only goes round in a circle. A
+  construct that's handed whole to any other input isn't followed, so two relations that only hand
+  `(succ ?n)` to each other both cover it.
+- A premise limits nothing if it's malformed, or if its relation has no rules.
 - With a `!=` between a variable and a constant, either way round, a rule covers no term that has
   the constant where the conclusion's input has the variable, at any depth. Several count together,
   and they count when a term is followed.
