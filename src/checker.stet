@@ -1,5 +1,6 @@
 // Runs each check on a source text, and words the report.
 import scan
+import ./answers
 import ./coverage
 import ./findings { Finding }
 import ./flow
@@ -61,7 +62,10 @@ fn check_rules(language: Language, written_rules: [Declaration]) -> List<Finding
       are_well_formed and every done in rules[..at] { flow.can_be_ordered(done) }
     }
 
-    findings.append(flow.check(rule))
+    flow_findings = flow.check(rule)
+    findings.append(
+      if flow_findings.is_empty() { answers.check(language, rule) } else { flow_findings }
+    )
   }
 
   spec are_ordered = findings.is_empty()

@@ -34,12 +34,12 @@ test "a kind, a construct, a relation and a rule may share a name, and case matt
   expect problems("(kind a a A) (relation a (in a) unique) (rule a (a a)) (rule A (a A))") == []
 }
 
-test "a unique relation may ask one that isn't" {
+test "a unique relation can't take its answer from one that isn't" {
   expect problems("""
     {bits} (relation pick (out Bit))
     (rule A (pick 0)) (rule B (pick 1)) (rule One (pick ?b) --- (f 1 ?b))
     """)
-    == []
+    == ["many answers: in One, no unique premise fixes ?b"]
 }
 
 test "a relation with no inputs has nothing to cover, and all of its rules overlap" {

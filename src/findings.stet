@@ -9,6 +9,7 @@ pub table Category   | label: Str {
   unbound_input      | "unbound input"
   unbound_output     | "unbound output"
   circular_premises  | "circular premises"
+  many_answers       | "many answers"
   overlap            | "overlap"
   uncovered          | "uncovered"
 }

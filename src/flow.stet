@@ -1,7 +1,7 @@
 // Reports the variables of a rule that come from nowhere, and premises that can't be ordered.
 import ./findings { Category, Finding }
 import ./language { Mode }
-import ./rules { Judgment, Rule }
+import ./rules { Judgment, Rule, lists }
 import ./schedule { Flow, Schedule, Step, can_run, is_known, is_needed, is_working_order }
 import ./terms { Variable, occurs }
 
@@ -80,10 +80,6 @@ pub fn check(rule: Rule) -> List<Finding> {
   findings
 }
 
-spec fn lists(variables: [Variable], judgment: Judgment, mode: Mode) -> Bool {
-  every variable: Variable { variables.has(variable) == judgment.uses_as(mode, variable) }
-}
-
 spec fn describes(flow: Flow, rule: Rule) -> Bool {
   lists(flow.given, rule.conclusion, :input)
     and lists(flow.wanted, rule.conclusion, :output)
@@ -100,21 +96,12 @@ fn flow_of(rule: Rule) -> Flow {
 
   var steps = List<Step>()
   for at, premise in rule.premises {
-    needs = variables_of(premise, :input)
-    steps.push(Step { premise: at, needs, gives: variables_of(premise, :output) })
+    needs = premise.variables(:input)
+    steps.push(Step { premise: at, needs, gives: premise.variables(:output) })
   }
 
-  given = variables_of(rule.conclusion, :input)
-  Flow { given, steps, wanted: variables_of(rule.conclusion, :output) }
-}
-
-// Lists each variable once.
-fn variables_of(judgment: Judgment, mode: Mode) -> List<Variable> {
-  claim lists(result, judgment, mode)
-
-  uses = judgment.terms(mode).flat_map(term => term.variables())
-  prove lists(uses, judgment, mode)  // Without this step, the proof takes a long search.
-  Set.of(uses).into_list()
+  given = rule.conclusion.variables(:input)
+  Flow { given, steps, wanted: rule.conclusion.variables(:output) }
 }
 
 fn unbound(category: Category, rule: Rule, judgment: Judgment, variable: Variable) -> Finding {

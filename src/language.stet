@@ -41,6 +41,10 @@ pub type Language {
   // Reports give these two words meanings of their own.
   claim not @constructs.has("_") and not @constructs.has(ellipsis)
 
+pub fn Language.is_unique(self, relation: Str) -> Bool {
+  @relations.get(relation) is some(declared) and declared.is_unique
+}
+
 pub type Keyword = kind | relation | rule
 
 // A top-level form, `(KEYWORD NAME BODY...)`.

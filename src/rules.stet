@@ -44,6 +44,19 @@ pub fn Judgment.terms(self, mode: Mode) -> List<Term> {
   @arguments.filter(argument => argument.mode == mode).map(argument => argument.term)
 }
 
+pub spec fn lists(variables: [Variable], judgment: Judgment, mode: Mode) -> Bool {
+  every variable: Variable { variables.has(variable) == judgment.uses_as(mode, variable) }
+}
+
+// Lists each variable once, from left to right.
+pub fn Judgment.variables(self, mode: Mode) -> List<Variable> {
+  claim lists(result, self, mode)
+
+  uses = @terms(mode).flat_map(term => term.variables())
+  prove lists(uses, self, mode)  // Without this step, the proof takes a long search.
+  Set.of(uses).into_list()
+}
+
 pub Judgment is Shown {
   fn text(self) -> Text {
     Term.construct(@relation, @arguments.map(each => each.term)).text()
