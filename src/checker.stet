@@ -29,7 +29,9 @@ pub fn check(source: Str) -> Report {
   if not findings.is_empty() { return Report { findings, rule_count: none } }
 
   written_rules = declarations.filter(each => each.keyword is :rule)
-  Report { findings: check_rules(language, written_rules), rule_count: written_rules.size }
+  written_nevers = declarations.filter(each => each.keyword is :never)
+  findings = check_rules(language, written_rules, written_nevers)
+  Report { findings, rule_count: written_rules.size }
 }
 
 spec fn relation_passes(language: Language, relation: Relation, rules: [Rule]) -> Bool {
@@ -48,7 +50,11 @@ spec fn all_pass(language: Language, written_rules: [Declaration], rules: [Rule]
     and every _, relation in language.relations { relation_passes(language, relation, rules) }
 }
 
-fn check_rules(language: Language, written_rules: [Declaration]) -> List<Finding> {
+fn check_rules(
+  language: Language,
+  written_rules: [Declaration],
+  written_nevers: [Declaration],
+) -> List<Finding> {
   // If nothing is reported, then no check was skipped, for any rule or relation.
   claim if result.is_empty() {
     any rules: List<Rule> { all_pass(language, written_rules, rules) }
@@ -56,6 +62,7 @@ fn check_rules(language: Language, written_rules: [Declaration]) -> List<Finding
 
   var findings = List<Finding>()
   rules = kinding.read_rules(language, written_rules, edit findings)
+  _ = kinding.read_exclusions(language, written_nevers, edit findings)
   spec are_well_formed = findings.is_empty()
   for at, rule in rules {
     invariant if findings.is_empty() {

@@ -1,8 +1,8 @@
-// Reads a rule, and verifies the kind of each term in it.
+// Reads a rule or a `never`, and verifies the kind of each term in it.
 import ./findings { Category, Finding }
 import ./forms { Form }
-import ./language { Declaration, Language, differs, is_bar, is_variable }
-import ./rules { Argument, Judgment, Rule, are_apart }
+import ./language { Declaration, Language, differs, find_bar, is_variable }
+import ./rules { Argument, Exclusion, Judgment, Rule, are_apart }
 import ./spelling { spell_judgments, spells, spells_judgment, spells_rule }
 import ./terms { Term, Variable, occurs }
 import ./well_formed {
@@ -85,7 +85,7 @@ fn read_rule(
   }
 
   if is_inequality(conclusion_form) {
-    findings.push(malformed(conclusion_form, "in {name}, {differs} can only be a premise"))
+    findings.push(found_in(name, misplaced_inequality(conclusion_form)))
     return none
   }
 
@@ -101,9 +101,7 @@ fn read_rule(
     edit scope,
     edit mistakes,
   )
-  for mistake in mistakes {
-    findings.push(Finding { ..mistake, message: "in {name}, {mistake.message}" })
-  }
+  findings.append(mistakes.map(mistake => found_in(name, mistake)))
 
   [conclusion] = conclusions else return none
   has_malformed_premise = premises.size < premise_forms.size
@@ -116,6 +114,37 @@ fn read_rule(
   rule = Rule { offset, name, premises, has_malformed_premise, disputed, conclusion }
   prove if mistakes.is_empty() { is_well_formed_in(language, scope, rule) }
   rule
+}
+
+// Leaves out each `never` that has a malformed judgment.
+pub fn read_exclusions(
+  language: Language,
+  declarations: [Declaration],
+  edit findings: List<Finding>,
+) -> List<Exclusion> {
+  var exclusions = List<Exclusion>()
+  for declaration in declarations {
+    if read_exclusion(language, declaration, edit findings) is some(each) { exclusions.push(each) }
+  }
+
+  exclusions
+}
+
+fn read_exclusion(
+  language: Language,
+  declaration: Declaration,
+  edit findings: List<Finding>,
+) -> Exclusion? {
+  Declaration { offset, name, body, .. } = declaration
+  var scope = Scope(), mistakes = body.filter(is_inequality).map(misplaced_inequality)
+  forms = body.filter(form => not is_inequality(form))
+
+  // Any rule's number will do, since these variables are only unified with copies of rules.
+  judgments = read_judgments(language, 0, forms, edit scope, edit mistakes)
+  findings.append(mistakes.map(mistake => found_in(name, mistake)))
+
+  [first, second] = judgments else return none
+  Exclusion { offset, name, first, second }
 }
 
 // Finds the premises that each suit the conclusion, but give a variable different kinds. Which of
@@ -139,7 +168,7 @@ fn disputed_among(language: Language, rule: Size, premises: [Form], scope: Scope
 }
 
 fn split_at_bar(body: [Form]) -> ([Form], Form)? {
-  match body.find_where(form => form.word() is some(word) and is_bar(word)) {
+  match find_bar(body) {
     none if body.size == 1 => (body[..0], body[0])
     some(bar) if bar == body.size - 2 => (body[..bar], body[bar + 1])
     else => none
@@ -148,6 +177,14 @@ fn split_at_bar(body: [Form]) -> ([Form], Form)? {
 
 fn malformed(form: Form, take message: Text) -> Finding {
   Category.malformed_judgment.at(form, message)
+}
+
+fn misplaced_inequality(form: Form) -> Finding {
+  malformed(form, "{differs} can only be a premise")
+}
+
+fn found_in(name: Str, mistake: Finding) -> Finding {
+  Finding { ..mistake, message: "in {name}, {mistake.message}" }
 }
 
 fn read_judgments(

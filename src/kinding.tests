@@ -1,4 +1,5 @@
 import ./checker
+import ./helpers { problems, report }
 
 const declarations = """
   (kind Nat zero (succ Nat))
@@ -179,4 +180,37 @@ test "a rule passes just if one choice of kinds fits all of its judgments" {
       }
     }
   }
+}
+
+fn never_problems(judgments: Str) -> List<Text> {
+  problems("""
+    (kind A a) (kind B b) (relation p (in A) partial) (relation q (in B) (out A) partial)
+    (never N {judgments})
+    """)
+}
+
+test "a never's judgments are checked like conclusions, with one kind for each variable" {
+  (judgments, message) = each(
+    ("(p ?x) (r ?x)", "there is no relation r"),
+    ("(p ?x ?x) (p ?x)", "p takes 1 term, but is given 2"),
+    ("(p b) (p _)", "b has kind B, but A is expected here"),
+    ("(p ?x) (q ?x _)", "?x has kind A elsewhere, but B is expected here"),
+    ("(q ?x b) (p ?x)", "b has kind B, but A is expected here"),
+    ("(p ?x) (!= ?x a)", "!= can only be a premise"),
+    ("() (p _)", "expected (RELATION TERM ...)"),
+  )
+  expect never_problems(judgments) == ["malformed judgment: in N, {message}"]
+}
+
+test "both of a never's judgments are reported" {
+  expect never_problems("(!= a a) (r a)") == [
+    "malformed judgment: in N, != can only be a premise",
+    "malformed judgment: in N, there is no relation r",
+  ]
+}
+
+test "a never has no flow, isn't counted as a rule, and may share a rule's name" {
+  expect never_problems("(p _) (q _ ?x)") == []
+  expect report("(never N p q) (relation p) (relation q) (rule N p)")
+    == ["1 rule checked, 0 problems found."]
 }

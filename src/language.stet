@@ -45,7 +45,7 @@ pub fn Language.is_unique(self, relation: Str) -> Bool {
   @relations.get(relation) is some(declared) and declared.is_unique
 }
 
-pub type Keyword = kind | relation | rule
+pub type Keyword = kind | relation | rule | never
 
 // A top-level form, `(KEYWORD NAME BODY...)`.
 pub data Declaration { offset: Size, keyword: Keyword, name: Str, body: [Form] }
@@ -53,7 +53,11 @@ pub data Declaration { offset: Size, keyword: Keyword, name: Str, body: [Form] }
 pub fn is_variable(word: Str) -> Bool { word.starts_with("?") or word == "_" }
 
 // The line between a rule's premises and its conclusion.
-pub fn is_bar(word: Str) -> Bool { word.size >= 3 and word.trim_chars("-").is_empty() }
+fn is_bar(word: Str) -> Bool { word.size >= 3 and word.trim_chars("-").is_empty() }
+
+pub fn find_bar(body: [Form]) -> Size? {
+  body.find_where(form => form.word() is some(word) and is_bar(word))
+}
 
 fn bad(form: Form, take message: Text) -> Finding { Category.bad_declaration.at(form, message) }
 
@@ -71,7 +75,12 @@ fn read_declaration(form: Form) -> Declaration {
   keyword = Keyword.from_name(head) else fail bad(form, expected)
   name = rest.first()?.word() else fail bad(form, "this {head} needs a name")
   check_name(rest[0], name)
-  Declaration { offset: form.offset, keyword, name, body: rest[1..] }
+  body = rest[1..]
+  if keyword is :never and (body.size != 2 or find_bar(body) is not none) {
+    fail bad(form, "expected (never NAME JUDGMENT JUDGMENT)")
+  }
+
+  Declaration { offset: form.offset, keyword, name, body }
 }
 
 pub fn read_declarations(forms: [Form], edit findings: List<Finding>) -> List<Declaration> {
@@ -104,7 +113,7 @@ pub fn Language.read(declarations: [Declaration], edit findings: List<Finding>) 
     match declaration.keyword {
       :kind => language.fill_kind(declaration, edit findings)
       :relation => language.add_relation(declaration, edit findings)
-      :rule => {}
+      :rule | :never => {}
     }
   }
 

@@ -40,6 +40,11 @@ test "each mistake in a declaration is named" {
     ("(kind T a) (kind U a)", "a is already a construct of T"),
     ("(relation r) (relation r)", "there is already a relation r"),
     ("(relation r) (rule R r) (rule R r)", "there is already a rule R"),
+    ("(never (p ?x) (q ?x))", "this never needs a name"),
+    ("(never N p)", "expected (never NAME JUDGMENT JUDGMENT)"),
+    ("(never N p q r)", "expected (never NAME JUDGMENT JUDGMENT)"),
+    ("(never N --- p)", "expected (never NAME JUDGMENT JUDGMENT)"),
+    ("(never N p q) (never N q p)", "there is already a never N"),
     ("(relation r (out U))", "there is no kind U"),
     ("(relation r T)", "expected (in KIND), (out KIND), unique or partial, but found T"),
   )

@@ -1,4 +1,4 @@
-// Rules and their judgments, once they're known to be well formed.
+// Rules, `never`s and their judgments, once they're known to be well formed.
 import ./language { Mode }
 import ./terms { Term, Variable, occurs }
 
@@ -13,6 +13,9 @@ pub data Rule {
   disputed: List<Size>,  // The offsets of premises that disagree about a variable's kind.
   conclusion: Judgment,
 }
+
+// Two judgments that are declared never to hold together.
+pub data Exclusion { offset: Size, name: Text, first: Judgment, second: Judgment }
 
 pub spec fn Judgment.uses(self, variable: Variable) -> Bool {
   any argument in @arguments { occurs(variable, argument.term) }
