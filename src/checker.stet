@@ -10,6 +10,7 @@ import ./language { Declaration, Language, Relation, read_declarations }
 import ./overlap
 import ./rules { Rule }
 import ./spelling { spells_rule }
+import ./theory { Theory }
 import ./well_formed { is_well_formed_rule }
 
 // `rule_count` is none if a mistake in the syntax or a declaration left the rules unchecked.
@@ -75,6 +76,7 @@ fn check_rules(
     )
   }
 
+  theory = Theory.new(language, rules)
   spec are_ordered = findings.is_empty()
   for name, relation in language.relations {
     invariant if findings.is_empty() {
@@ -84,7 +86,7 @@ fn check_rules(
     }
 
     own_rules = rules.filter(rule => rule.conclusion.relation == name)
-    if relation.is_unique { findings.append(overlap.check(own_rules)) }
+    if relation.is_unique { findings.append(overlap.check(theory, own_rules)) }
     if not relation.is_partial { findings.append(coverage.check(language, relation, rules)) }
   }
 

@@ -1,4 +1,6 @@
-// Reports the pairs of rules whose conclusions accept the same inputs.
+// Reports the pairs of rules whose conclusions accept the same inputs, unless their premises keep
+// them apart.
+import ./clauses { Clause }
 import ./findings { Finding }
 import ./language { differs }
 import ./matching {
@@ -7,7 +9,8 @@ import ./matching {
 import ./naming { reads_as_meant, with_distinct_names }
 import ./rules { Judgment, Rule, are_apart, share_no_variable }
 import ./terms { Term, Variable, blank, occurs }
-import ./unify { Unifier, as_choice, obeys, unify }
+import ./theory { Theory }
+import ./unify { as_choice, unify }
 
 part overlap_lemmas
 
@@ -67,11 +70,11 @@ pub spec fn none_overlap(rules: [Rule]) -> Bool {
 }
 
 // Takes the rules of one relation, and reports each pair at its later rule.
-pub fn check(rules: [Rule]) -> List<Finding> {
+pub fn check(theory: Theory, rules: [Rule]) -> List<Finding> {
   proved require are_of_one_relation(rules) and are_apart(rules)
   claim result.is_empty() == none_overlap(rules)
 
-  overlaps_among(rules).map(found => {
+  overlaps_among(theory, rules).map(found => {
     rule = rules[found.later]
     message = "{rules[found.earlier].name} and {rule.name} both match {found.term}"
     Finding { offset: rule.offset, category: :overlap, message }
@@ -93,7 +96,7 @@ spec fn has_pair(overlaps: [Overlap], earlier: Int, later: Int) -> Bool {
   any found in overlaps { found.earlier == earlier and found.later == later }
 }
 
-fn overlaps_among(rules: [Rule]) -> List<Overlap> {
+fn overlaps_among(theory: Theory, rules: [Rule]) -> List<Overlap> {
   proved require are_of_one_relation(rules) and are_apart(rules)
   claim every found in result { is_true_of(found, rules) }
   claim every later in 0..rules.size {
@@ -117,7 +120,7 @@ fn overlaps_among(rules: [Rule]) -> List<Overlap> {
         if could_both_apply(rules[i], rule) { has_pair(overlaps, i, later) }
       }
 
-      term = shared_term(other, questions[earlier], rule, questions[later]) else continue
+      term = shared_term(theory, other, questions[earlier], rule, questions[later]) else continue
       overlaps.push(Overlap { earlier, later, term })
     }
   }
@@ -125,7 +128,7 @@ fn overlaps_among(rules: [Rule]) -> List<Overlap> {
   overlaps
 }
 
-fn shared_term(a: Rule, question_a: Term, b: Rule, question_b: Term) -> Term? {
+fn shared_term(theory: Theory, a: Rule, question_a: Term, b: Rule, question_b: Term) -> Term? {
   proved require is_question(question_a, a.conclusion) and is_question(question_b, b.conclusion)
   proved require are_alike(a.conclusion, b.conclusion) and share_no_variable(a, b)
   claim (result is not none) == could_both_apply(a, b)
@@ -137,7 +140,8 @@ fn shared_term(a: Rule, question_a: Term, b: Rule, question_b: Term) -> Term? {
 
   proof one_choice_serves_both(a, question_a, b, question_b)
   unifier = try unify(question_a, question_b)
-  if is_ruled_out(a, unifier) or is_ruled_out(b, unifier) { return none }
+  premises = unifier.apply_all(Clause.of(a).premises + Clause.of(b).premises)
+  if theory.refutes(premises, fresh: 1) { return none }
 
   proof both_apply_to_the_answer(a, question_a, b, question_b, as_choice(unifier.bindings))
   term = with_distinct_names(unifier.instance)
@@ -146,20 +150,6 @@ fn shared_term(a: Rule, question_a: Term, b: Rule, question_b: Term) -> Term? {
   proof instance_matches_conclusion(term, unifier.instance, question_a, a.conclusion)
   proof instance_matches_conclusion(term, unifier.instance, question_b, b.conclusion)
   term
-}
-
-// Whether the rule needs two terms to differ that are equal wherever the conclusions overlap.
-fn is_ruled_out(rule: Rule, unifier: Unifier) -> Bool {
-  claim result or keeps_inequalities(rule, as_choice(unifier.bindings))
-  claim every choice: Choice {
-    if result and obeys(choice, unifier.bindings) { not keeps_inequalities(rule, choice) }
-  }
-
-  rule.premises.any(premise => {
-    premise.relation == differs
-      and premise.arguments is [left, right]
-      and unifier.equates(left.term, right.term)
-  })
 }
 
 spec fn is_question(term: Term, conclusion: Judgment) -> Bool {

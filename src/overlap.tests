@@ -44,8 +44,11 @@ test "an inequality parts two rules only if it fails on all that they share" {
   expect overlaps("{same} {apart}") == [] and overlaps("{apart} {same}") == []
   expect overlaps("{apart} (rule Left (f (pair leaf ?a) leaf))")
     == ["overlap: Apart and Left both match (f (pair leaf ?a) _)"]
-  expect overlaps("{same} (rule Asks (f ?a ?b) --- (f (pair ?a ?b) leaf))")
+  expect overlaps("{same} (rule Asks (f ?a ?b) --- (f (pair ?a ?b) ?b)) (rule Leaf (f leaf leaf))")
     == ["overlap: Same and Asks both match (f (pair ?b ?b) _)"]
+
+  // Here no rule fits (f ?b ?b).
+  expect overlaps("{same} (rule Asks (f ?a ?b) --- (f (pair ?a ?b) leaf))") == []
 }
 
 test "a rule that needs a variable to differ from itself overlaps nothing" {

@@ -60,8 +60,8 @@ pub fn Judgment.variables(self, mode: Mode) -> List<Variable> {
   Set.of(uses).into_list()
 }
 
+pub fn Judgment.as_term(self) -> Term { :construct(@relation, @arguments.map(each => each.term)) }
+
 pub Judgment is Shown {
-  fn text(self) -> Text {
-    Term.construct(@relation, @arguments.map(each => each.term)).text()
-  }
+  fn text(self) -> Text { @as_term().text() }
 }

@@ -1,6 +1,7 @@
 // A variable is identified by its rule's number and its name. Each `_` is a variable of its own, so
-// it also has its offset in the source.
-pub data Variable { rule: Size, name: Text, blank_at: Size? = none }
+// it also has its offset in the source. To use a rule more than once, it's copied into later
+// generations.
+pub data Variable { rule: Size, name: Text, blank_at: Size? = none, generation: Size = 0 }
 
 pub type Term = variable(Variable) | construct(Text, List<Term>)
 
@@ -29,6 +30,13 @@ pub fn Term.variables(self) -> List<Variable> {
   match self {
     :variable(variable) => [variable]
     :construct(_, parts) => parts.flat_map(part => part.variables())
+  }
+}
+
+pub fn Term.in_generation(self, generation: Size) -> Term {
+  match self {
+    :variable(variable) => :variable(Variable { ..variable, generation })
+    :construct(name, parts) => :construct(name, parts.map(part => part.in_generation(generation)))
   }
 }
 

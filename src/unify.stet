@@ -103,27 +103,15 @@ pub fn unify(a: Term, b: Term) -> Unifier? {
   }
 }
 
-// Whether two more terms have to be equal whenever the unified patterns are.
-pub fn Unifier.equates(self, a: Term, b: Term) -> Bool {
-  claim result == (all_bound(a, @bindings) == all_bound(b, @bindings))
-  claim result == agree(a, b, as_choice(@bindings)) by {
-    // The same holds of both sides.
-    bindings_are_a_choice(a, @bindings)
-    bindings_are_a_choice(b, @bindings)
-  }
-
-  claim every choice: Choice {
-    if result and obeys(choice, @bindings) { agree(a, b, choice) }
-  } by {
-    needed_bindings_change_nothing(a, @bindings, choice)
-    needed_bindings_change_nothing(b, @bindings, choice)
-  }
-
-  @apply(a) == @apply(b)
-}
+pub fn Unifier.apply_all(self, terms: [Term]) -> List<Term> { terms.map(term => @apply(term)) }
 
 fn Unifier.apply(self, term: Term) -> Term {
   claim result == all_bound(term, @bindings)
+  claim every choice: Choice {
+    if obeys(choice, @bindings) { agree(result, term, choice) }
+  } by {
+    needed_bindings_change_nothing(term, @bindings, choice)
+  }
 
   var applied = copy term
   for binding in @bindings { applied = binding.apply(applied) }

@@ -1,0 +1,80 @@
+// Tells when premises can't all hold, supposing that every `unique` and `never` is true.
+import ./clauses { Clause }
+import ./language { Language, differs }
+import ./rules { Rule }
+import ./terms { Term }
+import ./unify { unify }
+
+pub type Theory {
+  language: Language,
+  clauses: Map<Text, List<Clause>>,  // A relation with no rules has no entry.
+}
+
+pub fn Theory.new(language: Language, rules: [Rule]) -> Theory {
+  var clauses = Map<Text, List<Clause>>()
+  for rule in rules {
+    clauses.get_or_insert(rule.conclusion.relation, []).push(Clause.of(rule))
+  }
+
+  Theory { language, clauses }
+}
+
+// The premises' variables are all of generations before `fresh`.
+pub fn Theory.refutes(self, take premises: List<Term>, fresh: Size) -> Bool {
+  @without_clash(premises, fresh) is none
+}
+
+// Gives the premises with one answer to each question, or none if they clash.
+fn Theory.without_clash(self, take premises: List<Term>, fresh: Size) -> List<Term>? {
+  merged = try @with_answers_merged(premises)
+  if merged.any(premise => denies_itself(premise) or @nothing_fits(premise, fresh)) { return none }
+  merged
+}
+
+fn Theory.with_answers_merged(self, take premises: List<Term>) -> List<Term>? {
+  while @find_same_question(premises) is some((earlier, later)) {
+    unifier = try unify(premises[earlier], premises[later])
+    premises.remove(later)
+    premises = unifier.apply_all(premises)
+  }
+
+  premises
+}
+
+fn Theory.find_same_question(self, premises: [Term]) -> (Size, Size)? {
+  for later, premise in premises {
+    for earlier, other in premises[..later] {
+      if @ask_for_one_answer(other, premise) { return (earlier, later) }
+    }
+  }
+
+  none
+}
+
+// Whether both judgments are of one unique relation, and have identical inputs.
+fn Theory.ask_for_one_answer(self, a: Term, b: Term) -> Bool {
+  :construct(name, terms) = a else return false
+  :construct(other_name, other_terms) = b else return false
+  if name != other_name { return false }
+  relation = @language.relations.get(name) else return false
+  for at, position in relation.positions {
+    if position.mode is :input and terms.get(at) != other_terms.get(at) { return false }
+  }
+
+  relation.is_unique
+}
+
+fn denies_itself(premise: Term) -> Bool {
+  premise is :construct(name, [left, right]) and name == differs and left == right
+}
+
+fn Theory.nothing_fits(self, premise: Term, fresh: Size) -> Bool {
+  clauses = @clauses_for(premise) else return false
+  clauses.all(clause => unify(clause.conclusion.in_generation(fresh), premise) is none)
+}
+
+// The rules of the judgment's relation, in the order of the file, if it has any.
+pub fn Theory.clauses_for(self, judgment: Term) -> [Clause]? {
+  :construct(relation, _) = judgment else return none
+  try @clauses.get(relation)
+}

@@ -1,0 +1,81 @@
+// When premises keep two rules apart.
+import ./helpers { problems, report, tree_kind }
+
+// Only `small` and `twin` have rules.
+const relations = """
+  (relation f (in T) (in T) unique partial)
+  (relation one (in T) (out T) unique partial)
+  (relation many (in T) (out T) partial)
+  (relation small (in T) partial)
+  (rule Small (small leaf))
+  (relation twin (in T) (out T) partial)
+  (rule Twin (twin ?a (pair ?a ?a)))
+  """
+
+// Whether two rules for (f ?a ?b) with these premises are kept apart, whichever comes first.
+fn are_kept_apart(first: Str, second: Str, more: Str = "") -> Bool {
+  verdicts = [(first, second), (second, first)].map(((a, b)) => {
+    rules = "(rule A {a} --- (f ?a ?b)) (rule B {b} --- (f ?a ?b))"
+    lines = problems("{tree_kind} {relations} {more} {rules}")
+    expect not lines.any(line => line.starts_with("syntax") or line.starts_with("bad"))
+    not lines.has("overlap: A and B both match (f ?a ?b)")
+  })
+
+  expect verdicts[0] == verdicts[1]
+  verdicts[0]
+}
+
+test "a big-step semantics passes" {
+  expect report("""
+    (kind Term true false (eq Term Term) (if Term Term Term))
+    (relation eval (in Term) (out Term) unique)
+    (rule B-True (eval true true))
+    (rule B-False (eval false false))
+    (rule B-IfT (eval ?c true) (eval ?a ?v) --- (eval (if ?c ?a _) ?v))
+    (rule B-IfF (eval ?c false) (eval ?b ?v) --- (eval (if ?c _ ?b) ?v))
+    (rule B-EqT (eval ?a ?v) (eval ?b ?v) --- (eval (eq ?a ?b) true))
+    (rule B-EqF (!= ?v ?w) (eval ?a ?v) (eval ?b ?w) --- (eval (eq ?a ?b) false))
+    """)
+    == ["6 rules checked, 0 problems found."]
+}
+
+test "only a unique relation's answers to identical inputs have to be equal" {
+  expect are_kept_apart("(one ?a leaf)", "(one ?a (wrap _))")
+  expect are_kept_apart("(one ?a ?b)", "(one ?a (wrap ?b))")
+  expect not are_kept_apart("(one ?a ?c)", "(one ?a (wrap ?c))")
+  expect not are_kept_apart("(one ?a leaf)", "(one ?b (wrap _))")
+  expect not are_kept_apart("(many ?a leaf)", "(many ?a (wrap _))")
+}
+
+test "answers that are made equal can make more inputs identical" {
+  expect are_kept_apart("(one ?c leaf) (one ?a ?c)", "(one ?d (wrap _)) (one ?a ?d)")
+  expect are_kept_apart("(one ?a ?c) (!= ?c leaf)", "(one ?a leaf)")
+  expect are_kept_apart("(one ?a ?c) (small ?c)", "(one ?a (wrap _))")
+}
+
+test "one rule's premises can clash by themselves" {
+  expect are_kept_apart("(one ?a leaf) (one ?a (wrap _))", "")
+}
+
+test "a premise clashes if its relation has rules and none fits it, outputs included" {
+  expect are_kept_apart("(small (wrap ?a))", "")
+  expect are_kept_apart("(twin ?a leaf)", "")
+  expect are_kept_apart("(twin ?a ?a)", "")
+  expect not are_kept_apart("(twin (wrap ?a) ?b)", "")
+  expect not are_kept_apart("(many ?a ?a)", "")
+}
+
+test "a rule fits its own premise with new variables" {
+  expect problems("""
+    {tree_kind} (relation g (in T) unique partial)
+    (rule A (g (wrap (wrap ?a))) --- (g (wrap ?a)))
+    (rule B (g (wrap leaf)))
+    """)
+    == ["overlap: A and B both match (g (wrap leaf))"]
+}
+
+test "a rule with a malformed conclusion isn't one of its relation's rules" {
+  expect not are_kept_apart("(many (wrap ?a) _)", "", "(rule Slip (many leaf))")
+  expect are_kept_apart("(small (wrap ?a))", "", "(rule Slip (small ?a ?a))")
+  expect not are_kept_apart("(small (wrap ?a))", "", "(rule Slip (smal ?a) --- (small ?a))")
+}
