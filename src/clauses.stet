@@ -12,3 +12,11 @@ pub fn Clause.of(rule: Rule) -> Clause {
     conclusion: rule.conclusion.as_term(),
   }
 }
+
+pub fn Clause.in_generation(self, generation: Size) -> Clause {
+  Clause {
+    name: @name,
+    premises: @premises.map(premise => premise.in_generation(generation)),
+    conclusion: @conclusion.in_generation(generation),
+  }
+}

@@ -21,7 +21,21 @@ pub fn Theory.new(language: Language, rules: [Rule]) -> Theory {
 
 // The premises' variables are all of generations before `fresh`.
 pub fn Theory.refutes(self, take premises: List<Term>, fresh: Size) -> Bool {
-  @without_clash(premises, fresh) is none
+  merged = @without_clash(premises, fresh) else return true
+  merged.any(premise => @each_rule_clashes(premise, merged, fresh))
+}
+
+// Goes one level into `premise`, which is among `premises`.
+fn Theory.each_rule_clashes(self, premise: Term, premises: [Term], fresh: Size) -> Bool {
+  clauses = @clauses_for(premise) else return false
+  clauses.all(clause => @rules_out(clause, premise, premises, fresh))
+}
+
+// Whether the clause doesn't fit `premise`, or leads to a clash once it's matched.
+fn Theory.rules_out(self, clause: Clause, premise: Term, premises: [Term], fresh: Size) -> Bool {
+  renewed = clause.in_generation(fresh)
+  unifier = unify(renewed.conclusion, premise) else return true
+  @without_clash(unifier.apply_all(renewed.premises + premises), fresh + 1) is none
 }
 
 // Gives the premises with one answer to each question, or none if they clash.

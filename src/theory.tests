@@ -79,3 +79,44 @@ test "a rule with a malformed conclusion isn't one of its relation's rules" {
   expect are_kept_apart("(small (wrap ?a))", "", "(rule Slip (small ?a ?a))")
   expect not are_kept_apart("(small (wrap ?a))", "", "(rule Slip (smal ?a) --- (small ?a))")
 }
+
+test "rules are kept apart one level deep, and no further" {
+  expect report("""
+    (kind Term true false zero (succ Term) (pred Term) (if Term Term Term))
+    (relation step (in Term) (out Term) unique partial)
+    (rule E-IfTrue (step (if true ?a _) ?a))
+    (rule E-IfFalse (step (if false _ ?b) ?b))
+    (rule E-If (step ?c ?d) --- (step (if ?c ?a ?b) (if ?d ?a ?b)))
+    (rule E-Succ (step ?a ?b) --- (step (succ ?a) (succ ?b)))
+    (rule E-Pred (step ?a ?b) --- (step (pred ?a) (pred ?b)))
+    (rule E-PredOne (step (pred (succ zero)) zero))
+    (rule E-PredTwo (step (pred (succ (succ zero))) (succ zero)))
+    """)
+    == [
+      "<stdin>:9:1: overlap: E-Pred and E-PredTwo both match (step (pred (succ (succ zero))) _)",
+      "7 rules checked, 1 problem found.",
+    ]
+}
+
+test "a fitting rule's match and premises meet those of both rules" {
+  expect are_kept_apart("(small ?a)", "(!= ?a leaf)")
+  expect are_kept_apart("(small ?b)", "(twin ?a ?b)")
+  expect are_kept_apart(
+    "(many ?a _)",
+    "(one ?a leaf)",
+    "(rule M (one ?b (wrap ?a)) --- (many ?b ?a))",
+  )
+}
+
+test "each fitting rule of some one premise has to clash" {
+  two = "(rule Wrapped (small (wrap leaf)))"
+  expect not are_kept_apart("(small ?a)", "(!= ?a leaf)", two)
+  expect are_kept_apart("(small ?b) (small ?a)", "(!= ?a leaf) (!= ?a (wrap leaf))", two)
+
+  // This would take going into both premises at once.
+  expect not are_kept_apart("(small ?a) (small ?b)", "(!= ?a ?b)")
+}
+
+test "a fitting rule's own premises are fitted with new variables again" {
+  expect not are_kept_apart("(many ?a _)", "", "(rule M (many (wrap ?a) ?b) --- (many ?a ?b))")
+}
