@@ -111,7 +111,15 @@ fn read_rule(
     List<Size>()
   }
 
-  rule = Rule { offset, name, premises, has_malformed_premise, disputed, conclusion }
+  var rule = Rule { offset, name, premises, has_malformed_premise, disputed, conclusion }
+
+  // A premise that would do on its own was refused, so it disagrees with another.
+  if has_malformed_premise
+      and premise_forms.count(form => suits(language, form, copy conclusion_scope))
+        > rule.premises.size {
+    rule.disputed.append(unsettled_inequalities(rule))
+  }
+
   prove if mistakes.is_empty() { is_well_formed_in(language, scope, rule) }
   rule
 }
@@ -165,6 +173,30 @@ fn disputed_among(language: Language, rule: Size, premises: [Form], scope: Scope
   scopes
     .filter(((_, own)) => own.any((name, _) => variables.has(name)))
     .map(((offset, _)) => offset)
+}
+
+fn suits(language: Language, form: Form, take scope: Scope) -> Bool {
+  _ = read_judgment(language, 0, form, edit scope) catch _ { return false }
+  true
+}
+
+// Where premises disagree, an inequality could be malformed in another order, if it gives a kind to
+// a variable that has none from the conclusion or an undisputed premise.
+fn unsettled_inequalities(rule: Rule) -> List<Size> {
+  var settled = Set.of(rule.conclusion.as_term().variables())
+  for premise in rule.premises {
+    if premise.relation != differs and not rule.disputed.has(premise.offset) {
+      settled.extend(premise.as_term().variables())
+    }
+  }
+
+  rule.premises
+    .filter(
+      premise => premise.relation == differs and premise.arguments.any(side => {
+        side.term is :construct(_, _) and side.term.variables().any(each => not settled.has(each))
+      })
+    )
+    .map(premise => premise.offset)
 }
 
 fn split_at_bar(body: [Form]) -> ([Form], Form)? {

@@ -120,3 +120,27 @@ test "each fitting rule of some one premise has to clash" {
 test "a fitting rule's own premises are fitted with new variables again" {
   expect not are_kept_apart("(many ?a _)", "", "(rule M (many (wrap ?a) ?b) --- (many ?a ?b))")
 }
+
+const bits = "(kind Bit 0 1) (kind Box (box Bit)) (relation bit (out Bit) partial)"
+
+test "a malformed premise plays no part, but its rule's other premises do" {
+  expect not are_kept_apart("(one ?a leaf leaf)", "(one ?a (wrap _))")
+  expect are_kept_apart("(on ?a ?c) (one ?a leaf)", "(one ?a (wrap _))")
+  expect are_kept_apart("(on ?a ?c) (!= (wrap ?c) (wrap ?c))", "")
+}
+
+test "premises that disagree about a kind play no part, in either order" {
+  (a, b) = each(
+    ("(small (wrap ?c))", "(bit ?c)"),
+    ("(!= (wrap ?c) (wrap ?c)) (many ?a ?c)", "(bit ?c)"),
+    ("(!= (wrap ?c) (wrap ?c))", "(!= ?c 0)"),
+    ("(!= (box ?c) (box ?c))", "(!= ?d leaf) (!= ?c ?d)"),
+  )
+  premises = each("{a} {b}", "{b} {a}")
+  expect not are_kept_apart(premises, "", bits)
+  expect not are_kept_apart("(many ?a _)", "", "{bits} (rule M {premises} --- (many ?a ?a))")
+
+  // These are well formed in any order.
+  expect are_kept_apart("{premises} (!= (wrap ?a) (wrap ?a))", "", bits)
+  expect are_kept_apart("{premises} (!= ?c ?c)", "", bits)
+}
