@@ -63,7 +63,7 @@ fn check_rules(
 
   var findings = List<Finding>()
   rules = kinding.read_rules(language, written_rules, edit findings)
-  _ = kinding.read_exclusions(language, written_nevers, edit findings)
+  exclusions = kinding.read_exclusions(language, written_nevers, edit findings)
   spec are_well_formed = findings.is_empty()
   for at, rule in rules {
     invariant if findings.is_empty() {
@@ -76,7 +76,7 @@ fn check_rules(
     )
   }
 
-  theory = Theory.new(language, rules)
+  theory = Theory.new(language, rules, exclusions)
   spec are_ordered = findings.is_empty()
   for name, relation in language.relations {
     invariant if findings.is_empty() {

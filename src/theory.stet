@@ -1,22 +1,25 @@
 // Tells when premises can't all hold, supposing that every `unique` and `never` is true.
 import ./clauses { Clause }
+import ./instances { match_together }
 import ./language { Language, differs }
-import ./rules { Rule }
+import ./rules { Exclusion, Rule }
 import ./terms { Term }
 import ./unify { unify }
 
 pub type Theory {
   language: Language,
   clauses: Map<Text, List<Clause>>,  // A relation with no rules has no entry.
+  excluded: List<(Term, Term)>,
 }
 
-pub fn Theory.new(language: Language, rules: [Rule]) -> Theory {
+pub fn Theory.new(language: Language, rules: [Rule], exclusions: [Exclusion]) -> Theory {
   var clauses = Map<Text, List<Clause>>()
   for rule in rules {
     clauses.get_or_insert(rule.conclusion.relation, []).push(Clause.of(rule))
   }
 
-  Theory { language, clauses }
+  excluded = exclusions.map(each => (each.first.as_term(), each.second.as_term()))
+  Theory { language, clauses, excluded }
 }
 
 // The premises' variables are all of generations before `fresh`.
@@ -42,6 +45,7 @@ fn Theory.rules_out(self, clause: Clause, premise: Term, premises: [Term], fresh
 fn Theory.without_clash(self, take premises: List<Term>, fresh: Size) -> List<Term>? {
   merged = try @with_answers_merged(premises)
   if merged.any(premise => denies_itself(premise) or @nothing_fits(premise, fresh)) { return none }
+  if @include_excluded_pair(merged) { return none }
   merged
 }
 
@@ -85,6 +89,10 @@ fn denies_itself(premise: Term) -> Bool {
 fn Theory.nothing_fits(self, premise: Term, fresh: Size) -> Bool {
   clauses = @clauses_for(premise) else return false
   clauses.all(clause => unify(clause.conclusion.in_generation(fresh), premise) is none)
+}
+
+fn Theory.include_excluded_pair(self, premises: [Term]) -> Bool {
+  @excluded.any(pair => premises.any(a => premises.any(b => match_together(pair, a, b))))
 }
 
 // The rules of the judgment's relation, in the order of the file, if it has any.

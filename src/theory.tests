@@ -144,3 +144,58 @@ test "premises that disagree about a kind play no part, in either order" {
   expect are_kept_apart("{premises} (!= (wrap ?a) (wrap ?a))", "", bits)
   expect are_kept_apart("{premises} (!= ?c ?c)", "", bits)
 }
+
+test "premises clash if they already include both judgments of a never" {
+  excluded = "(never N (many ?a ?b) (one (wrap ?b) _))"
+  expect are_kept_apart("(many ?b ?a)", "(one (wrap ?a) leaf)", excluded)
+  expect are_kept_apart("(one (wrap ?a) _) (many _ ?a)", "", excluded)
+  expect are_kept_apart("(one ?a ?c) (many ?a ?c)", "(one ?a ?d) (one (wrap ?d) _)", excluded)
+
+  // Only the never's variables may be chosen, and each just once.
+  expect not are_kept_apart("(many ?b ?a)", "(one (wrap ?b) leaf)", excluded)
+  expect not are_kept_apart("(many ?b ?a)", "(one ?b leaf)", excluded)
+  expect not are_kept_apart("(many ?a ?c)", "(one (wrap ?c) leaf)", excluded)
+  expect not are_kept_apart("(many ?a _)", "(one (wrap _) leaf)", excluded)
+}
+
+test "one premise may be both judgments, and each blank in a never is its own variable" {
+  expect are_kept_apart("(many ?a ?a)", "", "(never N (many ?x ?y) (many ?y ?x))")
+  expect are_kept_apart("(many ?a leaf)", "(one ?b ?a)", "(never N (many _ _) (one _ _))")
+}
+
+const scopes = """
+  (kind Name ...)
+  (kind Place stack heap)
+  (relation local (in Name) partial)
+  (relation global (in Name) partial)
+  """
+
+test "a never about relations with no rules is believed" {
+  expect report("""
+    {scopes}
+    (relation place (in Name) (in Name) (out Place) unique)
+    (never OneScope (local ?x) (global ?x))
+    (rule P-Local (local ?x) --- (place ?x ?y stack))
+    (rule P-Global (global ?x) (local ?y) --- (place ?x ?y heap))
+    (rule P-Other (global ?y) --- (place ?x ?y heap))
+    """)
+    == [
+      "<stdin>:9:1: overlap: P-Local and P-Other both match (place ?x ?y _)",
+      "3 rules checked, 1 problem found.",
+    ]
+}
+
+test "a malformed never is ignored" {
+  expect report("""
+    {scopes}
+    (relation place (in Name) (out Place) unique)
+    (never OneScope (local ?x) (globl ?x))
+    (rule P-Local (local ?x) --- (place ?x stack))
+    (rule P-Global (global ?x) --- (place ?x heap))
+    """)
+    == [
+      "<stdin>:6:28: malformed judgment: in OneScope, there is no relation globl",
+      "<stdin>:8:1: overlap: P-Local and P-Global both match (place ?x _)",
+      "2 rules checked, 2 problems found.",
+    ]
+}
