@@ -2,6 +2,7 @@
 import scan
 import ./answers
 import ./coverage
+import ./exclusion
 import ./findings { Finding }
 import ./flow
 import ./forms
@@ -90,6 +91,7 @@ fn check_rules(
     if not relation.is_partial { findings.append(coverage.check(language, relation, rules)) }
   }
 
+  findings.append(exclusions.flat_map(each => exclusion.check(theory, each)))
   prove if findings.is_empty() { all_pass(language, written_rules, rules) }
   findings
 }

@@ -11,6 +11,7 @@ pub table Category   | label: Str {
   circular_premises  | "circular premises"
   many_answers       | "many answers"
   overlap            | "overlap"
+  unproved           | "unproved"
   uncovered          | "uncovered"
 }
 
