@@ -5,42 +5,42 @@ import ./naming { with_distinct_names }
 import ./rules { Exclusion }
 import ./terms { Term }
 import ./theory { Theory }
-import ./unify { unify }
 
+// The `never`'s variables are of generation 0, the first rule's of 1 and the second rule's of 2.
 pub fn check(theory: Theory, exclusion: Exclusion) -> List<Finding> {
   first = exclusion.first.as_term()
   second = exclusion.second.as_term()
-  first_clauses = theory.clauses_for(first) else return []
-  second_clauses = theory.clauses_for(second) else return []
-  excluded = both(first, second)
-
-  var findings = List<Finding>()
-  for a in first_clauses {
-    for b in second_clauses {
-      given = given_together(theory, excluded, a, b) else continue
-      message = "in {exclusion.name}, {who_gives(a, b, given)}"
-      findings.push(Finding { offset: exclusion.offset, category: :unproved, message })
+  clauses = theory.clauses_for(first) else return []
+  clauses.flat_map(clause => doubts_about(theory, clause, first, second)).map(doubt => {
+    Finding {
+      offset: exclusion.offset,
+      category: :unproved,
+      message: "in {exclusion.name}, {doubt}",
     }
+  })
+}
+
+// Describes each rule that may give `second` while `clause` gives `first`.
+fn doubts_about(theory: Theory, clause: Clause, first: Term, second: Term) -> List<Text> {
+  unifier = clause.fit(first, 1) else return []
+  premises = unifier.apply_all(clause.premises_in(1))
+  wanted = unifier.apply(second)
+  others = theory.clauses_for(wanted) else return []
+
+  var doubts = List<Text>()
+  for other in others {
+    joint = other.fit(wanted, 2) else continue
+    together = joint.apply_all(premises) + joint.apply_all(other.premises_in(2))
+    if theory.refutes(together, fresh: 3) { continue }
+    doubts.push(who_gives(clause, joint.apply(unifier.instance), other, joint.instance))
   }
 
-  findings
+  doubts
 }
 
-// Two judgments as one term, so that they're unified and named together.
-fn both(take first: Term, take second: Term) -> Term { :construct("", [first, second]) }
-
-// The most general case of `excluded` that the clauses conclude, unless they're kept apart.
-fn given_together(theory: Theory, excluded: Term, a: Clause, b: Clause) -> Term? {
-  first = a.in_generation(1)
-  second = b.in_generation(2)
-
-  // Where two variables meet, the one on the right is kept, so the rules' names are shown.
-  unifier = try unify(excluded, both(first.conclusion, second.conclusion))
-  if theory.refutes(unifier.apply_all(first.premises + second.premises), fresh: 3) { return none }
-  unifier.instance
-}
-
-fn who_gives(a: Clause, b: Clause, given: Term) -> Text {
-  :construct(_, [first, second]) = with_distinct_names(given) else panic("expected two judgments")
-  "{a.name} may give {first} while {b.name} gives {second}"
+fn who_gives(a: Clause, first: Term, b: Clause, second: Term) -> Text {
+  // As parts of one term, the judgments have their variables named together.
+  named = with_distinct_names(:construct("", [first, second]))
+  :construct(_, [of_a, of_b]) = named else panic("naming keeps a term's shape")
+  "{a.name} may give {of_a} while {b.name} gives {of_b}"
 }

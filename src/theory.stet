@@ -4,7 +4,7 @@ import ./instances { match_together }
 import ./language { Language, differs }
 import ./rules { Exclusion, Rule }
 import ./terms { Term }
-import ./unify { unify }
+import ./unify { may_unify, unify }
 
 pub type Theory {
   language: Language,
@@ -36,17 +36,21 @@ fn Theory.each_rule_clashes(self, premise: Term, premises: [Term], fresh: Size) 
 
 // Whether the clause doesn't fit `premise`, or leads to a clash once it's matched.
 fn Theory.rules_out(self, clause: Clause, premise: Term, premises: [Term], fresh: Size) -> Bool {
-  renewed = clause.in_generation(fresh)
-  unifier = unify(renewed.conclusion, premise) else return true
-  @without_clash(unifier.apply_all(renewed.premises + premises), fresh + 1) is none
+  unifier = clause.fit(premise, fresh) else return true
+  together = unifier.apply_all(premises) + unifier.apply_all(clause.premises_in(fresh))
+  @without_clash(together, fresh + 1) is none
 }
 
 // Gives the premises with one answer to each question, or none if they clash.
 fn Theory.without_clash(self, take premises: List<Term>, fresh: Size) -> List<Term>? {
   merged = try @with_answers_merged(premises)
-  if merged.any(premise => denies_itself(premise) or @nothing_fits(premise, fresh)) { return none }
-  if @include_excluded_pair(merged) { return none }
-  merged
+
+  // The quickest tests go first.
+  is_clash = merged.any(denies_itself)
+    or @include_excluded_pair(merged)
+    or merged.any(premise => @nothing_resembles(premise))
+    or merged.any(premise => @nothing_fits(premise, fresh))
+  if is_clash { none } else { merged }
 }
 
 fn Theory.with_answers_merged(self, take premises: List<Term>) -> List<Term>? {
@@ -86,13 +90,21 @@ fn denies_itself(premise: Term) -> Bool {
   premise is :construct(name, [left, right]) and name == differs and left == right
 }
 
+// Finds most of what `nothing_fits` does, without copying a term.
+fn Theory.nothing_resembles(self, premise: Term) -> Bool {
+  clauses = @clauses_for(premise) else return false
+  not clauses.any(clause => may_unify(clause.conclusion, premise))
+}
+
 fn Theory.nothing_fits(self, premise: Term, fresh: Size) -> Bool {
   clauses = @clauses_for(premise) else return false
-  clauses.all(clause => unify(clause.conclusion.in_generation(fresh), premise) is none)
+  clauses.all(clause => clause.fit(premise, fresh) is none)
 }
 
 fn Theory.include_excluded_pair(self, premises: [Term]) -> Bool {
-  @excluded.any(pair => premises.any(a => premises.any(b => match_together(pair, a, b))))
+  @excluded.any(pair => premises.any(a => {
+    may_unify(pair.0, a) and premises.any(b => may_unify(pair.1, b) and match_together(pair, a, b))
+  }))
 }
 
 // The rules of the judgment's relation, in the order of the file, if it has any.

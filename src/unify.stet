@@ -103,9 +103,21 @@ pub fn unify(a: Term, b: Term) -> Unifier? {
   }
 }
 
+// A quick test that copies nothing. It takes each use of a variable as any term.
+pub fn may_unify(a: Term, b: Term) -> Bool {
+  :construct(name, parts) = a else return true
+  :construct(other_name, other_parts) = b else return true
+  if name != other_name or parts.size != other_parts.size { return false }
+  for at, part in parts {
+    if not may_unify(part, other_parts[at]) { return false }
+  }
+
+  true
+}
+
 pub fn Unifier.apply_all(self, terms: [Term]) -> List<Term> { terms.map(term => @apply(term)) }
 
-fn Unifier.apply(self, term: Term) -> Term {
+pub fn Unifier.apply(self, term: Term) -> Term {
   claim result == all_bound(term, @bindings)
   claim every choice: Choice {
     if obeys(choice, @bindings) { agree(result, term, choice) }
@@ -114,7 +126,9 @@ fn Unifier.apply(self, term: Term) -> Term {
   }
 
   var applied = copy term
-  for binding in @bindings { applied = binding.apply(applied) }
+  for binding in @bindings {
+    if mentions(applied, binding.variable) { applied = binding.apply(applied) }
+  }
 
   applied
 }

@@ -51,9 +51,33 @@ expect_exit 1 "$PROGRAM" chapter
 expect_text out 'no rule covers c30: (r29 (c30 _ _))'
 expect_text out '300 rules checked, 30 problems found.'
 
+# A small-step chapter: 100 rules for step, and 20 for each of ten sorts of value that never step.
+awk 'BEGIN {
+  printf "(relation step (in T) (out T) unique partial) (kind T"
+  for (i = 0; i < 20; i++) printf " (c%d T T T) (open%d T)", i, i
+  print ")"
+  for (j = 0; j < 10; j++) {
+    printf "(relation v%d (in T) partial) (never N%d (v%d ?e) (step ?e _))\n", j, j, j
+  }
+  for (i = 0; i < 20; i++) {
+    c = "(c" i
+    all = c " ?a ?b ?c)"
+    printf "(rule A%d (step ?a ?d) --- (step %s %s ?d ?b ?c)))\n", i, all, c
+    printf "(rule B%d (v0 ?a) (step ?b ?d) --- (step %s %s ?a ?d ?c)))\n", i, all, c
+    printf "(rule C%d (v1 ?a) (v2 ?b) (step ?c ?d) --- (step %s %s ?a ?b ?d)))\n", i, all, c
+    printf "(rule D%d (step ?e ?d) --- (step (open%d ?e) (open%d ?d)))\n", i, i, i
+    printf "(rule E%d (v3 ?a) (v4 ?b) (v5 ?c) --- (step (open%d %s) ?a))\n", i, i, all
+    for (j = 0; j < 10; j++) {
+      printf "(rule V%d-%d (v%d ?a) (v%d ?b) (v%d ?c) --- (v%d %s))\n", i, j, j, j, j, j, all
+    }
+  }
+}' > steps
+expect_exit 0 "$PROGRAM" steps
+expect_text out '300 rules checked, 0 problems found.'
+
 # A long chain of premises, written in the worst order.
 awk 'BEGIN {
-  print "(kind T ...) (relation f (in T) (out T) partial) (rule R"
+  print "(kind T ...) (relation f (in T) (out T) unique partial) (rule R"
   for (i = 5000; i > 0; i--) printf "(f ?v%d ?v%d)\n", i - 1, i
   print "--- (f ?v0 ?v5000))"
 }' > chain
