@@ -49,7 +49,7 @@ pub proof fn instance_of_instance(term: Term, middle: Term, pattern: Term) {
   }
 }
 
-proof fn two_choices_make_one(term: Term, first: Choice, second: Choice, both: Choice) {
+pub proof fn two_choices_make_one(term: Term, first: Choice, second: Choice, both: Choice) {
   require every each: Variable {
     if occurs(each, term) {
       both.get(each) == chosen(chosen(:variable(each), first), second)

@@ -29,6 +29,12 @@ pub spec fn Rule.uses(self, variable: Variable) -> Bool {
   @conclusion.uses(variable) or any premise in @premises { premise.uses(variable) }
 }
 
+pub spec fn Rule.is_original(self) -> Bool {
+  every variable: Variable {
+    if @uses(variable) { variable.generation == 0 }
+  }
+}
+
 pub spec fn share_no_variable(a: Rule, b: Rule) -> Bool {
   every variable: Variable { not (a.uses(variable) and b.uses(variable)) }
 }
@@ -60,7 +66,17 @@ pub fn Judgment.variables(self, mode: Mode) -> List<Variable> {
   Set.of(uses).into_list()
 }
 
-pub fn Judgment.as_term(self) -> Term { :construct(@relation, @arguments.map(each => each.term)) }
+pub spec fn term_of(judgment: Judgment) -> Term {
+  claim every variable: Variable { occurs(variable, result) == judgment.uses(variable) }
+
+  :construct(judgment.relation, judgment.arguments.map(each => each.term))
+}
+
+pub fn Judgment.as_term(self) -> Term {
+  claim result == term_of(self)
+
+  :construct(@relation, @arguments.map(each => each.term))
+}
 
 pub Judgment is Shown {
   fn text(self) -> Text { @as_term().text() }

@@ -33,13 +33,6 @@ pub fn Term.variables(self) -> List<Variable> {
   }
 }
 
-pub fn Term.in_generation(self, generation: Size) -> Term {
-  match self {
-    :variable(variable) => :variable(Variable { ..variable, generation })
-    :construct(name, parts) => :construct(name, parts.map(part => part.in_generation(generation)))
-  }
-}
-
 pub Term is Shown {
   fn text(self) -> Text {
     match self {

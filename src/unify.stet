@@ -1,5 +1,7 @@
 // Finds the most general term that matches two patterns, by Robinson's algorithm.
+import ./generations { are_before, is_before }
 import ./matching { Choice, agree, choice_of, chosen, is_instance, variable_list }
+import ./meaning { all_hold }
 import ./terms { Term, Variable, occurs }
 
 part unify_lemmas
@@ -25,6 +27,10 @@ pub spec fn obeys(choice: Choice, bindings: [Binding]) -> Bool {
   every binding in bindings { agree(:variable(binding.variable), binding.term, choice) }
 }
 
+pub spec fn Unifier.stays_before(self, generation: Int) -> Bool {
+  every binding in @bindings { is_before(generation, binding.term) }
+}
+
 pub fn unify(a: Term, b: Term) -> Unifier? {
   // The instance matches both patterns.
   claim if result is some(found) {
@@ -48,6 +54,13 @@ pub fn unify(a: Term, b: Term) -> Unifier? {
     if agree(a, b, choice) and result is some(found) { obeys(choice, found.bindings) }
   }
 
+  // No binding brings in a variable of a later generation.
+  claim every generation: Int {
+    if result is some(found) and is_before(generation, a) and is_before(generation, b) {
+      found.stays_before(generation)
+    }
+  }
+
   claim terminates
 
   var left = copy a, right = copy b, bindings = List<Binding>()
@@ -56,6 +69,13 @@ pub fn unify(a: Term, b: Term) -> Unifier? {
     decreases unbound.size
     invariant every each: Variable {
       if occurs(each, left) or occurs(each, right) { unbound.has(each) }
+    }
+
+    invariant every each in unbound { occurs(each, a) or occurs(each, b) }
+    invariant every done in bindings {
+      every each: Variable {
+        if occurs(each, done.term) { occurs(each, a) or occurs(each, b) }
+      }
     }
 
     invariant left == all_bound(a, bindings) and right == all_bound(b, bindings)
@@ -105,6 +125,10 @@ pub fn unify(a: Term, b: Term) -> Unifier? {
 
 // A quick test that copies nothing. It takes each use of a variable as any term.
 pub fn may_unify(a: Term, b: Term) -> Bool {
+  claim every of_a: Choice, of_b: Choice {
+    if chosen(a, of_a) == chosen(b, of_b) { result }
+  }
+
   :construct(name, parts) = a else return true
   :construct(other_name, other_parts) = b else return true
   if name != other_name or parts.size != other_parts.size { return false }
@@ -115,7 +139,22 @@ pub fn may_unify(a: Term, b: Term) -> Bool {
   true
 }
 
-pub fn Unifier.apply_all(self, terms: [Term]) -> List<Term> { terms.map(term => @apply(term)) }
+pub fn Unifier.apply_all(self, terms: [Term]) -> List<Term> {
+  claim result == terms.map(term => chosen(term, as_choice(@bindings)))
+  claim every choice: Choice, facts: List<Term> {
+    if obeys(choice, @bindings) and all_hold(terms, choice, facts) {
+      all_hold(result, choice, facts)
+    }
+  }
+
+  claim every generation: Int {
+    if @stays_before(generation) and are_before(generation, terms) {
+      are_before(generation, result)
+    }
+  }
+
+  terms.map(term => @apply(term))
+}
 
 pub fn Unifier.apply(self, term: Term) -> Term {
   claim result == all_bound(term, @bindings)
@@ -125,8 +164,18 @@ pub fn Unifier.apply(self, term: Term) -> Term {
     needed_bindings_change_nothing(term, @bindings, choice)
   }
 
+  claim result == chosen(term, as_choice(@bindings)) by { bindings_are_a_choice(term, @bindings) }
+  claim every generation: Int {
+    if @stays_before(generation) and is_before(generation, term) { is_before(generation, result) }
+  } by {
+    bindings_bring_nothing_later(term, @bindings, generation)
+  }
+
   var applied = copy term
-  for binding in @bindings {
+  for at, binding in @bindings {
+    invariant applied == all_bound(term, @bindings[..at])
+
+    proof binding_leaves_other_terms(applied, binding)
     if mentions(applied, binding.variable) { applied = binding.apply(applied) }
   }
 

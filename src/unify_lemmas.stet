@@ -87,3 +87,29 @@ proof fn binding_removes_its_variable(term: Term, binding: Binding, variable: Va
     binding_removes_its_variable(parts[at], binding, variable)
   }
 }
+
+proof fn binding_leaves_other_terms(term: Term, binding: Binding) {
+  claim occurs(binding.variable, term) or bound(term, binding) == term
+
+  if term is :construct(_, parts) and not occurs(binding.variable, term) {
+    prove every part in parts { bound(part, binding) == part } by {
+      binding_leaves_other_terms(part, binding)
+    }
+  }
+}
+
+proof fn bindings_bring_nothing_later(term: Term, bindings: [Binding], generation: Int) {
+  require is_before(generation, term)
+  require every binding in bindings { is_before(generation, binding.term) }
+  claim is_before(generation, all_bound(term, bindings))
+
+  if bindings.last() is some(last) {
+    earlier = bindings[..bindings.size - 1]
+    bindings_bring_nothing_later(term, earlier, generation)
+    prove every each: Variable {
+      if occurs(each, all_bound(term, bindings)) { each.generation < generation }
+    } by {
+      binding_removes_its_variable(all_bound(term, earlier), last, each)
+    }
+  }
+}
