@@ -9,10 +9,10 @@ import ./forms
 import ./kinding
 import ./language { Declaration, Language, Relation, read_declarations }
 import ./overlap
-import ./rules { Rule }
-import ./spelling { spells_rule }
+import ./rules { Exclusion, Rule }
+import ./spelling { spells_exclusion, spells_rule }
 import ./theory { Theory }
-import ./well_formed { is_well_formed_rule }
+import ./well_formed { is_well_formed_exclusion, is_well_formed_rule }
 
 // `rule_count` is none if a mistake in the syntax or a declaration left the rules unchecked.
 pub data Report { findings: List<Finding>, rule_count: Size? }
@@ -36,20 +36,46 @@ pub fn check(source: Str) -> Report {
   Report { findings, rule_count: written_rules.size }
 }
 
-spec fn relation_passes(language: Language, relation: Relation, rules: [Rule]) -> Bool {
+spec fn were_read(
+  language: Language,
+  written_rules: [Declaration],
+  written_nevers: [Declaration],
+  rules: [Rule],
+  exclusions: [Exclusion],
+) -> Bool {
+  rules.size == written_rules.size
+    and every at, rule in rules {
+      spells_rule(written_rules[at].body, rule) and is_well_formed_rule(language, rule)
+    }
+    and exclusions.size == written_nevers.size
+    and every at, each in exclusions {
+      spells_exclusion(written_nevers[at].body, each) and is_well_formed_exclusion(language, each)
+    }
+}
+
+spec fn relation_passes(
+  language: Language,
+  theory: Theory,
+  relation: Relation,
+  rules: [Rule],
+) -> Bool {
   own_rules = rules.filter(rule => rule.conclusion.relation == relation.name)
-  (not relation.is_unique or overlap.none_overlap(own_rules))
+  (not relation.is_unique or overlap.none_overlap(theory, own_rules))
     and (relation.is_partial or coverage.covers_every_input(language, relation, rules))
 }
 
-spec fn all_pass(language: Language, written_rules: [Declaration], rules: [Rule]) -> Bool {
-  rules.size == written_rules.size
-    and every at, rule in rules {
-      spells_rule(written_rules[at].body, rule)
-        and is_well_formed_rule(language, rule)
-        and flow.can_be_ordered(rule)
+spec fn all_pass(
+  language: Language,
+  theory: Theory,
+  rules: [Rule],
+  exclusions: [Exclusion],
+) -> Bool {
+  theory.stands_for(language, rules, exclusions)
+    and every rule in rules { flow.can_be_ordered(rule) }
+    and every _, relation in language.relations {
+      relation_passes(language, theory, relation, rules)
     }
-    and every _, relation in language.relations { relation_passes(language, relation, rules) }
+    and every each in exclusions { exclusion.is_preserved(theory, each) }
 }
 
 fn check_rules(
@@ -57,9 +83,14 @@ fn check_rules(
   written_rules: [Declaration],
   written_nevers: [Declaration],
 ) -> List<Finding> {
-  // If nothing is reported, then no check was skipped, for any rule or relation.
+  proved require every written in written_nevers { written.body.size == 2 }
+
+  // If nothing is reported, then no check was skipped, for any rule, relation or `never`.
   claim if result.is_empty() {
-    any rules: List<Rule> { all_pass(language, written_rules, rules) }
+    any rules: List<Rule>, exclusions: List<Exclusion>, theory: Theory {
+      were_read(language, written_rules, written_nevers, rules, exclusions)
+        and all_pass(language, theory, rules, exclusions)
+    }
   }
 
   var findings = List<Finding>()
@@ -72,9 +103,8 @@ fn check_rules(
     }
 
     flow_findings = flow.check(rule)
-    findings.append(
-      if flow_findings.is_empty() { answers.check(language, rule) } else { flow_findings }
-    )
+    if flow_findings.is_empty() { findings.append(answers.check(language, rule)) }
+    findings.append(flow_findings)
   }
 
   theory = Theory.new(language, rules, exclusions)
@@ -82,7 +112,7 @@ fn check_rules(
   for name, relation in language.relations {
     invariant if findings.is_empty() {
       are_ordered and every other, done in language.relations {
-        _rest.has(other) or relation_passes(language, done, rules)
+        _rest.has(other) or relation_passes(language, theory, done, rules)
       }
     }
 
@@ -91,8 +121,20 @@ fn check_rules(
     if not relation.is_partial { findings.append(coverage.check(language, relation, rules)) }
   }
 
-  findings.append(exclusions.flat_map(each => exclusion.check(theory, each)))
-  prove if findings.is_empty() { all_pass(language, written_rules, rules) }
+  spec relations_pass = findings.is_empty()
+  for at, each in exclusions {
+    invariant if findings.is_empty() {
+      relations_pass and every done in exclusions[..at] { exclusion.is_preserved(theory, done) }
+    }
+
+    findings.append(exclusion.check(theory, each))
+  }
+
+  prove if findings.is_empty() {
+    were_read(language, written_rules, written_nevers, rules, exclusions)
+  }
+
+  prove if findings.is_empty() { all_pass(language, theory, rules, exclusions) }
   findings
 }
 

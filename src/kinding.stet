@@ -3,11 +3,11 @@ import ./findings { Category, Finding }
 import ./forms { Form }
 import ./language { Declaration, Language, differs, find_bar, is_variable }
 import ./rules { Argument, Exclusion, Judgment, Rule, are_apart }
-import ./spelling { spell_judgments, spells, spells_judgment, spells_rule }
+import ./spelling { spell_judgments, spells, spells_exclusion, spells_judgment, spells_rule }
 import ./terms { Term, Variable, occurs }
 import ./well_formed {
   Scope, compares, extends, fits, fits_language, fits_relation, has_declared_heads, has_kind,
-  is_well_formed, is_well_formed_in, is_well_formed_rule,
+  is_well_formed, is_well_formed_exclusion, is_well_formed_in, is_well_formed_rule,
 }
 
 // The kind of variables that are only ever compared with each other. Nothing gives them a value
@@ -16,7 +16,7 @@ const no_kind = ""
 
 spec fn belongs_to(judgment: Judgment, rule: Size) -> Bool {
   every variable: Variable {
-    if judgment.uses(variable) { variable.rule == rule }
+    if judgment.uses(variable) { variable.rule == rule and variable.generation == 0 }
   }
 }
 
@@ -29,6 +29,7 @@ pub fn read_rules(
   // Variables in different rules are distinct, whatever their names.
   claim are_apart(result)
   claim every rule in result { fits_language(language, rule) }
+  claim every rule in result { rule.is_original() and rule.conclusion.relation != differs }
 
   // A malformed judgment never passes.
   claim findings.size >= (old findings).size
@@ -66,6 +67,7 @@ fn read_rule(
 ) -> Rule? {
   claim if result is some(rule) { spells_rule(declaration.body, rule) }
   claim if result is some(rule) { fits_language(language, rule) }
+  claim if result is some(rule) { rule.is_original() and rule.conclusion.relation != differs }
   claim findings.size >= (old findings).size
   claim if findings.size == (old findings).size {
     result is some(rule) and is_well_formed_rule(language, rule)
@@ -130,6 +132,16 @@ pub fn read_exclusions(
   declarations: [Declaration],
   edit findings: List<Finding>,
 ) -> List<Exclusion> {
+  proved require every declaration in declarations { declaration.body.size == 2 }
+  claim every exclusion in result { exclusion.is_original() }
+  claim findings.size >= (old findings).size
+  claim if findings.size == (old findings).size {
+    result.size == declarations.size and every at, exclusion in result {
+      spells_exclusion(declarations[at].body, exclusion)
+        and is_well_formed_exclusion(language, exclusion)
+    }
+  }
+
   var exclusions = List<Exclusion>()
   for declaration in declarations {
     if read_exclusion(language, declaration, edit findings) is some(each) { exclusions.push(each) }
@@ -143,6 +155,15 @@ fn read_exclusion(
   declaration: Declaration,
   edit findings: List<Finding>,
 ) -> Exclusion? {
+  proved require declaration.body.size == 2
+  claim if result is some(exclusion) { exclusion.is_original() }
+  claim findings.size >= (old findings).size
+  claim if findings.size == (old findings).size {
+    result is some(exclusion)
+      and spells_exclusion(declaration.body, exclusion)
+      and is_well_formed_exclusion(language, exclusion)
+  }
+
   Declaration { offset, name, body, .. } = declaration
   var scope = Scope(), mistakes = body.filter(is_inequality).map(misplaced_inequality)
   forms = body.filter(form => not is_inequality(form))
@@ -229,6 +250,10 @@ fn read_judgments(
   claim every judgment in result { belongs_to(judgment, rule) }
   claim every judgment in result { has_declared_heads(language, judgment) }
   claim if result.size == forms.size { spell_judgments(forms, result) }
+  claim if result.size == forms.size and not forms.any(is_inequality) {
+    every at, judgment in result { spells_judgment(forms[at], judgment) }
+  }
+
   claim if not forms.any(is_inequality) {
     every judgment in result { fits_relation(language, judgment) }
   }
@@ -244,6 +269,11 @@ fn read_judgments(
 
   var judgments = List<Judgment>(), unread = copy forms
   while not unread.is_empty() {
+    invariant if mistakes.size == (old mistakes).size and not forms.any(is_inequality) {
+      unread == forms[judgments.size..]
+        and every at, judgment in judgments { spells_judgment(forms[at], judgment) }
+    }
+
     invariant every form in unread { forms.has(form) }
     invariant every judgment in judgments {
       any form in forms { spells_judgment(form, judgment) }
@@ -367,7 +397,7 @@ fn read_term(language: Language, rule: Size, form: Form, kind: Str, edit scope: 
 
   claim if succeeds {
     every variable: Variable {
-      if occurs(variable, result) { variable.rule == rule }
+      if occurs(variable, result) { variable.rule == rule and variable.generation == 0 }
     }
   }
 

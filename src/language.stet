@@ -84,6 +84,10 @@ fn read_declaration(form: Form) -> Declaration {
 }
 
 pub fn read_declarations(forms: [Form], edit findings: List<Finding>) -> List<Declaration> {
+  claim every declaration in result {
+    if declaration.keyword is :never { declaration.body.size == 2 }
+  }
+
   var declarations = List<Declaration>(), seen = Set<(Keyword, Text)>()
   for form in forms {
     declaration = read_declaration(form) catch finding {

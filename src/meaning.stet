@@ -14,15 +14,17 @@ pub spec fn all_hold(judgments: [Term], choice: Choice, facts: [Term]) -> Bool {
   every judgment in judgments { holds(chosen(judgment, choice), facts) }
 }
 
-pub spec fn filled(judgment: Judgment, choice: Choice) -> Term { chosen(term_of(judgment), choice) }
+pub spec fn filled_in(judgment: Judgment, choice: Choice) -> Term {
+  chosen(term_of(judgment), choice)
+}
 
 pub spec fn applies(rule: Rule, choice: Choice, facts: [Term]) -> Bool {
-  every premise in rule.premises { holds(filled(premise, choice), facts) }
+  every premise in rule.premises { holds(filled_in(premise, choice), facts) }
 }
 
 pub spec fn concludes(rule: Rule, fact: Term, facts: [Term]) -> Bool {
   any choice: Choice {
-    applies(rule, choice, facts) and filled(rule.conclusion, choice) == fact
+    applies(rule, choice, facts) and filled_in(rule.conclusion, choice) == fact
   }
 }
 

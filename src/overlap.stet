@@ -2,15 +2,17 @@
 // them apart.
 import ./clauses { Clause }
 import ./findings { Finding }
+import ./generations { are_before, is_before }
 import ./language { differs }
 import ./matching {
   Choice, agree, choice_of, chosen, instance_of_instance, is_instance, variable_list,
 }
+import ./meaning { all_hold, applies, filled_in }
 import ./naming { reads_as_meant, with_distinct_names }
-import ./rules { Judgment, Rule, are_apart, share_no_variable }
+import ./rules { Judgment, Rule, are_apart, share_no_variable, term_of }
 import ./terms { Term, Variable, blank, occurs }
-import ./theory { Theory }
-import ./unify { as_choice, unify }
+import ./theory { Theory, denies_itself }
+import ./unify { as_choice, obeys, unify }
 
 part overlap_lemmas
 
@@ -23,22 +25,35 @@ spec fn takes_inputs(conclusion: Judgment, choice: Choice, terms: [Term]) -> Boo
 
 spec fn keeps_inequalities(rule: Rule, choice: Choice) -> Bool {
   every premise in rule.premises {
-    if premise.relation == differs and premise.arguments.size == 2 {
+    if premise.relation == differs
+        and premise.arguments.size == 2
+        and not rule.disputed.has(premise.offset) {
       not agree(premise.arguments[0].term, premise.arguments[1].term, choice)
     }
   }
 }
 
-// Any premise but an inequality is supposed to hold.
+// Any premise but an undisputed inequality is supposed to hold.
 spec fn could_apply(rule: Rule, choice: Choice, terms: [Term]) -> Bool {
   takes_inputs(rule.conclusion, choice, terms) and keeps_inequalities(rule, choice)
 }
 
 // Each rule has a choice of its own, so this doesn't depend on what their variables are called.
-pub spec fn could_both_apply(a: Rule, b: Rule) -> Bool {
+spec fn could_both_apply(a: Rule, b: Rule) -> Bool {
   any terms: List<Term>, of_a: Choice, of_b: Choice {
     could_apply(a, of_a, terms) and could_apply(b, of_b, terms)
   }
+}
+
+// Both rules apply to the same inputs, given some facts that obey every declaration.
+spec fn both_apply(theory: Theory, a: Rule, b: Rule) -> Bool {
+  any facts: List<Term>, terms: List<Term>, of_a: Choice, of_b: Choice {
+    theory.trusts(facts) and applies_at(a, of_a, terms, facts) and applies_at(b, of_b, terms, facts)
+  }
+}
+
+spec fn applies_at(rule: Rule, choice: Choice, terms: [Term], facts: [Term]) -> Bool {
+  takes_inputs(rule.conclusion, choice, terms) and applies(rule, choice, facts)
 }
 
 // The term has the conclusion's relation, an instance of its inputs, and `_` for each output.
@@ -63,16 +78,20 @@ pub spec fn are_of_one_relation(rules: [Rule]) -> Bool {
   }
 }
 
-pub spec fn none_overlap(rules: [Rule]) -> Bool {
+pub spec fn none_overlap(theory: Theory, rules: [Rule]) -> Bool {
   every later in 0..rules.size {
-    every earlier in 0..later { not could_both_apply(rules[earlier], rules[later]) }
+    every earlier in 0..later { not both_apply(theory, rules[earlier], rules[later]) }
   }
 }
 
 // Takes the rules of one relation, and reports each pair at its later rule.
 pub fn check(theory: Theory, rules: [Rule]) -> List<Finding> {
   proved require are_of_one_relation(rules) and are_apart(rules)
-  claim result.is_empty() == none_overlap(rules)
+  proved require every rule in rules { rule.is_original() }
+  claim if result.is_empty() { none_overlap(theory, rules) }
+  claim result.is_empty() or any later in 0..rules.size {
+    any earlier in 0..later { could_both_apply(rules[earlier], rules[later]) }
+  }
 
   overlaps_among(theory, rules).map(found => {
     rule = rules[found.later]
@@ -98,10 +117,11 @@ spec fn has_pair(overlaps: [Overlap], earlier: Int, later: Int) -> Bool {
 
 fn overlaps_among(theory: Theory, rules: [Rule]) -> List<Overlap> {
   proved require are_of_one_relation(rules) and are_apart(rules)
+  proved require every rule in rules { rule.is_original() }
   claim every found in result { is_true_of(found, rules) }
   claim every later in 0..rules.size {
     every earlier in 0..later {
-      if could_both_apply(rules[earlier], rules[later]) { has_pair(result, earlier, later) }
+      if both_apply(theory, rules[earlier], rules[later]) { has_pair(result, earlier, later) }
     }
   }
 
@@ -111,13 +131,13 @@ fn overlaps_among(theory: Theory, rules: [Rule]) -> List<Overlap> {
     for earlier, other in rules[..later] {
       invariant every j in 0..later {
         every i in 0..j {
-          if could_both_apply(rules[i], rules[j]) { has_pair(overlaps, i, j) }
+          if both_apply(theory, rules[i], rules[j]) { has_pair(overlaps, i, j) }
         }
       }
 
       // So far, this rule has been compared with those before `other`.
       invariant every i in 0..earlier {
-        if could_both_apply(rules[i], rule) { has_pair(overlaps, i, later) }
+        if both_apply(theory, rules[i], rule) { has_pair(overlaps, i, later) }
       }
 
       term = shared_term(theory, other, questions[earlier], rule, questions[later]) else continue
@@ -131,16 +151,32 @@ fn overlaps_among(theory: Theory, rules: [Rule]) -> List<Overlap> {
 fn shared_term(theory: Theory, a: Rule, question_a: Term, b: Rule, question_b: Term) -> Term? {
   proved require is_question(question_a, a.conclusion) and is_question(question_b, b.conclusion)
   proved require are_alike(a.conclusion, b.conclusion) and share_no_variable(a, b)
-  claim (result is not none) == could_both_apply(a, b)
+  proved require a.is_original() and b.is_original()
+  claim if both_apply(theory, a, b) { result is not none }
+  claim if result is not none { could_both_apply(a, b) }
   claim if result is some(term) {
     matches_conclusion(term, a.conclusion)
       and matches_conclusion(term, b.conclusion)
       and reads_as_meant(term)
   }
 
-  proof one_choice_serves_both(a, question_a, b, question_b)
+  proof one_choice_serves_both(theory, a, question_a, b, question_b)
+  prove is_before(1, question_a) and is_before(1, question_b)
   unifier = try unify(question_a, question_b)
   premises = unifier.apply_all(Clause.of(a).premises + Clause.of(b).premises)
+  prove are_before(1, premises)
+  prove every choice: Choice, facts: List<Term> {
+    if obeys(choice, unifier.bindings) and applies(a, choice, facts) and applies(b, choice, facts) {
+      all_hold(premises, choice, facts)
+    }
+  }
+
+  prove if both_apply(theory, a, b) {
+    any choice: Choice, facts: List<Term> { theory.allows(premises, choice, facts) }
+  }
+
+  proof inequalities_are_kept(a, as_choice(unifier.bindings), premises)
+  proof inequalities_are_kept(b, as_choice(unifier.bindings), premises)
   if theory.refutes(premises, fresh: 1) { return none }
 
   proof both_apply_to_the_answer(a, question_a, b, question_b, as_choice(unifier.bindings))

@@ -15,23 +15,46 @@ spec fn serves_both(choice: Choice, a: Rule, question_a: Term, b: Rule, question
 }
 
 // This is where it matters that the rules share no variable, since unify makes a single choice.
-proof fn one_choice_serves_both(a: Rule, question_a: Term, b: Rule, question_b: Term) {
+proof fn one_choice_serves_both(
+  theory: Theory,
+  a: Rule,
+  question_a: Term,
+  b: Rule,
+  question_b: Term,
+) {
   require is_question(question_a, a.conclusion), is_question(question_b, b.conclusion)
   require are_alike(a.conclusion, b.conclusion), share_no_variable(a, b)
-  claim if could_both_apply(a, b) {
-    any choice: Choice { serves_both(choice, a, question_a, b, question_b) }
+  claim if both_apply(theory, a, b) {
+    any choice: Choice, facts: List<Term> {
+      theory.trusts(facts)
+        and agree(question_a, question_b, choice)
+        and applies(a, choice, facts)
+        and applies(b, choice, facts)
+    }
   }
 
-  prove every terms: List<Term>, of_a: Choice, of_b: Choice {
-    if could_apply(a, of_a, terms) and could_apply(b, of_b, terms) {
-      any choice: Choice { serves_both(choice, a, question_a, b, question_b) }
+  prove every facts: List<Term>, terms: List<Term>, of_a: Choice, of_b: Choice {
+    if applies_at(a, of_a, terms, facts) and applies_at(b, of_b, terms, facts) {
+      any choice: Choice {
+        agree(question_a, question_b, choice)
+          and applies(a, choice, facts)
+          and applies(b, choice, facts)
+      }
     }
   } by {
     both = of_a.filter((each, _) => a.uses(each)).union(of_b.filter((each, _) => b.uses(each)))
-    only_its_variables_affect_rule(a, of_a, both, terms)
-    only_its_variables_affect_rule(b, of_b, both, terms)
+    only_its_variables_affect_rule(a, of_a, both, terms, facts)
+    only_its_variables_affect_rule(b, of_b, both, terms, facts)
     same_inputs_agree(a.conclusion, question_a, b.conclusion, question_b, both, terms)
   }
+}
+
+proof fn inequalities_are_kept(rule: Rule, choice: Choice, premises: [Term]) {
+  require every premise in rule.premises {
+    rule.disputed.has(premise.offset) or premises.has(filled_in(premise, choice))
+  }
+
+  claim keeps_inequalities(rule, choice) or premises.any(denies_itself)
 }
 
 proof fn both_apply_to_the_answer(
@@ -59,21 +82,23 @@ proof fn same_inputs_agree(
   claim agree(question_a, question_b, choice)
 }
 
-proof fn only_its_variables_affect_rule(rule: Rule, one: Choice, other: Choice, terms: [Term]) {
+proof fn only_its_variables_affect_rule(
+  rule: Rule,
+  one: Choice,
+  other: Choice,
+  terms: [Term],
+  facts: [Term],
+) {
   require every each: Variable {
     if rule.uses(each) { one.get(each) == other.get(each) }
   }
 
-  require could_apply(rule, one, terms)
-  claim could_apply(rule, other, terms)
+  require applies_at(rule, one, terms, facts)
+  claim applies_at(rule, other, terms, facts)
 
   only_its_variables_affect_judgment(rule.conclusion, one, other)
-  prove every premise in rule.premises {
-    every argument in premise.arguments {
-      chosen(argument.term, one) == chosen(argument.term, other)
-    }
-  } by {
-    only_its_variables_affect_judgment(premise, one, other)
+  prove every premise in rule.premises { filled_in(premise, one) == filled_in(premise, other) } by {
+    only_its_variables_affect_term(term_of(premise), one, other)
   }
 }
 

@@ -35,6 +35,12 @@ pub spec fn Rule.is_original(self) -> Bool {
   }
 }
 
+pub spec fn Exclusion.is_original(self) -> Bool {
+  every variable: Variable {
+    if @first.uses(variable) or @second.uses(variable) { variable.generation == 0 }
+  }
+}
+
 pub spec fn share_no_variable(a: Rule, b: Rule) -> Bool {
   every variable: Variable { not (a.uses(variable) and b.uses(variable)) }
 }

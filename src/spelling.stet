@@ -1,6 +1,6 @@
 // What it means for a form to be read as it was written. Only claims use these.
 import ./forms { Form }
-import ./rules { Judgment, Rule }
+import ./rules { Exclusion, Judgment, Rule }
 import ./terms { Term }
 
 pub spec fn spells(form: Form, term: Term) -> Bool {
@@ -50,4 +50,10 @@ pub spec fn spells_rule(body: [Form], rule: Rule) -> Bool {
     and spells_judgment(body[body.size - 1], rule.conclusion)
     and (rule.has_malformed_premise
       or spell_judgments(body[..max(body.size - 2, 0)], rule.premises))
+}
+
+pub spec fn spells_exclusion(body: [Form], exclusion: Exclusion) -> Bool {
+  body.size == 2
+    and spells_judgment(body[0], exclusion.first)
+    and spells_judgment(body[1], exclusion.second)
 }

@@ -1,6 +1,6 @@
 // What it means for terms, judgments and rules to be well formed. Only claims use these.
 import ./language { Language, differs }
-import ./rules { Judgment, Rule }
+import ./rules { Exclusion, Judgment, Rule }
 import ./terms { Term }
 
 // The kind of each of a rule's variables, by name.
@@ -76,6 +76,13 @@ pub spec fn is_well_formed_rule(language: Language, rule: Rule) -> Bool {
   not rule.has_malformed_premise
     and rule.disputed.is_empty()
     and any scope: Scope { is_well_formed_in(language, scope, rule) }
+}
+
+pub spec fn is_well_formed_exclusion(language: Language, exclusion: Exclusion) -> Bool {
+  any scope: Scope {
+    is_well_formed(language, scope, exclusion.first)
+      and is_well_formed(language, scope, exclusion.second)
+  }
 }
 
 pub spec fn extends(wider: Scope, scope: Scope) -> Bool {
