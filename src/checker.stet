@@ -10,6 +10,7 @@ import ./kinding
 import ./language { Declaration, Language, Relation, read_declarations }
 import ./overlap
 import ./rules { Exclusion, Rule }
+import ./soundness { checks_pass, declarations_are_true, rules_of, trust_is_safe }
 import ./spelling { spells_exclusion, spells_rule }
 import ./theory { Theory }
 import ./well_formed { is_well_formed_exclusion, is_well_formed_rule }
@@ -45,11 +46,15 @@ spec fn were_read(
 ) -> Bool {
   rules.size == written_rules.size
     and every at, rule in rules {
-      spells_rule(written_rules[at].body, rule) and is_well_formed_rule(language, rule)
+      spells_rule(written_rules[at].body, rule)
+        and rule.is_original()
+        and is_well_formed_rule(language, rule)
     }
     and exclusions.size == written_nevers.size
     and every at, each in exclusions {
-      spells_exclusion(written_nevers[at].body, each) and is_well_formed_exclusion(language, each)
+      spells_exclusion(written_nevers[at].body, each)
+        and each.is_original()
+        and is_well_formed_exclusion(language, each)
     }
 }
 
@@ -59,8 +64,7 @@ spec fn relation_passes(
   relation: Relation,
   rules: [Rule],
 ) -> Bool {
-  own_rules = rules.filter(rule => rule.conclusion.relation == relation.name)
-  (not relation.is_unique or overlap.none_overlap(theory, own_rules))
+  (not relation.is_unique or overlap.none_overlap(theory, rules_of(relation, rules)))
     and (relation.is_partial or coverage.covers_every_input(language, relation, rules))
 }
 
@@ -71,7 +75,7 @@ spec fn all_pass(
   exclusions: [Exclusion],
 ) -> Bool {
   theory.stands_for(language, rules, exclusions)
-    and every rule in rules { flow.can_be_ordered(rule) }
+    and every rule in rules { flow.can_be_ordered(rule) and answers.passes(language, rule) }
     and every _, relation in language.relations {
       relation_passes(language, theory, relation, rules)
     }
@@ -85,11 +89,13 @@ fn check_rules(
 ) -> List<Finding> {
   proved require every written in written_nevers { written.body.size == 2 }
 
-  // If nothing is reported, then no check was skipped, for any rule, relation or `never`.
+  // If nothing is reported, then no check was skipped, for any rule, relation or `never`. And each
+  // `unique` and `never` is then true of all that can be derived.
   claim if result.is_empty() {
     any rules: List<Rule>, exclusions: List<Exclusion>, theory: Theory {
       were_read(language, written_rules, written_nevers, rules, exclusions)
         and all_pass(language, theory, rules, exclusions)
+        and declarations_are_true(language, rules, exclusions)
     }
   }
 
@@ -99,7 +105,9 @@ fn check_rules(
   spec are_well_formed = findings.is_empty()
   for at, rule in rules {
     invariant if findings.is_empty() {
-      are_well_formed and every done in rules[..at] { flow.can_be_ordered(done) }
+      are_well_formed and every done in rules[..at] {
+        flow.can_be_ordered(done) and answers.passes(language, done)
+      }
     }
 
     flow_findings = flow.check(rule)
@@ -135,6 +143,11 @@ fn check_rules(
   }
 
   prove if findings.is_empty() { all_pass(language, theory, rules, exclusions) }
+  prove if findings.is_empty() { declarations_are_true(language, rules, exclusions) } by {
+    prove checks_pass(language, theory, rules, exclusions)
+    trust_is_safe(language, theory, rules, exclusions)
+  }
+
   findings
 }
 

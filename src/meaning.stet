@@ -59,6 +59,26 @@ pub spec fn has_one_answer(relation: Relation, facts: [Term]) -> Bool {
   }
 }
 
+pub spec fn gives_one_answer(relation: Relation, rule: Rule, facts: [Term]) -> Bool {
+  every a: Term, b: Term {
+    if concludes(rule, a, facts) and concludes(rule, b, facts) and ask_the_same(relation, a, b) {
+      a == b
+    }
+  }
+}
+
+pub spec fn compete(relation: Relation, one: Rule, other: Rule, facts: [Term]) -> Bool {
+  any a: Term, b: Term {
+    concludes(one, a, facts) and concludes(other, b, facts) and ask_the_same(relation, a, b)
+  }
+}
+
+pub spec fn no_two_apply(relation: Relation, rules: [Rule], facts: [Term]) -> Bool {
+  every later in 0..rules.size {
+    every earlier in 0..later { not compete(relation, rules[earlier], rules[later], facts) }
+  }
+}
+
 pub spec fn uniques_are_true(language: Language, facts: [Term]) -> Bool {
   every _, relation in language.relations {
     if relation.is_unique { has_one_answer(relation, facts) }

@@ -3,16 +3,17 @@
 import ./clauses { Clause }
 import ./findings { Finding }
 import ./generations { are_before, is_before }
-import ./language { differs }
+import ./language { Language, Relation, differs }
 import ./matching {
   Choice, agree, choice_of, chosen, instance_of_instance, is_instance, variable_list,
 }
-import ./meaning { all_hold, applies, filled_in }
+import ./meaning { all_hold, applies, ask_the_same, compete, filled_in, no_two_apply }
 import ./naming { reads_as_meant, with_distinct_names }
 import ./rules { Judgment, Rule, are_apart, share_no_variable, term_of }
 import ./terms { Term, Variable, blank, occurs }
 import ./theory { Theory, denies_itself }
 import ./unify { as_choice, obeys, unify }
+import ./well_formed { fits_relation }
 
 part overlap_lemmas
 

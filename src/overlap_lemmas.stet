@@ -127,3 +127,36 @@ proof fn only_its_variables_affect_term(term: Term, one: Choice, other: Choice) 
     }
   }
 }
+
+pub proof fn only_one_rule_applies(
+  language: Language,
+  theory: Theory,
+  relation: Relation,
+  rules: [Rule],
+  facts: List<Term>,
+) {
+  require language.relations.get(relation.name) == relation
+  require every rule in rules {
+    rule.conclusion.relation == relation.name and fits_relation(language, rule.conclusion)
+  }
+
+  require none_overlap(theory, rules), theory.trusts(facts)
+  claim no_two_apply(relation, rules, facts)
+
+  prove every a in rules {
+    every b in rules {
+      if compete(relation, a, b, facts) { both_apply(theory, a, b) }
+    }
+  } by {
+    prove every of_a: Choice, of_b: Choice {
+      if applies(a, of_a, facts)
+          and applies(b, of_b, facts)
+          and ask_the_same(relation, filled_in(a.conclusion, of_a), filled_in(b.conclusion, of_b)) {
+        both_apply(theory, a, b)
+      }
+    } by {
+      terms = a.conclusion.arguments.map(each => chosen(each.term, of_a))
+      prove applies_at(a, of_a, terms, facts) and applies_at(b, of_b, terms, facts)
+    }
+  }
+}

@@ -1,0 +1,248 @@
+// Why it's safe to assume each `unique` and `never` while it's being checked. The checks only
+// assume them of premises, and a premise is derived before its conclusion. So no fact can be the
+// first to break one. Only claims use these.
+import ./answers { one_rule_gives_one_answer }
+import ./exclusion { is_preserved }
+import ./language { Language, Relation, differs }
+import ./matching { Choice }
+import ./meaning {
+  are_trusted, ask_the_same, filled_in, follows, gives_one_answer, has_one_answer, has_rules, holds,
+  is_backed, is_true, no_two_apply, uniques_are_true,
+}
+import ./overlap { none_overlap, only_one_rule_applies }
+import ./rules { Exclusion, Rule }
+import ./terms { Term }
+import ./theory { Theory }
+import ./well_formed { fits_relation, is_well_formed_rule }
+
+// Each fact follows by a rule from those before it, or is about a relation with no rules.
+spec fn is_derivation(facts: [Term], rules: [Rule]) -> Bool {
+  every at, fact in facts { is_backed(fact, rules, facts[..at]) }
+}
+
+// The declarations about relations with no rules are true.
+spec fn are_as_believed(
+  facts: [Term],
+  language: Language,
+  rules: [Rule],
+  exclusions: [Exclusion],
+) -> Bool {
+  every _, relation in language.relations {
+    if relation.is_unique and not has_rules(relation.name, rules) {
+      has_one_answer(relation, facts)
+    }
+  }
+    and every each in exclusions {
+      (has_rules(each.first.relation, rules) and has_rules(each.second.relation, rules))
+        or is_true(each, facts)
+    }
+}
+
+pub spec fn rules_of(relation: Relation, rules: [Rule]) -> List<Rule> {
+  rules.filter(rule => rule.conclusion.relation == relation.name)
+}
+
+// What "0 problems" promises of all that the rules can derive.
+pub spec fn declarations_are_true(
+  language: Language,
+  rules: [Rule],
+  exclusions: [Exclusion],
+) -> Bool {
+  every facts: List<Term> {
+    if is_derivation(facts, rules) and are_as_believed(facts, language, rules, exclusions) {
+      every each in exclusions { is_true(each, facts) }
+        and every _, relation in language.relations {
+          if relation.is_unique {
+            has_one_answer(relation, facts)
+              and no_two_apply(relation, rules_of(relation, rules), facts)
+          }
+        }
+    }
+  }
+}
+
+pub spec fn checks_pass(
+  language: Language,
+  theory: Theory,
+  rules: [Rule],
+  exclusions: [Exclusion],
+) -> Bool {
+  theory.stands_for(language, rules, exclusions)
+    and every rule in rules {
+      is_well_formed_rule(language, rule)
+        and fits_relation(language, rule.conclusion)
+        and rule.conclusion.relation != differs
+        and answers.passes(language, rule)
+    }
+    and every _, relation in language.relations {
+      if relation.is_unique { none_overlap(theory, rules_of(relation, rules)) }
+    }
+    and every each in exclusions { is_preserved(theory, each) }
+}
+
+pub proof fn trust_is_safe(
+  language: Language,
+  theory: Theory,
+  rules: [Rule],
+  exclusions: [Exclusion],
+) {
+  require checks_pass(language, theory, rules, exclusions)
+  claim declarations_are_true(language, rules, exclusions)
+
+  prove every facts: List<Term> {
+    if is_derivation(facts, rules) and are_as_believed(facts, language, rules, exclusions) {
+      are_trusted(facts, language, rules, exclusions) and every _, relation in language.relations {
+        if relation.is_unique { no_two_apply(relation, rules_of(relation, rules), facts) }
+      }
+    }
+  } by {
+    each_start_is_trusted(language, theory, rules, exclusions, facts, facts.size)
+    prove facts[..facts.size] == facts
+    prove theory.trusts(facts)
+    prove every _, relation in language.relations {
+      if relation.is_unique { no_two_apply(relation, rules_of(relation, rules), facts) }
+    } by {
+      only_one_rule_applies(language, theory, relation, rules_of(relation, rules), facts)
+    }
+  }
+}
+
+// Each of the later facts that's about a relation with rules follows from the earlier facts.
+spec fn all_follow(later: [Term], rules: [Rule], earlier: [Term]) -> Bool {
+  every fact: Term {
+    if holds(fact, later) { is_backed(fact, rules, earlier) }
+  }
+}
+
+spec fn are_among(fewer: [Term], more: [Term]) -> Bool {
+  every fact: Term {
+    if holds(fact, fewer) { holds(fact, more) }
+  }
+}
+
+proof fn each_start_is_trusted(
+  language: Language,
+  theory: Theory,
+  rules: [Rule],
+  exclusions: [Exclusion],
+  facts: List<Term>,
+  count: Int,
+) {
+  require checks_pass(language, theory, rules, exclusions), 0 <= count <= facts.size
+  require is_derivation(facts, rules), are_as_believed(facts, language, rules, exclusions)
+  claim are_trusted(facts[..count], language, rules, exclusions)
+  decreases count
+
+  later = facts[..count]
+  earlier = facts[..max(count - 1, 0)]
+  prove are_among(later, facts)
+  belief_covers_fewer_facts(language, rules, exclusions, later, facts)
+  start_follows(rules, facts, count, count)
+  if count == 0 {
+    nothing_breaks_nothing(language, rules, exclusions, later)
+  } else {
+    each_start_is_trusted(language, theory, rules, exclusions, facts, count - 1)
+    start_follows(rules, facts, count, count - 1)
+    prove every _, relation in language.relations {
+      if relation.is_unique and has_rules(relation.name, rules) { has_one_answer(relation, later) }
+    } by {
+      one_answer_is_kept(language, theory, rules, exclusions, relation, earlier, later)
+    }
+
+    prove every each in exclusions {
+      if has_rules(each.first.relation, rules) and has_rules(each.second.relation, rules) {
+        is_true(each, later)
+      }
+    } by {
+      a_never_is_kept(language, theory, rules, exclusions, each, earlier, later)
+    }
+  }
+}
+
+proof fn belief_covers_fewer_facts(
+  language: Language,
+  rules: [Rule],
+  exclusions: [Exclusion],
+  fewer: [Term],
+  more: [Term],
+) {
+  require are_among(fewer, more), are_as_believed(more, language, rules, exclusions)
+  claim are_as_believed(fewer, language, rules, exclusions)
+}
+
+proof fn nothing_breaks_nothing(
+  language: Language,
+  rules: [Rule],
+  exclusions: [Exclusion],
+  facts: [Term],
+) {
+  require facts.is_empty(), are_as_believed(facts, language, rules, exclusions)
+  require every rule in rules { rule.conclusion.relation != differs }
+  claim uniques_are_true(language, facts) and every each in exclusions { is_true(each, facts) }
+}
+
+proof fn start_follows(rules: [Rule], facts: [Term], count: Int, known: Int) {
+  require is_derivation(facts, rules),
+    0 <= count <= facts.size,
+    0 <= known <= facts.size,
+    count <= known + 1
+  require every rule in rules { rule.conclusion.relation != differs }
+  claim all_follow(facts[..count], rules, facts[..known])
+
+  prove every at in 0..count { is_backed(facts[at], rules, facts[..known]) } by {
+    more_facts_back_the_same(facts[at], rules, facts[..at], facts[..known])
+  }
+}
+
+proof fn more_facts_back_the_same(fact: Term, rules: [Rule], fewer: [Term], more: [Term]) {
+  require are_among(fewer, more), is_backed(fact, rules, fewer)
+  claim is_backed(fact, rules, more)
+}
+
+proof fn a_never_is_kept(
+  language: Language,
+  theory: Theory,
+  rules: [Rule],
+  exclusions: [Exclusion],
+  each: Exclusion,
+  earlier: List<Term>,
+  later: [Term],
+) {
+  require theory.stands_for(language, rules, exclusions), is_preserved(theory, each)
+  require are_trusted(earlier, language, rules, exclusions), all_follow(later, rules, earlier)
+  require has_rules(each.first.relation, rules), has_rules(each.second.relation, rules)
+  claim is_true(each, later)
+
+  prove every choice: Choice {
+    not (follows(filled_in(each.first, choice), rules, earlier)
+      and follows(filled_in(each.second, choice), rules, earlier))
+  }
+}
+
+proof fn one_answer_is_kept(
+  language: Language,
+  theory: Theory,
+  rules: [Rule],
+  exclusions: [Exclusion],
+  relation: Relation,
+  earlier: List<Term>,
+  later: [Term],
+) {
+  require checks_pass(language, theory, rules, exclusions)
+  require are_trusted(earlier, language, rules, exclusions), all_follow(later, rules, earlier)
+  require language.relations.get(relation.name) == relation
+  require relation.is_unique, has_rules(relation.name, rules)
+  claim has_one_answer(relation, later)
+
+  own = rules_of(relation, rules)
+  only_one_rule_applies(language, theory, relation, own, earlier)
+  prove every rule in own { gives_one_answer(relation, rule, earlier) } by {
+    one_rule_gives_one_answer(language, relation, rule, earlier)
+  }
+
+  prove every a: Term, b: Term {
+    if holds(a, later) and holds(b, later) and ask_the_same(relation, a, b) { a == b }
+  } by {
+    prove follows(a, own, earlier) and follows(b, own, earlier)
+  }
+}
