@@ -216,3 +216,44 @@ test "order doesn't change which pairs are reported, even if premises disagree o
   rng.shuffle(edit declarations)
   expect reported_pairs(declarations) == before
 }
+
+// Each conclusion that the rule gives from these facts, with small terms for its variables.
+fn Sketch.conclusions(self, facts: [Node]) -> List<Node> {
+  leaf = Node { head: "leaf" }
+  terms = [leaf, Node { head: "wrap", parts: [leaf] }, Node { head: "pair", parts: [leaf, leaf] }]
+  choices = terms.flat_map(x => terms.map(y => Values.of_pairs([("?x", copy x), ("?y", copy y)])))
+  choices
+    .filter(values => @premises.map(premise => premise.under(values)).all(premise => {
+      if premise.head == "!=" { premise.parts[0] != premise.parts[1] } else { facts.has(premise) }
+    }))
+    .map(values => @conclusion.under(values))
+}
+
+test "nothing that's derived in a chapter with no problems breaks a declaration" (seed: u32) {
+  var rng = random.new(seed)
+  var chapter = draw_chapter(edit rng, 0)
+  for number in 0..40 {
+    chapter.rules.push(draw_rule(edit rng, number))
+    if not problems_in(chapter.declarations()).is_empty() { chapter.rules.pop() }
+  }
+
+  var facts = List<Node>(), answers = Map<Text, Text>()
+  for _ in 0..3 {
+    for rule in chapter.rules {
+      for fact in rule.conclusions(facts) {
+        facts.push_unique(fact)
+        if chapter.uniques.has(fact.head) {
+          answer = "{fact} by {rule.name}"
+          expect answers.get_or_insert("{fact.head} {fact.parts[0]}", answer) == answer
+        }
+      }
+    }
+  }
+
+  for (_, first, second) in chapter.nevers {
+    expect not facts.any(a => facts.any(b => {
+      var values = Values()
+      make_equal(first, a, edit values) and make_equal(second, b, edit values)
+    }))
+  }
+}
