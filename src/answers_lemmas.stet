@@ -30,8 +30,6 @@ pub proof fn one_rule_gives_one_answer(
         one_answer_is_same_outputs(asked, premise, one, other)
       }
     }
-
-    one_answer_is_same_outputs(relation, rule.conclusion, one, other)
   }
 }
 
@@ -56,8 +54,6 @@ proof fn one_answer_is_same_outputs(
 
   prove agree_on(judgment, :input, one, other)
     == ask_the_same(relation, filled_in(judgment, one), filled_in(judgment, other))
-  prove (filled_in(judgment, one) == filled_in(judgment, other))
-    == every argument in judgment.arguments { agree_within(argument.term, one, other) }
 }
 
 spec fn agree_within(term: Term, one: Choice, other: Choice) -> Bool {
@@ -75,8 +71,5 @@ proof fn variables_decide_a_term(term: Term, one: Choice, other: Choice) {
     } by {
       variables_decide_a_term(part, one, other)
     }
-
-    prove (chosen(term, one) == chosen(term, other))
-      == every part in parts { chosen(part, one) == chosen(part, other) }
   }
 }

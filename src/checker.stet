@@ -144,7 +144,6 @@ fn check_rules(
 
   prove if findings.is_empty() { all_pass(language, theory, rules, exclusions) }
   prove if findings.is_empty() { declarations_are_true(language, rules, exclusions) } by {
-    prove checks_pass(language, theory, rules, exclusions)
     trust_is_safe(language, theory, rules, exclusions)
   }
 

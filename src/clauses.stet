@@ -109,8 +109,5 @@ proof fn a_copy_gives_the_same(
     }
 
     joining_fills_the_copy(clause.conclusion, choice, own, variables, generation)
-    prove agree_before(generation, choice, wider)
-    prove agree(judgment, copy_of(clause.conclusion, generation), wider)
-    prove clause.copy_applies(generation, wider, facts)
   }
 }

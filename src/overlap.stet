@@ -165,15 +165,10 @@ fn shared_term(theory: Theory, a: Rule, question_a: Term, b: Rule, question_b: T
   prove is_before(1, question_a) and is_before(1, question_b)
   unifier = try unify(question_a, question_b)
   premises = unifier.apply_all(Clause.of(a).premises + Clause.of(b).premises)
-  prove are_before(1, premises)
   prove every choice: Choice, facts: List<Term> {
     if obeys(choice, unifier.bindings) and applies(a, choice, facts) and applies(b, choice, facts) {
       all_hold(premises, choice, facts)
     }
-  }
-
-  prove if both_apply(theory, a, b) {
-    any choice: Choice, facts: List<Term> { theory.allows(premises, choice, facts) }
   }
 
   proof inequalities_are_kept(a, as_choice(unifier.bindings), premises)

@@ -10,7 +10,7 @@ pub data Rule {
   name: Text,
   premises: List<Judgment>,  // Malformed premises are left out.
   has_malformed_premise: Bool,
-  disputed: List<Size>,  // The offsets of premises that disagree about a variable's kind.
+  disputed: List<Size>,  // The offsets of premises that may disagree about a variable's kind.
   conclusion: Judgment,
 }
 
@@ -29,6 +29,7 @@ pub spec fn Rule.uses(self, variable: Variable) -> Bool {
   @conclusion.uses(variable) or any premise in @premises { premise.uses(variable) }
 }
 
+// It isn't a copy.
 pub spec fn Rule.is_original(self) -> Bool {
   every variable: Variable {
     if @uses(variable) { variable.generation == 0 }

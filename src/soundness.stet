@@ -97,8 +97,6 @@ pub proof fn trust_is_safe(
     }
   } by {
     each_start_is_trusted(language, theory, rules, exclusions, facts, facts.size)
-    prove facts[..facts.size] == facts
-    prove theory.trusts(facts)
     prove every _, relation in language.relations {
       if relation.is_unique { no_two_apply(relation, rules_of(relation, rules), facts) }
     } by {
@@ -111,12 +109,6 @@ pub proof fn trust_is_safe(
 spec fn all_follow(later: [Term], rules: [Rule], earlier: [Term]) -> Bool {
   every fact: Term {
     if holds(fact, later) { is_backed(fact, rules, earlier) }
-  }
-}
-
-spec fn are_among(fewer: [Term], more: [Term]) -> Bool {
-  every fact: Term {
-    if holds(fact, fewer) { holds(fact, more) }
   }
 }
 
@@ -134,15 +126,14 @@ proof fn each_start_is_trusted(
   decreases count
 
   later = facts[..count]
-  earlier = facts[..max(count - 1, 0)]
-  prove are_among(later, facts)
-  belief_covers_fewer_facts(language, rules, exclusions, later, facts)
   start_follows(rules, facts, count, count)
-  if count == 0 {
-    nothing_breaks_nothing(language, rules, exclusions, later)
-  } else {
+  if count > 0 {
+    // Without the last fact, every declaration is true. And no fact here needs that one as a
+    // premise.
+    earlier = facts[..count - 1]
     each_start_is_trusted(language, theory, rules, exclusions, facts, count - 1)
     start_follows(rules, facts, count, count - 1)
+
     prove every _, relation in language.relations {
       if relation.is_unique and has_rules(relation.name, rules) { has_one_answer(relation, later) }
     } by {
@@ -159,28 +150,6 @@ proof fn each_start_is_trusted(
   }
 }
 
-proof fn belief_covers_fewer_facts(
-  language: Language,
-  rules: [Rule],
-  exclusions: [Exclusion],
-  fewer: [Term],
-  more: [Term],
-) {
-  require are_among(fewer, more), are_as_believed(more, language, rules, exclusions)
-  claim are_as_believed(fewer, language, rules, exclusions)
-}
-
-proof fn nothing_breaks_nothing(
-  language: Language,
-  rules: [Rule],
-  exclusions: [Exclusion],
-  facts: [Term],
-) {
-  require facts.is_empty(), are_as_believed(facts, language, rules, exclusions)
-  require every rule in rules { rule.conclusion.relation != differs }
-  claim uniques_are_true(language, facts) and every each in exclusions { is_true(each, facts) }
-}
-
 proof fn start_follows(rules: [Rule], facts: [Term], count: Int, known: Int) {
   require is_derivation(facts, rules),
     0 <= count <= facts.size,
@@ -188,15 +157,6 @@ proof fn start_follows(rules: [Rule], facts: [Term], count: Int, known: Int) {
     count <= known + 1
   require every rule in rules { rule.conclusion.relation != differs }
   claim all_follow(facts[..count], rules, facts[..known])
-
-  prove every at in 0..count { is_backed(facts[at], rules, facts[..known]) } by {
-    more_facts_back_the_same(facts[at], rules, facts[..at], facts[..known])
-  }
-}
-
-proof fn more_facts_back_the_same(fact: Term, rules: [Rule], fewer: [Term], more: [Term]) {
-  require are_among(fewer, more), is_backed(fact, rules, fewer)
-  claim is_backed(fact, rules, more)
 }
 
 proof fn a_never_is_kept(
@@ -212,11 +172,6 @@ proof fn a_never_is_kept(
   require are_trusted(earlier, language, rules, exclusions), all_follow(later, rules, earlier)
   require has_rules(each.first.relation, rules), has_rules(each.second.relation, rules)
   claim is_true(each, later)
-
-  prove every choice: Choice {
-    not (follows(filled_in(each.first, choice), rules, earlier)
-      and follows(filled_in(each.second, choice), rules, earlier))
-  }
 }
 
 proof fn one_answer_is_kept(

@@ -32,6 +32,7 @@ spec fn Theory.defines(self, fact: Term) -> Bool {
   fact is :construct(relation, _) and @clauses.has(relation)
 }
 
+// The facts obey every declaration, and a relation with rules has only those that its rules give.
 pub spec fn Theory.trusts(self, facts: [Term]) -> Bool {
   uniques_are_true(@language, facts)
     and every pair in @excluded { never_both_hold(pair.0, pair.1, facts) }
@@ -60,9 +61,7 @@ pub spec fn Theory.allows(self, premises: [Term], choice: Choice, facts: [Term])
 
 pub fn Theory.new(language: Language, rules: [Rule], exclusions: [Exclusion]) -> Theory {
   proved require every rule in rules { rule.is_original() }
-  claim result.stands_for(language, rules, exclusions) by {
-    theory_says_no_more(result, rules, exclusions)
-  }
+  claim result.stands_for(language, rules, exclusions)
 
   excluded = exclusions.map(each => (each.first.as_term(), each.second.as_term()))
   Theory { language, clauses: clauses_by_relation(rules), excluded }
@@ -92,6 +91,7 @@ fn clauses_by_relation(rules: [Rule]) -> Map<Text, List<Clause>> {
   clauses
 }
 
+// Whether the premises keep their rules apart. Rules are copied into generations from `fresh` on.
 pub fn Theory.refutes(self, take premises: List<Term>, fresh: Size) -> Bool {
   proved require are_before(fresh, premises)
   claim if premises.any(denies_itself) { result }
@@ -218,7 +218,6 @@ fn Theory.ask_for_one_answer(self, a: Term, b: Term) -> Bool {
     if position.mode is :input and terms.get(at) != other_terms.get(at) { return false }
   }
 
-  prove every choice: Choice { ask_the_same(relation, chosen(a, choice), chosen(b, choice)) }
   relation.is_unique
 }
 

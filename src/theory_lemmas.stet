@@ -1,16 +1,6 @@
 // The steps behind the claims in theory.stet.
 part of theory
 
-proof fn theory_says_no_more(theory: Theory, rules: [Rule], exclusions: [Exclusion]) {
-  require files(theory.clauses, rules)
-  require theory.excluded == exclusions.map(each => (term_of(each.first), term_of(each.second)))
-  claim theory.stands_for(theory.language, rules, exclusions)
-
-  prove every fact: Term, facts: List<Term> {
-    if follows(fact, rules, facts) { theory.gives(fact, facts) }
-  }
-}
-
 spec fn excludes_its_cases(pair: (Term, Term), choice: Choice, facts: [Term]) -> Bool {
   every own: Choice {
     not (holds(chosen(chosen(pair.0, own), choice), facts)

@@ -72,12 +72,6 @@ pub fn unify(a: Term, b: Term) -> Unifier? {
     }
 
     invariant every each in unbound { occurs(each, a) or occurs(each, b) }
-    invariant every done in bindings {
-      every each: Variable {
-        if occurs(each, done.term) { occurs(each, a) or occurs(each, b) }
-      }
-    }
-
     invariant left == all_bound(a, bindings) and right == all_bound(b, bindings)
     invariant every choice: Choice {
       if agree(a, b, choice) { agree(left, a, choice) and agree(right, a, choice) }
@@ -172,9 +166,7 @@ pub fn Unifier.apply(self, term: Term) -> Term {
   }
 
   var applied = copy term
-  for at, binding in @bindings {
-    invariant applied == all_bound(term, @bindings[..at])
-
+  for binding in @bindings {
     proof binding_leaves_other_terms(applied, binding)
     if mentions(applied, binding.variable) { applied = binding.apply(applied) }
   }
