@@ -1,11 +1,12 @@
 # rulecheck
 
 Checks a language's inference rules. It finds malformed judgments, variables that come from
-nowhere, constructs that no rule covers, and overlapping conclusions in relations that are meant to
-have one answer.
+nowhere, constructs that no rule covers, rules that may give a second answer in relations that are
+meant to have one, and rules that may give two judgments that are never meant to hold together.
 
     stet build -o tmp/rulecheck
     tmp/rulecheck examples/stlc.rules     # passes
+    tmp/rulecheck examples/steps.rules    # passes
     tmp/rulecheck examples/draft.rules    # has six mistakes
 
 With no file, it reads standard input. It exits with 0 if the rules pass, 1 if there are problems,
@@ -37,10 +38,31 @@ and 2 if it couldn't run. Among the draft's problems are these:
 
 - `?x` is a variable of its own rule, and each `_` is a new variable. Names may use symbols such as
   `⊢` and `?Γ`, and declarations may come in any order.
-- A `unique` relation is meant to have one answer, so it's checked for overlaps.
+- A `unique` relation is meant to have one answer, so it's checked for overlaps, and for where each
+  rule's answer comes from.
 - A `partial` relation is meant to leave constructs out, so it isn't checked for coverage. Use that
   too for a side condition that's defined elsewhere and has no rules here.
 - The built-in premise `(!= a b)` says that two known terms differ.
+- `(never NAME JUDGMENT JUDGMENT)` says that two judgments never both hold. It's checked too.
+
+This small-step semantics, examples/steps.rules, passes. E-Pair1 and E-Pair2 both match any pair,
+but one needs `?a` to step, and the other needs it to be a value.
+
+```lisp
+(kind Term unit (pair Term Term) (fst Term))
+(relation value (in Term) partial)
+(relation step (in Term) (out Term) unique partial)
+
+(never ValuesDontStep (value ?e) (step ?e _))
+
+(rule V-Unit (value unit))
+(rule V-Pair (value ?a) (value ?b) --- (value (pair ?a ?b)))
+
+(rule E-Pair1 (step ?a ?c) --- (step (pair ?a ?b) (pair ?c ?b)))
+(rule E-Pair2 (value ?a) (step ?b ?c) --- (step (pair ?a ?b) (pair ?a ?c)))
+(rule E-Fst (step ?a ?b) --- (step (fst ?a) (fst ?b)))
+(rule E-FstPair (value ?a) (value ?b) --- (step (fst (pair ?a ?b)) ?a))
+```
 
 ## What's reported
 
@@ -52,7 +74,21 @@ and 2 if it couldn't run. Among the draft's problems are these:
 | unbound input, unbound output | A premise's input or the conclusion's output has a variable that is in no input of the conclusion and no output of a premise. |
 | circular premises | The premises wait for each other, so no order works. |
 | uncovered | No rule covers this construct at this input. With "this case of", only some of its terms are covered. `_` is any term, and `...` is an unlisted constant. |
-| overlap | Two conclusions accept the same inputs. The term is the most general one that matches both, with `_` for the outputs. |
+| overlap | Two conclusions accept the same inputs, and the rules aren't kept apart. The term is the most general one that matches both, with `_` for the outputs. |
+| many answers | A `unique` relation's rule has a variable in its outputs that isn't fixed. A variable is fixed if it's in an input of the conclusion, or in an output of a `unique` premise whose inputs have only fixed variables. |
+| unproved | Two rules, or one rule twice, may give both judgments of a `never`, and aren't kept apart. The judgments are the most general such ones. |
+
+Where two rules match, their premises are taken together. Those of one `unique` relation that have
+identical inputs get their outputs made equal, repeatedly. The premises *clash* if:
+
+1. those outputs can't be made equal;
+2. a `!=` has identical sides;
+3. a premise's relation has rules, but none *fits* it: no conclusion can be made equal to it,
+   outputs included; or
+4. they already include both judgments of a `never`, for some choice of its own variables.
+
+The rules are *kept apart* if their premises clash, or if each rule that fits some one premise leads
+to a clash, once it's matched and its own premises are added.
 
 A rule covers the terms that match an input of its conclusion, with two exceptions:
 
@@ -65,12 +101,19 @@ A rule covers the terms that match an input of its conclusion, with two exceptio
 
 ## Limits
 
-- **Inputs alone decide an overlap, and only a `!=` excuses one.** Two rules are reported whatever
-  their outputs, and even if a premise such as "values don't step" keeps them apart. So are two that
-  only their `!=` taken together keep apart: with just the bits 0 and 1, a rule for `(!= ?a 0)`
-  overlaps one for `(!= ?a 1)`.
-- **`unique` compares pairs of rules,** and doesn't look at where an answer comes from. One rule
-  passes even if it takes its answer from a relation that has two.
+- **Premises are followed one level deep, and one at a time.** So an overlap or an `unproved` may be
+  a false alarm. If `(succ ?a)` only steps when `?a` does, it's seen that `(succ zero)` can't step,
+  but not that `(succ (succ zero))` can't. A premise such as `(value ?n)`, with a `never`, gets past
+  that.
+- **Two rules overlap whatever their outputs,** even if they give the same answer.
+- **A variable isn't split into its kind's constructs.** With just the bits 0 and 1, a rule for
+  `(!= ?a 0)` overlaps one for `(!= ?a 1)`.
+- **Only a `unique` premise fixes an answer,** even if another relation happens to have just one.
+- **Every `unique` and `never` is assumed in all of these checks,** its own included, and even if it
+  fails. So a real overlap may show only as a problem with a declaration that it depends on. Rely on
+  none of them until there are 0 problems.
+- **A declaration about a relation with no rules is simply believed.** That includes a `never` whose
+  other relation has rules.
 - **Every relation that isn't `partial` is covered, one input at a time.** A table for `and` passes
   with only the rows for 0 0 and 1 1.
 - **For coverage, a repeated variable counts as any term.** `(pair ?a ?a)` covers every pair.
@@ -83,22 +126,30 @@ A rule covers the terms that match an input of its conclusion, with two exceptio
 The proofs start from the parsed forms of the rules, with the declared kinds and relations, and end
 at what each check finds. They cover runs that finish.
 
-- **Reading a rule.** If nothing is reported as malformed, then each rule is taken as it was
+- **Reading a rule or a `never`.** If nothing is reported as malformed, then each is taken as it was
   written, with no premise lost or added. Each judgment is a `!=` or has a declared relation, with
   the right number of terms and terms of the right kinds. Each variable has one kind throughout its
-  rule. That a well-formed rule is never called malformed is only tested.
+  rule or `never`. That a well-formed one is never called malformed is only tested.
 - **Variables.** No two rules share a variable, whatever the names. Two `_` in one rule are told
   apart by their places in the file, and it's only tested that those differ.
 - **Flow.** A rule with no malformed premise gets a flow report if and only if its premises have no
   order in which every input is known before use, and the conclusion's outputs are known at the end.
   Which variables and premises the report names is only tested.
-- **Overlaps.** Two rules of a `unique` relation are found to overlap if and only if some inputs
-  match both conclusions without making the two sides of either rule's `!=` the same term. A
-  variable that's left in those inputs is taken to differ from every other term, even if its kind
-  has too few terms for that. The term that's given matches the inputs of both conclusions and has
-  `_` for the outputs. In it, a name stands for one variable, and no two `_` have to be equal.
-  Unification always ends. That the term is the most general one is proved before its variables are
-  renamed, and only tested after.
+- **With 0 problems, every `never` is true, and no `unique` relation has two answers, or two rules
+  that apply, for the same inputs.** That holds of everything that the rules can derive, and assumes
+  only the declarations about relations with no rules. These are only tested: that a pair is
+  reported exactly when it isn't kept apart as described above, that the order of declarations and
+  premises doesn't change the pairs, which variables "many answers" names, and which judgments
+  `unproved` shows.
+- **Overlaps.** Two rules of a `unique` relation are found to overlap if both can apply to the same
+  inputs, given facts that the rules back and that obey every `unique` and `never`. They're found to
+  overlap only if some inputs match both conclusions without making the two sides of either rule's
+  `!=` the same term, unless that `!=` is part of a disagreement about kinds. A variable that's left
+  in those inputs is taken to differ from every other term, even if its kind has too few terms for
+  that. The term that's given matches the inputs of both conclusions and has `_` for the outputs. In
+  it, a name stands for one variable, and no two `_` have to be equal. Unification always ends. That
+  the term is the most general one is proved before its variables are renamed, and only tested
+  after.
 - **Coverage.** At each input of a relation that isn't `partial`, if no rule covers some term, a gap
   is found for its construct, however the rules hand it around and whichever constants they shut
   out. Each gap's example is a well-formed term of the input's kind, and no rule covers any finite,
@@ -106,21 +157,26 @@ at what each check finds. They cover runs that finish.
   about a gap, that the order of rules, premises and relations doesn't change which constructs are
   reported, when a gap says "this case of", that a construct is reported just once, and that the
   search ends.
-- **Passing.** If the rules are checked and nothing is found, then every rule and every relation has
-  passed each of these checks that applies to it.
+- **Passing.** If the rules are checked and nothing is found, then every rule, relation and `never`
+  has passed each of these checks that applies to it.
 
 Only tested: parsing the file, reading the declarations (such as which positions are inputs, and
 which relations are `unique` or `partial`), that a relation gets no check that it's exempt from,
 finding the premises that disagree about a variable's kind, turning each thing that's found into a
-line of the report, printing terms, and the exit code. Kinds, flow, overlaps and coverage are also
-each compared with a brute-force model on small cases, starting from the source text. No rule rests
-on a check at run time.
+line of the report, printing terms, and the exit code. Kinds, flow, overlaps, `never`s and coverage
+are also each compared with a brute-force model on small cases, starting from the source text. No
+rule rests on a check at run time.
 
 ## Size
 
 3,000 rules in one relation take about a second. 300 rules in 30 relations that hand terms to each
 other take a few hundredths of a second, or nearly a second if they have thousands of gaps or
 their patterns are very tangled.
+
+A small-step chapter of 300 rules, with 100 in `step` and ten `never`s, takes about 0.02 s. If it's
+contrived so that all 100 match the same inputs, and thousands of pairs are only kept apart by
+trying 100 or 200 rules each, it takes one to four seconds. The time for one pair of matching rules
+grows with the cube of their premises: 100 premises take 0.2 s, and 1,000 take minutes.
 
 Parentheses may nest about 1,000 deep. The term that two conclusions share is built in full, so a
 pair that's contrived to double it at each of twenty or more repeated variables takes gigabytes. So

@@ -2,6 +2,7 @@
 import server/scenarios { CommandResult, run_command, write_file }
 
 const stlc: [u8] = embed "../examples/stlc.rules"
+const steps: [u8] = embed "../examples/steps.rules"
 const draft: [u8] = embed "../examples/draft.rules"
 const draft_report: Str = embed "../examples/draft.out"
 
@@ -12,6 +13,14 @@ test "the simply typed lambda calculus passes" with scenarios {
     write_file("stlc.rules", stlc)
     expect run_command("stlc.rules")
       == CommandResult { stdout: "8 rules checked, 0 problems found.\n" }
+  })
+}
+
+test "the small-step example passes" with scenarios {
+  with_tool(() => {
+    write_file("steps.rules", steps)
+    expect run_command("steps.rules")
+      == CommandResult { stdout: "6 rules checked, 0 problems found.\n" }
   })
 }
 
