@@ -1,9 +1,9 @@
 # Notes
 
 ## Open questions
-- **Is a `never` believed if just one of its two relations has no rules?** Taken as yes, since there
-  are no two rules to compare. So `(never N (local ?x) (bound ?x))` passes beside
-  `(local ?x) --- (bound ?x)`, though it's then only true if nothing is `local`.
+- **Should a gap's `...` say which numerals it leaves out?** With `(kind Int ...)` and just the rule
+  `(f 0)`, the gap still reads `an unlisted Int: (f ...)`, though 0 is unlisted and covered. To keep
+  rule 8, `...` is taken to leave out the numerals that the rules have at that place.
 
 ## Rules that must always hold
 1. My rule passes only if its premises can be ordered so that every input is known before use, and
@@ -20,15 +20,25 @@
 8. I'm never shown a gap that has a term about which my rules can derive something at that input.
 9. The order of my rules, premises and relations never changes which constructs are reported.
 10. The order of my declarations and premises never changes which pairs are reported.
+11. A numeral never passes as a term of a kind that neither lists it nor has `...`.
+12. A file that passed before I could write unlisted numerals still passes.
 
 ## Other rules
 - Problems are printed in the order of the source. A gap is placed at its relation, and an overlap
   at the later rule. Columns count characters.
 - Kinds, constructs, relations, rules and `never`s each have their own names, which are compared
-  exactly. A construct belongs to one kind, and there are no subkinds: write "is a value" as a
-  relation.
-- `zero` and `(zero)` are the same term. A rule can only name the constants that are listed, even in
-  a kind with `...`.
+  exactly. Only one kind may list a name, even a numeral, and there are no subkinds: write "is a
+  value" as a relation.
+- `zero` and `(zero)` are the same term. Apart from numerals, a rule can only name the constants
+  that are listed, even in a kind with `...`.
+- A numeral is `0`, or ASCII digits that don't begin with 0 and may follow a `-`. It equals only
+  itself, and is a constant of every kind with `...` that doesn't list it, even if another kind does.
+- In a `!=`, a numeral takes the other side's kind, and never gives one, even if it's listed. If that
+  side has no kind, or is a numeral too, it's accepted.
+- A kind may list a construct with parts whose name is a numeral, as in `(kind Bits end (1 Bits))`.
+  In that kind, `1` is just that construct, and `(1 end)` gives its kind to a `!=`.
+- A numeral's kind is checked before its terms are counted, so `(2 ?x)` as a Bit is reported as
+  `Bit has no constant 2`.
 - Every kind is taken to have terms, even one with no base case.
 - Only a judgment's first mistake is reported. A variable's kind comes from the conclusion, or else
   from the first premise that uses it. A `!=` comes last, and waits until one side has a kind.
@@ -42,6 +52,7 @@
 - A variable that comes from nowhere is reported once for each judgment that needs it. Each `_` is
   its own variable, so two in one judgment give two lines.
 - A bar in a `never` makes it a bad declaration, and a `!=` there is a malformed judgment.
+- A `never` is believed if either of its relations has no rules.
 - One premise may serve as both judgments of a `never`.
 - If two rules can give a `never`'s judgments either way round, each way gets a line.
 - Where two rules' variables are made equal, an overlap shows the later rule's name for them, and an
@@ -65,4 +76,8 @@
 - With a `!=` between a variable and a constant, either way round, a rule covers no term that has
   the constant where the conclusion's input has the variable, at any depth. Several count together,
   and they count when a term is followed.
+- An unlisted numeral is covered and shut out like any constant. If it's uncovered, it gets its own
+  line where a rule has it, or shuts it out, as the whole of that input or of one that the term is
+  handed to. Those lines follow the listed constructs, from the least numeral to the greatest. Any
+  other numeral counts under "an unlisted" one.
 - For coverage, a repeated variable counts as any term, and all other premises are assumed to hold.
