@@ -70,7 +70,7 @@ fn check_name(form: Form, name: Str) {
 }
 
 fn read_declaration(form: Form) -> Declaration {
-  expected = "expected (kind NAME ...), (relation NAME ...) or (rule NAME ...)"
+  expected = "expected (kind NAME ...), (relation NAME ...), (rule NAME ...) or (never NAME ...)"
   (head, rest) = form.head_and_rest() else fail bad(form, expected)
   keyword = Keyword.from_name(head) else fail bad(form, expected)
   name = rest.first()?.word() else fail bad(form, "this {head} needs a name")

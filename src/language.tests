@@ -1,5 +1,5 @@
 import ./forms
-import ./helpers { problems }
+import ./helpers { problems, report }
 
 test "declarations are read in any order" {
   top_forms = forms.parse("""
@@ -23,10 +23,13 @@ test "declarations are read in any order" {
   }
 }
 
+const unknown_declaration =
+  "expected (kind NAME ...), (relation NAME ...), (rule NAME ...) or (never NAME ...)"
+
 test "each mistake in a declaration is named" {
   (source, message) = each(
-    ("(sort T a)", "expected (kind NAME ...), (relation NAME ...) or (rule NAME ...)"),
-    ("()", "expected (kind NAME ...), (relation NAME ...) or (rule NAME ...)"),
+    ("(sort T a)", unknown_declaration),
+    ("()", unknown_declaration),
     ("(kind)", "this kind needs a name"),
     ("(rule (r a))", "this rule needs a name"),
     ("(kind T)", "T has no constructs; for names or numbers, write (kind T ...)"),
@@ -54,4 +57,17 @@ test "each mistake in a declaration is named" {
 test "one mistake doesn't hide the next" {
   expect problems("(kind T (f U) (g V))")
     == ["bad declaration: there is no kind U", "bad declaration: there is no kind V"]
+}
+
+test "two kinds can't list one numeral, and a misspelled never is told of the keyword" {
+  expect report("""
+    (kind Int 0 ...)
+    (kind Index 0 ...)
+    (nevr N (even ?n) (odd ?n))
+    """)
+    == [
+      "<stdin>:2:13: bad declaration: 0 is already a construct of Int",
+      "<stdin>:3:1: bad declaration: {unknown_declaration}",
+      "2 problems kept the rules from being checked.",
+    ]
 }
