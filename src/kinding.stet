@@ -2,11 +2,12 @@
 import ./findings { Category, Finding }
 import ./forms { Form }
 import ./language { Declaration, Language, differs, find_bar, is_variable }
+import ./numerals { is_numeral }
 import ./rules { Argument, Exclusion, Judgment, Rule, are_apart }
 import ./spelling { spell_judgments, spells, spells_exclusion, spells_judgment, spells_rule }
 import ./terms { Term, Variable, occurs }
 import ./well_formed {
-  Scope, compares, extends, fits, fits_language, fits_relation, has_declared_heads, has_kind,
+  Scope, compares, extends, fits, fits_language, fits_relation, has_known_heads, has_kind,
   is_well_formed, is_well_formed_exclusion, is_well_formed_in, is_well_formed_rule,
 }
 
@@ -248,7 +249,7 @@ fn read_judgments(
   edit mistakes: List<Finding>,
 ) -> List<Judgment> {
   claim every judgment in result { belongs_to(judgment, rule) }
-  claim every judgment in result { has_declared_heads(language, judgment) }
+  claim every judgment in result { has_known_heads(language, judgment) }
   claim if result.size == forms.size { spell_judgments(forms, result) }
   claim if result.size == forms.size and not forms.any(is_inequality) {
     every at, judgment in result { spells_judgment(forms[at], judgment) }
@@ -308,7 +309,7 @@ fn read_judgments(
 
 fn read_judgment(language: Language, rule: Size, form: Form, edit scope: Scope) -> Judgment {
   claim if succeeds { belongs_to(result, rule) and extends(scope, old scope) }
-  claim if succeeds { has_declared_heads(language, result) }
+  claim if succeeds { has_known_heads(language, result) }
   claim every wider: Scope {
     if succeeds and extends(wider, scope) { is_well_formed(language, wider, result) }
   }
@@ -358,7 +359,7 @@ fn read_inequality(
   edit scope: Scope,
 ) -> Judgment {
   claim if succeeds { belongs_to(result, rule) and extends(scope, old scope) }
-  claim if succeeds { has_declared_heads(language, result) }
+  claim if succeeds { has_known_heads(language, result) }
   claim every wider: Scope {
     if succeeds and extends(wider, scope) { is_well_formed(language, wider, result) }
   }
@@ -395,6 +396,13 @@ fn read_term(language: Language, rule: Size, form: Form, kind: Str, edit scope: 
     if succeeds and extends(wider, scope) { has_kind(language, wider, result, kind) }
   }
 
+  // Nothing, not even a numeral, passes as a term of a kind that neither lists it nor has `...`.
+  claim if succeeds
+      and result is :construct(head, _)
+      and language.kinds.get(kind) is some(declared) {
+    declared.is_open or declared.constructs.has(head)
+  }
+
   claim if succeeds {
     every variable: Variable {
       if occurs(variable, result) { variable.rule == rule and variable.generation == 0 }
@@ -406,23 +414,15 @@ fn read_term(language: Language, rule: Size, form: Form, kind: Str, edit scope: 
   }
 
   (name, rest) = form.head_and_rest() else fail malformed(form, "expected (CONSTRUCT TERM ...)")
-  construct = language.constructs.get(name) else {
-    hint = if form.shape is :word(_) { " (a variable is written ?{name})" } else { "" }
-    fail malformed(form, "there is no construct {name}{hint}")
-  }
-
-  if construct.kind != kind {
-    fail malformed(form, "{name} has kind {construct.kind}, but {kind} is expected here")
-  }
-
-  check_count(form, name, construct.part_kinds.size, rest.size)
+  part_kinds = language.part_kinds(kind, name) else fail not_of_kind(language, form, name, kind)
+  check_count(form, name, part_kinds.size, rest.size)
   var parts = List<Term>()
-  for at, part_kind in construct.part_kinds {
+  for at, part_kind in part_kinds {
     invariant parts.size == at and extends(scope, old scope)
     invariant every i, part in parts { spells(rest[i], part) }
     invariant every wider: Scope {
       if extends(wider, scope) {
-        every i, part in parts { has_kind(language, wider, part, construct.part_kinds[i]) }
+        every i, part in parts { has_kind(language, wider, part, part_kinds[i]) }
       }
     }
 
@@ -430,6 +430,16 @@ fn read_term(language: Language, rule: Size, form: Form, kind: Str, edit scope: 
   }
 
   :construct(name, parts)
+}
+
+fn not_of_kind(language: Language, form: Form, name: Str, kind: Str) -> Finding {
+  if is_numeral(name) { return malformed(form, "{kind} has no constant {name}") }
+  if language.constructs.get(name) is some(construct) {
+    return malformed(form, "{name} has kind {construct.kind}, but {kind} is expected here")
+  }
+
+  hint = if form.shape is :word(_) { " (a variable is written ?{name})" } else { "" }
+  malformed(form, "there is no construct {name}{hint}")
 }
 
 fn read_variable(rule: Size, form: Form, name: Str, kind: Str, edit scope: Scope) -> Variable {

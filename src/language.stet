@@ -1,6 +1,8 @@
 // The kinds, constructs and relations that a file declares.
 import ./findings { Category, Finding }
 import ./forms { Form }
+import ./numerals { is_numeral }
+import ./well_formed { parts_of }
 
 // Ends the list of an open kind's constructs, and stands for the constants that it doesn't list.
 pub const ellipsis = "..."
@@ -43,6 +45,19 @@ pub type Language {
 
 pub fn Language.is_unique(self, relation: Str) -> Bool {
   @relations.get(relation) is some(declared) and declared.is_unique
+}
+
+// The kinds of the parts that follow `name` in a term of this kind, or none if a rule can't write
+// `name` there. Only a kind that's declared without `...` refuses a numeral.
+pub fn Language.part_kinds(self, kind: Str, name: Str) -> [Text]? {
+  claim result == parts_of(self, kind, name)
+
+  if @constructs.get(name) is some(construct) and construct.kind == kind {
+    return construct.part_kinds
+  }
+
+  if not is_numeral(name) or @kinds.get(kind)?.is_open == false { return none }
+  some([])
 }
 
 pub type Keyword = kind | relation | rule | never

@@ -1,28 +1,35 @@
 // What it means for terms, judgments and rules to be well formed. Only claims use these.
 import ./language { Language, differs }
+import ./numerals { spells_numeral }
 import ./rules { Exclusion, Judgment, Rule }
 import ./terms { Term }
 
 // The kind of each of a rule's variables, by name.
 pub type Scope = Map<Text, Text>
 
-// Each construct is declared, has the right number of parts, and stands where its kind is expected.
+// The kinds of the parts of one of the kind's constructs. It has those that it lists, and with
+// `...`, each other numeral as a constant. So does the undeclared kind of a `!=` whose sides give
+// it none.
+pub spec fn parts_of(language: Language, kind: Str, name: Str) -> [Text]? {
+  declared = language.kinds.get(kind) else return if spells_numeral(name) { some([]) } else { none }
+  if declared.constructs.has(name) { return (try language.constructs.get(name)).part_kinds }
+  if declared.is_open and spells_numeral(name) { some([]) } else { none }
+}
+
+// Each construct has the kind that's expected where it stands, and the right number of parts.
 pub spec fn fits(language: Language, term: Term, kind: Str) -> Bool {
   :construct(name, parts) = term else return true
-  construct = language.constructs.get(name) else return false
-  construct.kind == kind
-    and parts.size == construct.part_kinds.size
-    and every at, part in parts { fits(language, part, construct.part_kinds[at]) }
+  part_kinds = parts_of(language, kind, name) else return false
+  parts.size == part_kinds.size and every at, part in parts { fits(language, part, part_kinds[at]) }
 }
 
 // The same, and each named variable stands where its kind in `scope` is expected.
 pub spec fn has_kind(language: Language, scope: Scope, term: Term, kind: Str) -> Bool {
   match term {
     :variable(variable) => variable.name == "_" or scope.get(variable.name) == kind
-    :construct(name, parts) => language.constructs.get(name) is some(construct)
-      and construct.kind == kind
-      and parts.size == construct.part_kinds.size
-      and every at, part in parts { has_kind(language, scope, part, construct.part_kinds[at]) }
+    :construct(name, parts) => parts_of(language, kind, name) is some(part_kinds)
+      and parts.size == part_kinds.size
+      and every at, part in parts { has_kind(language, scope, part, part_kinds[at]) }
   }
 }
 
@@ -35,17 +42,19 @@ pub spec fn fits_relation(language: Language, judgment: Judgment) -> Bool {
   }
 }
 
-// Each of the judgment's terms is a variable, or starts with a declared construct.
-pub spec fn has_declared_heads(language: Language, judgment: Judgment) -> Bool {
+// Each of the judgment's terms is a variable, or starts with a declared construct or a numeral.
+pub spec fn has_known_heads(language: Language, judgment: Judgment) -> Bool {
   every argument in judgment.arguments {
-    if argument.term is :construct(name, _) { language.constructs.has(name) }
+    if argument.term is :construct(name, _) {
+      language.constructs.has(name) or spells_numeral(name)
+    }
   }
 }
 
 // This holds of each rule that's checked, even if one of its premises was malformed.
 pub spec fn fits_language(language: Language, rule: Rule) -> Bool {
   fits_relation(language, rule.conclusion)
-    and every premise in rule.premises { has_declared_heads(language, premise) }
+    and every premise in rule.premises { has_known_heads(language, premise) }
 }
 
 pub spec fn compares(language: Language, scope: Scope, judgment: Judgment, kind: Str) -> Bool {
