@@ -11,8 +11,8 @@ import ./well_formed {
   is_well_formed, is_well_formed_exclusion, is_well_formed_in, is_well_formed_rule,
 }
 
-// The kind of variables that are only ever compared with each other. Nothing gives them a value
-// either, which the flow check reports. No declared kind has this name.
+// The kind of variables and numerals that are only ever compared with each other. Nothing gives
+// those variables a value either, which the flow check reports. No declared kind has this name.
 const no_kind = ""
 
 spec fn belongs_to(judgment: Judgment, rule: Size) -> Bool {
@@ -385,8 +385,13 @@ fn awaits_kind(language: Language, form: Form, scope: Scope) -> Bool {
 }
 
 fn kind_of(language: Language, form: Form, scope: Scope) -> Text? {
-  (name, _) = try form.head_and_rest()
-  if is_variable(name) { scope.get(name) } else { language.constructs.get(name)?.kind }
+  (name, rest) = try form.head_and_rest()
+  if is_variable(name) { return scope.get(name) }
+  construct = try language.constructs.get(name)
+
+  // Many kinds may have a numeral as a constant, but only one as a construct with parts.
+  if is_numeral(name) and (rest.is_empty() or construct.part_kinds.is_empty()) { return none }
+  construct.kind
 }
 
 fn read_term(language: Language, rule: Size, form: Form, kind: Str, edit scope: Scope) -> Term {

@@ -114,3 +114,92 @@ test "a construct with parts may be named by a numeral, which other kinds have a
   )
   expect problems("{strings} (rule R (p {terms}))") == ["malformed judgment: in R, {message}"]
 }
+
+test "in an inequality, a numeral takes the kind of the other side" {
+  expect report("""
+    (kind Bit 0 1)
+    (kind Int ...)
+    (kind Term unit (flag Bit) (num Int))
+    (relation truthy (in Term) partial)
+    (rule A (!= 0 ?n) --- (truthy (num ?n)))
+    (rule B (!= ?b 0) --- (truthy (flag ?b)))
+    (rule C (!= 2 ?b) --- (truthy (flag ?b)))
+    (rule D (!= 1 2) --- (truthy unit))
+    (rule E (!= ?x 5) --- (truthy unit))
+    """)
+    == [
+      "<stdin>:7:13: malformed judgment: in C, Bit has no constant 2",
+      "<stdin>:9:9: unbound input: in E, ?x comes from nowhere in (!= ?x 5)",
+      "5 rules checked, 2 problems found.",
+    ]
+}
+
+test "a construct with parts gives its kind to an inequality, even if a numeral names it" {
+  expect problems("{strings} (rule R (!= (1 ?s) (0 end)) (!= 0 1) --- (p ?s _ _))") == []
+  (premise, message) = each(
+    ("(!= 0 (1 end))", "0 takes 1 term, but is given 0"),
+    ("(!= 5 (2 end))", "2 takes 0 terms, but is given 1"),
+    ("(!= (7 end) 5)", "7 takes 0 terms, but is given 1"),
+    ("(!= 5 (07))", "there is no construct 07"),
+  )
+  expect problems("{strings} (rule R {premise} --- (p _ _ _))")
+    == ["malformed judgment: in R, {message}"]
+}
+
+const numbers = """
+  (kind Bit 0 1) (kind Int 2 ...) (kind Index ...) (kind Term unit (num Int))
+  (relation p (in Bit) (in Int) (in Index) (in Term) unique partial)
+  """
+
+fn accepts(premises: Str) -> Bool {
+  lines = problems("{numbers} (rule R {premises} --- (p ?b ?n ?i ?t))")
+  not lines.any(line => line.starts_with("malformed"))
+}
+
+// Terms, each with all the kinds that it may have.
+const sides: List<(Text, List<Text>)> = [
+  ("0", ["Bit", "Int", "Index"]),
+  ("(1)", ["Bit", "Int", "Index"]),
+  ("2", ["Int", "Index"]),
+  ("-3", ["Int", "Index"]),
+  ("unit", ["Term"]),
+  ("(num 0)", ["Term"]),
+  ("?b", ["Bit"]),
+  ("?n", ["Int"]),
+  ("?i", ["Index"]),
+  ("?t", ["Term"]),
+  ("_", ["Bit", "Int", "Index", "Term"]),
+]
+
+test "two terms may be compared, even through other variables, just if some kind has both" {
+  for (a, kinds) in sides {
+    for (b, others) in sides {
+      share_a_kind = kinds.any(kind => others.has(kind))
+      expect accepts("(!= {a} {b})") == share_a_kind
+      expect accepts("(!= {a} ?x) (!= ?x ?y) (!= ?y {b})") == share_a_kind
+    }
+  }
+}
+
+test "a rule that needs a numeral to differ from itself overlaps nothing" {
+  source = "{numbers} (rule A (p 0 0 0 unit))"
+  expect problems("{source} (rule B (!= 7 (7)) --- (p _ _ _ _))") == []
+  expect problems("{source} (rule B (!= 7 -7) --- (p _ _ _ _))")
+    == ["overlap: A and B both match (p 0 0 0 unit)"]
+}
+
+test "an inequality with a numeral keeps rules apart" {
+  expect report("""
+    (kind Int ...)
+    (kind Term error (num Int) (div Term Term))
+    (relation quotient (in Int) (in Int) (out Int) unique partial)
+    (relation step (in Term) (out Term) unique partial)
+    (rule E-DivZero (step (div (num ?m) (num 0)) error))
+    (rule E-DivOne (step (div (num ?m) (num 1)) (num ?m)))
+    (rule E-Div (!= 0 ?n) (quotient ?m ?n ?q) --- (step (div (num ?m) (num ?n)) (num ?q)))
+    """)
+    == [
+      "<stdin>:7:1: overlap: E-DivOne and E-Div both match (step (div (num ?m) (num 1)) _)",
+      "3 rules checked, 1 problem found.",
+    ]
+}
