@@ -1,25 +1,27 @@
 // Reports the constructs that no rule of a relation covers as an input.
 import ./findings { Finding }
 import ./language { Language, Position, Relation, ellipsis }
+import ./numerals
 import ./patterns { Pattern, admits }
 import ./rules { Judgment, Rule }
 import ./terms { Term, blank }
-import ./well_formed { fits_language }
+import ./well_formed { fits_language, parts_of }
 
 part coverage_handing, coverage_lemmas, coverage_search, coverage_table
 
 // One of a relation's input positions.
 data Input { relation: Text, at: Size }
 
-// A term with no variables. An open kind has every constant that no kind lists.
+// A term with no variables. An open kind also has every constant that no kind lists.
 pub spec fn is_term_of(language: Language, term: Term, kind: Str) -> Bool {
   :construct(name, parts) = term else return false
-  construct = language.constructs.get(name)
-    else return parts.is_empty() and language.kinds.get(kind)?.is_open == true
+  part_kinds = parts_of(language, kind, name) else {
+    is_open = language.kinds.get(kind)?.is_open == true
+    return is_open and parts.is_empty() and not language.constructs.has(name)
+  }
 
-  construct.kind == kind
-    and parts.size == construct.part_kinds.size
-    and every at, part in parts { is_term_of(language, part, construct.part_kinds[at]) }
+  parts.size == part_kinds.size
+    and every at, part in parts { is_term_of(language, part, part_kinds[at]) }
 }
 
 spec fn position_of(language: Language, input: Input) -> Position? {
@@ -89,10 +91,9 @@ spec fn is_example_of(language: Language, example: Term, kind: Str) -> Bool {
     return parts.is_empty() and language.kinds.get(kind)?.is_open == true
   }
 
-  language.constructs.get(name) is some(construct)
-    and construct.kind == kind
-    and parts.size == construct.part_kinds.size
-    and every at, part in parts { is_example_of(language, part, construct.part_kinds[at]) }
+  parts_of(language, kind, name) is some(part_kinds)
+    and parts.size == part_kinds.size
+    and every at, part in parts { is_example_of(language, part, part_kinds[at]) }
 }
 
 spec fn stands_for(language: Language, example: Term, term: Term) -> Bool {
@@ -106,10 +107,14 @@ spec fn stands_for(language: Language, example: Term, term: Term) -> Bool {
 }
 
 // Whether the example is for the construct that the term starts with.
-spec fn is_about(language: Language, example: Term, term: Term) -> Bool {
+spec fn is_about(language: Language, example: Term, term: Term, kind: Str) -> Bool {
   example is :construct(name, _)
     and term is :construct(term_name, _)
-    and name == if language.constructs.has(term_name) { term_name } else { ellipsis }
+    and if name == ellipsis {
+      language.constructs.get(term_name)?.kind != kind
+    } else {
+      name == term_name and parts_of(language, kind, name) is not none
+    }
 }
 
 spec fn all_fit(language: Language, rules: [Rule]) -> Bool {
@@ -145,7 +150,7 @@ fn gaps_at(language: Language, rules: [Rule], goal: Input, kind: Str) -> List<Ga
   // If no rule covers a term, its construct is reported.
   claim every term: Term {
     if is_term_of(language, term, kind) and not is_covered(language, rules, goal, term) {
-      any gap in result { is_about(language, gap.example, term) }
+      any gap in result { is_about(language, gap.example, term, kind) }
     }
   }
 
@@ -266,22 +271,23 @@ fn gaps(language: Language, table: Table) -> List<Gap> {
   proved require table.fits(language) and table.kinds.size == 1
   claim every term: Term {
     if is_term_of(language, term, table.kinds[0]) and not table.matches([term]) {
-      any gap in result { is_about(language, gap.example, term) }
+      any gap in result { is_about(language, gap.example, term, table.kinds[0]) }
     }
   }
 
   claim every gap in result { table.misses(language, [gap.example]) }
 
   kind = language.kinds[table.kinds[0]]
+  names = table.first_cases(language)
   var found = List<Gap>(), full = Set<Table>(), empty = Set<Table>()
-  for at, name in kind.constructs {
+  for at, name in names {
     invariant every gap in found { table.misses(language, [gap.example]) }
     invariant every term: Term {
       if is_term_of(language, term, table.kinds[0])
           and not table.matches([term])
           and term is :construct(head, _)
-          and kind.constructs[..at].has(head) {
-        any gap in found { is_about(language, gap.example, term) }
+          and names[..at].has(head) {
+        any gap in found { is_about(language, gap.example, term, table.kinds[0]) }
       }
     }
 
@@ -294,7 +300,7 @@ fn gaps(language: Language, table: Table) -> List<Gap> {
       if matches_any(language, table.opened(language, name), edit empty) {
         Gap { subject: "this case of {name}", example: terms[0] }
       } else {
-        Gap { subject: name, example: with_blank_parts(language, name) }
+        Gap { subject: name, example: with_blank_parts(language, table, name) }
       }
     )
   }

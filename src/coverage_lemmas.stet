@@ -155,6 +155,17 @@ spec fn Table.is_rectangular(self) -> Bool {
   every row in @rows { row.patterns.size == @kinds.size }
 }
 
+// A row starts with the construct, or with a variable that shuts it out.
+spec fn Table.singles_out(self, name: Str) -> Bool {
+  any row in @rows {
+    match row.patterns.first() {
+      some(:construct(head, _)) => head == name
+      some(:any_but(shut_out)) => shut_out.has(name)
+      none => false
+    }
+  }
+}
+
 // No variable that starts a row shuts the term out.
 spec fn Table.variables_take(self, term: Term) -> Bool {
   every row in @rows {

@@ -233,3 +233,53 @@ test "of two premises that disagree about a variable's kind, neither limits anyt
     """)
     == ["c: (f c)"]
 }
+
+// Bit lists 0 and 1, which makes no difference to Int.
+const numbers = "(kind Bit 0 1) (kind Int ...) (kind Term (div Int Int))"
+
+test "an unlisted numeral that's shut out needs a rule of its own" {
+  n = each("0", "-7")
+  whole = "{numbers} (relation f (in Int)) (rule R (!= ?n {n}) --- (f ?n))"
+  expect uncovered(whole) == ["{n}: (f {n})"]
+  expect problems("{whole} (rule S (f {n}))") == []
+
+  inner = "{numbers} (relation f (in Term)) (rule R (!= {n} ?n) --- (f (div _ ?n)))"
+  expect uncovered(inner) == ["this case of div: (f (div _ {n}))"]
+  expect uncovered("{inner} (rule S (f (div 1 {n})))") == ["this case of div: (f (div ... {n}))"]
+  expect problems("{inner} (rule S (f (div _ {n})))") == []
+}
+
+test "rules for numerals never use up a kind, and a numeral in an output gets no line" {
+  expect uncovered("{numbers} (relation f (in Int) (out Int)) (rule A (f 0 5)) (rule B (f 1 6))")
+    == ["an unlisted Int: (f ... _)"]
+}
+
+test "uncovered numerals come after the listed constructs, from the least to the greatest" {
+  expect uncovered("""
+    (kind Int 5 ...) (relation f (in Int))
+    (rule R (!= ?n 10) (!= ?n -1) (!= ?n 9) (!= ?n 5) (!= ?n -20) (!= 9 ?n) --- (f ?n))
+    """)
+    == ["5: (f 5)", "-20: (f -20)", "-1: (f -1)", "9: (f 9)", "10: (f 10)"]
+}
+
+test "a numeral is followed from relation to relation" {
+  (kind, p, q, expected) = each(
+    ("Int", "7", "7", "an unlisted Int: (f ...)"),
+    ("Int", "7", "8", "7: (f 7), 8: (f 8), an unlisted Int: (f ...)"),
+    ("Term", "(div 7 _)", "(div 7 0)", "this case of div: (f (div ... _))"),
+    ("Term", "(div 7 _)", "(div 8 0)", "div: (f (div _ _))"),
+  )
+  lines = uncovered("""
+    {numbers} (relation f (in {kind})) (rule F (p ?x) (q ?x) --- (f ?x))
+    (relation p (in {kind}) partial) (rule P (p {p}))
+    (relation q (in {kind}) partial) (rule Q (q {q}))
+    """)
+  expect lines.join(", ") == expected
+}
+
+test "a numeral is a constant, even if it names another kind's construct with parts" {
+  expect uncovered("""
+    (kind Bits end (1 Bits)) (kind Int ...) (relation f (in Int)) (rule R (!= ?n 1) --- (f ?n))
+    """)
+    == ["1: (f 1)"]
+}

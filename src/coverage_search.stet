@@ -46,7 +46,7 @@ fn unmatched_by_cases(language: Language, table: Table, edit full: Set<Table>) -
   }
 
   shut_out = table.first_shut_out()
-  names = language.kinds[table.kinds[0]].constructs
+  names = table.first_cases(language)
   prove every terms: List<Term> {
     if other is not none
         and are_terms_of(language, terms, table.kinds)
@@ -85,7 +85,7 @@ fn unmatched_starting_with(
   edit full: Set<Table>,
 ) -> List<Term>? {
   proved require table.fits(language) and table.kinds.size > 0
-  proved require language.constructs.get(name)?.kind == table.kinds[0]
+  proved require parts_of(language, table.kinds[0], name) is not none
   proved require are_full(full, language)
   claim are_full(full, language)
   claim if result is some(examples) {
@@ -98,7 +98,7 @@ fn unmatched_starting_with(
     }
   }
 
-  count = language.constructs[name].part_kinds.size
+  count = table.first_part_kinds(language, name).size
   found = try unmatched(language, table.opened(language, name), edit full)
   [Term.construct(name, found[..count])] + found[count..]
 }
@@ -131,12 +131,13 @@ fn matches_any_by_cases(language: Language, table: Table, edit empty: Set<Table>
 
   kind = language.kinds[table.kinds[0]]
   named = table.first_constructs().union(table.first_shut_out())
-  for at, name in kind.constructs {
+  names = table.first_cases(language)
+  for at, name in names {
     invariant are_empty(empty, language)
     invariant every terms: List<Term> {
       if are_terms_of(language, terms, table.kinds)
           and terms[0] is :construct(head, _)
-          and kind.constructs[..at].has(head)
+          and names[..at].has(head)
           and named.has(head) {
         not table.matches(terms)
       }
@@ -179,14 +180,14 @@ fn unmentioned(language: Language, table: Table) -> Term? {
 
   kind = language.kinds[table.kinds[0]]
   if kind.constructs.first_where(name => not mentioned.has(name)) is some(name) {
-    return with_blank_parts(language, name)
+    return with_blank_parts(language, table, name)
   }
 
   if kind.is_open { unlisted() } else { none }
 }
 
-fn with_blank_parts(language: Language, name: Str) -> Term {
-  :construct(name, language.constructs[name].part_kinds.map(_ => blank()))
+fn with_blank_parts(language: Language, table: Table, name: Str) -> Term {
+  :construct(name, table.first_part_kinds(language, name).map(_ => blank()))
 }
 
 fn unlisted() -> Term { :construct(ellipsis, []) }

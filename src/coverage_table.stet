@@ -41,20 +41,25 @@ fn Table.after_variable(self) -> Table {
 // The rows that accept the construct first, with patterns for its parts in its place.
 fn Table.opened(self, language: Language, name: Str) -> Table {
   proved require @fits(language) and @kinds.size > 0
-  proved require language.constructs.get(name)?.kind == @kinds[0]
-  claim result.fits(language) and result.kinds == language.constructs[name].part_kinds + @kinds[1..]
+  proved require parts_of(language, @kinds[0], name) is not none
+  claim result.fits(language) and result.kinds == @first_part_kinds(language, name) + @kinds[1..]
   claim every terms: List<Term> {
     if are_terms_of(language, terms, @kinds) and starts_with(terms, name) {
       are_terms_of(language, spread(terms), result.kinds)
         and result.matches(spread(terms)) == @matches(terms)
     }
   } by {
-    opening_keeps_matches(self, name, language.constructs[name].part_kinds.size, result, terms)
+    opening_keeps_matches(self, name, @first_part_kinds(language, name).size, result, terms)
   }
 
-  part_kinds = language.constructs[name].part_kinds
+  part_kinds = @first_part_kinds(language, name)
   rows = opened_rows(@rows, name, part_kinds.size)
   Table { goal: @goal, kinds: part_kinds + @kinds[1..], rows }
+}
+
+// Takes a construct of the first column's kind.
+fn Table.first_part_kinds(self, language: Language, name: Str) -> [Text] {
+  language.part_kinds(@kinds[0], name) else panic("the kind has this construct")
 }
 
 fn opened_rows(rows: [Row], name: Str, count: Size) -> List<Row> {
@@ -126,6 +131,30 @@ fn Table.with_columns(take self, columns: [Size]) -> Table {
 
   rows = @rows.map(row => row.with_patterns(columns.map(at => row.patterns[at])))
   Table { goal: @goal, kinds: columns.map(at => @kinds[at]), rows }
+}
+
+// The constructs to try in the first column: those that its kind lists, and then the unlisted
+// numerals that a row has or shuts out there. The rows treat all other constants alike.
+fn Table.first_cases(self, language: Language) -> List<Text> {
+  proved require @kinds.size > 0
+  claim every name in result { parts_of(language, @kinds[0], name) is not none }
+  claim every name: Text {
+    if language.constructs.get(name)?.kind == @kinds[0] { result.has(name) }
+  }
+
+  claim every name: Text {
+    if @singles_out(name) and parts_of(language, @kinds[0], name) is not none { result.has(name) }
+  }
+
+  kind = language.kinds[@kinds[0]]
+  if not kind.is_open { return kind.constructs }
+
+  var others = @first_constructs().union(@first_shut_out()).keys().filter(name => {
+    numerals.is_numeral(name) and language.constructs.get(name)?.kind != @kinds[0]
+  })
+
+  others.sort_with(numerals.is_less)
+  kind.constructs + others
 }
 
 // The constructs that a row starts with.

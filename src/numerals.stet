@@ -15,3 +15,12 @@ pub fn is_numeral(word: Str) -> Bool {
   digits = word.trim_prefix("-").bytes
   word == "0" or (digits.first() is some('1'..='9') and digits.all(byte => byte.is_digit()))
 }
+
+// Compares two numerals as numbers.
+pub fn is_less(a: Str, b: Str) -> Bool {
+  match (a.starts_with("-"), b.starts_with("-")) {
+    (false, false) => (a.size, a) < (b.size, b)
+    (true, true) => (a.size, a) > (b.size, b)
+    (is_negative, _) => is_negative
+  }
+}

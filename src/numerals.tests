@@ -9,6 +9,11 @@ test "a numeral is 0, or ASCII digits that don't begin with 0 and may follow a m
   }
 }
 
+test "each number is written as a numeral, and they compare alike" (a: Int, b: Int) {
+  expect is_numeral("{a}")
+  expect is_less("{a}", "{b}") == (a < b)
+}
+
 test "a kind with ... has the numerals that it doesn't list" {
   expect report("""
     (kind Int ...)

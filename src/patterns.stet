@@ -1,8 +1,9 @@
 // What a rule accepts at an input of its conclusion, as far as coverage looks.
 import ./language { Language, differs }
+import ./numerals { spells_numeral }
 import ./rules { Rule }
 import ./terms { Term }
-import ./well_formed { fits, fits_language }
+import ./well_formed { fits, fits_language, parts_of }
 
 // The rule has a `!=` between the variable and the constant, either way round.
 spec fn shuts_out(rule: Rule, variable: Term, constant: Str) -> Bool {
@@ -38,11 +39,12 @@ pub spec fn Pattern.matches(self, term: Term) -> Bool {
 
 pub spec fn Pattern.fits_kind(self, language: Language, kind: Str) -> Bool {
   match self {
-    :any_but(shut_out) => every name in shut_out { language.constructs.has(name) }
-    :construct(name, parts) => language.constructs.get(name) is some(construct)
-      and construct.kind == kind
-      and parts.size == construct.part_kinds.size
-      and every at, part in parts { part.fits_kind(language, construct.part_kinds[at]) }
+    :any_but(shut_out) => every name in shut_out {
+      language.constructs.has(name) or spells_numeral(name)
+    }
+    :construct(name, parts) => parts_of(language, kind, name) is some(part_kinds)
+      and parts.size == part_kinds.size
+      and every at, part in parts { part.fits_kind(language, part_kinds[at]) }
   }
 }
 
