@@ -3,7 +3,8 @@ import random
 import ./forms { Form }
 import ./helpers { applied, form_of, matches, problems }
 
-// No kind is recursive, so every term can be listed. 7 stands for the unlisted constants.
+// No kind is recursive, so every term can be listed. The rules may have -1 and, as a T, 0, which
+// are unlisted. 7 stands for all other unlisted constants.
 const kinds = """
   (kind N 0 ...) (kind B yes no) (kind P nil (cell B N)) (kind T leaf (box P) (pair B P) ...)
   """
@@ -12,10 +13,10 @@ type Sort = n | b | p | t
 
 fn heads(sort: Sort) -> List<(Text, List<Sort>)> {
   match sort {
-    :n => [("0", []), ("7", [])]
+    :n => [("0", []), ("-1", []), ("7", [])]
     :b => [("yes", []), ("no", [])]
     :p => [("nil", []), ("cell", [:b, :n])]
-    :t => [("leaf", []), ("box", [:p]), ("pair", [:b, :p]), ("7", [])]
+    :t => [("leaf", []), ("box", [:p]), ("pair", [:b, :p]), ("0", []), ("7", [])]
   }
 }
 
@@ -156,6 +157,12 @@ test "in any order, just the constructs with an uncovered term are reported" (se
         found = gaps.find_where(gap => {
           gap.relation == relation and gap.at == at and gap.construct == construct
         })
+
+        // A numeral that the rules treat like any other may be left to "an unlisted T".
+        if construct == "0" and found is none {
+          expect not covered_at(form_of("7"), rules).has((relation, at))
+          continue
+        }
 
         gap = gaps.remove(found else panic("{missed[0]} isn't reported for {relation} at {at}"))
         meant = terms.filter(term => matches(form_of(gap.example), term))

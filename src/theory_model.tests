@@ -203,16 +203,24 @@ test "order doesn't change which pairs are reported, even if premises disagree o
 ) {
   var rng = random.new(seed)
   var chapter = draw_chapter(edit rng, 10)
-  bits: List<Text> = ["(kind Bit 0 1)", "(relation bit (out Bit))"]
+  numbers: List<Text> = [
+    "(kind Bit 0 1)",
+    "(relation bit (out Bit))",
+    "(kind Int ...)",
+    "(relation int (out Int))",
+  ]
   for edit rule in chapter.rules {
     extra = ["", "(bit ?y)", "(!= ?y 0)", "(!= ?x ?y) (!= ?x 0)"][rng.below(4)]
     rule.premises.push(Node { head: extra })
+    for numeric in ["(int ?y)", "(!= 7 ?y)", "(!= 0 7)"] {
+      if rng.chance(0.15) { rule.premises.push(Node { head: numeric }) }
+    }
   }
 
-  before = reported_pairs(bits + chapter.declarations())
+  before = reported_pairs(numbers + chapter.declarations())
   for edit rule in chapter.rules { rng.shuffle(edit rule.premises) }
 
-  var declarations = bits + chapter.declarations()
+  var declarations = numbers + chapter.declarations()
   rng.shuffle(edit declarations)
   expect reported_pairs(declarations) == before
 }
