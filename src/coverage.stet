@@ -96,14 +96,16 @@ spec fn is_example_of(language: Language, example: Term, kind: Str) -> Bool {
     and every at, part in parts { is_example_of(language, part, part_kinds[at]) }
 }
 
-spec fn stands_for(language: Language, example: Term, term: Term) -> Bool {
+// `named` has the constructs in the rules' conclusions. `...` stands for none of those, not even an
+// unlisted numeral.
+spec fn stands_for(named: SpecSet<Text>, example: Term, term: Term) -> Bool {
   :construct(name, examples) = example else return false
   if name == "_" { return true }
   :construct(term_name, parts) = term else return false
-  if name == ellipsis { return not language.constructs.has(term_name) }
+  if name == ellipsis { return not named.has(term_name) }
   name == term_name
     and examples.size == parts.size
-    and every at, each in examples { stands_for(language, each, parts[at]) }
+    and every at, each in examples { stands_for(named, each, parts[at]) }
 }
 
 // Whether the example is for the construct that the term starts with.
@@ -115,6 +117,14 @@ spec fn is_about(language: Language, example: Term, term: Term, kind: Str) -> Bo
     } else {
       name == term_name and parts_of(language, kind, name) is not none
     }
+}
+
+spec fn conclusion_names_only(rule: Rule, named: SpecSet<Text>) -> Bool {
+  every argument in rule.conclusion.arguments { argument.term.names_only(named) }
+}
+
+spec fn all_name_only(rules: [Rule], named: SpecSet<Text>) -> Bool {
+  every rule in rules { conclusion_names_only(rule, named) }
 }
 
 spec fn all_fit(language: Language, rules: [Rule]) -> Bool {
@@ -156,8 +166,10 @@ fn gaps_at(language: Language, rules: [Rule], goal: Input, kind: Str) -> List<Ga
 
   // Each example is well formed, and no rule covers any term that it stands for.
   claim every gap in result {
-    is_example_of(language, gap.example, kind) and every term: Term {
-      if is_term_of(language, term, kind) and stands_for(language, gap.example, term) {
+    is_example_of(language, gap.example, kind) and every term: Term, named: SpecSet<Text> {
+      if all_name_only(rules, named)
+          and is_term_of(language, term, kind)
+          and stands_for(named, gap.example, term) {
         not is_covered(language, rules, goal, term)
       }
     }
@@ -173,6 +185,10 @@ fn covering_table(language: Language, rules: [Rule], goal: Input, kind: Str) -> 
   claim result.kinds.size == 1 and result.kinds[0] == kind and result.fits(language)
   claim every term: Term {
     result.matches([term]) == is_covered(language, rules, goal, term)
+  }
+
+  claim every named: SpecSet<Text> {
+    if all_name_only(rules, named) { result.names_only(named) }
   }
 
   var rows = List<Row>(), reached = Set<Input>(), waiting: List<Input> = [goal]

@@ -25,6 +25,18 @@ spec fn Table.fits(self, language: Language) -> Bool {
   every row in @rows { row_fits(language, row.patterns, @kinds) }
 }
 
+spec fn Table.names_only(self, named: SpecSet<Text>) -> Bool {
+  every row in @rows {
+    every pattern in row.patterns { pattern.names_only(named) }
+  }
+}
+
+spec fn Table.names_no_more_than(self, other: Table) -> Bool {
+  every named: SpecSet<Text> {
+    if other.names_only(named) { @names_only(named) }
+  }
+}
+
 spec fn Table.matches(self, terms: [Term]) -> Bool {
   not any inputs: SpecSet<Input> { inputs.has(@goal) and rows_trap(inputs, terms, @rows) }
 }
@@ -39,17 +51,19 @@ spec fn starts_with(terms: [Term], name: Str) -> Bool {
   terms.first() is some(:construct(head, _)) and head == name
 }
 
-spec fn stand_for(language: Language, examples: [Term], terms: [Term]) -> Bool {
+spec fn stand_for(named: SpecSet<Text>, examples: [Term], terms: [Term]) -> Bool {
   examples.size == terms.size
-    and every at, example in examples { stands_for(language, example, terms[at]) }
+    and every at, example in examples { stands_for(named, example, terms[at]) }
 }
 
 // The examples are well formed, and nothing that they stand for is matched.
 spec fn Table.misses(self, language: Language, examples: [Term]) -> Bool {
   examples.size == @kinds.size
     and every at, example in examples { is_example_of(language, example, @kinds[at]) }
-    and every terms: List<Term> {
-      if are_terms_of(language, terms, @kinds) and stand_for(language, examples, terms) {
+    and every terms: List<Term>, named: SpecSet<Text> {
+      if @names_only(named)
+          and are_terms_of(language, terms, @kinds)
+          and stand_for(named, examples, terms) {
         not @matches(terms)
       }
     }
@@ -220,6 +234,9 @@ spec fn is_row_of(row: Row, language: Language, rules: [Rule], rule: Rule) -> Bo
   row.patterns.size == 1
     and every term: Term {
       row.patterns[0].matches(term) == takes(rule, row.link.input, term)
+    }
+    and every named: SpecSet<Text> {
+      if conclusion_names_only(rule, named) { row.patterns[0].names_only(named) }
     }
     and every to: Input {
       row.link.handed_to.has(to) == hands_on(language, rules, rule, row.link.input, to)

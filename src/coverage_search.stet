@@ -170,8 +170,10 @@ fn unmentioned(language: Language, table: Table) -> Term? {
   proved require table.fits(language) and table.kinds.size > 0
   claim if result is none { language.kinds.get(table.kinds[0])?.is_open == false }
   claim if result is some(example) {
-    is_example_of(language, example, table.kinds[0]) and every term: Term {
-      if stands_for(language, example, term) { table.only_variables_take(term) }
+    is_example_of(language, example, table.kinds[0]) and every term: Term, named: SpecSet<Text> {
+      if table.names_only(named) and stands_for(named, example, term) {
+        table.only_variables_take(term)
+      }
     }
   }
 

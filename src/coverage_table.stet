@@ -16,6 +16,7 @@ fn Row.with_patterns(self, take patterns: List<Pattern>) -> Row { Row { patterns
 fn Table.after_variable(self) -> Table {
   proved require @is_rectangular() and @kinds.size > 0
   claim result.kinds == @kinds[1..]
+  claim result.names_no_more_than(self)
   claim every language: Language {
     if @fits(language) { result.fits(language) }
   }
@@ -42,7 +43,10 @@ fn Table.after_variable(self) -> Table {
 fn Table.opened(self, language: Language, name: Str) -> Table {
   proved require @fits(language) and @kinds.size > 0
   proved require parts_of(language, @kinds[0], name) is not none
-  claim result.fits(language) and result.kinds == @first_part_kinds(language, name) + @kinds[1..]
+  claim result.names_no_more_than(self)
+  claim result.fits(language)
+    and parts_of(language, @kinds[0], name) is some(first)
+    and result.kinds == first + @kinds[1..]
   claim every terms: List<Term> {
     if are_terms_of(language, terms, @kinds) and starts_with(terms, name) {
       are_terms_of(language, spread(terms), result.kinds)
@@ -119,6 +123,7 @@ fn Row.columns_in_use(self) -> List<Size> {
 
 fn Table.with_columns(take self, columns: [Size]) -> Table {
   proved require @is_rectangular() and @needs_only(columns)
+  claim result.names_no_more_than(self)
   claim result.kinds.size == columns.size
     and every i, at in columns { result.kinds[i] == @kinds[at] }
   claim every language: Language {
@@ -149,11 +154,24 @@ fn Table.first_cases(self, language: Language) -> List<Text> {
   kind = language.kinds[@kinds[0]]
   if not kind.is_open { return kind.constructs }
 
-  var others = @first_constructs().union(@first_shut_out()).keys().filter(name => {
+  named = @first_constructs().union(@first_shut_out())
+  prove every name: Text {
+    if @singles_out(name) { named.has(name) }
+  }
+
+  var others = named.keys().filter(name => {
     numerals.is_numeral(name) and language.constructs.get(name)?.kind != @kinds[0]
   })
 
+  spec unsorted = others
+  prove every name: Text {
+    if named.has(name) and numerals.spells_numeral(name) {
+      kind.constructs.has(name) or unsorted.has(name)
+    }
+  }
+
   others.sort_with(numerals.is_less)
+  prove every name in unsorted { others.has(name) }
   kind.constructs + others
 }
 

@@ -48,9 +48,18 @@ pub spec fn Pattern.fits_kind(self, language: Language, kind: Str) -> Bool {
   }
 }
 
+pub spec fn Pattern.names_only(self, named: SpecSet<Text>) -> Bool {
+  :construct(name, parts) = self else return true
+  named.has(name) and every part in parts { part.names_only(named) }
+}
+
 // Takes a term of the rule's conclusion.
 pub fn Pattern.new(rule: Rule, written: Term) -> Pattern {
   claim every term: Term { result.matches(term) == admits(rule, written, term) }
+  claim every named: SpecSet<Text> {
+    if written.names_only(named) { result.names_only(named) }
+  }
+
   claim every language: Language, kind: Text {
     if fits_language(language, rule) and fits(language, written, kind) {
       result.fits_kind(language, kind)

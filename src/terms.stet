@@ -15,6 +15,12 @@ pub spec fn occurs(variable: Variable, term: Term) -> Bool {
   }
 }
 
+// Each construct in the term is one of `named`.
+pub spec fn Term.names_only(self, named: SpecSet<Text>) -> Bool {
+  :construct(name, parts) = self else return true
+  named.has(name) and every part in parts { part.names_only(named) }
+}
+
 pub spec fn use_count(variable: Variable, term: Term) -> Int {
   match term {
     :variable(other) => if other == variable { 1 } else { 0 }
