@@ -46,6 +46,8 @@ fn unmatched_by_cases(language: Language, table: Table, edit full: Set<Table>) -
   }
 
   shut_out = table.first_shut_out()
+  if other is not none and shut_out.is_empty() { return none }  // It's costly to list the cases.
+
   names = table.first_cases(language)
   prove every terms: List<Term> {
     if other is not none

@@ -75,6 +75,20 @@ awk 'BEGIN {
 expect_exit 0 "$PROGRAM" steps
 expect_text out '300 rules checked, 0 problems found.'
 
+# A table of 2,000 unlisted numerals. Its default rule also shuts out one of 100,000 digits.
+awk 'BEGIN {
+  print "(kind Int ...) (relation f (in Int) (out Int))"
+  for (i = 1; i <= 2000; i++) printf "(rule R%d (f %d -%d))\n", i, i, i
+  printf "(rule Default (!= ?n "
+  for (i = 0; i < 10000; i++) printf "1234567890"
+  print ")"
+  for (i = 1; i <= 2000; i++) printf "(!= ?n %d)\n", i
+  print "--- (f ?n 0))"
+}' > numerals
+expect_exit 1 "$PROGRAM" numerals
+expect_text out 'no rule covers 12345678901234567890'
+expect_text out '2,001 rules checked, 1 problem found.'
+
 # A long chain of premises, written in the worst order.
 awk 'BEGIN {
   print "(kind T ...) (relation f (in T) (out T) unique partial) (rule R"
