@@ -20,7 +20,7 @@ and 2 if it couldn't run. Among the draft's problems are these:
 
 ```lisp
 ; A kind lists its constructs. With ..., it also has endlessly many unlisted constants.
-(kind Number 0 ...)
+(kind Number ...)
 (kind Type int (product Type Type))
 (kind Term (num Number) (pair Term Term) (first Term))
 
@@ -64,6 +64,33 @@ but one needs `?a` to step, and the other needs it to be a value.
 (rule E-FstPair (value ?a) (value ?b) --- (step (fst (pair ?a ?b)) ?a))
 ```
 
+## Numerals
+
+A *numeral* is `0`, or a run of ASCII digits, however long, that doesn't begin with 0 and may follow
+a `-`. So `7` and `-12` are numerals, while `007`, `-0`, `+1` and `1.5` are ordinary names, which
+have to be listed. A kind with `...` has every numeral, even one that another kind lists. This is
+examples/numerals.rules, which passes. Without E-DivZero, `(eval (div _ 0) _)` would be uncovered.
+
+```lisp
+(kind Int ...)
+(kind Term (num Int) (div Int Int))
+(kind Answer error (ok Int))
+
+(relation quotient (in Int) (in Int) (out Int) unique partial)
+(relation eval (in Term) (out Answer) unique)
+
+(rule E-Num (eval (num ?n) (ok ?n)))
+(rule E-DivZero (eval (div _ 0) error))
+(rule E-Div (!= ?n 0) (quotient ?m ?n ?q) --- (eval (div ?m ?n) (ok ?q)))
+```
+
+- A numeral is a constant that equals only itself. `(7)` is the same as `7`, and `(7 ?x)` is
+  malformed.
+- A kind without `...` has only what it lists. With `(kind Bit 0 1)`, writing 2 as a Bit gives
+  `Bit has no constant 2`. Two kinds can't list the same name, even a numeral.
+- In a `!=`, a numeral takes the kind of the other side, either way round. If that side has no kind,
+  or is a numeral too, the numeral is simply accepted.
+
 ## What's reported
 
 | Report | Meaning |
@@ -73,7 +100,7 @@ but one needs `?a` to step, and the other needs it to be a value.
 | malformed judgment | An unknown name, the wrong number of terms, or a term or variable of the wrong kind. |
 | unbound input, unbound output | A premise's input or the conclusion's output has a variable that is in no input of the conclusion and no output of a premise. |
 | circular premises | The premises wait for each other, so no order works. |
-| uncovered | No rule covers this construct at this input. With "this case of", only some of its terms are covered. `_` is any term, and `...` is an unlisted constant. |
+| uncovered | No rule covers this construct at this input. With "this case of", only some of its terms are covered. `_` is any term, and `...` is an unlisted constant, other than the numerals that the rules have at that place. |
 | overlap | Two conclusions accept the same inputs, and the rules aren't kept apart. The term is the most general one that matches both, with `_` for the outputs. |
 | many answers | A `unique` relation's rule has a variable in its outputs that isn't fixed. A variable is fixed if it's in an input of the conclusion, or in an output of a `unique` premise whose inputs have only fixed variables. |
 | unproved | Two rules, or one rule twice, may give both judgments of a `never`, and aren't kept apart. The judgments are the most general such ones. |
@@ -129,7 +156,8 @@ at what each check finds. They cover runs that finish.
 - **Reading a rule or a `never`.** If nothing is reported as malformed, then each is taken as it was
   written, with no premise lost or added. Each judgment is a `!=` or has a declared relation, with
   the right number of terms and terms of the right kinds. Each variable has one kind throughout its
-  rule or `never`. That a well-formed one is never called malformed is only tested.
+  rule or `never`. A numeral never passes as a term of a kind that neither lists it nor has `...`.
+  That a well-formed rule or `never` is never called malformed is only tested.
 - **Variables.** No two rules share a variable, whatever the names. Two `_` in one rule are told
   apart by their places in the file, and it's only tested that those differ.
 - **Flow.** A rule with no malformed premise gets a flow report if and only if its premises have no
@@ -152,11 +180,12 @@ at what each check finds. They cover runs that finish.
   after.
 - **Coverage.** At each input of a relation that isn't `partial`, if no rule covers some term, a gap
   is found for its construct, however the rules hand it around and whichever constants they shut
-  out. Each gap's example is a well-formed term of the input's kind, and no rule covers any finite,
-  well-formed term that it stands for. These are only tested: that the rules can derive nothing
-  about a gap, that the order of rules, premises and relations doesn't change which constructs are
-  reported, when a gap says "this case of", that a construct is reported just once, and that the
-  search ends.
+  out. For an unlisted numeral, that's a gap of its own or the one for "an unlisted" constant. Each
+  gap's example is a well-formed term of the input's kind, and no rule covers any finite,
+  well-formed term that it stands for, taking `...` as a constant that no conclusion names. These
+  are only tested: which of those two gaps a numeral gets, that the rules can derive nothing about a
+  gap, that the order of rules, premises and relations doesn't change which constructs are reported,
+  when a gap says "this case of", that a construct is reported just once, and that the search ends.
 - **Passing.** If the rules are checked and nothing is found, then every rule, relation and `never`
   has passed each of these checks that applies to it.
 

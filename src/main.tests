@@ -3,6 +3,7 @@ import server/scenarios { CommandResult, run_command, write_file }
 
 const stlc: [u8] = embed "../examples/stlc.rules"
 const steps: [u8] = embed "../examples/steps.rules"
+const division: [u8] = embed "../examples/numerals.rules"
 const draft: [u8] = embed "../examples/draft.rules"
 const draft_report: Str = embed "../examples/draft.out"
 
@@ -21,6 +22,14 @@ test "the small-step example passes" with scenarios {
     write_file("steps.rules", steps)
     expect run_command("steps.rules")
       == CommandResult { stdout: "6 rules checked, 0 problems found.\n" }
+  })
+}
+
+test "the example of numerals passes" with scenarios {
+  with_tool(() => {
+    write_file("numerals.rules", division)
+    expect run_command("numerals.rules")
+      == CommandResult { stdout: "3 rules checked, 0 problems found.\n" }
   })
 }
 
