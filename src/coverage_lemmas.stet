@@ -98,12 +98,6 @@ spec fn opens_to(row: Row, name: Str, count: Int, opened: Row) -> Bool {
   }
 }
 
-proof fn opened_row_admits_the_same(row: Row, name: Str, count: Int, opened: Row, terms: [Term]) {
-  require opens_to(row, name, count, opened), row.patterns.size == terms.size
-  require starts_with(terms, name), spread(terms).size == count + terms.size - 1
-  claim row_admits(opened.patterns, spread(terms)) == row_admits(row.patterns, terms)
-}
-
 proof fn opening_keeps_matches(before: Table, name: Str, count: Int, after: Table, terms: [Term]) {
   require every opened in after.rows {
     any row in before.rows { opens_to(row, name, count, opened) }
@@ -126,8 +120,6 @@ proof fn opening_keeps_matches(before: Table, name: Str, count: Int, after: Tabl
         row_admits(opened.patterns, spread(terms)) == row_admits(row.patterns, terms)
       }
     }
-  } by {
-    opened_row_admits_the_same(row, name, count, opened, terms)
   }
 
   // So the same inputs trap the sequence.

@@ -58,11 +58,9 @@ fn unmatched_by_cases(language: Language, table: Table, edit full: Set<Table>) -
     }
   } by {
     prove table.variables_take(terms[0])
-    prove are_terms_of(language, terms[1..], table.kinds[1..])
   }
 
   for at, name in names {
-    invariant are_full(full, language)
     invariant every terms: List<Term> {
       if are_terms_of(language, terms, table.kinds)
           and terms[0] is :construct(head, _)

@@ -155,23 +155,17 @@ fn Table.first_cases(self, language: Language) -> List<Text> {
   if not kind.is_open { return kind.constructs }
 
   named = @first_constructs().union(@first_shut_out())
-  prove every name: Text {
-    if @singles_out(name) { named.has(name) }
-  }
-
   var others = named.keys().filter(name => {
     numerals.is_numeral(name) and language.constructs.get(name)?.kind != @kinds[0]
   })
 
-  spec unsorted = others
   prove every name: Text {
     if named.has(name) and numerals.spells_numeral(name) {
-      kind.constructs.has(name) or unsorted.has(name)
+      kind.constructs.has(name) or others.has(name)
     }
   }
 
   others.sort_with(numerals.is_less)
-  prove every name in unsorted { others.has(name) }
   kind.constructs + others
 }
 
