@@ -150,51 +150,56 @@ A rule covers the terms that match an input of its conclusion, with two exceptio
 
 ## What's proved
 
-The proofs start from the parsed forms of the rules, with the declared kinds and relations, and end
-at what each check finds. They cover runs that finish.
+**If the checks find nothing, so that you're told "0 problems":**
 
-- **Reading a rule or a `never`.** If nothing is reported as malformed, then each is taken as it was
-  written, with no premise lost or added. Each judgment is a `!=` or has a declared relation, with
-  the right number of terms and terms of the right kinds. Each variable has one kind throughout its
-  rule or `never`. A numeral never passes as a term of a kind that neither lists it nor has `...`.
-  That a well-formed rule or `never` is never called malformed is only tested.
-- **Variables.** No two rules share a variable, whatever the names. Two `_` in one rule are told
-  apart by their places in the file, and it's only tested that those differ.
-- **Flow.** A rule with no malformed premise gets a flow report if and only if its premises have no
-  order in which every input is known before use, and the conclusion's outputs are known at the end.
-  Which variables and premises the report names is only tested.
-- **With 0 problems, every `never` is true, and no `unique` relation has two answers, or two rules
-  that apply, for the same inputs.** That holds of everything that the rules can derive, and assumes
-  only the declarations about relations with no rules. These are only tested: that a pair is
-  reported exactly when it isn't kept apart as described above, that the order of declarations and
-  premises doesn't change the pairs, which variables "many answers" names, and which judgments
-  `unproved` shows.
-- **Overlaps.** Two rules of a `unique` relation are found to overlap if both can apply to the same
-  inputs, given facts that the rules back and that obey every `unique` and `never`. They're found to
-  overlap only if some inputs match both conclusions without making the two sides of either rule's
-  `!=` the same term, unless that `!=` is part of a disagreement about kinds. A variable that's left
-  in those inputs is taken to differ from every other term, even if its kind has too few terms for
-  that. The term that's given matches the inputs of both conclusions and has `_` for the outputs. In
-  it, a name stands for one variable, and no two `_` have to be equal. Unification always ends. That
-  the term is the most general one is proved before its variables are renamed, and only tested
-  after.
-- **Coverage.** At each input of a relation that isn't `partial`, if no rule covers some term, a gap
-  is found for its construct, however the rules hand it around and whichever constants they shut
-  out. For an unlisted numeral, that's a gap of its own or the one for "an unlisted" constant. Each
-  gap's example is a well-formed term of the input's kind, and no rule covers any finite,
-  well-formed term that it stands for, taking `...` as a constant that no conclusion names. These
-  are only tested: which of those two gaps a numeral gets, that the rules can derive nothing about a
-  gap, that the order of rules, premises and relations doesn't change which constructs are reported,
-  when a gap says "this case of", that a construct is reported just once, and that the search ends.
-- **Passing.** If the rules are checked and nothing is found, then every rule, relation and `never`
-  has passed each of these checks that applies to it.
+- **No check was skipped.** Every rule, relation and `never` has passed each check that applies to
+  it.
+- **Each rule and `never` was taken as you wrote it,** with no premise lost or added.
+- **Each judgment is well formed.** It's a `!=` or has a declared relation, with the right number of
+  terms, of the right kinds. A variable has one kind throughout its rule or `never`. A numeral never
+  passes as a term of a kind that neither lists it nor has `...`.
+- **Every `never` is true, and no `unique` relation has two answers, or two rules that apply, for
+  the same inputs.** That holds of all that the rules can derive. But it takes your word for two
+  things: a `unique` on a relation with no rules, and a `never` in which *either* relation has no
+  rules.
 
-Only tested: parsing the file, reading the declarations (such as which positions are inputs, and
-which relations are `unique` or `partial`), that a relation gets no check that it's exempt from,
-finding the premises that disagree about a variable's kind, turning each thing that's found into a
-line of the report, printing terms, and the exit code. Kinds, flow, overlaps, `never`s and coverage
-are also each compared with a brute-force model on small cases, starting from the source text. No
-rule rests on a check at run time.
+**What each check finds:**
+
+- **Variables.** No two rules share a variable, whatever the names.
+- **Flow.** A well-formed rule passes this check exactly when its premises have an order in which
+  every input is known before use, and the conclusion's outputs are known at the end.
+- **No overlap is missed.** If two rules of a `unique` relation can both apply to the same inputs,
+  they're found, unless deriving their premises already breaks a `unique` or a `never`.
+- **An overlap's term matches both conclusions** at their inputs, and has `_` for the outputs. In it,
+  a name stands for one variable, and no two `_` have to be equal. Two well-formed rules are never
+  said to overlap if matching them makes the two sides of a `!=` identical.
+- **No gap is missed.** At each input of a relation that isn't `partial`, if no rule covers some
+  finite term, a gap is found for its construct. An unlisted numeral may count under "an unlisted"
+  constant. "Covers" has the limits above, so it doesn't promise that a rule will apply.
+- **No gap is made up.** Its example is well formed, and no rule covers any finite term that it
+  stands for. For `...`, that's proved of the constants that no conclusion names anywhere.
+
+**Only tested:**
+
+- **What comes before and after the checks:** parsing the file, giving each `_` its own place in it,
+  reading the declarations (such as which positions are inputs, and which relations are `unique` or
+  `partial`), passing every rule and `never` to the checks, printing the report, and the exit code.
+- **That a report lists every problem.** It's proved that a file doesn't pass if it has one of the
+  problems above, but not that one run shows them all.
+- **That the only false alarms are those under Limits.** A well-formed rule or `never` isn't called
+  malformed, a fixed variable gets no "many answers", and a relation gets no check that it's exempt
+  from. Two matching rules are reported exactly when they aren't kept apart.
+- **That order doesn't matter.** Reordering declarations or premises doesn't change which pairs or
+  constructs are reported, even if premises disagree about a variable's kind.
+- **What a line names:** the variables and premises of a flow report or of "many answers", the
+  judgments of an `unproved`, and that an overlap's term is the most general one.
+- **The rest about gaps:** that the rules can derive nothing about one, that a construct is reported
+  just once, when a gap says "this case of", and which numerals get a line of their own. REVIEWS.md
+  has a case where such a line is missing.
+- **That a run finishes.** The proofs are about runs that do.
+
+Kinds, flow, overlaps, `never`s and coverage are also each compared with a brute-force model on small
+cases, starting from the source text. Nothing that's called proved rests on a check at run time.
 
 ## Size
 
