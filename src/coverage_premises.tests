@@ -176,6 +176,39 @@ test "a constant is shut out at each place that has the variable" {
     == ["this case of box: (f (box (cell b a)))"]
 }
 
+test "a rule doesn't cover a term with parts that it shuts out" {
+  source = """
+    (kind Int ...)
+    (kind Term (num Int) (div Term Term))
+    (relation safe (in Term))
+    (rule S-Num (safe (num _)))
+    (rule S-Div (!= ?b (num 0)) --- (safe (div _ ?b)))
+    """
+  expect report(source) == [
+    "<stdin>:3:1: uncovered: no rule covers this case of div: (safe (div _ (num 0)))",
+    "2 rules checked, 1 problem found.",
+  ]
+  expect report("{source} (rule S-Zero (safe (div _ (num 0))))")
+    == ["3 rules checked, 0 problems found."]
+}
+
+test "a term that's shut out counts when it's followed, unless it has a variable" {
+  expect report("""
+    (kind Nat z (s Nat))
+    (relation big (in Nat) partial)
+    (relation fib (in Nat))
+    (relation apart (in Nat) (in Nat))
+    (rule Big (!= ?n z) (!= (s z) ?n) --- (big ?n))
+    (rule F-Zero (fib z))
+    (rule F-Big (big ?n) --- (fib ?n))
+    (rule Apart (!= ?m (s ?n)) --- (apart ?m ?n))
+    """)
+    == [
+      "<stdin>:3:1: uncovered: no rule covers this case of s: (fib (s z))",
+      "4 rules checked, 1 problem found.",
+    ]
+}
+
 // A state in which just the two registers of one relation are spelled out.
 fn state(relation: Size, left: Str, right: Str) -> Text {
   var registers = List.filled(58, "_")
