@@ -6,7 +6,8 @@ import ./helpers { applied, form_of, matches, problems }
 // No kind is recursive, so every term can be listed. The rules may have -1 and, as a T, 0, which
 // are unlisted. 7 stands for all other unlisted constants.
 const kinds = """
-  (kind N 0 ...) (kind B yes no) (kind P nil (cell B N)) (kind T leaf (box P) (pair B P) ...)
+  (kind N 0 ...) (kind B yes no) (kind P nil (cell B N))
+  (kind T leaf (box P) (pair B P) (both B B) ...)
   """
 
 type Sort = n | b | p | t
@@ -16,7 +17,14 @@ fn heads(sort: Sort) -> List<(Text, List<Sort>)> {
     :n => [("0", []), ("-1", []), ("7", [])]
     :b => [("yes", []), ("no", [])]
     :p => [("nil", []), ("cell", [:b, :n])]
-    :t => [("leaf", []), ("box", [:p]), ("pair", [:b, :p]), ("0", []), ("7", [])]
+    :t => [
+      ("leaf", []),
+      ("box", [:p]),
+      ("pair", [:b, :p]),
+      ("both", [:b, :b]),
+      ("0", []),
+      ("7", []),
+    ]
   }
 }
 
@@ -46,7 +54,7 @@ fn draw_judgment(variable_chance: F64, edit rng: random.Rng) -> Judgment {
   Judgment { relation, terms: List.filled_by(3, _ => draw_pattern(:t, variable_chance, edit rng)) }
 }
 
-// Mostly between a variable and a constant, either way round.
+// Mostly between a variable and a construct, either way round.
 fn draw_inequality(edit rng: random.Rng) -> Judgment {
   sort = Sort.all[rng.below(Sort.all.size)]
   var terms: List<Text> = [draw_pattern(sort, 0.9, edit rng), draw_pattern(sort, 0.1, edit rng)]
@@ -86,8 +94,8 @@ fn Rule.admits(self, pattern: Form, term: Form) -> Bool {
   (head, patterns) = pattern.head_and_rest() else panic("no head")
   (name, parts) = term.head_and_rest() else panic("no head")
   if head.starts_with("?") {
-    return not parts.is_empty() or not @premises.any(premise => {
-      premise.relation == "!=" and premise.terms.has(head) and premise.terms.has(name)
+    return not @premises.any(premise => {
+      premise.relation == "!=" and premise.terms.has(head) and premise.terms.has("{term}")
     })
   }
 
@@ -137,10 +145,7 @@ fn read_gap(line: Str) -> Gap? {
   Gap { subject, relation, at, construct, example: "{terms[at]}" }
 }
 
-test "in any order, just the constructs with an uncovered term are reported" (seed: u32) {
-  set_time_limit(120s)
-  var rng = random.new(seed)
-  rules = List.filled_by(rng.below(30), _ => draw_rule(edit rng))
+fn compare_with_model(rules: [Rule], edit rng: random.Rng) {
   partial = relations.filter(_ => rng.chance(0.3))
   lines = problems(draw_source(rules, partial, edit rng))
   expect not lines.any(line => line.starts_with("malformed"))
@@ -178,6 +183,34 @@ test "in any order, just the constructs with an uncovered term are reported" (se
   }
 
   expect gaps == []
+}
+
+test "in any order, just the constructs with an uncovered term are reported" (seed: u32) {
+  set_time_limit(120s)
+  var rng = random.new(seed)
+  rules = List.filled_by(rng.below(30), _ => draw_rule(edit rng))
+  compare_with_model(rules, edit rng)
+}
+
+// Shuts out anything from a few of each kind's terms to nearly all, which can use up a construct.
+fn shut_terms_out(edit rule: Rule, edit rng: random.Rng) {
+  share = rng.float()
+  for sort in Sort.all {
+    variable = draw_variable(sort, edit rng)
+    for term in terms_of(sort) {
+      if not term.contains("7") and rng.chance(share) {
+        rule.premises.push(Judgment { relation: "!=", terms: rng.sample([variable, term], 2) })
+      }
+    }
+  }
+}
+
+test "a rule covers just the terms that it matches and doesn't shut out" (seed: u32) {
+  set_time_limit(120s)
+  var rng = random.new(seed), rules = List.filled_by(rng.below(8), _ => draw_rule(edit rng))
+  rules.push(Rule { premises: [], conclusion: draw_judgment(0.6, edit rng) })
+  for edit rule in rules { shut_terms_out(edit rule, edit rng) }
+  compare_with_model(rules, edit rng)
 }
 
 // Swaps some of the premises' variables for others of any kind, and leaves some terms out.

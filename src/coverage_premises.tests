@@ -1,5 +1,5 @@
 // How a rule's premises limit what it covers.
-import ./helpers { form_of, matches, problems, report }
+import ./helpers { applied, form_of, matches, problems, report }
 
 fn uncovered(source: Str) -> List<Text> {
   problems(source)
@@ -162,11 +162,22 @@ test "constants that are shut out count together, at any depth, and can use up a
   expect uncovered_with("(!= ?y c) (!= ?y b) (!= a ?y)") == ["box: (f (box _))"]
 }
 
+test "terms with parts that are shut out count together, and can use up a kind" {
+  expect uncovered("{cells} (rule R (!= ?c (cell a a)) --- (f (box ?c)))")
+    == ["this case of box: (f (box (cell a a)))"]
+
+  letters: List<Text> = ["a", "b", "c"]
+  premises = applied("cell", [letters, letters]).map(cell => "(!= {cell} ?c)")
+  expect uncovered("{cells} (rule R {premises[1..].join(" ")} --- (f (box ?c)))")
+    == ["this case of box: (f (box (cell a b)))"]
+  expect uncovered("{cells} (rule R {premises.join(" ")} --- (f (box ?c)))") == ["box: (f (box _))"]
+}
+
 test "any other inequality is assumed to hold, and so is a malformed one" {
   premise =
     each("(!= ?x ?y)", "(!= ?x ?x)", "(!= a a)", "(!= (cell ?x ?y) (cell a a))", "(!= ?x a a)")
   expect uncovered_with(premise) == []
-  expect uncovered("{cells} (rule R (!= ?c (cell a a)) --- (f (box ?c)))") == []
+  expect uncovered("{cells} (rule R (!= ?c (cell a _)) --- (f (box ?c)))") == []
 }
 
 test "a constant is shut out at each place that has the variable" {

@@ -2,22 +2,21 @@
 import ./language { Language, differs }
 import ./numerals { spells_numeral }
 import ./rules { Rule }
-import ./terms { Term }
+import ./terms { Term, Variable, occurs }
 import ./well_formed { fits, fits_language, parts_of }
 
-// The rule has a `!=` between the variable and the constant, either way round.
-spec fn shuts_out(rule: Rule, variable: Term, constant: Str) -> Bool {
-  any premise in rule.premises {
+// The term has no variables, and the rule has a `!=` between it and `variable`, either way round.
+spec fn shuts_out(rule: Rule, variable: Term, term: Term) -> Bool {
+  (every inner: Variable { not occurs(inner, term) }) and any premise in rule.premises {
     premise.relation == differs
       and any side in premise.arguments { side.term == variable }
-      and any side in premise.arguments { side.term is :construct(name, []) and name == constant }
+      and any side in premise.arguments { side.term == term }
   }
 }
 
 // A variable admits any term that the rule doesn't shut out, even if it's repeated.
 pub spec fn admits(rule: Rule, written: Term, term: Term) -> Bool {
-  :construct(name, written_parts) =
-    written else return not (term is :construct(constant, _) and shuts_out(rule, written, constant))
+  :construct(name, written_parts) = written else return not shuts_out(rule, written, term)
   :construct(term_name, parts) = term else return false
   name == term_name
     and written_parts.size == parts.size
@@ -74,7 +73,9 @@ pub fn Pattern.new(rule: Rule, written: Term) -> Pattern {
 
 fn constants_shut_out(rule: Rule, variable: Term) -> List<Text> {
   proved require variable is :variable(_)
-  claim every name: Text { result.has(name) == shuts_out(rule, variable, name) }
+  claim every name: Text {
+    result.has(name) == shuts_out(rule, variable, :construct(name, []))
+  }
 
   rule.premises.filter_map(premise => {
     if premise.relation != differs { return none }
