@@ -21,7 +21,8 @@
 9. The order of my rules, premises and relations never changes which constructs are reported.
 10. The order of my declarations and premises never changes which pairs are reported.
 11. A numeral never passes as a term of a kind that neither lists it nor has `...`.
-12. A file that passed before I could write unlisted numerals still passes.
+12. A file that passed before still passes, unless it has a gap where a `!=` shuts a term out.
+13. A rule never covers a term that its `!=` shuts out.
 
 ## Other rules
 - Problems are printed in the order of the source. A gap is placed at its relation, and an overlap
@@ -73,9 +74,9 @@
   construct that's handed whole to any other input isn't followed, so two relations that only hand
   `(succ ?n)` to each other both cover it.
 - A premise limits nothing if it's malformed, or if its relation has no rules.
-- With a `!=` between a variable and a constant, either way round, a rule covers no term that has
-  the constant where the conclusion's input has the variable, at any depth. Several count together,
-  and they count when a term is followed.
+- A `!=` between a variable and a term with no variable or `_`, either way round, shuts that term
+  out. The rule covers nothing that has it where the conclusion's input has the variable, at any
+  depth. Several count together, and they count when a term is followed.
 - An unlisted numeral is covered and shut out like any constant. If it's uncovered, it gets its own
   line where a rule has it, or shuts it out, as the whole of that input or of one that the term is
   handed to. Those lines follow the listed constructs, from the least numeral to the greatest. Any

@@ -124,7 +124,8 @@ A rule covers the terms that match an input of its conclusion, with two exceptio
   several such premises or inputs, all of them have to cover the term. It's followed through any
   number of relations, and going round in a circle covers nothing. A premise limits nothing if it's
   malformed, or if its relation has no rules.
-- **It shuts a constant out.** `(!= ?n 0) --- (safe (div ?e ?n))` doesn't cover `(div _ 0)`.
+- **It shuts a term out.** `(!= ?b (num 0)) --- (safe (div _ ?b))` doesn't cover `(div _ (num 0))`.
+  That goes for a `!=` between a variable and any term with no variable or `_`, either way round.
 
 ## Limits
 
@@ -144,9 +145,10 @@ A rule covers the terms that match an input of its conclusion, with two exceptio
 - **Every relation that isn't `partial` is covered, one input at a time.** A table for `and` passes
   with only the rows for 0 0 and 1 1.
 - **For coverage, a repeated variable counts as any term.** `(pair ?a ?a)` covers every pair.
-- **For coverage, all other premises are assumed to hold.** That includes `(!= ?a ?b)`, and a
-  premise about a variable inside a construct: `(number ?e) --- (runs (succ ?e))` covers all of
-  `succ`. But a rule never covers an input that it asks of the same relation again, unchanged.
+- **For coverage, all other premises are assumed to hold.** That includes `(!= ?a ?b)`,
+  `(!= ?a (succ _))`, and a premise about a variable inside a construct:
+  `(number ?e) --- (runs (succ ?e))` covers all of `succ`. But a rule never covers an input that it
+  asks of the same relation again, unchanged.
 
 ## What's proved
 
@@ -217,4 +219,4 @@ pair that's contrived to double it at each of twenty or more repeated variables 
 does a pattern that spells out many thousands of parts side by side: checking the coverage of 3,000
 can take 500 MB, and that grows with their square. Rules that encode a hard puzzle in one
 construct's parts can make coverage take exponential time, and memory too if they hand terms to
-several premises or shut constants out.
+several premises or shut terms out.

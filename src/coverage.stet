@@ -2,10 +2,10 @@
 import ./findings { Finding }
 import ./language { Language, Position, Relation, ellipsis }
 import ./numerals
-import ./patterns { Pattern, admits }
+import ./patterns { Pattern, admits, is_literal }
 import ./rules { Judgment, Rule }
 import ./terms { Term, blank }
-import ./well_formed { fits_language, parts_of }
+import ./well_formed { Scope, fits_language, has_kind, is_well_formed_in, parts_of }
 
 part coverage_handing, coverage_lemmas, coverage_search, coverage_table
 
@@ -264,6 +264,11 @@ fn row_at(language: Language, rules: [Rule], rule: Rule, input: Input) -> Row? {
       and rules.any(other => other.conclusion.relation == to.relation)
   })
 
+  spec kind = language.relations[input.relation].positions[input.at].kind
+  prove any scope: Scope {
+    is_well_formed_in(language, scope, rule) and has_kind(language, scope, written, kind)
+  }
+
   Row { patterns: [Pattern(rule, written)], link: Frozen.of(Link { input, handed_to }) }
 }
 
@@ -313,7 +318,7 @@ fn gaps(language: Language, table: Table) -> List<Gap> {
 
     terms = unmatched_starting_with(language, table, name, edit full) else continue
     found.push(
-      if matches_any(language, table.opened(language, name), edit empty) {
+      if matches_any_starting_with(language, table, name, [], edit empty) {
         Gap { subject: "this case of {name}", example: terms[0] }
       } else {
         Gap { subject: name, example: with_blank_parts(language, table, name) }

@@ -56,6 +56,24 @@ spec fn stand_for(named: SpecSet<Text>, examples: [Term], terms: [Term]) -> Bool
     and every at, example in examples { stands_for(named, example, terms[at]) }
 }
 
+proof fn literal_stands_for_itself(language: Language, literal: Term, kind: Str) {
+  require is_literal(language, literal, kind)
+  claim is_example_of(language, literal, kind)
+  claim every term: Term, named: SpecSet<Text> {
+    if stands_for(named, literal, term) { term == literal }
+  }
+
+  if literal is :construct(name, parts) and parts_of(language, kind, name) is some(part_kinds) {
+    prove every at, part in parts {
+      is_example_of(language, part, part_kinds[at]) and every term: Term, named: SpecSet<Text> {
+        if stands_for(named, part, term) { term == part }
+      }
+    } by {
+      literal_stands_for_itself(language, part, part_kinds[at])
+    }
+  }
+}
+
 // The examples are well formed, and nothing that they stand for is matched.
 spec fn Table.misses(self, language: Language, examples: [Term]) -> Bool {
   examples.size == @kinds.size
@@ -75,6 +93,28 @@ spec fn Table.matches_none(self, language: Language) -> Bool {
   }
 }
 
+spec fn begins_with(terms: [Term], start: [Term]) -> Bool {
+  start.size <= terms.size and every at, term in start { terms[at] == term }
+}
+
+spec fn begins_with_any(terms: [Term], starts: [List<Term>]) -> Bool {
+  any start in starts { begins_with(terms, start) }
+}
+
+spec fn are_starts_of(language: Language, starts: [List<Term>], kinds: [Text]) -> Bool {
+  every start in starts { is_start_of(language, start, kinds) }
+}
+
+spec fn is_start_of(language: Language, start: [Term], kinds: [Text]) -> Bool {
+  start.size <= kinds.size and every at, term in start { is_literal(language, term, kinds[at]) }
+}
+
+spec fn Table.matches_only(self, language: Language, starts: [List<Term>]) -> Bool {
+  every terms: List<Term> {
+    if are_terms_of(language, terms, @kinds) and @matches(terms) { begins_with_any(terms, starts) }
+  }
+}
+
 // Puts the first term's parts in its place.
 spec fn spread(terms: [Term]) -> [Term] {
   some(:construct(_, parts)) = terms.first() else return terms
@@ -86,7 +126,7 @@ spec fn picked(terms: [Term], columns: [Size]) -> [Term] {
 }
 
 spec fn can_open(row: Row, name: Str) -> Bool {
-  row.patterns.first() is some(first) and first.accepts(name)
+  row.patterns.first() is some(first) and first.allows(name)
 }
 
 spec fn opens_to(row: Row, name: Str, count: Int, opened: Row) -> Bool {
@@ -111,20 +151,31 @@ proof fn opening_keeps_matches(before: Table, name: Str, count: Int, after: Tabl
 
   require after.goal == before.goal, before.is_rectangular(), terms.size == before.kinds.size
   require starts_with(terms, name), spread(terms).size == count + terms.size - 1
-  claim after.matches(spread(terms)) == before.matches(terms)
+  claim if before.matches(terms) { after.matches(spread(terms)) }
+  claim if before.variables_take(terms[0]) and after.matches(spread(terms)) {
+    before.matches(terms)
+  }
 
-  // Row by row, the same is admitted.
+  // Row by row, the same is admitted, apart from what the first variable shuts out.
   prove every row in before.rows {
     every opened in after.rows {
       if opens_to(row, name, count, opened) {
-        row_admits(opened.patterns, spread(terms)) == row_admits(row.patterns, terms)
+        row_admits(row.patterns, terms)
+          == (row_admits(opened.patterns, spread(terms))
+            and not row.patterns[0].shut_out().has(terms[0]))
       }
     }
   }
 
-  // So the same inputs trap the sequence.
+  // So if nothing shuts its first term out, the same inputs trap the sequence.
   prove every inputs: SpecSet<Input> {
-    rows_trap(inputs, spread(terms), after.rows) == rows_trap(inputs, terms, before.rows)
+    if rows_trap(inputs, spread(terms), after.rows) { rows_trap(inputs, terms, before.rows) }
+  }
+
+  prove every inputs: SpecSet<Input> {
+    if before.variables_take(terms[0]) and rows_trap(inputs, terms, before.rows) {
+      rows_trap(inputs, spread(terms), after.rows)
+    }
   }
 }
 
@@ -161,12 +212,12 @@ spec fn Table.is_rectangular(self) -> Bool {
   every row in @rows { row.patterns.size == @kinds.size }
 }
 
-// A row starts with the construct, or with a variable that shuts it out.
+// A row starts with the construct, or with a variable that shuts one of its terms out.
 spec fn Table.singles_out(self, name: Str) -> Bool {
   any row in @rows {
     match row.patterns.first() {
       some(:construct(head, _)) => head == name
-      some(:any_but(shut_out)) => shut_out.has(name)
+      some(:any_but(shut_out)) => any term in shut_out { term.starts_with(name) }
       none => false
     }
   }

@@ -220,6 +220,23 @@ test "a term that's shut out counts when it's followed, unless it has a variable
     ]
 }
 
+// Trying each way in which the registers can differ from that term would never end.
+test "a term that's shut out of each of many registers is checked quickly" {
+  zero = each("nil", "(cell nil nil)", "(cell (cell nil nil) nil)")
+  variables = List.filled_by(32, at => "?r{at}")
+  var source = """
+    (kind V nil (cell V V)) (kind State (state{" V".repeat(32)})) (relation ok (in State))
+    (rule Rest {variables.map(name => "(!= {name} {zero})").join(" ")}
+      --- (ok (state {variables.join(" ")})))
+    """
+  for at in 0..32 {
+    if at == 31 { expect uncovered(source).size == 1 }
+    source.add("(rule Zero{at} (ok (state{" _".repeat(at)} {zero}{" _".repeat(31 - at)})))")
+  }
+
+  expect problems(source) == []
+}
+
 // A state in which just the two registers of one relation are spelled out.
 fn state(relation: Size, left: Str, right: Str) -> Text {
   var registers = List.filled(58, "_")

@@ -45,21 +45,10 @@ fn unmatched_by_cases(language: Language, table: Table, edit full: Set<Table>) -
     return [first] + later
   }
 
-  shut_out = table.first_shut_out()
-  if other is not none and shut_out.is_empty() { return none }  // It's costly to list the cases.
+  // If the rows that start with a variable were enough, only what they shut out is left.
+  if other is not none and table.first_shut_out().is_empty() { return none }
 
   names = table.first_cases(language)
-  prove every terms: List<Term> {
-    if other is not none
-        and are_terms_of(language, terms, table.kinds)
-        and terms[0] is :construct(head, _)
-        and not (names.has(head) and shut_out.has(head)) {
-      table.matches(terms)
-    }
-  } by {
-    prove table.variables_take(terms[0])
-  }
-
   for at, name in names {
     invariant every terms: List<Term> {
       if are_terms_of(language, terms, table.kinds)
@@ -69,9 +58,13 @@ fn unmatched_by_cases(language: Language, table: Table, edit full: Set<Table>) -
       }
     }
 
-    // If the rows that start with a variable were enough, only what they shut out is left.
-    if other is not none and not shut_out.has(name) { continue }
-    if unmatched_starting_with(language, table, name, edit full) is some(terms) { return terms }
+    found = if other is none {
+      unmatched_starting_with(language, table, name, edit full)
+    } else {
+      unmatched_shut_out(language, table, name, edit full)
+    }
+
+    if found is not none { return found }
   }
 
   none
@@ -99,8 +92,50 @@ fn unmatched_starting_with(
   }
 
   count = table.first_part_kinds(language, name).size
-  found = try unmatched(language, table.opened(language, name), edit full)
-  [Term.construct(name, found[..count])] + found[count..]
+
+  // A constant that's shut out mustn't be tried twice, or each column would double the work.
+  if (count > 0 or table.first_shut_out_of(name).is_empty())
+      and unmatched(language, table.opened(language, name), edit full) is some(found) {
+    return [Term.construct(name, found[..count])] + found[count..]
+  }
+
+  unmatched_shut_out(language, table, name, edit full)
+}
+
+// The same, where the first term is also one that a variable shuts out.
+fn unmatched_shut_out(
+  language: Language,
+  table: Table,
+  name: Str,
+  edit full: Set<Table>,
+) -> List<Term>? {
+  proved require table.fits(language) and table.kinds.size > 0
+  proved require are_full(full, language)
+  claim are_full(full, language)
+  claim if result is some(examples) {
+    table.misses(language, examples) and starts_with(examples, name)
+  }
+
+  claim every terms: List<Term> {
+    if result is none and are_terms_of(language, terms, table.kinds) and starts_with(terms, name) {
+      table.variables_take(terms[0]) or table.matches(terms)
+    }
+  }
+
+  shut_out = table.first_shut_out_of(name)
+  for at, first in shut_out {
+    invariant are_full(full, language)
+    invariant every terms: List<Term> {
+      if are_terms_of(language, terms, table.kinds) and shut_out[..at].has(terms[0]) {
+        table.matches(terms)
+      }
+    }
+
+    proof literal_stands_for_itself(language, first, table.kinds[0])
+    if unmatched(language, table.after(first), edit full) is some(later) { return [first] + later }
+  }
+
+  none
 }
 
 // Whether any sequence at all is matched. `empty` has tables that were found to match nothing.
@@ -116,51 +151,183 @@ fn matches_any(language: Language, take given: Table, edit empty: Set<Table>) ->
 
   table = undecided.with_columns(undecided.columns_in_use())
   if empty.has(table) { return false }
-  if matches_any_by_cases(language, table, edit empty) { return true }
+  if matches_any_by_cases(language, table, [], edit empty) { return true }
   empty.put(table)
   false
 }
 
+// The same, leaving out the sequences that begin with one of `skipped`.
+fn matches_any_but(
+  language: Language,
+  take table: Table,
+  skipped: [List<Term>],
+  edit empty: Set<Table>,
+) -> Bool {
+  proved require are_starts_of(language, skipped, table.kinds)
+  proved require table.fits(language)
+  proved require are_empty(empty, language)
+  claim are_empty(empty, language)
+  claim result or table.matches_only(language, skipped)
+
+  if skipped.is_empty() { return matches_any(language, table, edit empty) }
+  if skipped.any(start => start.is_empty()) { return false }
+  matches_any_by_cases(language, table, skipped, edit empty)
+}
+
 // The same, by trying the cases of the first column.
-fn matches_any_by_cases(language: Language, table: Table, edit empty: Set<Table>) -> Bool {
+fn matches_any_by_cases(
+  language: Language,
+  table: Table,
+  skipped: [List<Term>],
+  edit empty: Set<Table>,
+) -> Bool {
+  proved require are_starts_of(language, skipped, table.kinds)
   require table.kinds.size > 0
   proved require table.fits(language)
   proved require are_empty(empty, language)
   claim are_empty(empty, language)
-  claim result or table.matches_none(language)
+  claim result or table.matches_only(language, skipped)
 
   kind = language.kinds[table.kinds[0]]
-  named = table.first_constructs().union(table.first_shut_out())
+  named = table.first_names().union(constructs_of(skipped.map(start => start[0])))
+  has_others = kind.is_open or kind.constructs.any(name => not named.has(name))
+  if has_others and matches_any(language, table.after_variable(), edit empty) { return true }
+
   names = table.first_cases(language)
+  prove every terms: List<Term> {
+    if are_terms_of(language, terms, table.kinds) and table.matches(terms) {
+      terms[0] is :construct(head, _) and named.has(head) and names.has(head)
+    }
+  } by {
+    prove are_terms_of(language, terms[1..], table.kinds[1..])
+    prove if has_others { not table.only_variables_take(terms[0]) }
+  }
+
   for at, name in names {
     invariant are_empty(empty, language)
     invariant every terms: List<Term> {
       if are_terms_of(language, terms, table.kinds)
+          and table.matches(terms)
           and terms[0] is :construct(head, _)
-          and names[..at].has(head)
-          and named.has(head) {
-        not table.matches(terms)
+          and names[..at].has(head) {
+        begins_with_any(terms, skipped)
       }
     }
 
-    if named.has(name) and matches_any(language, table.opened(language, name), edit empty) {
+    if named.has(name) and matches_any_starting_with(language, table, name, skipped, edit empty) {
       return true
     }
   }
 
-  has_others = kind.is_open or kind.constructs.any(name => not named.has(name))
-  prove every terms: List<Term> {
-    if are_terms_of(language, terms, table.kinds) and table.matches(terms) {
-      has_others
-        and table.only_variables_take(terms[0])
-        and are_terms_of(language, terms[1..], table.kinds[1..])
+  false
+}
+
+// The same, where the first term is the construct `name`.
+fn matches_any_starting_with(
+  language: Language,
+  table: Table,
+  name: Str,
+  skipped: [List<Term>],
+  edit empty: Set<Table>,
+) -> Bool {
+  proved require are_starts_of(language, skipped, table.kinds)
+  proved require table.fits(language) and table.kinds.size > 0
+  proved require parts_of(language, table.kinds[0], name) is not none
+  proved require are_empty(empty, language)
+  claim are_empty(empty, language)
+  claim every terms: List<Term> {
+    if are_terms_of(language, terms, table.kinds)
+        and starts_with(terms, name)
+        and table.matches(terms) {
+      result or begins_with_any(terms, skipped)
     }
   }
 
-  has_others and matches_any(language, table.after_variable(), edit empty)
+  // Opening the table forgets what's shut out. So those terms are skipped there, and tried after.
+  shut_out = table.first_shut_out_of(name)
+  set_aside = with_starts(skipped, shut_out)
+  prove are_starts_of(language, set_aside, table.kinds)
+  opened = table.opened(language, name)
+  if matches_any_but(language, opened, opened_starts(set_aside, name), edit empty) { return true }
+
+  prove every terms: List<Term> {
+    if are_terms_of(language, terms, table.kinds)
+        and starts_with(terms, name)
+        and table.matches(terms) {
+      begins_with_any(terms, set_aside)
+    }
+  }
+
+  for at, first in shut_out {
+    invariant are_empty(empty, language)
+    invariant every terms: List<Term> {
+      if are_terms_of(language, terms, table.kinds)
+          and starts_with(terms, name)
+          and table.matches(terms) {
+        begins_with_any(terms, skipped) or shut_out[at..].has(terms[0])
+      }
+    }
+
+    if matches_any_but(language, table.after(first), starts_after(skipped, first), edit empty) {
+      return true
+    }
+  }
+
+  false
 }
 
-// Two inputs may cover no term in common, and the constants that are shut out may use up a kind.
+// Adds a start for each of the terms.
+fn with_starts(starts: [List<Term>], firsts: [Term]) -> List<List<Term>> {
+  claim every start in result {
+    starts.has(start) or (start.size == 1 and firsts.has(start[0]))
+  }
+
+  starts + firsts.map(first => List.filled(1, first))
+}
+
+// Those that begin with the construct, with its parts in its place.
+fn opened_starts(starts: [List<Term>], name: Str) -> List<List<Term>> {
+  claim every language: Language, kinds: List<Text> {
+    if are_starts_of(language, starts, kinds)
+        and kinds.size > 0
+        and parts_of(language, kinds[0], name) is some(first) {
+      are_starts_of(language, result, first + kinds[1..])
+    }
+  }
+
+  claim every language: Language, kinds: List<Text>, terms: List<Term> {
+    if are_starts_of(language, starts, kinds)
+        and are_terms_of(language, terms, kinds)
+        and starts_with(terms, name)
+        and begins_with_any(spread(terms), result) {
+      begins_with_any(terms, starts)
+    }
+  }
+
+  starts.filter_map(start => {
+    if start[0] is :construct(head, parts) and head == name { return some(parts + start[1..]) }
+    none
+  })
+}
+
+// Those that begin with the term, without it.
+fn starts_after(starts: [List<Term>], first: Term) -> List<List<Term>> {
+  claim every language: Language, kinds: List<Text> {
+    if are_starts_of(language, starts, kinds) and kinds.size > 0 {
+      are_starts_of(language, result, kinds[1..])
+    }
+  }
+
+  claim every terms: List<Term> {
+    if terms.first() == first and begins_with_any(terms[1..], result) {
+      begins_with_any(terms, starts)
+    }
+  }
+
+  starts.filter(start => start[0] == first).map(start => copy start[1..])
+}
+
+// Two inputs may cover no term in common, and the terms that are shut out may use up a kind.
 fn may_cover_nothing(row: Row) -> Bool {
   row.link.handed_to.size > 1 or row.patterns.any(Pattern.shuts_any_out)
 }

@@ -39,7 +39,29 @@ fn Table.after_variable(self) -> Table {
   Table { goal: @goal, kinds: @kinds[1..], rows }
 }
 
-// The rows that accept the construct first, with patterns for its parts in its place.
+// The rows that accept the term first, without that column.
+fn Table.after(self, first: Term) -> Table {
+  proved require @is_rectangular() and @kinds.size > 0
+  claim result.kinds == @kinds[1..]
+  claim result.names_no_more_than(self)
+  claim every language: Language {
+    if @fits(language) { result.fits(language) }
+  }
+
+  claim every terms: List<Term> {
+    if terms.size == @kinds.size and terms[0] == first {
+      result.matches(terms[1..]) == @matches(terms)
+    }
+  }
+
+  rows = @rows
+    .filter(row => row.patterns[0].accepts(first))
+    .map(row => row.with_patterns(row.patterns[1..]))
+  Table { goal: @goal, kinds: @kinds[1..], rows }
+}
+
+// The rows that allow the construct first, with patterns for its parts in its place. This forgets
+// the terms that the first variables shut out, so each of those has to be tried on its own.
 fn Table.opened(self, language: Language, name: Str) -> Table {
   proved require @fits(language) and @kinds.size > 0
   proved require parts_of(language, @kinds[0], name) is not none
@@ -50,7 +72,8 @@ fn Table.opened(self, language: Language, name: Str) -> Table {
   claim every terms: List<Term> {
     if are_terms_of(language, terms, @kinds) and starts_with(terms, name) {
       are_terms_of(language, spread(terms), result.kinds)
-        and result.matches(spread(terms)) == @matches(terms)
+        and (if @matches(terms) { result.matches(spread(terms)) })
+        and if @variables_take(terms[0]) and result.matches(spread(terms)) { @matches(terms) }
     }
   } by {
     opening_keeps_matches(self, name, @first_part_kinds(language, name).size, result, terms)
@@ -78,7 +101,7 @@ fn opened_rows(rows: [Row], name: Str, count: Size) -> List<Row> {
   }
 
   rows
-    .filter(row => row.patterns[0].accepts(name))
+    .filter(row => row.patterns[0].allows(name))
     .map(row => row.with_patterns(row.patterns[0].parts(count) + row.patterns[1..]))
 }
 
@@ -154,7 +177,7 @@ fn Table.first_cases(self, language: Language) -> List<Text> {
   kind = language.kinds[@kinds[0]]
   if not kind.is_open { return kind.constructs }
 
-  named = @first_constructs().union(@first_shut_out())
+  named = @first_names()
   var others = named.keys().filter(name => {
     numerals.is_numeral(name) and language.constructs.get(name)?.kind != @kinds[0]
   })
@@ -167,6 +190,15 @@ fn Table.first_cases(self, language: Language) -> List<Text> {
 
   others.sort_with(numerals.is_less)
   kind.constructs + others
+}
+
+// The constructs that a row starts with, or of which its first variable shuts a term out.
+fn Table.first_names(self) -> Set<Text> {
+  claim every name: Text {
+    if @singles_out(name) { result.has(name) }
+  }
+
+  @first_constructs().union(constructs_of(@first_shut_out()))
 }
 
 // The constructs that a row starts with.
@@ -183,17 +215,32 @@ fn Table.first_constructs(self) -> Set<Text> {
   names
 }
 
-// The constants that a row's first variable shuts out.
-fn Table.first_shut_out(self) -> Set<Text> {
-  claim every row in @rows {
-    if row.patterns.first() is some(:any_but(shut_out)) {
-      every name in shut_out { result.has(name) }
-    }
+// The terms that a row's first variable shuts out.
+fn Table.first_shut_out(self) -> List<Term> {
+  claim every term: Term { result.has(term) == not @variables_take(term) }
+
+  @rows.flat_map(row => row.patterns[0].shut_out())
+}
+
+// Those that start with the construct. They're sorted so that a gap's example is a short one.
+fn Table.first_shut_out_of(self, construct: Str) -> List<Term> {
+  claim every term: Term {
+    result.has(term) == (term.starts_with(construct) and not @variables_take(term))
+  }
+
+  terms =
+    @rows.flat_map(row => row.patterns[0].shut_out().filter(term => term.starts_with(construct)))
+  Set.of(terms).into_list().sorted_by(term => (term.text().size, term.text()))
+}
+
+fn constructs_of(terms: [Term]) -> Set<Text> {
+  claim every term in terms {
+    if term is :construct(name, _) { result.has(name) }
   }
 
   var names = Set<Text>()
-  for row in @rows {
-    if row.patterns[0] is :any_but(shut_out) { names.extend(shut_out) }
+  for term in terms {
+    if term is :construct(name, _) { names.add(name) }
   }
 
   names

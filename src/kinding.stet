@@ -7,8 +7,8 @@ import ./rules { Argument, Exclusion, Judgment, Rule, are_apart }
 import ./spelling { spell_judgments, spells, spells_exclusion, spells_judgment, spells_rule }
 import ./terms { Term, Variable, occurs }
 import ./well_formed {
-  Scope, compares, extends, fits, fits_language, fits_relation, has_known_heads, has_kind,
-  is_well_formed, is_well_formed_exclusion, is_well_formed_in, is_well_formed_rule,
+  Scope, compares, extends, fits, fits_language, fits_relation, has_kind, is_well_formed,
+  is_well_formed_exclusion, is_well_formed_in, is_well_formed_rule,
 }
 
 // The kind of variables and numerals that are only ever compared with each other. Nothing gives
@@ -19,6 +19,13 @@ spec fn belongs_to(judgment: Judgment, rule: Size) -> Bool {
   every variable: Variable {
     if judgment.uses(variable) { variable.rule == rule and variable.generation == 0 }
   }
+}
+
+// It has the entries of `earlier` first.
+spec fn grew_from(scope: Scope, earlier: Scope) -> Bool {
+  extends(scope, earlier)
+    and scope.size >= earlier.size
+    and every at in 0..earlier.size { scope.key_at(at) == earlier.key_at(at) }
 }
 
 // Leaves out the rules that have no well-formed conclusion.
@@ -123,7 +130,7 @@ fn read_rule(
     rule.disputed.append(unsettled_inequalities(rule))
   }
 
-  prove if mistakes.is_empty() { is_well_formed_in(language, scope, rule) }
+  prove is_well_formed_in(language, scope, rule)
   rule
 }
 
@@ -249,7 +256,6 @@ fn read_judgments(
   edit mistakes: List<Finding>,
 ) -> List<Judgment> {
   claim every judgment in result { belongs_to(judgment, rule) }
-  claim every judgment in result { has_known_heads(language, judgment) }
   claim if result.size == forms.size { spell_judgments(forms, result) }
   claim if result.size == forms.size and not forms.any(is_inequality) {
     every at, judgment in result { spells_judgment(forms[at], judgment) }
@@ -261,9 +267,9 @@ fn read_judgments(
 
   claim mistakes.size >= (old mistakes).size
   claim mistakes.size - (old mistakes).size == forms.size - result.size
-  claim if result.size == forms.size { extends(scope, old scope) }
+  claim extends(scope, old scope)
   claim every wider: Scope {
-    if result.size == forms.size and extends(wider, scope) {
+    if extends(wider, scope) {
       every judgment in result { is_well_formed(language, wider, judgment) }
     }
   }
@@ -287,20 +293,25 @@ fn read_judgments(
     }
 
     invariant mistakes.size - (old mistakes).size == forms.size - unread.size - judgments.size
-    invariant if mistakes.size == (old mistakes).size { extends(scope, old scope) }
+    invariant extends(scope, old scope)
     invariant every wider: Scope {
-      if mistakes.size == (old mistakes).size and extends(wider, scope) {
+      if extends(wider, scope) {
         every judgment in judgments { is_well_formed(language, wider, judgment) }
       }
     }
 
     form = unread.remove(unread.find_where(each => not awaits_kind(language, each, scope)) else 0)
     trusted_count = scope.size
+    spec trusted = scope
     judgments.push(read_judgment(language, rule, form, edit scope)) catch mistake {
       mistakes.push(mistake)
 
       // The kinds that a malformed judgment gave to variables could make good ones look wrong.
-      while scope.size > trusted_count { scope.swap_remove(scope.key_at(scope.size - 1)) }
+      while scope.size > trusted_count {
+        invariant grew_from(scope, trusted)
+
+        scope.swap_remove(scope.key_at(scope.size - 1))
+      }
     }
   }
 
@@ -308,8 +319,8 @@ fn read_judgments(
 }
 
 fn read_judgment(language: Language, rule: Size, form: Form, edit scope: Scope) -> Judgment {
-  claim if succeeds { belongs_to(result, rule) and extends(scope, old scope) }
-  claim if succeeds { has_known_heads(language, result) }
+  claim if succeeds { belongs_to(result, rule) }
+  claim grew_from(scope, old scope)
   claim every wider: Scope {
     if succeeds and extends(wider, scope) { is_well_formed(language, wider, result) }
   }
@@ -327,7 +338,7 @@ fn read_judgment(language: Language, rule: Size, form: Form, edit scope: Scope) 
 
   var arguments = List<Argument>()
   for at, position in relation.positions {
-    invariant arguments.size == at and extends(scope, old scope)
+    invariant arguments.size == at and grew_from(scope, old scope)
     invariant every i, argument in arguments { spells(rest[i], argument.term) }
     invariant every i, argument in arguments {
       argument.mode == relation.positions[i].mode
@@ -358,8 +369,8 @@ fn read_inequality(
   sides: [Form],
   edit scope: Scope,
 ) -> Judgment {
-  claim if succeeds { belongs_to(result, rule) and extends(scope, old scope) }
-  claim if succeeds { has_known_heads(language, result) }
+  claim if succeeds { belongs_to(result, rule) }
+  claim grew_from(scope, old scope)
   claim every wider: Scope {
     if succeeds and extends(wider, scope) { is_well_formed(language, wider, result) }
   }
@@ -396,7 +407,8 @@ fn kind_of(language: Language, form: Form, scope: Scope) -> Text? {
 
 fn read_term(language: Language, rule: Size, form: Form, kind: Str, edit scope: Scope) -> Term {
   claim if succeeds { spells(form, result) }
-  claim if succeeds { fits(language, result, kind) and extends(scope, old scope) }
+  claim if succeeds { fits(language, result, kind) }
+  claim grew_from(scope, old scope)
   claim every wider: Scope {
     if succeeds and extends(wider, scope) { has_kind(language, wider, result, kind) }
   }
@@ -423,7 +435,7 @@ fn read_term(language: Language, rule: Size, form: Form, kind: Str, edit scope: 
   check_count(form, name, part_kinds.size, rest.size)
   var parts = List<Term>()
   for at, part_kind in part_kinds {
-    invariant parts.size == at and extends(scope, old scope)
+    invariant parts.size == at and grew_from(scope, old scope)
     invariant every i, part in parts { spells(rest[i], part) }
     invariant every wider: Scope {
       if extends(wider, scope) {

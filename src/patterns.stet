@@ -1,34 +1,58 @@
 // What a rule accepts at an input of its conclusion, as far as coverage looks.
 import ./language { Language, differs }
-import ./numerals { spells_numeral }
-import ./rules { Rule }
-import ./terms { Term, Variable, occurs }
-import ./well_formed { fits, fits_language, parts_of }
+import ./rules { Judgment, Rule }
+import ./terms { Term, Variable, has_no_variables }
+import ./well_formed { Scope, has_kind, is_well_formed_in, parts_of }
 
-// The term has no variables, and the rule has a `!=` between it and `variable`, either way round.
-spec fn shuts_out(rule: Rule, variable: Term, term: Term) -> Bool {
-  (every inner: Variable { not occurs(inner, term) }) and any premise in rule.premises {
-    premise.relation == differs
-      and any side in premise.arguments { side.term == variable }
-      and any side in premise.arguments { side.term == term }
-  }
+// It's a `!=` between the variable and a term that has no variables, either way round.
+spec fn tells_apart(premise: Judgment, variable: Variable, term: Term) -> Bool {
+  premise.relation == differs
+    and any side in premise.arguments { side.term == :variable(variable) }
+    and any side in premise.arguments { side.term == term }
+    and has_no_variables(term)
+}
+
+// A conclusion's `_` is in no premise.
+spec fn shuts_out(rule: Rule, variable: Variable, term: Term) -> Bool {
+  variable.name != "_" and any premise in rule.premises { tells_apart(premise, variable, term) }
 }
 
 // A variable admits any term that the rule doesn't shut out, even if it's repeated.
 pub spec fn admits(rule: Rule, written: Term, term: Term) -> Bool {
-  :construct(name, written_parts) = written else return not shuts_out(rule, written, term)
-  :construct(term_name, parts) = term else return false
-  name == term_name
-    and written_parts.size == parts.size
-    and every at, each in written_parts { admits(rule, each, parts[at]) }
+  match written {
+    :variable(variable) => not shuts_out(rule, variable, term)
+    :construct(name, written_parts) => term is :construct(term_name, parts)
+      and name == term_name
+      and written_parts.size == parts.size
+      and every at, each in written_parts { admits(rule, each, parts[at]) }
+  }
 }
 
-// A variable accepts any term but the constants that its rule shuts out.
-pub type Pattern = any_but(List<Text>) | construct(Text, List<Pattern>)
+// A term of the kind that a rule can write in full, with no variables.
+pub spec fn is_literal(language: Language, term: Term, kind: Str) -> Bool {
+  term is :construct(name, parts)
+    and parts_of(language, kind, name) is some(part_kinds)
+    and parts.size == part_kinds.size
+    and every at, part in parts { is_literal(language, part, part_kinds[at]) }
+}
+
+proof fn literal_if_no_variables(language: Language, scope: Scope, term: Term, kind: Str) {
+  require has_kind(language, scope, term, kind), has_no_variables(term)
+  claim is_literal(language, term, kind)
+
+  if term is :construct(name, parts) and parts_of(language, kind, name) is some(part_kinds) {
+    prove every at, part in parts { is_literal(language, part, part_kinds[at]) } by {
+      literal_if_no_variables(language, scope, part, part_kinds[at])
+    }
+  }
+}
+
+// A variable accepts any term but those that its rule shuts out.
+pub type Pattern = any_but(List<Term>) | construct(Text, List<Pattern>)
 
 pub spec fn Pattern.matches(self, term: Term) -> Bool {
   match self {
-    :any_but(shut_out) => not (term is :construct(name, _) and shut_out.has(name))
+    :any_but(shut_out) => not shut_out.has(term)
     :construct(name, patterns) => term is :construct(term_name, parts)
       and name == term_name
       and patterns.size == parts.size
@@ -38,9 +62,7 @@ pub spec fn Pattern.matches(self, term: Term) -> Bool {
 
 pub spec fn Pattern.fits_kind(self, language: Language, kind: Str) -> Bool {
   match self {
-    :any_but(shut_out) => every name in shut_out {
-      language.constructs.has(name) or spells_numeral(name)
-    }
+    :any_but(shut_out) => every term in shut_out { is_literal(language, term, kind) }
     :construct(name, parts) => parts_of(language, kind, name) is some(part_kinds)
       and parts.size == part_kinds.size
       and every at, part in parts { part.fits_kind(language, part_kinds[at]) }
@@ -59,40 +81,68 @@ pub fn Pattern.new(rule: Rule, written: Term) -> Pattern {
     if written.names_only(named) { result.names_only(named) }
   }
 
-  claim every language: Language, kind: Text {
-    if fits_language(language, rule) and fits(language, written, kind) {
+  claim every language: Language, scope: Scope, kind: Text {
+    if is_well_formed_in(language, scope, rule) and has_kind(language, scope, written, kind) {
       result.fits_kind(language, kind)
     }
   }
 
   match written {
-    :variable(_) => :any_but(constants_shut_out(rule, written))
+    :variable(variable) => :any_but(terms_shut_out(rule, variable))
     :construct(name, parts) => :construct(name, parts.map(part => Pattern(rule, part)))
   }
 }
 
-fn constants_shut_out(rule: Rule, variable: Term) -> List<Text> {
-  proved require variable is :variable(_)
-  claim every name: Text {
-    result.has(name) == shuts_out(rule, variable, :construct(name, []))
+fn terms_shut_out(rule: Rule, variable: Variable) -> List<Term> {
+  claim every term: Term { result.has(term) == shuts_out(rule, variable, term) }
+  claim every language: Language, scope: Scope, kind: Text, term: Term {
+    if is_well_formed_in(language, scope, rule)
+        and scope.get(variable.name) == kind
+        and result.has(term) {
+      is_literal(language, term, kind)
+    }
+  } by {
+    literal_if_no_variables(language, scope, term, kind)
   }
 
-  rule.premises.filter_map(premise => {
-    if premise.relation != differs { return none }
-    [left, right] = premise.arguments else panic("an inequality has two sides")
-    if left.term == variable and right.term is :construct(name, []) { return some(copy name) }
-    if right.term == variable and left.term is :construct(name, []) { return some(copy name) }
-    none
-  })
+  if variable.name == "_" { return [] }
+  rule.premises.filter_map(premise => term_shut_out(premise, variable))
+}
+
+fn term_shut_out(premise: Judgment, variable: Variable) -> Term? {
+  claim every term: Term { (result == term) == tells_apart(premise, variable, term) }
+
+  if premise.relation != differs { return none }
+  [left, right] = premise.arguments else panic("an inequality has two sides")
+  if left.term == :variable(variable) and right.term.is_ground() { return right.term }
+  if right.term == :variable(variable) and left.term.is_ground() { return left.term }
+  none
 }
 
 pub fn Pattern.accepts_all(self) -> Bool { self is :any_but([]) }
 
-pub fn Pattern.accepts(self, construct: Str) -> Bool {
+pub fn Pattern.accepts(self, term: Term) -> Bool {
+  claim result == @matches(term)
+
   match self {
-    :any_but(shut_out) => not shut_out.has(construct)
-    :construct(name, _) => name == construct
+    :any_but(shut_out) => not shut_out.has(term)
+    :construct(name, patterns) => term is :construct(term_name, parts)
+      and name == term_name
+      and patterns.size == parts.size
+      and every at, each in patterns { each.accepts(parts[at]) }
   }
+}
+
+// A variable allows every construct, whatever it shuts out.
+pub fn Pattern.allows(self, construct: Str) -> Bool {
+  :construct(name, _) = self else return true
+  name == construct
+}
+
+// What it shuts out as a whole, and not in its parts.
+pub fn Pattern.shut_out(self) -> [Term] {
+  :any_but(terms) = self else return []
+  terms
 }
 
 pub fn Pattern.shuts_any_out(self) -> Bool {
@@ -102,7 +152,7 @@ pub fn Pattern.shuts_any_out(self) -> Bool {
   }
 }
 
-// The patterns for the `count` parts of a construct that this one accepts.
+// The patterns for the `count` parts of a construct that this one allows.
 pub fn Pattern.parts(self, count: Size) -> List<Pattern> {
   match self {
     :any_but(_) => List.filled(count, Pattern.any_but([]))

@@ -15,6 +15,10 @@ pub spec fn occurs(variable: Variable, term: Term) -> Bool {
   }
 }
 
+pub spec fn has_no_variables(term: Term) -> Bool {
+  every variable: Variable { not occurs(variable, term) }
+}
+
 // Each construct in the term is one of `named`.
 pub spec fn Term.names_only(self, named: SpecSet<Text>) -> Bool {
   :construct(name, parts) = self else return true
@@ -37,6 +41,16 @@ pub fn Term.variables(self) -> List<Variable> {
     :variable(variable) => [variable]
     :construct(_, parts) => parts.flat_map(part => part.variables())
   }
+}
+
+pub fn Term.is_ground(self) -> Bool {
+  claim result == has_no_variables(self)
+
+  @variables().is_empty()
+}
+
+pub fn Term.starts_with(self, construct: Str) -> Bool {
+  self is :construct(name, _) and name == construct
 }
 
 pub Term is Shown {

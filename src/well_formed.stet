@@ -42,19 +42,11 @@ pub spec fn fits_relation(language: Language, judgment: Judgment) -> Bool {
   }
 }
 
-// Each of the judgment's terms is a variable, or starts with a declared construct or a numeral.
-pub spec fn has_known_heads(language: Language, judgment: Judgment) -> Bool {
-  every argument in judgment.arguments {
-    if argument.term is :construct(name, _) {
-      language.constructs.has(name) or spells_numeral(name)
-    }
-  }
-}
-
 // This holds of each rule that's checked, even if one of its premises was malformed.
 pub spec fn fits_language(language: Language, rule: Rule) -> Bool {
   fits_relation(language, rule.conclusion)
-    and every premise in rule.premises { has_known_heads(language, premise) }
+    and rule.conclusion.relation != differs
+    and any scope: Scope { is_well_formed_in(language, scope, rule) }
 }
 
 pub spec fn compares(language: Language, scope: Scope, judgment: Judgment, kind: Str) -> Bool {
