@@ -57,6 +57,23 @@ test "problems are printed with their places, and the exit code is 1" with scena
   })
 }
 
+test "a zero-width space is refused outside a comment" with scenarios {
+  source = """
+    \u{feff}(kind Type bool int) ; pas\u{ad}ted\u{200b}
+    (kind Term true (if Term Term Term))
+    (relation types (in Term) (out Type) unique)
+    (rule T-True (types true bool))
+    (rule T-If (types ?c bool) (types ?a ?t) (types ?b ?t\u{200b}) --- (types (if ?c ?a ?b) ?t))
+    """
+  with_tool(() => {
+    expect run_command("", input: source) == CommandResult {
+      exit_code: 1,
+      stdout: "<stdin>:5:54: syntax error: this character isn't printable\n"
+        + "1 problem kept the rules from being checked.\n",
+    }
+  })
+}
+
 test "an empty input passes" with scenarios {
   with_tool(() => {
     expect run_command("") == CommandResult { stdout: "0 rules checked, 0 problems found.\n" }
