@@ -74,6 +74,16 @@ test "a zero-width space is refused outside a comment" with scenarios {
   })
 }
 
+test "only one byte order mark is skipped" with scenarios {
+  with_tool(() => {
+    expect run_command("", input: "\u{feff}\u{feff}(kind K a)") == CommandResult {
+      exit_code: 1,
+      stdout: "<stdin>:1:1: syntax error: this character isn't printable\n"
+        + "1 problem kept the rules from being checked.\n",
+    }
+  })
+}
+
 test "an empty input passes" with scenarios {
   with_tool(() => {
     expect run_command("") == CommandResult { stdout: "0 rules checked, 0 problems found.\n" }
