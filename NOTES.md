@@ -21,7 +21,8 @@
 9. The order of my rules, premises and relations never changes which constructs are reported.
 10. The order of my declarations and premises never changes which pairs are reported.
 11. A numeral never passes as a term of a kind that neither lists it nor has `...`.
-12. A file that passed before still passes, unless it has a gap where a `!=` shuts a term out.
+12. A file that passed before still passes, unless it has a gap where a `!=` shuts a term out, or an
+    invisible character outside a comment.
 13. A rule never covers a term that its `!=` shuts out.
 
 ## Other rules

@@ -44,6 +44,9 @@ and 2 if it couldn't run. Among the draft's problems are these:
   too for a side condition that's defined elsewhere and has no rules here.
 - The built-in premise `(!= a b)` says that two known terms differ.
 - `(never NAME JUDGMENT JUDGMENT)` says that two judgments never both hold. It's checked too.
+- Outside a comment, each of these invisible characters is a syntax error: U+00AD, U+034F, U+180E,
+  U+200B to U+200D, U+2060 to U+2064, U+FE00 to U+FE0F, and U+FEFF. One byte order mark at the very
+  start is skipped.
 
 This small-step semantics, examples/steps.rules, passes. E-Pair1 and E-Pair2 both match any pair,
 but one needs `?a` to step, and the other needs it to be a value.
@@ -129,6 +132,9 @@ A rule covers the terms that match an input of its conclusion, with two exceptio
 
 ## Limits
 
+- **Names that only look alike still differ.** A Latin `?a` and a Cyrillic `?а` are two variables, and
+  so are an `?é` of one character and one with a combining accent. A rule that mixes them may pass.
+  Of the invisible characters, only those above, control characters and direction marks are refused.
 - **Premises are followed one level deep, and one at a time.** So an overlap or an `unproved` may be
   a false alarm. If `(succ ?a)` only steps when `?a` does, it's seen that `(succ zero)` can't step,
   but not that `(succ (succ zero))` can't. A premise such as `(value ?n)`, with a `never`, gets past

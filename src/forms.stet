@@ -27,9 +27,21 @@ pub Form is Shown {
   }
 }
 
+// These take no room, so a name that has one looks just like a name that doesn't.
+table is_invisible(c: Char) -> Bool {
+  '\u{ad}'                => true  // soft hyphen
+  '\u{34f}'               => true  // combining grapheme joiner
+  '\u{180e}'              => true  // Mongolian vowel separator
+  '\u{200b}'..='\u{200d}' => true  // zero-width space, non-joiner and joiner
+  '\u{2060}'..='\u{2064}' => true  // word joiner and invisible operators
+  '\u{fe00}'..='\u{fe0f}' => true  // variation selectors
+  '\u{feff}'              => true  // byte order mark
+  else                    => false
+}
+
 // Words are printed in reports, so they can't hold characters that would control a terminal.
 fn is_in_word(c: Char) -> Bool {
-  not (c is '(' | ')' | ';' or c.is_space() or c.is_unsafe_to_print())
+  not (c is '(' | ')' | ';' or c.is_space() or c.is_unsafe_to_print() or is_invisible(c))
 }
 
 fn skip_blanks_and_comments(edit input: scan.Scanner) {
