@@ -84,6 +84,19 @@ test "only one byte order mark is skipped" with scenarios {
   })
 }
 
+test "each kind of line ending ends a comment, and counts as a line" with scenarios {
+  source = "; one\u{2028}(kind K a b) ; two\u{85}; three\r\n; four\r"
+    + "(relation f (in K)) ; five\u{2029}(rule A (f a))\n(rule B (f c))\n"
+  with_tool(() => {
+    expect run_command("", input: source) == CommandResult {
+      exit_code: 1,
+      stdout: "<stdin>:5:1: uncovered: no rule covers b: (f b)\n"
+        + "<stdin>:7:12: malformed judgment: in B, there is no construct c (a variable is written ?c)\n"
+        + "2 rules checked, 2 problems found.\n",
+    }
+  })
+}
+
 test "an empty input passes" with scenarios {
   with_tool(() => {
     expect run_command("") == CommandResult { stdout: "0 rules checked, 0 problems found.\n" }
