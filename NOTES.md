@@ -21,9 +21,10 @@
 9. The order of my rules, premises and relations never changes which constructs are reported.
 10. The order of my declarations and premises never changes which pairs are reported.
 11. A numeral never passes as a term of a kind that neither lists it nor has `...`.
-12. A file that passed before still passes, unless it has a gap where a `!=` shuts a term out, or an
-    invisible character outside a comment.
+12. A file that passed before still passes, unless it has a gap where a `!=` shuts a term out, an
+    invisible character outside a comment, or a problem in lines that a comment used to hide.
 13. A rule never covers a term that its `!=` shuts out.
+14. Which line ending I use never changes my report.
 
 ## Other rules
 - Problems are printed in the order of the source. A gap is placed at its relation, and an overlap

@@ -44,6 +44,8 @@ and 2 if it couldn't run. Among the draft's problems are these:
   too for a side condition that's defined elsewhere and has no rules here.
 - The built-in premise `(!= a b)` says that two known terms differ.
 - `(never NAME JUDGMENT JUDGMENT)` says that two judgments never both hold. It's checked too.
+- A comment runs from `;` to the end of its line. A line ends at a line feed, a carriage return, the
+  two together as CR LF, U+0085, U+2028 or U+2029.
 - Outside a comment, each of these invisible characters is a syntax error: U+00AD, U+034F, U+180E,
   U+200B to U+200D, U+2060 to U+2064, U+FE00 to U+FE0F, and U+FEFF. One byte order mark at the very
   start is skipped.

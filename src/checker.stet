@@ -11,6 +11,7 @@ import ./language { Declaration, Language, Relation, read_declarations }
 import ./overlap
 import ./rules { Exclusion, Rule }
 import ./soundness { checks_pass, declarations_are_true, rules_of, trust_is_safe }
+import ./sources { Source }
 import ./spelling { spells_exclusion, spells_rule }
 import ./theory { Theory }
 import ./well_formed { is_well_formed_exclusion, is_well_formed_rule }
@@ -18,8 +19,8 @@ import ./well_formed { is_well_formed_exclusion, is_well_formed_rule }
 // `rule_count` is none if a mistake in the syntax or a declaration left the rules unchecked.
 pub data Report { findings: List<Finding>, rule_count: Size? }
 
-pub fn check(source: Str) -> Report {
-  top_forms = forms.parse(source) catch e {
+pub fn check(source: Source) -> Report {
+  top_forms = forms.parse(source.text) catch e {
     finding = Finding { offset: e.offset, category: :syntax, message: e.message }
     return Report { findings: [finding], rule_count: none }
   }
@@ -151,8 +152,8 @@ fn check_rules(
 }
 
 // Gives a line for each finding, in the order of the source, and then a summary.
-pub fn Report.render(self, file_name: Str, source: Str) -> Text {
-  lines = scan.LineIndex.new(source)
+pub fn Report.render(self, file_name: Str, source: Source) -> Text {
+  lines = scan.LineIndex.new(source.text)
   var text = ""
   for finding in @findings.sorted_by(each => each.offset) {
     at = lines.position(finding.offset)

@@ -48,7 +48,7 @@ fn skip_blanks_and_comments(edit input: scan.Scanner) {
   loop {
     _ = input.eat_chars_while(c => c.is_space())
     if not input.eat(";") { return }
-    _ = input.eat_chars_while(c => c != '\n' and c != '\r')
+    _ = input.eat_chars_while(c => c != '\n')
   }
 }
 
@@ -72,6 +72,7 @@ fn parse_form(edit input: scan.Scanner) -> Form {
   }
 }
 
+// Takes text whose lines end in line feeds, as a Source's do.
 pub fn parse(source: Str) -> List<Form> {
   var input = scan.new(source), forms = List<Form>()
   loop {

@@ -1,14 +1,16 @@
 import ./checker
 import ./forms { Form }
+import ./sources { Source }
 
 // What the checker says about a source, in order and without the positions.
 pub fn problems(source: Str) -> List<Text> {
-  findings = checker.check(source).findings.sorted_by(finding => finding.offset)
+  findings = checker.check(Source(source)).findings.sorted_by(finding => finding.offset)
   findings.map(finding => "{finding.category.label}: {finding.message}")
 }
 
 // All that the command prints for a source on standard input.
-pub fn report(source: Str) -> List<Text> {
+pub fn report(text: Str) -> List<Text> {
+  source = Source(text)
   checker.check(source).render("<stdin>", source).lines().map(line => copy line)
 }
 

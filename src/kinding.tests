@@ -1,5 +1,6 @@
 import ./checker
 import ./helpers { problems, report }
+import ./sources { Source }
 
 const declarations = """
   (kind Nat zero (succ Nat))
@@ -11,7 +12,7 @@ const declarations = """
 
 // Only what this module finds, so that the rules below needn't pass the later checks.
 fn mistakes(rules: Str) -> List<Text> {
-  checker.check(declarations + rules).findings
+  checker.check(Source(declarations + rules)).findings
     .filter(finding => finding.category is :malformed_judgment | :malformed_rule)
     .map(finding => finding.message)
 }

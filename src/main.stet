@@ -2,6 +2,7 @@ import cli
 import io
 import printf
 import ./checker
+import ./sources { Source }
 
 // Checks the inference rules in FILE, or in standard input. Exits with 0 if they pass, with 1 if
 // there are problems, and with 2 if they couldn't be read or the report couldn't be written.
@@ -13,7 +14,7 @@ fn run(path: Path?) -> u8 {
   name = if path is some(named) { printf.replace_control_chars("{named}") } else { "<stdin>" }
   contents = io.reader_or_stdin(path).read_all()
   text = contents.utf8() else return io.report(2, "rulecheck: the input isn't UTF-8 text")
-  source = text.trim_prefix("\u{feff}")
+  source = Source(text)
   report = checker.check(source)
   io.with_stdout(add => add(report.render(name, source)))
   if report.findings.is_empty() { 0 } else { 1 }
