@@ -222,9 +222,13 @@ contrived so that all 100 match the same inputs, and thousands of pairs are only
 trying 100 or 200 rules each, it takes one to four seconds. The time for one pair of matching rules
 grows with the cube of their premises: 100 premises take 0.2 s, and 1,000 take minutes.
 
+If rules with no premises cover a construct between them, and each looks at just the same one of its
+parts, that's seen before the other rules are searched. A state with a bus and 32 caches, and four
+more rules for each cache, takes about 0.01 s, wherever the bus comes.
+
 Parentheses may nest about 1,000 deep. The term that two conclusions share is built in full, so a
 pair that's contrived to double it at each of twenty or more repeated variables takes gigabytes. So
 does a pattern that spells out many thousands of parts side by side: checking the coverage of 3,000
-can take 500 MB, and that grows with their square. Rules that encode a hard puzzle in one
-construct's parts can make coverage take exponential time, and memory too if they hand terms to
-several premises or shut terms out.
+can take 500 MB, and that grows with their square. Other tangled rules about one construct's many
+parts can make coverage take exponential time, even if a few of them cover it by just two parts. It
+can take as much memory too, if they hand terms to several premises or shut terms out.

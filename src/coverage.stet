@@ -7,7 +7,7 @@ import ./rules { Judgment, Rule }
 import ./terms { Term, blank }
 import ./well_formed { Scope, fits_language, has_kind, is_well_formed_in, parts_of }
 
-part coverage_handing, coverage_lemmas, coverage_search, coverage_table
+part coverage_handing, coverage_lemmas, coverage_search, coverage_shortcut, coverage_table
 
 // One of a relation's input positions.
 data Input { relation: Text, at: Size }
@@ -300,7 +300,7 @@ fn gaps(language: Language, table: Table) -> List<Gap> {
 
   kind = language.kinds[table.kinds[0]]
   names = table.first_cases(language)
-  var found = List<Gap>(), full = Set<Table>(), empty = Set<Table>()
+  var found = List<Gap>(), searched = Searched {}, empty = Set<Table>()
   for at, name in names {
     invariant every gap in found { table.misses(language, [gap.example]) }
     invariant every term: Term {
@@ -316,7 +316,7 @@ fn gaps(language: Language, table: Table) -> List<Gap> {
       if is_term_of(language, term, table.kinds[0]) { are_terms_of(language, [term], table.kinds) }
     }
 
-    terms = unmatched_starting_with(language, table, name, edit full) else continue
+    terms = unmatched_starting_with(language, table, name, edit searched) else continue
     found.push(
       if matches_any_starting_with(language, table, name, [], edit empty) {
         Gap { subject: "this case of {name}", example: terms[0] }
@@ -326,7 +326,7 @@ fn gaps(language: Language, table: Table) -> List<Gap> {
     )
   }
 
-  if kind.is_open and unmatched(language, table.after_variable(), edit full) is not none {
+  if kind.is_open and unmatched(language, table.after_variable(), edit searched) is not none {
     found.push(Gap { subject: "an unlisted {table.kinds[0]}", example: unlisted() })
   }
 

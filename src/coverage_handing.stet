@@ -11,14 +11,21 @@ fn Table.undecided(take self) -> Table? {
   }
 
   certain = inputs_covered(@rows.filter(row => row.patterns.all(Pattern.accepts_all)))
+  prove every terms: List<Term> {
+    if terms.size == @kinds.size { @covers_at(certain, terms) }
+  }
+
   if certain.has(@goal) { return none }
   @without_certain(certain).without_dead_ends().without_unreached()
 }
 
 // Takes inputs at which every sequence is matched.
 fn Table.without_certain(take self, certain: Set<Input>) -> Table {
-  proved require @covers_all_at(certain) and not certain.has(@goal)
-  claim result.is_like(self)
+  proved require not certain.has(@goal)
+  claim result.is_shaped_like(self)
+  claim every terms: List<Term> {
+    if @covers_at(certain, terms) { result.matches(terms) == @matches(terms) }
+  }
 
   if certain.is_empty() { return self }
   rows = @rows.filter(row => not certain.has(row.link.input)).map(row => {

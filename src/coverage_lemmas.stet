@@ -179,16 +179,18 @@ proof fn opening_keeps_matches(before: Table, name: Str, count: Int, after: Tabl
   }
 }
 
-// The table has the same columns as `other`, and matches the same sequences.
+// The table has the same columns as `other`, and no new patterns.
+spec fn Table.is_shaped_like(self, other: Table) -> Bool {
+  @goal == other.goal and @kinds == other.kinds and every row in @rows {
+    any twin in other.rows { twin.patterns == row.patterns }
+  }
+}
+
+// It also matches the same sequences.
 spec fn Table.is_like(self, other: Table) -> Bool {
-  @goal == other.goal
-    and @kinds == other.kinds
-    and every row in @rows {
-      any twin in other.rows { twin.patterns == row.patterns }
-    }
-    and every terms: List<Term> {
-      if terms.size == @kinds.size { @matches(terms) == other.matches(terms) }
-    }
+  @is_shaped_like(other) and every terms: List<Term> {
+    if terms.size == @kinds.size { @matches(terms) == other.matches(terms) }
+  }
 }
 
 // A sequence that all of the rows admit is trapped at these inputs.
@@ -200,9 +202,10 @@ spec fn all_trap(inputs: SpecSet<Input>, rows: [Row]) -> Bool {
   }
 }
 
-spec fn Table.covers_all_at(self, certain: Set<Input>) -> Bool {
-  every terms: List<Term>, inputs: SpecSet<Input> {
-    if terms.size == @kinds.size and rows_trap(inputs, terms, @rows) {
+// The sequence is matched at each of these inputs.
+spec fn Table.covers_at(self, certain: Set<Input>, terms: [Term]) -> Bool {
+  every inputs: SpecSet<Input> {
+    if rows_trap(inputs, terms, @rows) {
       every input: Input { not (inputs.has(input) and certain.has(input)) }
     }
   }
@@ -353,7 +356,7 @@ spec fn is_without(certain: Set<Input>, row: Row, whole: Row) -> Bool {
 // A trap for the smaller table is one for the larger, once the certain inputs are taken out of it.
 proof fn certain_inputs_trap_nothing(before: Table, after: Table, certain: Set<Input>) {
   require after.goal == before.goal, after.kinds == before.kinds
-  require before.covers_all_at(certain), not certain.has(before.goal)
+  require not certain.has(before.goal)
   require every row in after.rows {
     any whole in before.rows { is_without(certain, row, whole) }
   }
@@ -362,10 +365,13 @@ proof fn certain_inputs_trap_nothing(before: Table, after: Table, certain: Set<I
     certain.has(whole.link.input) or any row in after.rows { is_without(certain, row, whole) }
   }
 
-  claim after.is_like(before)
+  claim after.is_shaped_like(before)
+  claim every terms: List<Term> {
+    if before.covers_at(certain, terms) { after.matches(terms) == before.matches(terms) }
+  }
 
   prove every terms: List<Term>, inputs: SpecSet<Input> {
-    if terms.size == before.kinds.size and rows_trap(inputs, terms, before.rows) {
+    if before.covers_at(certain, terms) and rows_trap(inputs, terms, before.rows) {
       rows_trap(inputs, terms, after.rows)
     }
   }

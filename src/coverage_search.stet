@@ -2,12 +2,14 @@
 // from "Warnings for pattern matching".
 part of coverage
 
+// Some tables that were already found to match everything, and some that were found not to.
+data Searched { full: Set<Table> = Set(), lacking: Set<Table> = Set() }
+
 // Finds a term for each column, such that the sequence isn't matched, whatever fills its blanks.
-// `full` has tables that were already found to match everything.
-fn unmatched(language: Language, take given: Table, edit full: Set<Table>) -> List<Term>? {
+fn unmatched(language: Language, take given: Table, edit searched: Searched) -> List<Term>? {
   proved require given.fits(language)
-  proved require are_full(full, language)
-  claim are_full(full, language)
+  proved require are_full(searched.full, language)
+  claim are_full(searched.full, language)
   claim if result is some(examples) { given.misses(language, examples) }
   claim if result is none { given.matches_all(language) }
 
@@ -18,10 +20,10 @@ fn unmatched(language: Language, take given: Table, edit full: Set<Table>) -> Li
   width = undecided.kinds.size
   columns = undecided.column_order()
   table = undecided.with_columns(columns)
-  if full.has(table) { return none }
+  if searched.full.has(table) { return none }
 
-  found = unmatched_by_cases(language, table, edit full) else {
-    if table.needs_several_inputs() { full.put(table) }
+  found = unmatched_by_cases(language, table, edit searched) else {
+    if table.needs_several_inputs() { searched.full.put(table) }
     return none
   }
 
@@ -31,17 +33,17 @@ fn unmatched(language: Language, take given: Table, edit full: Set<Table>) -> Li
 }
 
 // The same, by trying the cases of the first column.
-fn unmatched_by_cases(language: Language, table: Table, edit full: Set<Table>) -> List<Term>? {
+fn unmatched_by_cases(language: Language, table: Table, edit searched: Searched) -> List<Term>? {
   require table.kinds.size > 0
   proved require table.fits(language)
-  proved require are_full(full, language)
-  claim are_full(full, language)
+  proved require are_full(searched.full, language)
+  claim are_full(searched.full, language)
   claim if result is some(examples) { table.misses(language, examples) }
   claim if result is none { table.matches_all(language) }
 
   other = unmentioned(language, table)
   if other is some(first)
-      and unmatched(language, table.after_variable(), edit full) is some(later) {
+      and unmatched(language, table.after_variable(), edit searched) is some(later) {
     return [first] + later
   }
 
@@ -59,9 +61,9 @@ fn unmatched_by_cases(language: Language, table: Table, edit full: Set<Table>) -
     }
 
     found = if other is none {
-      unmatched_starting_with(language, table, name, edit full)
+      unmatched_starting_with(language, table, name, edit searched)
     } else {
-      unmatched_shut_out(language, table, name, edit full)
+      unmatched_shut_out(language, table, name, edit searched)
     }
 
     if found is not none { return found }
@@ -75,12 +77,12 @@ fn unmatched_starting_with(
   language: Language,
   table: Table,
   name: Str,
-  edit full: Set<Table>,
+  edit searched: Searched,
 ) -> List<Term>? {
   proved require table.fits(language) and table.kinds.size > 0
   proved require parts_of(language, table.kinds[0], name) is not none
-  proved require are_full(full, language)
-  claim are_full(full, language)
+  proved require are_full(searched.full, language)
+  claim are_full(searched.full, language)
   claim if result is some(examples) {
     table.misses(language, examples) and starts_with(examples, name)
   }
@@ -93,13 +95,21 @@ fn unmatched_starting_with(
 
   count = table.first_part_kinds(language, name).size
 
-  // A constant that's shut out mustn't be tried twice, or each column would double the work.
-  if (count > 0 or table.first_shut_out_of(name).is_empty())
-      and unmatched(language, table.opened(language, name), edit full) is some(found) {
+  only_shut_out_is_left = if count == 0 {
+    // A constant that's shut out mustn't be tried twice, or each column would double the work.
+    not table.first_shut_out_of(name).is_empty()
+  } else {
+    count > 1
+      and table.rows.all(row => row.looks_only_at(0))
+      and is_plainly_full(language, table.opened(language, name), edit searched)
+  }
+
+  if not only_shut_out_is_left
+      and unmatched(language, table.opened(language, name), edit searched) is some(found) {
     return [Term.construct(name, found[..count])] + found[count..]
   }
 
-  unmatched_shut_out(language, table, name, edit full)
+  unmatched_shut_out(language, table, name, edit searched)
 }
 
 // The same, where the first term is also one that a variable shuts out.
@@ -107,11 +117,11 @@ fn unmatched_shut_out(
   language: Language,
   table: Table,
   name: Str,
-  edit full: Set<Table>,
+  edit searched: Searched,
 ) -> List<Term>? {
   proved require table.fits(language) and table.kinds.size > 0
-  proved require are_full(full, language)
-  claim are_full(full, language)
+  proved require are_full(searched.full, language)
+  claim are_full(searched.full, language)
   claim if result is some(examples) {
     table.misses(language, examples) and starts_with(examples, name)
   }
@@ -124,7 +134,7 @@ fn unmatched_shut_out(
 
   shut_out = table.first_shut_out_of(name)
   for at, first in shut_out {
-    invariant are_full(full, language)
+    invariant are_full(searched.full, language)
     invariant every terms: List<Term> {
       if are_terms_of(language, terms, table.kinds) and shut_out[..at].has(terms[0]) {
         table.matches(terms)
@@ -132,7 +142,9 @@ fn unmatched_shut_out(
     }
 
     proof literal_stands_for_itself(language, first, table.kinds[0])
-    if unmatched(language, table.after(first), edit full) is some(later) { return [first] + later }
+    if unmatched(language, table.after(first), edit searched) is some(later) {
+      return [first] + later
+    }
   }
 
   none

@@ -152,6 +152,11 @@ pub fn Pattern.shuts_any_out(self) -> Bool {
   }
 }
 
+pub fn Pattern.node_count(self) -> Int {
+  :construct(_, parts) = self else return 1
+  1 + parts.sum(part => part.node_count())
+}
+
 // The patterns for the `count` parts of a construct that this one allows.
 pub fn Pattern.parts(self, count: Size) -> List<Pattern> {
   match self {

@@ -89,6 +89,20 @@ expect_exit 1 "$PROGRAM" numerals
 expect_text out 'no rule covers 12345678901234567890'
 expect_text out '2,001 rules checked, 1 problem found.'
 
+# A state of 100 processes with two rules each. Two more rules cover it by its last part.
+awk 'BEGIN {
+  printf "(kind Bit 0 1) (relation live (in Sys)) (kind Sys (sys"
+  for (j = 0; j <= 200; j++) printf " Bit"
+  print "))"
+  for (i = 0; i < 202; i++) {
+    printf "(rule R%d (live (sys", i
+    for (j = 0; j <= 200; j++) printf " %s", (int(j / 2) == int(i / 2) ? i % 2 : "_")
+    print ")))"
+  }
+}' > processes
+expect_exit 0 "$PROGRAM" processes
+expect_text out '202 rules checked, 0 problems found.'
+
 # A long chain of premises, written in the worst order.
 awk 'BEGIN {
   print "(kind T ...) (relation f (in T) (out T) unique partial) (rule R"
