@@ -323,6 +323,25 @@ test "uncovered numerals come after the listed constructs, from the least to the
     == ["5: (f 5)", "-20: (f -20)", "-1: (f -1)", "9: (f 9)", "10: (f 10)"]
 }
 
+test "a numeral gets its own line even if its rule only goes round in a circle" {
+  expect report("""
+    (kind Int ...)
+    (kind Nat z (s Nat))
+    (relation pow (in Int) (in Nat) (out Int))
+    (relation f (in Int))
+    (rule One (pow 1 ?n ?r) --- (pow 1 (s ?n) ?r))
+    (rule Two (pow 2 z 1))
+    (rule F (!= ?n 0) (f ?n) --- (f ?n))
+    """)
+    == [
+      "<stdin>:3:1: uncovered: no rule covers 1: (pow 1 _ _)",
+      "<stdin>:3:1: uncovered: no rule covers an unlisted Int: (pow ... _ _)",
+      "<stdin>:4:1: uncovered: no rule covers 0: (f 0)",
+      "<stdin>:4:1: uncovered: no rule covers an unlisted Int: (f ...)",
+      "3 rules checked, 4 problems found.",
+    ]
+}
+
 test "a numeral is followed from relation to relation" {
   (kind, p, q, expected) = each(
     ("Int", "7", "7", "an unlisted Int: (f ...)"),
