@@ -119,6 +119,16 @@ spec fn is_about(language: Language, example: Term, term: Term, kind: Str) -> Bo
     }
 }
 
+// The rule has the constant, or shuts it out, as the whole of this input.
+spec fn singles_out(rule: Rule, input: Input, constant: Term) -> Bool {
+  rule.conclusion.relation == input.relation
+    and rule.conclusion.arguments.get(input.at) is some(argument)
+    and match argument.term {
+      :variable(_) => not admits(rule, argument.term, constant)
+      :construct(_, _) => argument.term == constant
+    }
+}
+
 spec fn conclusion_names_only(rule: Rule, named: SpecSet<Text>) -> Bool {
   every argument in rule.conclusion.arguments { argument.term.names_only(named) }
 }
@@ -161,6 +171,16 @@ fn gaps_at(language: Language, rules: [Rule], goal: Input, kind: Str) -> List<Ga
   claim every term: Term {
     if is_term_of(language, term, kind) and not is_covered(language, rules, goal, term) {
       any gap in result { is_about(language, gap.example, term, kind) }
+    }
+  }
+
+  // An uncovered numeral that a rule singles out isn't left to "an unlisted" one.
+  claim every term: Term {
+    if term is :construct(_, [])
+        and is_literal(language, term, kind)
+        and not is_covered(language, rules, goal, term)
+        and any rule in rules { singles_out(rule, goal, term) } {
+      any gap in result { gap.example == term }
     }
   }
 

@@ -132,6 +132,29 @@ fn covered_at(term: Form, rules: [Rule]) -> Set<(Text, Size)> {
   }
 }
 
+// The inputs where a rule has the whole numeral or shuts it out, and those that hand a term there.
+fn singled_out_at(numeral: Str, rules: [Rule]) -> Set<(Text, Size)> {
+  var places = Set<(Text, Size)>()
+  loop {
+    size_before = places.size
+    for rule in rules {
+      for at in inputs {
+        if rule.singles_out(numeral, at, places) { places.add((rule.conclusion.relation, at)) }
+      }
+    }
+
+    if places.size == size_before { return places }
+  }
+}
+
+fn Rule.singles_out(self, numeral: Str, at: Size, places: Set<(Text, Size)>) -> Bool {
+  pattern = @conclusion.terms[at]
+  if not pattern.starts_with("?") { return pattern == numeral }
+  not @admits(form_of(pattern), form_of(numeral)) or @premises.any(premise => {
+    inputs.any(to => places.has((premise.relation, to)) and premise.terms[to] == pattern)
+  })
+}
+
 // A line of the report. `construct` is the one that its example starts with.
 data Gap { subject: Text, relation: Text, at: Size, construct: Text, example: Text }
 
@@ -163,8 +186,8 @@ fn compare_with_model(rules: [Rule], edit rng: random.Rng) {
           gap.relation == relation and gap.at == at and gap.construct == construct
         })
 
-        // A numeral that the rules treat like any other may be left to "an unlisted T".
-        if construct == "0" and found is none {
+        // A numeral that the rules treat like any other is left to "an unlisted T".
+        if construct == "0" and not singled_out_at("0", rules).has((relation, at)) {
           expect not covered_at(form_of("7"), rules).has((relation, at))
           continue
         }
@@ -210,6 +233,16 @@ test "a rule covers just the terms that it matches and doesn't shut out" (seed: 
   var rng = random.new(seed), rules = List.filled_by(rng.below(8), _ => draw_rule(edit rng))
   rules.push(Rule { premises: [], conclusion: draw_judgment(0.6, edit rng) })
   for edit rule in rules { shut_terms_out(edit rule, edit rng) }
+  compare_with_model(rules, edit rng)
+}
+
+test "a numeral's line doesn't depend on whether its rule covers anything" (seed: u32) {
+  set_time_limit(120s)
+  var rng = random.new(seed), rules = List.filled_by(rng.below(12), _ => draw_rule(edit rng))
+  for edit rule in rules {
+    if rng.chance(0.5) { rule.premises.push(rule.conclusion) }
+  }
+
   compare_with_model(rules, edit rng)
 }
 
