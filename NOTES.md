@@ -1,9 +1,8 @@
 # Notes
 
 ## Open questions
-- **Should a gap's `...` say which numerals it leaves out?** With `(kind Int ...)` and just the rule
-  `(f 0)`, the gap still reads `an unlisted Int: (f ...)`, though 0 is unlisted and covered. To keep
-  rule 8, `...` is taken to leave out the numerals that the rules have at that place.
+- **Should a numeral that only a premise asks about get its own line?** Rule 15 is taken to mean an
+  input of a rule's conclusion. So with just `(f 0) --- (f 1)`, 0 counts under "an unlisted Int".
 
 ## Rules that must always hold
 1. My rule passes only if its premises can be ordered so that every input is known before use, and
@@ -25,6 +24,8 @@
     invisible character outside a comment, or a problem in lines that a comment used to hide.
 13. A rule never covers a term that its `!=` shuts out.
 14. Which line ending I use never changes my report.
+15. Every uncovered numeral that a well-formed rule has, or shuts out, as a whole input gets its own
+    line.
 
 ## Other rules
 - Problems are printed in the order of the source. A gap is placed at its relation, and an overlap
@@ -83,4 +84,7 @@
   line where a rule has it, or shuts it out, as the whole of that input or of one that the term is
   handed to. Those lines follow the listed constructs, from the least numeral to the greatest. Any
   other numeral counts under "an unlisted" one.
+- A rule that only goes round in a circle still gives lines to its numerals, and to those of the
+  other inputs that it hands the term to.
+- A gap's `...` leaves out the numerals that the rules have at that place, and doesn't list them.
 - For coverage, a repeated variable counts as any term, and all other premises are assumed to hold.

@@ -95,6 +95,8 @@ examples/numerals.rules, which passes. Without E-DivZero, `(eval (div _ 0) _)` w
   `Bit has no constant 2`. Two kinds can't list the same name, even a numeral.
 - In a `!=`, a numeral takes the kind of the other side, either way round. If that side has no kind,
   or is a numeral too, the numeral is simply accepted.
+- An uncovered numeral gets its own line if a rule has it, or shuts it out, as the whole of that input
+  of its conclusion, or of one that the term is handed to. Any other counts under "an unlisted Int".
 
 ## What's reported
 
@@ -184,16 +186,19 @@ A rule covers the terms that match an input of its conclusion, with two exceptio
   a name stands for one variable, and no two `_` have to be equal. Two well-formed rules are never
   said to overlap if matching them makes the two sides of a `!=` identical.
 - **No gap is missed.** At each input of a relation that isn't `partial`, if no rule covers some
-  finite term, a gap is found for its construct. An unlisted numeral may count under "an unlisted"
-  constant. "Covers" has the limits above, so it doesn't promise that a rule will apply.
+  finite term, a gap is found for its construct. A rule never covers a term that its `!=` shuts out.
+  "Covers" has the limits above, so it doesn't promise that a rule will apply.
+- **An uncovered numeral has a gap of its own** if one of the relation's rules has it, or shuts it
+  out, as the whole of that input of its conclusion.
 - **No gap is made up.** Its example is well formed, and no rule covers any finite term that it
   stands for. For `...`, that's proved of the constants that no conclusion names anywhere.
 
 **Only tested:**
 
-- **What comes before and after the checks:** parsing the file, giving each `_` its own place in it,
-  reading the declarations (such as which positions are inputs, and which relations are `unique` or
-  `partial`), passing every rule and `never` to the checks, printing the report, and the exit code.
+- **What comes before and after the checks:** parsing the file (with its line endings and invisible
+  characters), giving each `_` its own place in it, reading the declarations (such as which
+  positions are inputs, and which relations are `unique` or `partial`), passing every rule and
+  `never` to the checks, printing the report, and the exit code.
 - **That a report lists every problem.** It's proved that a file doesn't pass if it has one of the
   problems above, but not that one run shows them all.
 - **That the only false alarms are those under Limits.** A well-formed rule or `never` isn't called
@@ -204,9 +209,8 @@ A rule covers the terms that match an input of its conclusion, with two exceptio
 - **What a line names:** the variables and premises of a flow report or of "many answers", the
   judgments of an `unproved`, and that an overlap's term is the most general one.
 - **The rest about gaps:** that the rules can derive nothing about one, that a construct is reported
-  just once, when a gap says "this case of", and which numerals get a line of their own. REVIEWS.md
-  has a case where such a line is missing.
-- **That a run finishes.** The proofs are about runs that do.
+  just once, when a gap says "this case of", and which other numerals get a line of their own.
+- **That a run finishes,** and how soon. The proofs are about runs that do.
 
 Kinds, flow, overlaps, `never`s and coverage are also each compared with a brute-force model on small
 cases, starting from the source text. Nothing that's called proved rests on a check at run time.

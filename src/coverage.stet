@@ -38,18 +38,16 @@ spec fn passes_input_on(rule: Rule, from: Input, to: Input) -> Bool {
 }
 
 // The rule has a variable at one input, and leaves its term to the rules for another. A relation
-// that has no rules is defined elsewhere, so nothing is left to it.
+// that has no rules is defined elsewhere, so nothing is left to it. A rule that asks the very same
+// of the same input, as subsumption does, hands even a construct back to that input.
 spec fn hands_on(language: Language, rules: [Rule], rule: Rule, from: Input, to: Input) -> Bool {
-  rule.conclusion.arguments.get(from.at)?.term is some(:variable(_))
+  (rule.conclusion.arguments.get(from.at)?.term is some(:variable(_)) or to == from)
     and passes_input_on(rule, from, to)
     and position_of(language, to) == position_of(language, from)
     and any other in rules { other.conclusion.relation == to.relation }
 }
 
-// The rule is for this input, and no premise asks the very same of the same input.
-spec fn concerns(rule: Rule, input: Input) -> Bool {
-  rule.conclusion.relation == input.relation and not passes_input_on(rule, input, input)
-}
+spec fn concerns(rule: Rule, input: Input) -> Bool { rule.conclusion.relation == input.relation }
 
 spec fn takes(rule: Rule, input: Input, term: Term) -> Bool {
   concerns(rule, input)
@@ -121,7 +119,7 @@ spec fn is_about(language: Language, example: Term, term: Term, kind: Str) -> Bo
 
 // The rule has the constant, or shuts it out, as the whole of this input.
 spec fn singles_out(rule: Rule, input: Input, constant: Term) -> Bool {
-  rule.conclusion.relation == input.relation
+  concerns(rule, input)
     and rule.conclusion.arguments.get(input.at) is some(argument)
     and match argument.term {
       :variable(_) => not admits(rule, argument.term, constant)
@@ -195,7 +193,10 @@ fn gaps_at(language: Language, rules: [Rule], goal: Input, kind: Str) -> List<Ga
     }
   }
 
-  gaps(language, covering_table(language, rules, goal, kind))
+  // A circular rule covers nothing, but its numerals are still cases to report.
+  table = covering_table(language, rules, goal, kind)
+  names = table.first_cases(language)
+  gaps(language, table.without_circles().without_unreached(), names)
 }
 
 // Has the rows for `goal`, and for each input that a term can be handed to from there. They come
@@ -211,6 +212,12 @@ fn covering_table(language: Language, rules: [Rule], goal: Input, kind: Str) -> 
     if all_name_only(rules, named) { result.names_only(named) }
   }
 
+  claim every name: Text {
+    if any rule in rules { singles_out(rule, goal, :construct(name, [])) } {
+      result.singles_out(name)
+    }
+  }
+
   var rows = List<Row>(), reached = Set<Input>(), waiting: List<Input> = [goal]
   while waiting.pop() is some(input) {
     invariant reached.has(goal) or waiting.has(goal)
@@ -224,13 +231,7 @@ fn covering_table(language: Language, rules: [Rule], goal: Input, kind: Str) -> 
     if not reached.add(input) { continue }
 
     found = rows_at(language, rules, input)
-    spec earlier = waiting
-    waiting.append(found.flat_map(row => row.link.handed_to).reversed())
-    prove every to in earlier { waiting.has(to) }
-    prove every row in found {
-      every to in row.link.handed_to { waiting.has(to) }
-    }
-
+    push_handed_to(edit waiting, found)
     prove every row in rows {
       every to in row.link.handed_to { reached.has(to) or waiting.has(to) }
     }
@@ -246,6 +247,26 @@ fn covering_table(language: Language, rules: [Rule], goal: Input, kind: Str) -> 
   }
 
   table
+}
+
+// What a circular row hands a term to settles nothing, so it goes to the bottom of the stack.
+fn push_handed_to(edit stack: List<Input>, rows: [Row]) {
+  claim every to: Input {
+    stack.has(to) == ((old stack).has(to) or any row in rows { row.link.handed_to.has(to) })
+  }
+
+  for at, row in reverse rows {
+    invariant every to: Input {
+      stack.has(to)
+        == ((old stack).has(to) or any done in rows[at..] { done.link.handed_to.has(to) })
+    }
+
+    if row.is_circular() {
+      stack = row.link.handed_to + stack
+    } else {
+      stack.append(row.link.handed_to.reversed())
+    }
+  }
 }
 
 fn rows_at(language: Language, rules: [Rule], input: Input) -> List<Row> {
@@ -273,12 +294,9 @@ fn row_at(language: Language, rules: [Rule], rule: Rule, input: Input) -> Row? {
 
   prove every to: Input { asked.has(to) == passes_input_on(rule, input, to) }
 
-  // A rule like subsumption only applies where another rule does.
-  if asked.has(input) { return none }
-
   // An input that has the same variable has the same kind, so this only leaves out outputs.
   handed_to = asked.filter(to => {
-    written is :variable(_)
+    (written is :variable(_) or to == input)
       and language.relations.get(to.relation)?.positions.get(to.at)
         == language.relations[input.relation].positions[input.at]
       and rules.any(other => other.conclusion.relation == to.relation)
@@ -307,19 +325,29 @@ fn places_of(term: Term, premise: Judgment) -> List<Input> {
   places
 }
 
-// Gives one example for each construct that isn't fully covered.
-fn gaps(language: Language, table: Table) -> List<Gap> {
+// Gives one example for each of the cases that isn't fully covered, and one for all other
+// constants.
+fn gaps(language: Language, table: Table, names: [Text]) -> List<Gap> {
   proved require table.fits(language) and table.kinds.size == 1
+  proved require table.splits_into(language, names)
   claim every term: Term {
     if is_term_of(language, term, table.kinds[0]) and not table.matches([term]) {
       any gap in result { is_about(language, gap.example, term, table.kinds[0]) }
     }
   }
 
+  claim every term: Term {
+    if term is :construct(name, [])
+        and names.has(name)
+        and is_term_of(language, term, table.kinds[0])
+        and not table.matches([term]) {
+      any gap in result { gap.example == term }
+    }
+  }
+
   claim every gap in result { table.misses(language, [gap.example]) }
 
   kind = language.kinds[table.kinds[0]]
-  names = table.first_cases(language)
   var found = List<Gap>(), searched = Searched {}, empty = Set<Table>()
   for at, name in names {
     invariant every gap in found { table.misses(language, [gap.example]) }
@@ -328,7 +356,7 @@ fn gaps(language: Language, table: Table) -> List<Gap> {
           and not table.matches([term])
           and term is :construct(head, _)
           and names[..at].has(head) {
-        any gap in found { is_about(language, gap.example, term, table.kinds[0]) }
+        any gap in found { gap.example.starts_with(head) }
       }
     }
 

@@ -49,6 +49,12 @@ fn Table.without_dead_ends(take self) -> Table {
   table
 }
 
+fn Table.without_circles(take self) -> Table {
+  claim result.is_like(self)
+
+  Table { ..self, rows: @rows.filter(row => not row.is_circular()) }
+}
+
 fn Table.without_unreached(take self) -> Table {
   claim result.is_like(self)
 

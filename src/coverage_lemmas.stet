@@ -215,15 +215,30 @@ spec fn Table.is_rectangular(self) -> Bool {
   every row in @rows { row.patterns.size == @kinds.size }
 }
 
-// A row starts with the construct, or with a variable that shuts one of its terms out.
-spec fn Table.singles_out(self, name: Str) -> Bool {
-  any row in @rows {
-    match row.patterns.first() {
-      some(:construct(head, _)) => head == name
-      some(:any_but(shut_out)) => any term in shut_out { term.starts_with(name) }
-      none => false
-    }
+// It starts with the construct, or with a variable that shuts one of its terms out.
+spec fn Row.singles_out(self, name: Str) -> Bool {
+  match @patterns.first() {
+    some(:construct(head, _)) => head == name
+    some(:any_but(shut_out)) => any term in shut_out { term.starts_with(name) }
+    none => false
   }
+}
+
+spec fn Table.singles_out(self, name: Str) -> Bool {
+  any row in @rows { row.singles_out(name) }
+}
+
+// These are constructs of the first column's kind, with all that it lists or that a row singles
+// out.
+spec fn Table.splits_into(self, language: Language, names: [Text]) -> Bool {
+  kind = @kinds.first() else return false
+  every name in names { parts_of(language, kind, name) is not none }
+    and every name: Text {
+      if language.constructs.get(name)?.kind == kind { names.has(name) }
+    }
+    and every name: Text {
+      if @singles_out(name) and parts_of(language, kind, name) is not none { names.has(name) }
+    }
 }
 
 // No variable that starts a row shuts the term out.
@@ -280,6 +295,9 @@ spec fn is_row_of(row: Row, language: Language, rules: [Rule], rule: Rule) -> Bo
   row.patterns.size == 1
     and every term: Term {
       row.patterns[0].matches(term) == takes(rule, row.link.input, term)
+    }
+    and every name: Text {
+      if singles_out(rule, row.link.input, :construct(name, [])) { row.singles_out(name) }
     }
     and every named: SpecSet<Text> {
       if conclusion_names_only(rule, named) { row.patterns[0].names_only(named) }

@@ -12,6 +12,9 @@ data Table { goal: Input, kinds: List<Text>, rows: List<Row> }
 
 fn Row.with_patterns(self, take patterns: List<Pattern>) -> Row { Row { patterns, link: @link } }
 
+// It only applies where another row for its input does.
+fn Row.is_circular(self) -> Bool { @link.handed_to.has(@link.input) }
+
 // The rows that start with a variable, without it.
 fn Table.after_variable(self) -> Table {
   proved require @is_rectangular() and @kinds.size > 0
@@ -165,14 +168,7 @@ fn Table.with_columns(take self, columns: [Size]) -> Table {
 // numerals that a row has or shuts out there. The rows treat all other constants alike.
 fn Table.first_cases(self, language: Language) -> List<Text> {
   proved require @kinds.size > 0
-  claim every name in result { parts_of(language, @kinds[0], name) is not none }
-  claim every name: Text {
-    if language.constructs.get(name)?.kind == @kinds[0] { result.has(name) }
-  }
-
-  claim every name: Text {
-    if @singles_out(name) and parts_of(language, @kinds[0], name) is not none { result.has(name) }
-  }
+  claim @splits_into(language, result)
 
   kind = language.kinds[@kinds[0]]
   if not kind.is_open { return kind.constructs }

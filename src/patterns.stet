@@ -77,6 +77,7 @@ pub spec fn Pattern.names_only(self, named: SpecSet<Text>) -> Bool {
 // Takes a term of the rule's conclusion.
 pub fn Pattern.new(rule: Rule, written: Term) -> Pattern {
   claim every term: Term { result.matches(term) == admits(rule, written, term) }
+  claim (result is :any_but(_)) == (written is :variable(_))
   claim every named: SpecSet<Text> {
     if written.names_only(named) { result.names_only(named) }
   }
