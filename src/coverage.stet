@@ -255,12 +255,7 @@ fn push_handed_to(edit stack: List<Input>, rows: [Row]) {
     stack.has(to) == ((old stack).has(to) or any row in rows { row.link.handed_to.has(to) })
   }
 
-  for at, row in reverse rows {
-    invariant every to: Input {
-      stack.has(to)
-        == ((old stack).has(to) or any done in rows[at..] { done.link.handed_to.has(to) })
-    }
-
+  for row in reverse rows {
     if row.is_circular() {
       stack = row.link.handed_to + stack
     } else {

@@ -167,15 +167,9 @@ proof fn opening_keeps_matches(before: Table, name: Str, count: Int, after: Tabl
     }
   }
 
-  // So if nothing shuts its first term out, the same inputs trap the sequence.
+  // So inputs that trap the opened sequence trap the whole one too.
   prove every inputs: SpecSet<Input> {
     if rows_trap(inputs, spread(terms), after.rows) { rows_trap(inputs, terms, before.rows) }
-  }
-
-  prove every inputs: SpecSet<Input> {
-    if before.variables_take(terms[0]) and rows_trap(inputs, terms, before.rows) {
-      rows_trap(inputs, spread(terms), after.rows)
-    }
   }
 }
 

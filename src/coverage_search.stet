@@ -134,7 +134,6 @@ fn unmatched_shut_out(
 
   shut_out = table.first_shut_out_of(name)
   for at, first in shut_out {
-    invariant are_full(searched.full, language)
     invariant every terms: List<Term> {
       if are_terms_of(language, terms, table.kinds) and shut_out[..at].has(terms[0]) {
         table.matches(terms)
@@ -262,16 +261,7 @@ fn matches_any_starting_with(
   opened = table.opened(language, name)
   if matches_any_but(language, opened, opened_starts(set_aside, name), edit empty) { return true }
 
-  prove every terms: List<Term> {
-    if are_terms_of(language, terms, table.kinds)
-        and starts_with(terms, name)
-        and table.matches(terms) {
-      begins_with_any(terms, set_aside)
-    }
-  }
-
   for at, first in shut_out {
-    invariant are_empty(empty, language)
     invariant every terms: List<Term> {
       if are_terms_of(language, terms, table.kinds)
           and starts_with(terms, name)

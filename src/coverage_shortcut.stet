@@ -18,7 +18,6 @@ fn is_plainly_full(language: Language, take given: Table, edit searched: Searche
   // Each input that a term is handed to may go by a different column.
   var certain = Set<Input>()
   for input in inputs_reached(table.goal, table.rows) {
-    invariant are_full(searched.full, language)
     invariant every terms: List<Term> {
       if are_terms_of(language, terms, table.kinds) { table.covers_at(certain, terms) }
     }
@@ -88,8 +87,6 @@ fn Table.only_at(self, input: Input) -> Table {
   claim result.kinds == @kinds and every row in result.rows { @rows.has(row) }
   claim every terms: List<Term>, inputs: SpecSet<Input> {
     if inputs.has(input) and rows_trap(inputs, terms, @rows) { not result.matches(terms) }
-  } by {
-    trapped_is_unmatched(result, terms, inputs)
   }
 
   Table { goal: input, kinds: @kinds, rows: @rows.filter(row => row.link.input == input) }
