@@ -95,8 +95,9 @@ examples/numerals.rules, which passes. Without E-DivZero, `(eval (div _ 0) _)` w
   `Bit has no constant 2`. Two kinds can't list the same name, even a numeral.
 - In a `!=`, a numeral takes the kind of the other side, either way round. If that side has no kind,
   or is a numeral too, the numeral is simply accepted.
-- An uncovered numeral gets its own line if a rule has it, or shuts it out, as the whole of that input
-  of its conclusion, or of one that the term is handed to. Any other counts under "an unlisted Int".
+- An uncovered numeral gets its own line if a rule has it, or shuts it out, as the whole of that
+  input of its conclusion, or of one that the term is handed to. Any other counts under "an unlisted
+  Int".
 
 ## What's reported
 
@@ -136,9 +137,10 @@ A rule covers the terms that match an input of its conclusion, with two exceptio
 
 ## Limits
 
-- **Names that only look alike still differ.** A Latin `?a` and a Cyrillic `?а` are two variables, and
-  so are an `?é` of one character and one with a combining accent. A rule that mixes them may pass.
-  Of the invisible characters, only those above, control characters and direction marks are refused.
+- **Names that only look alike still differ.** A Latin `?a` and a Cyrillic `?а` are two variables,
+  and so are an `?é` of one character and one with a combining accent. A rule that mixes them may
+  pass. Of the invisible characters, only those above, control characters and direction marks are
+  refused.
 - **Premises are followed one level deep, and one at a time.** So an overlap or an `unproved` may be
   a false alarm. If `(succ ?a)` only steps when `?a` does, it's seen that `(succ zero)` can't step,
   but not that `(succ (succ zero))` can't. A premise such as `(value ?n)`, with a `never`, gets past
@@ -228,7 +230,8 @@ grows with the cube of their premises: 100 premises take 0.2 s, and 1,000 take m
 
 If rules with no premises cover a construct between them, and each looks at just the same one of its
 parts, that's seen before the other rules are searched. A state with a bus and 32 caches, and four
-more rules for each cache, takes about 0.01 s, wherever the bus comes.
+more rules for each cache, takes about 0.01 s, wherever the bus comes. That's tried at each level
+of a pattern, so 120 rules that spell out lists of up to 60 items can take most of a second.
 
 Parentheses may nest about 1,000 deep. The term that two conclusions share is built in full, so a
 pair that's contrived to double it at each of twenty or more repeated variables takes gigabytes. So

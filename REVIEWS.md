@@ -1,5 +1,8 @@
 # Reviews
 
+Each review describes the commit that it names. Of the bugs below, only the wrong rule's name for a
+variable is still open.
+
 ## 2027-01-08, at a6f8b87
 
 One small bug. No panic was seen, nor any "0 problems" that the documents rule out.

@@ -94,11 +94,11 @@ fn unmatched_starting_with(
   }
 
   count = table.first_part_kinds(language, name).size
-
   only_shut_out_is_left = if count == 0 {
     // A constant that's shut out mustn't be tried twice, or each column would double the work.
     not table.first_shut_out_of(name).is_empty()
   } else {
+    // The shortcut is for a construct that's all that the rows still look at.
     count > 1
       and table.rows.all(row => row.looks_only_at(0))
       and is_plainly_full(language, table.opened(language, name), edit searched)
