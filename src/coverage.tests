@@ -1,6 +1,8 @@
 import random
 import ./forms { Form }
-import ./helpers { Tree, applied, form_of, matches, problems, tree_kind, trees_up_to, written }
+import ./helpers {
+  Tree, applied, form_of, matches, problems, report, tree_kind, trees_up_to, written,
+}
 
 fn uncovered(rules: Str) -> List<Text> {
   problems("{tree_kind} (relation f (in T) (out T)) {rules}")
@@ -20,6 +22,23 @@ test "a construct that's covered in part gets an example" {
     (rule C (f (pair _ leaf) leaf))
     """)
     == ["this case of pair: (f (pair _ (wrap _)) _)"]
+}
+
+test "a gap is found among rules that each look at different parts" {
+  expect report("""
+    (kind Mode run halt wait)
+    (kind Bit 0 1)
+    (kind Sys (sys Bit Bit Mode))
+    (relation live (in Sys))
+    (rule Run (live (sys _ _ run)))
+    (rule Halt (live (sys _ _ halt)))
+    (rule Low (live (sys 0 _ wait)))
+    (rule High (live (sys 1 1 _)))
+    """)
+    == [
+      "<stdin>:4:1: uncovered: no rule covers this case of sys: (live (sys 1 0 wait))",
+      "4 rules checked, 1 problem found.",
+    ]
 }
 
 test "subsumption hides no gap, but a rule that asks about something else counts" {

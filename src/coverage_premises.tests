@@ -173,6 +173,21 @@ test "terms with parts that are shut out count together, and can use up a kind" 
   expect uncovered("{cells} (rule R {premises.join(" ")} --- (f (box ?c)))") == ["box: (f (box _))"]
 }
 
+test "a construct may be shut out wholly, in part, or only where another rule covers it" {
+  expect report("""
+    (kind B y n)
+    (kind T (one B) (two B B) (box B))
+    (relation f (in T))
+    (rule R (!= ?t (one y)) (!= (one n) ?t) (!= ?t (two n y)) (!= ?t (box n)) --- (f ?t))
+    (rule S (f (box n)))
+    """)
+    == [
+      "<stdin>:3:1: uncovered: no rule covers one: (f (one _))",
+      "<stdin>:3:1: uncovered: no rule covers this case of two: (f (two n y))",
+      "2 rules checked, 2 problems found.",
+    ]
+}
+
 test "any other inequality is assumed to hold, and so is a malformed one" {
   premise =
     each("(!= ?x ?y)", "(!= ?x ?x)", "(!= a a)", "(!= (cell ?x ?y) (cell a a))", "(!= ?x a a)")
@@ -295,6 +310,45 @@ test "of two premises that disagree about a variable's kind, neither limits anyt
     == ["c: (f c)"]
 }
 
+test "the later of two premises that disagree is reported, and a third still limits its rule" {
+  expect report("""
+    (kind K a b c)
+    (kind L l)
+    (relation f (in K))
+    (relation g (in K) partial)
+    (relation p (in K) (out K) partial)
+    (relation q (in K) (out L) partial)
+    (rule G (!= ?x b) --- (g ?x))
+    (rule P (p a a))
+    (rule Q (q b l))
+    (rule F (p ?x ?y) (q ?x ?y) (g ?x) --- (f ?x))
+    """)
+    == [
+      "<stdin>:3:1: uncovered: no rule covers b: (f b)",
+      "<stdin>:10:25: malformed judgment: in F, ?y has kind K elsewhere, but L is expected here",
+      "4 rules checked, 2 problems found.",
+    ]
+}
+
+test "a premise that's malformed on its own disagrees with no other" {
+  expect report("""
+    (kind K a b)
+    (kind L l)
+    (relation f (in K))
+    (relation p (in K) (out K) partial)
+    (relation q (in L) (in L) partial)
+    (rule P (p a a))
+    (rule F (q ?y a) (p ?x ?y) --- (f ?x))
+    (rule Two (f a) (f b))
+    """)
+    == [
+      "<stdin>:3:1: uncovered: no rule covers b: (f b)",
+      "<stdin>:7:15: malformed judgment: in F, a has kind K, but L is expected here",
+      "<stdin>:8:1: malformed rule: in Two, expected premises, --- and one conclusion, or a conclusion alone",
+      "3 rules checked, 3 problems found.",
+    ]
+}
+
 // Bit lists 0 and 1, which makes no difference to Int.
 const numbers = "(kind Bit 0 1) (kind Int ...) (kind Term (div Int Int))"
 
@@ -339,6 +393,23 @@ test "a numeral gets its own line even if its rule only goes round in a circle" 
       "<stdin>:4:1: uncovered: no rule covers 0: (f 0)",
       "<stdin>:4:1: uncovered: no rule covers an unlisted Int: (f ...)",
       "3 rules checked, 4 problems found.",
+    ]
+}
+
+test "a numeral that only a premise asks about counts under an unlisted one" {
+  expect report("""
+    (kind Int ...)
+    (relation f (in Int))
+    (relation g (in Int))
+    (rule F (f 0) --- (f 1))
+    (rule G (!= ?n 10) (!= ?n 9) (!= -2 ?n) --- (g ?n))
+    """)
+    == [
+      "<stdin>:2:1: uncovered: no rule covers an unlisted Int: (f ...)",
+      "<stdin>:3:1: uncovered: no rule covers -2: (g -2)",
+      "<stdin>:3:1: uncovered: no rule covers 9: (g 9)",
+      "<stdin>:3:1: uncovered: no rule covers 10: (g 10)",
+      "2 rules checked, 4 problems found.",
     ]
 }
 

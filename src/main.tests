@@ -40,6 +40,30 @@ test "one run finds all of a draft's mistakes" with scenarios {
   })
 }
 
+test "a rule's flow problem hides its many answers" with scenarios {
+  source = """
+    (kind T leaf (pair T T))
+    (relation f (in T) (out T) unique partial)
+    (relation many (in T) (out T) partial)
+    (rule Both (many ?a ?b) --- (f (pair ?a leaf) (pair ?b ?c)))
+    (rule Mended (many ?a ?b) --- (f (pair ?a (pair _ _)) (pair ?b ?a)))
+    (rule Loop (many ?b ?c) (many ?c ?b) --- (f leaf ?b))
+    """
+  with_tool(() => {
+    write_file("flow.rules", source)
+    expect run_command("flow.rules") == CommandResult {
+      exit_code: 1,
+      stdout: """
+        flow.rules:4:29: unbound output: in Both, ?c comes from nowhere in (f (pair ?a leaf) (pair ?b ?c))
+        flow.rules:5:1: many answers: in Mended, no unique premise fixes ?b
+        flow.rules:6:1: circular premises: in Loop, (many ?b ?c) waits for ?b; (many ?c ?b) waits for ?c
+        3 rules checked, 3 problems found.
+
+        """,
+    }
+  })
+}
+
 test "problems are printed with their places, and the exit code is 1" with scenarios {
   with_tool(() => {
     write_file("a.rules", "\u{feff}(kind τ (→ τ σ))\r\n")
@@ -105,8 +129,10 @@ test "an empty input passes" with scenarios {
 
 test "input that can't be read exits with 2" with scenarios {
   with_tool(() => {
-    expect run_command("x")
-      == CommandResult { exit_code: 2, stderr: "rulecheck: \"x\": no such file or folder\n" }
+    expect run_command("missing.rules") == CommandResult {
+      exit_code: 2,
+      stderr: "rulecheck: \"missing.rules\": no such file or folder\n",
+    }
 
     write_file("latin", [0xe9])
     expect run_command("latin")

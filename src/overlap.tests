@@ -1,5 +1,7 @@
 import random
-import ./helpers { Tree, form_of, matches, matches_with, problems, tree_kind, trees_up_to, written }
+import ./helpers {
+  Tree, form_of, matches, matches_with, problems, report, tree_kind, trees_up_to, written,
+}
 
 fn overlaps(rules: Str) -> List<Text> {
   problems("{tree_kind} (relation f (in T) (out T) unique partial) {rules}")
@@ -27,6 +29,23 @@ test "variables in different rules are distinct, and are printed that way" {
   expect overlap("?x", "(wrap ?x)") == "(wrap ?x)"
   expect overlap("(pair ?x leaf)", "(pair (wrap leaf) ?x)") == "(pair (wrap leaf) leaf)"
   expect overlap("(pair (wrap ?x) _)", "(pair _ (wrap ?x))") == "(pair (wrap ?x) (wrap ?x'))"
+}
+
+test "variables that are made equal may take the earlier rule's name" {
+  expect report("""
+    (kind Nat z (s Nat))
+    (relation f (in Nat) (in Nat) (in Nat) unique partial)
+    (relation g (in Nat) (in Nat) unique partial)
+    (rule A (f (s ?a) ?b ?b))
+    (rule B (f ?x (s ?y) ?x))
+    (rule C (g (s ?n) _))
+    (rule D (g _ (s ?n)))
+    """)
+    == [
+      "<stdin>:5:1: overlap: A and B both match (f (s ?a) (s ?a) (s ?a))",
+      "<stdin>:7:1: overlap: C and D both match (g (s ?n) (s ?n'))",
+      "4 rules checked, 2 problems found.",
+    ]
 }
 
 test "a blank gets a name if it has to be the same in two places" {
