@@ -7,7 +7,8 @@ import ./rules { Judgment, Rule }
 import ./terms { Term, blank }
 import ./well_formed { Scope, fits_language, has_kind, is_well_formed_in, parts_of }
 
-part coverage_handing, coverage_lemmas, coverage_search, coverage_shortcut, coverage_table
+part coverage_handing, coverage_lemmas, coverage_matched, coverage_search, coverage_shortcut
+part coverage_table, coverage_unmatched
 
 // One of a relation's input positions.
 data Input { relation: Text, at: Size }
@@ -159,8 +160,6 @@ pub fn check(language: Language, relation: Relation, rules: [Rule]) -> List<Find
 
   findings
 }
-
-data Gap { subject: Text, example: Term }
 
 fn gaps_at(language: Language, rules: [Rule], goal: Input, kind: Str) -> List<Gap> {
   proved require all_fit(language, rules) and position_of(language, goal)?.kind == kind
@@ -318,60 +317,4 @@ fn places_of(term: Term, premise: Judgment) -> List<Input> {
   }
 
   places
-}
-
-// Gives one example for each of the cases that isn't fully covered, and one for all other
-// constants.
-fn gaps(language: Language, table: Table, names: [Text]) -> List<Gap> {
-  proved require table.fits(language) and table.kinds.size == 1
-  proved require table.splits_into(language, names)
-  claim every term: Term {
-    if is_term_of(language, term, table.kinds[0]) and not table.matches([term]) {
-      any gap in result { is_about(language, gap.example, term, table.kinds[0]) }
-    }
-  }
-
-  claim every term: Term {
-    if term is :construct(name, [])
-        and names.has(name)
-        and is_term_of(language, term, table.kinds[0])
-        and not table.matches([term]) {
-      any gap in result { gap.example == term }
-    }
-  }
-
-  claim every gap in result { table.misses(language, [gap.example]) }
-
-  kind = language.kinds[table.kinds[0]]
-  var found = List<Gap>(), searched = Searched {}, empty = Set<Table>()
-  for at, name in names {
-    invariant every gap in found { table.misses(language, [gap.example]) }
-    invariant every term: Term {
-      if is_term_of(language, term, table.kinds[0])
-          and not table.matches([term])
-          and term is :construct(head, _)
-          and names[..at].has(head) {
-        any gap in found { gap.example.starts_with(head) }
-      }
-    }
-
-    prove every term: Term {
-      if is_term_of(language, term, table.kinds[0]) { are_terms_of(language, [term], table.kinds) }
-    }
-
-    terms = unmatched_starting_with(language, table, name, edit searched) else continue
-    found.push(
-      if matches_any_starting_with(language, table, name, [], edit empty) {
-        Gap { subject: "this case of {name}", example: terms[0] }
-      } else {
-        Gap { subject: name, example: with_blank_parts(language, table, name) }
-      }
-    )
-  }
-
-  if kind.is_open and unmatched(language, table.after_variable(), edit searched) is not none {
-    found.push(Gap { subject: "an unlisted {table.kinds[0]}", example: unlisted() })
-  }
-
-  found
 }

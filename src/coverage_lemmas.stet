@@ -93,25 +93,27 @@ spec fn Table.matches_none(self, language: Language) -> Bool {
   }
 }
 
-spec fn begins_with(terms: [Term], start: [Term]) -> Bool {
-  start.size <= terms.size and every at, term in start { terms[at] == term }
+spec fn begins_with(terms: [Term], prefix: [Term]) -> Bool {
+  prefix.size <= terms.size and every at, term in prefix { terms[at] == term }
 }
 
-spec fn begins_with_any(terms: [Term], starts: [List<Term>]) -> Bool {
-  any start in starts { begins_with(terms, start) }
+spec fn begins_with_any(terms: [Term], prefixes: [Prefix]) -> Bool {
+  any prefix in prefixes { begins_with(terms, prefix) }
 }
 
-spec fn are_starts_of(language: Language, starts: [List<Term>], kinds: [Text]) -> Bool {
-  every start in starts { is_start_of(language, start, kinds) }
+spec fn are_prefixes_of(language: Language, prefixes: [Prefix], kinds: [Text]) -> Bool {
+  every prefix in prefixes { is_prefix_of(language, prefix, kinds) }
 }
 
-spec fn is_start_of(language: Language, start: [Term], kinds: [Text]) -> Bool {
-  start.size <= kinds.size and every at, term in start { is_literal(language, term, kinds[at]) }
+spec fn is_prefix_of(language: Language, prefix: [Term], kinds: [Text]) -> Bool {
+  prefix.size <= kinds.size and every at, term in prefix { is_literal(language, term, kinds[at]) }
 }
 
-spec fn Table.matches_only(self, language: Language, starts: [List<Term>]) -> Bool {
+spec fn Table.matches_only(self, language: Language, prefixes: [Prefix]) -> Bool {
   every terms: List<Term> {
-    if are_terms_of(language, terms, @kinds) and @matches(terms) { begins_with_any(terms, starts) }
+    if are_terms_of(language, terms, @kinds) and @matches(terms) {
+      begins_with_any(terms, prefixes)
+    }
   }
 }
 
@@ -259,16 +261,14 @@ spec fn Table.needs_only(self, columns: [Size]) -> Bool {
     }
 }
 
-spec fn are_full(tables: Set<Table>, language: Language) -> Bool {
+// Nothing is asked of `lacking`, since a wrong entry there could only cost time.
+spec fn Searched.is_right(self, language: Language) -> Bool {
   every table: Table {
-    if tables.has(table) { table.matches_all(language) }
+    if @full.has(table) { table.matches_all(language) }
   }
-}
-
-spec fn are_empty(tables: Set<Table>, language: Language) -> Bool {
-  every table: Table {
-    if tables.has(table) { table.matches_none(language) }
-  }
+    and every table: Table {
+      if @empty.has(table) { table.matches_none(language) }
+    }
 }
 
 proof fn trapped_is_unmatched(table: Table, terms: [Term], inputs: SpecSet<Input>) {

@@ -6,8 +6,8 @@ part of coverage
 // Whether the rows that look at just one column show that every sequence is matched.
 fn is_plainly_full(language: Language, take given: Table, edit searched: Searched) -> Bool {
   proved require given.fits(language)
-  proved require are_full(searched.full, language)
-  claim are_full(searched.full, language)
+  proved require searched.is_right(language)
+  claim searched.is_right(language)
   claim if result { given.matches_all(language) }
 
   table = given.undecided() else return true
@@ -31,8 +31,8 @@ fn is_plainly_full(language: Language, take given: Table, edit searched: Searche
 
 fn one_column_is_enough(language: Language, table: Table, edit searched: Searched) -> Bool {
   proved require table.fits(language)
-  proved require are_full(searched.full, language)
-  claim are_full(searched.full, language)
+  proved require searched.is_right(language)
+  claim searched.is_right(language)
   claim if result { table.matches_all(language) }
 
   // Small patterns go first, since large ones may be slow to search themselves.
@@ -48,8 +48,8 @@ fn one_column_is_enough(language: Language, table: Table, edit searched: Searche
 // had failed, each level of a nested pattern would double the work.
 fn is_full(language: Language, table: Table, edit searched: Searched) -> Bool {
   proved require table.fits(language)
-  proved require are_full(searched.full, language)
-  claim are_full(searched.full, language)
+  proved require searched.is_right(language)
+  claim searched.is_right(language)
   claim if result { table.matches_all(language) }
 
   if searched.lacking.has(table) { return false }
