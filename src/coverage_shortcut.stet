@@ -3,6 +3,29 @@
 // That never changes which gap is found.
 part of coverage
 
+// Whether the rows that look at just one of the construct's parts cover it, apart from any of its
+// terms that are shut out. It's only tried for a construct that's all that the rows still look at.
+fn is_covered_by_one_part(
+  language: Language,
+  table: Table,
+  name: Str,
+  edit searched: Searched,
+) -> Bool {
+  proved require table.fits(language) and table.kinds.size > 0
+  proved require parts_of(language, table.kinds[0], name) is not none
+  proved require searched.is_right(language)
+  claim searched.is_right(language)
+  claim every terms: List<Term> {
+    if result and are_terms_of(language, terms, table.kinds) and starts_with(terms, name) {
+      table.matches(terms) or not table.variables_take(terms[0])
+    }
+  }
+
+  table.first_part_kinds(language, name).size > 1
+    and table.rows.all(row => row.looks_only_at(0))
+    and is_plainly_full(language, table.opened(language, name), edit searched)
+}
+
 // Whether the rows that look at just one column show that every sequence is matched.
 fn is_plainly_full(language: Language, take given: Table, edit searched: Searched) -> Bool {
   proved require given.fits(language)

@@ -91,21 +91,19 @@ fn unmatched_starting_with(
   }
 
   count = table.first_part_kinds(language, name).size
-  only_shut_out_is_left = if count == 0 {
-    // A constant that's shut out mustn't be tried twice, or each column would double the work.
-    not table.first_shut_out_of(name).is_empty()
-  } else {
-    // The shortcut is for a construct that's all that the rows still look at.
-    count > 1
-      and table.rows.all(row => row.looks_only_at(0))
-      and is_plainly_full(language, table.opened(language, name), edit searched)
+
+  // A constant that's shut out mustn't be tried twice, or each column would double the work.
+  if count == 0 and not table.first_shut_out_of(name).is_empty() {
+    prove not table.variables_take(:construct(name, []))
+    return unmatched_shut_out(language, table, name, edit searched)
   }
 
-  if not only_shut_out_is_left
+  if not is_covered_by_one_part(language, table, name, edit searched)
       and unmatched(language, table.opened(language, name), edit searched) is some(found) {
     return [Term.construct(name, found[..count])] + found[count..]
   }
 
+  // Opening the table forgot what's shut out.
   unmatched_shut_out(language, table, name, edit searched)
 }
 
