@@ -7,8 +7,8 @@ import ./rules { Judgment, Rule }
 import ./terms { Term, blank }
 import ./well_formed { Scope, fits_language, has_kind, is_well_formed_in, parts_of }
 
-part coverage_handing, coverage_lemmas, coverage_matched, coverage_search, coverage_shortcut
-part coverage_table, coverage_unmatched
+part coverage_column, coverage_handing, coverage_lemmas, coverage_matched, coverage_search
+part coverage_shortcut, coverage_table, coverage_unmatched
 
 // One of a relation's input positions.
 data Input { relation: Text, at: Size }
@@ -194,7 +194,7 @@ fn gaps_at(language: Language, rules: [Rule], goal: Input, kind: Str) -> List<Ga
 
   // A circular rule covers nothing, but its numerals are still cases to report.
   table = covering_table(language, rules, goal, kind)
-  names = table.first_cases(language)
+  names = table.cases_to_try(language)
   gaps(language, table.without_circles().without_unreached(), names)
 }
 

@@ -56,11 +56,12 @@ fn matches_any_by_cases(
   claim result or table.matches_only(language, skipped)
 
   kind = language.kinds[table.kinds[0]]
-  named = table.first_names().union(constructs_of(skipped.map(prefix => prefix[0])))
+  var named = table.singled_out_constructs()
+  named.extend(skipped.filter_map(prefix => prefix[0].head()))
   has_others = kind.is_open or kind.constructs.any(name => not named.has(name))
   if has_others and matches_any(language, table.after_variable(), edit searched) { return true }
 
-  names = table.first_cases(language)
+  names = table.cases_to_try(language)
   prove every terms: List<Term> {
     if are_terms_of(language, terms, table.kinds) and table.matches(terms) {
       terms[0] is :construct(head, _) and named.has(head) and names.has(head)
@@ -112,7 +113,7 @@ fn matches_any_starting_with(
   }
 
   // Opening the table forgets what's shut out. So those terms are skipped there, and tried after.
-  shut_out = table.first_shut_out_of(name)
+  shut_out = table.shut_out_terms(name)
   set_aside = with_prefixes(skipped, shut_out)
   prove are_prefixes_of(language, set_aside, table.kinds)
   opened = table.opened(language, name)

@@ -163,81 +163,3 @@ fn Table.with_columns(take self, columns: [Size]) -> Table {
   rows = @rows.map(row => row.with_patterns(columns.map(at => row.patterns[at])))
   Table { goal: @goal, kinds: columns.map(at => @kinds[at]), rows }
 }
-
-// The constructs to try in the first column: those that its kind lists, and then the unlisted
-// numerals that a row has or shuts out there. The rows treat all other constants alike.
-fn Table.first_cases(self, language: Language) -> List<Text> {
-  proved require @kinds.size > 0
-  claim @splits_into(language, result)
-
-  kind = language.kinds[@kinds[0]]
-  if not kind.is_open { return kind.constructs }
-
-  named = @first_names()
-  var others = named.keys().filter(name => {
-    numerals.is_numeral(name) and language.constructs.get(name)?.kind != @kinds[0]
-  })
-
-  prove every name: Text {
-    if named.has(name) and numerals.spells_numeral(name) {
-      kind.constructs.has(name) or others.has(name)
-    }
-  }
-
-  others.sort_with(numerals.is_less)
-  kind.constructs + others
-}
-
-// The constructs that a row starts with, or of which its first variable shuts a term out.
-fn Table.first_names(self) -> Set<Text> {
-  claim every name: Text {
-    if @singles_out(name) { result.has(name) }
-  }
-
-  @first_constructs().union(constructs_of(@first_shut_out()))
-}
-
-// The constructs that a row starts with.
-fn Table.first_constructs(self) -> Set<Text> {
-  claim every row in @rows {
-    if row.patterns.first() is some(:construct(name, _)) { result.has(name) }
-  }
-
-  var names = Set<Text>()
-  for row in @rows {
-    if row.patterns[0] is :construct(name, _) { names.add(name) }
-  }
-
-  names
-}
-
-// The terms that a row's first variable shuts out.
-fn Table.first_shut_out(self) -> List<Term> {
-  claim every term: Term { result.has(term) == not @variables_take(term) }
-
-  @rows.flat_map(row => row.patterns[0].shut_out())
-}
-
-// Those that start with the construct. They're sorted so that a gap's example is a short one.
-fn Table.first_shut_out_of(self, construct: Str) -> List<Term> {
-  claim every term: Term {
-    result.has(term) == (term.starts_with(construct) and not @variables_take(term))
-  }
-
-  terms =
-    @rows.flat_map(row => row.patterns[0].shut_out().filter(term => term.starts_with(construct)))
-  Set.of(terms).into_list().sorted_by(term => (term.text().size, term.text()))
-}
-
-fn constructs_of(terms: [Term]) -> Set<Text> {
-  claim every term in terms {
-    if term is :construct(name, _) { result.has(name) }
-  }
-
-  var names = Set<Text>()
-  for term in terms {
-    if term is :construct(name, _) { names.add(name) }
-  }
-
-  names
-}

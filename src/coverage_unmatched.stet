@@ -45,9 +45,9 @@ fn unmatched_by_cases(language: Language, table: Table, edit searched: Searched)
   }
 
   // If the rows that start with a variable were enough, only what they shut out is left.
-  if other is not none and table.first_shut_out().is_empty() { return none }
+  if other is not none and table.shuts_nothing_out() { return none }
 
-  names = table.first_cases(language)
+  names = table.cases_to_try(language)
   for at, name in names {
     invariant every terms: List<Term> {
       if are_terms_of(language, terms, table.kinds)
@@ -93,7 +93,7 @@ fn unmatched_starting_with(
   count = table.first_part_kinds(language, name).size
 
   // A constant that's shut out mustn't be tried twice, or each column would double the work.
-  if count == 0 and not table.first_shut_out_of(name).is_empty() {
+  if count == 0 and not table.shut_out_terms(name).is_empty() {
     prove not table.variables_take(:construct(name, []))
     return unmatched_shut_out(language, table, name, edit searched)
   }
@@ -128,7 +128,7 @@ fn unmatched_shut_out(
     }
   }
 
-  shut_out = table.first_shut_out_of(name)
+  shut_out = table.shut_out_terms(name)
   for at, first in shut_out {
     invariant every terms: List<Term> {
       if are_terms_of(language, terms, table.kinds) and shut_out[..at].has(terms[0]) {
@@ -144,32 +144,3 @@ fn unmatched_shut_out(
 
   none
 }
-
-// Finds a term for the first column that only a variable can match there.
-fn unmentioned(language: Language, table: Table) -> Term? {
-  proved require table.fits(language) and table.kinds.size > 0
-  claim if result is none { language.kinds.get(table.kinds[0])?.is_open == false }
-  claim if result is some(example) {
-    is_example_of(language, example, table.kinds[0]) and every term: Term, named: SpecSet<Text> {
-      if table.names_only(named) and stands_for(named, example, term) {
-        table.only_variables_take(term)
-      }
-    }
-  }
-
-  mentioned = table.first_constructs()
-  if mentioned.is_empty() { return blank() }
-
-  kind = language.kinds[table.kinds[0]]
-  if kind.constructs.first_where(name => not mentioned.has(name)) is some(name) {
-    return with_blank_parts(language, table, name)
-  }
-
-  if kind.is_open { unlisted() } else { none }
-}
-
-fn with_blank_parts(language: Language, table: Table, name: Str) -> Term {
-  :construct(name, table.first_part_kinds(language, name).map(_ => blank()))
-}
-
-fn unlisted() -> Term { :construct(ellipsis, []) }

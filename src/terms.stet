@@ -49,6 +49,12 @@ pub fn Term.is_ground(self) -> Bool {
   @variables().is_empty()
 }
 
+// The construct that it starts with, unless it's a variable.
+pub fn Term.head(self) -> Text? {
+  :construct(name, _) = self else return none
+  name
+}
+
 pub fn Term.starts_with(self, construct: Str) -> Bool {
   self is :construct(name, _) and name == construct
 }
