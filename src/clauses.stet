@@ -30,14 +30,11 @@ pub spec fn Clause.stands_for(self, rule: Rule) -> Bool {
 pub fn Clause.of(rule: Rule) -> Clause {
   claim result.stands_for(rule)
   claim if rule.is_original() { result.is_original() }
-  claim every premise in rule.premises {
-    rule.disputed.has(premise.offset) or result.premises.has(term_of(premise))
-  }
+  claim every premise in rule.premises { result.premises.has(term_of(premise)) }
 
-  premises = rule.premises.filter(premise => not rule.disputed.has(premise.offset))
   Clause {
     name: rule.name,
-    premises: premises.map(premise => premise.as_term()),
+    premises: rule.premises.map(premise => premise.as_term()),
     conclusion: rule.conclusion.as_term(),
   }
 }

@@ -3,9 +3,9 @@ import ./findings { Finding }
 import ./language { Language, Position, Relation, ellipsis }
 import ./numerals
 import ./patterns { Pattern, admits, is_literal }
-import ./rules { Judgment, Rule }
+import ./rules { Judgment, Rule, Scope }
 import ./terms { Term, blank }
-import ./well_formed { Scope, fits_language, has_kind, is_well_formed_in, parts_of }
+import ./well_formed { fits_language, has_kind, is_well_formed_in, parts_of }
 
 part coverage_column, coverage_handing, coverage_lemmas, coverage_matched, coverage_search
 part coverage_shortcut, coverage_table, coverage_unmatched
@@ -29,11 +29,10 @@ spec fn position_of(language: Language, input: Input) -> Position? {
   (try language.relations.get(input.relation)).positions.get(input.at)
 }
 
-// An undisputed premise has at `to` just what the conclusion has at `from`.
+// A premise has at `to` just what the conclusion has at `from`.
 spec fn passes_input_on(rule: Rule, from: Input, to: Input) -> Bool {
   any premise in rule.premises {
-    not rule.disputed.has(premise.offset)
-      and premise.relation == to.relation
+    premise.relation == to.relation
       and premise.arguments.get(to.at)?.term == rule.conclusion.arguments.get(from.at)?.term
   }
 }
@@ -282,10 +281,7 @@ fn row_at(language: Language, rules: [Rule], rule: Rule, input: Input) -> Row? {
 
   if rule.conclusion.relation != input.relation { return none }
   written = rule.conclusion.arguments[input.at].term
-  asked = rule.premises.flat_map(premise => {
-    if rule.disputed.has(premise.offset) { List<Input>() } else { places_of(written, premise) }
-  })
-
+  asked = rule.premises.flat_map(premise => places_of(written, premise))
   prove every to: Input { asked.has(to) == passes_input_on(rule, input, to) }
 
   // An input that has the same variable has the same kind, so this only leaves out outputs.

@@ -1,13 +1,14 @@
 // Reads a rule or a `never`, and verifies the kind of each term in it.
+import ./disputes { Reading }
 import ./findings { Category, Finding }
 import ./forms { Form }
 import ./language { Declaration, Language, differs, find_bar, is_variable }
 import ./numerals { is_numeral }
-import ./rules { Argument, Exclusion, Judgment, Rule, are_apart }
+import ./rules { Argument, Exclusion, Judgment, Rule, Scope, are_apart }
 import ./spelling { spell_judgments, spells, spells_exclusion, spells_judgment, spells_rule }
 import ./terms { Term, Variable, occurs }
 import ./well_formed {
-  Scope, compares, extends, fits, fits_language, fits_relation, has_kind, is_well_formed,
+  compares, extends, fits, fits_language, fits_relation, has_kind, is_well_formed,
   is_well_formed_exclusion, is_well_formed_in, is_well_formed_rule,
 }
 
@@ -104,34 +105,26 @@ fn read_rule(
   var scope = Scope(), mistakes = List<Finding>()
   conclusions = read_judgments(language, number, [conclusion_form], edit scope, edit mistakes)
   conclusion_scope = copy scope
-  premises = read_judgments(
-    language,
-    number,
-    premise_forms.sorted_by(is_inequality),
-    edit scope,
-    edit mistakes,
-  )
+  forms = premise_forms.sorted_by(is_inequality)
+  var premises = read_judgments(language, number, forms, edit scope, edit mistakes)
   findings.append(mistakes.map(mistake => found_in(name, mistake)))
 
   [conclusion] = conclusions else return none
-  has_malformed_premise = premises.size < premise_forms.size
-  disputed = if has_malformed_premise {
-    disputed_among(language, number, premise_forms, conclusion_scope)
-  } else {
-    List<Size>()
+  has_malformed_premise = premises.size < forms.size
+  if has_malformed_premise {
+    readings = forms.filter_map(form => read_alone(language, number, form, copy conclusion_scope))
+    premises = disputes.premises_that_count(conclusion, premises, readings)
   }
 
-  var rule = Rule { offset, name, premises, has_malformed_premise, disputed, conclusion }
-
-  // A premise that would do on its own was refused, so it disagrees with another.
-  if has_malformed_premise
-      and premise_forms.count(form => suits(language, form, copy conclusion_scope))
-        > rule.premises.size {
-    rule.disputed.append(unsettled_inequalities(rule))
-  }
-
+  rule = Rule { offset, name, premises, has_malformed_premise, conclusion }
   prove is_well_formed_in(language, scope, rule)
   rule
+}
+
+// Reads a premise as if it were its rule's only one. `scope` has the kinds from the conclusion.
+fn read_alone(language: Language, rule: Size, form: Form, take scope: Scope) -> Reading? {
+  premise = read_judgment(language, rule, form, edit scope) catch _ { return none }
+  Reading { is_inequality: premise.relation == differs, scope }
 }
 
 // Leaves out each `never` that has a malformed judgment.
@@ -182,50 +175,6 @@ fn read_exclusion(
 
   [first, second] = judgments else return none
   Exclusion { offset, name, first, second }
-}
-
-// Finds the premises that each suit the conclusion, but give a variable different kinds. Which of
-// them get the blame depends on their order, and this doesn't.
-fn disputed_among(language: Language, rule: Size, premises: [Form], scope: Scope) -> List<Size> {
-  var scopes = List<(Size, Scope)>(), first_kinds = Scope(), variables = Set<Text>()
-  for form in premises {
-    if is_inequality(form) { continue }
-    var own = copy scope
-    _ = read_judgment(language, rule, form, edit own) catch _ { continue }
-    for name, kind in own {
-      if first_kinds.get_or_insert(name, kind) != kind { variables.add(name) }
-    }
-
-    scopes.push((form.offset, own))
-  }
-
-  scopes
-    .filter(((_, own)) => own.any((name, _) => variables.has(name)))
-    .map(((offset, _)) => offset)
-}
-
-fn suits(language: Language, form: Form, take scope: Scope) -> Bool {
-  _ = read_judgment(language, 0, form, edit scope) catch _ { return false }
-  true
-}
-
-// Where premises disagree, an inequality could be malformed in another order, if it gives a kind to
-// a variable that has none from the conclusion or an undisputed premise.
-fn unsettled_inequalities(rule: Rule) -> List<Size> {
-  var settled = Set.of(rule.conclusion.as_term().variables())
-  for premise in rule.premises {
-    if premise.relation != differs and not rule.disputed.has(premise.offset) {
-      settled.extend(premise.as_term().variables())
-    }
-  }
-
-  rule.premises
-    .filter(
-      premise => premise.relation == differs and premise.arguments.any(side => {
-        side.term is :construct(_, _) and side.term.variables().any(each => not settled.has(each))
-      })
-    )
-    .map(premise => premise.offset)
 }
 
 fn split_at_bar(body: [Form]) -> ([Form], Form)? {

@@ -26,15 +26,13 @@ spec fn takes_inputs(conclusion: Judgment, choice: Choice, terms: [Term]) -> Boo
 
 spec fn keeps_inequalities(rule: Rule, choice: Choice) -> Bool {
   every premise in rule.premises {
-    if premise.relation == differs
-        and premise.arguments.size == 2
-        and not rule.disputed.has(premise.offset) {
+    if premise.relation == differs and premise.arguments.size == 2 {
       not agree(premise.arguments[0].term, premise.arguments[1].term, choice)
     }
   }
 }
 
-// Any premise but an undisputed inequality is supposed to hold.
+// Any premise but an inequality is supposed to hold.
 spec fn could_apply(rule: Rule, choice: Choice, terms: [Term]) -> Bool {
   takes_inputs(rule.conclusion, choice, terms) and keeps_inequalities(rule, choice)
 }

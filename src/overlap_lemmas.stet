@@ -50,10 +50,7 @@ proof fn one_choice_serves_both(
 }
 
 proof fn inequalities_are_kept(rule: Rule, choice: Choice, premises: [Term]) {
-  require every premise in rule.premises {
-    rule.disputed.has(premise.offset) or premises.has(filled_in(premise, choice))
-  }
-
+  require every premise in rule.premises { premises.has(filled_in(premise, choice)) }
   claim keeps_inequalities(rule, choice) or premises.any(denies_itself)
 }
 

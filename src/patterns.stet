@@ -1,8 +1,8 @@
 // What a rule accepts at an input of its conclusion, as far as coverage looks.
 import ./language { Language, differs }
-import ./rules { Judgment, Rule }
+import ./rules { Judgment, Rule, Scope }
 import ./terms { Term, Variable, has_no_variables }
-import ./well_formed { Scope, has_kind, is_well_formed_in, parts_of }
+import ./well_formed { has_kind, is_well_formed_in, parts_of }
 
 // It's a `!=` between the variable and a term that has no variables, either way round.
 spec fn tells_apart(premise: Judgment, variable: Variable, term: Term) -> Bool {

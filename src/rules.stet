@@ -2,15 +2,19 @@
 import ./language { Mode }
 import ./terms { Term, Variable, occurs }
 
+// The kind of each of a rule's variables, by name.
+pub type Scope = Map<Text, Text>
+
 pub data Argument { mode: Mode, term: Term }
 pub data Judgment { offset: Size, relation: Text, arguments: List<Argument> }
 
+// The premises are those that count. That's all that were written, unless one was malformed. Then
+// it's left out, and so are any that disagree about a variable's kind (see disputes.stet).
 pub data Rule {
   offset: Size,
   name: Text,
-  premises: List<Judgment>,  // Malformed premises are left out.
+  premises: List<Judgment>,
   has_malformed_premise: Bool,
-  disputed: List<Size>,  // The offsets of premises that may disagree about a variable's kind.
   conclusion: Judgment,
 }
 

@@ -1,11 +1,8 @@
 // What it means for terms, judgments and rules to be well formed. Only claims use these.
 import ./language { Language, differs }
 import ./numerals { spells_numeral }
-import ./rules { Exclusion, Judgment, Rule }
+import ./rules { Exclusion, Judgment, Rule, Scope }
 import ./terms { Term }
-
-// The kind of each of a rule's variables, by name.
-pub type Scope = Map<Text, Text>
 
 // The kinds of the parts of one of the kind's constructs. It has those that it lists, and with
 // `...`, each other numeral as a constant. So does the undeclared kind of a `!=` whose sides give
@@ -74,9 +71,7 @@ pub spec fn is_well_formed_in(language: Language, scope: Scope, rule: Rule) -> B
 
 // One choice of kinds for the rule's variables suits all of its judgments.
 pub spec fn is_well_formed_rule(language: Language, rule: Rule) -> Bool {
-  not rule.has_malformed_premise
-    and rule.disputed.is_empty()
-    and any scope: Scope { is_well_formed_in(language, scope, rule) }
+  not rule.has_malformed_premise and any scope: Scope { is_well_formed_in(language, scope, rule) }
 }
 
 pub spec fn is_well_formed_exclusion(language: Language, exclusion: Exclusion) -> Bool {
