@@ -8,8 +8,8 @@ import ./rules { Argument, Exclusion, Judgment, Rule, Scope, are_apart }
 import ./spelling { spell_judgments, spells, spells_exclusion, spells_judgment, spells_rule }
 import ./terms { Term, Variable, occurs }
 import ./well_formed {
-  compares, extends, fits, fits_language, fits_relation, has_kind, is_well_formed,
-  is_well_formed_exclusion, is_well_formed_in, is_well_formed_rule,
+  compares, extends, fits_language, has_kind, is_well_formed, is_well_formed_exclusion,
+  is_well_formed_in, is_well_formed_rule,
 }
 
 // The kind of variables and numerals that are only ever compared with each other. Nothing gives
@@ -38,19 +38,15 @@ pub fn read_rules(
   // Variables in different rules are distinct, whatever their names.
   claim are_apart(result)
   claim every rule in result { fits_language(language, rule) }
-  claim every rule in result { rule.is_original() and rule.conclusion.relation != differs }
+  claim every rule in result { rule.is_original() }
 
-  // A malformed judgment never passes.
+  // A malformed judgment never passes, and the rules that are checked are the ones that were
+  // written.
   claim findings.size >= (old findings).size
   claim if findings.size == (old findings).size {
-    result.size == declarations.size
-      and every rule in result { is_well_formed_rule(language, rule) }
-  }
-
-  // The rules that are checked are the ones that were written.
-  claim if findings.size == (old findings).size {
-    result.size == declarations.size
-      and every at, rule in result { spells_rule(declarations[at].body, rule) }
+    result.size == declarations.size and every at, rule in result {
+      spells_rule(declarations[at].body, rule) and is_well_formed_rule(language, rule)
+    }
   }
 
   var rules = List<Rule>()
@@ -76,7 +72,7 @@ fn read_rule(
 ) -> Rule? {
   claim if result is some(rule) { spells_rule(declaration.body, rule) }
   claim if result is some(rule) { fits_language(language, rule) }
-  claim if result is some(rule) { rule.is_original() and rule.conclusion.relation != differs }
+  claim if result is some(rule) { rule.is_original() }
   claim findings.size >= (old findings).size
   claim if findings.size == (old findings).size {
     result is some(rule) and is_well_formed_rule(language, rule)
@@ -210,10 +206,6 @@ fn read_judgments(
     every at, judgment in result { spells_judgment(forms[at], judgment) }
   }
 
-  claim if not forms.any(is_inequality) {
-    every judgment in result { fits_relation(language, judgment) }
-  }
-
   claim mistakes.size >= (old mistakes).size
   claim mistakes.size - (old mistakes).size == forms.size - result.size
   claim extends(scope, old scope)
@@ -274,7 +266,6 @@ fn read_judgment(language: Language, rule: Size, form: Form, edit scope: Scope) 
     if succeeds and extends(wider, scope) { is_well_formed(language, wider, result) }
   }
 
-  claim if succeeds and not is_inequality(form) { fits_relation(language, result) }
   claim if succeeds { spells_judgment(form, result) }
 
   (name, rest) = form.head_and_rest() else fail malformed(form, "expected (RELATION TERM ...)")
@@ -289,11 +280,7 @@ fn read_judgment(language: Language, rule: Size, form: Form, edit scope: Scope) 
   for at, position in relation.positions {
     invariant arguments.size == at and grew_from(scope, old scope)
     invariant every i, argument in arguments { spells(rest[i], argument.term) }
-    invariant every i, argument in arguments {
-      argument.mode == relation.positions[i].mode
-        and fits(language, argument.term, relation.positions[i].kind)
-    }
-
+    invariant every i, argument in arguments { argument.mode == relation.positions[i].mode }
     invariant every wider: Scope {
       if extends(wider, scope) {
         every i, argument in arguments {
@@ -356,7 +343,6 @@ fn kind_of(language: Language, form: Form, scope: Scope) -> Text? {
 
 fn read_term(language: Language, rule: Size, form: Form, kind: Str, edit scope: Scope) -> Term {
   claim if succeeds { spells(form, result) }
-  claim if succeeds { fits(language, result, kind) }
   claim grew_from(scope, old scope)
   claim every wider: Scope {
     if succeeds and extends(wider, scope) { has_kind(language, wider, result, kind) }

@@ -13,7 +13,7 @@ import ./rules { Judgment, Rule, are_apart, share_no_variable, term_of }
 import ./terms { Term, Variable, blank, occurs }
 import ./theory { Theory, denies_itself }
 import ./unify { as_choice, obeys, unify }
-import ./well_formed { fits_relation }
+import ./well_formed { fits_language }
 
 part overlap_lemmas
 

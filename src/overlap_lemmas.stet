@@ -134,7 +134,7 @@ pub proof fn only_one_rule_applies(
 ) {
   require language.relations.get(relation.name) == relation
   require every rule in rules {
-    rule.conclusion.relation == relation.name and fits_relation(language, rule.conclusion)
+    rule.conclusion.relation == relation.name and fits_language(language, rule)
   }
 
   require none_overlap(theory, rules), theory.trusts(facts)

@@ -13,7 +13,7 @@ import ./overlap { none_overlap, only_one_rule_applies }
 import ./rules { Exclusion, Rule }
 import ./terms { Term }
 import ./theory { Theory }
-import ./well_formed { fits_relation, is_well_formed_rule }
+import ./well_formed { fits_language, is_well_formed_rule }
 
 // Each fact follows by a rule from those before it, or is about a relation with no rules.
 spec fn is_derivation(facts: [Term], rules: [Rule]) -> Bool {
@@ -70,8 +70,7 @@ pub spec fn checks_pass(
   theory.stands_for(language, rules, exclusions)
     and every rule in rules {
       is_well_formed_rule(language, rule)
-        and fits_relation(language, rule.conclusion)
-        and rule.conclusion.relation != differs
+        and fits_language(language, rule)
         and answers.passes(language, rule)
     }
     and every _, relation in language.relations {

@@ -13,14 +13,8 @@ pub spec fn parts_of(language: Language, kind: Str, name: Str) -> [Text]? {
   if declared.is_open and spells_numeral(name) { some([]) } else { none }
 }
 
-// Each construct has the kind that's expected where it stands, and the right number of parts.
-pub spec fn fits(language: Language, term: Term, kind: Str) -> Bool {
-  :construct(name, parts) = term else return true
-  part_kinds = parts_of(language, kind, name) else return false
-  parts.size == part_kinds.size and every at, part in parts { fits(language, part, part_kinds[at]) }
-}
-
-// The same, and each named variable stands where its kind in `scope` is expected.
+// Each construct has the kind that's expected where it stands, and the right number of parts. Each
+// named variable stands where its kind in `scope` is expected.
 pub spec fn has_kind(language: Language, scope: Scope, term: Term, kind: Str) -> Bool {
   match term {
     :variable(variable) => variable.name == "_" or scope.get(variable.name) == kind
@@ -30,28 +24,14 @@ pub spec fn has_kind(language: Language, scope: Scope, term: Term, kind: Str) ->
   }
 }
 
-// The relation is declared, and each of its positions has a term that fits, with the right mode.
-pub spec fn fits_relation(language: Language, judgment: Judgment) -> Bool {
-  relation = language.relations.get(judgment.relation) else return false
-  judgment.arguments.size == relation.positions.size and every at, position in relation.positions {
-    judgment.arguments[at].mode == position.mode
-      and fits(language, judgment.arguments[at].term, position.kind)
-  }
-}
-
-// This holds of each rule that's checked, even if one of its premises was malformed.
-pub spec fn fits_language(language: Language, rule: Rule) -> Bool {
-  fits_relation(language, rule.conclusion)
-    and rule.conclusion.relation != differs
-    and any scope: Scope { is_well_formed_in(language, scope, rule) }
-}
-
 pub spec fn compares(language: Language, scope: Scope, judgment: Judgment, kind: Str) -> Bool {
   judgment.arguments.size == 2 and every side in judgment.arguments {
     side.mode is :input and has_kind(language, scope, side.term, kind)
   }
 }
 
+// It's a `!=` between two terms of one kind. Or its relation is declared, and each of its positions
+// has a term of the right kind, with the right mode.
 pub spec fn is_well_formed(language: Language, scope: Scope, judgment: Judgment) -> Bool {
   if judgment.relation == differs {
     return any kind: Text { compares(language, scope, judgment, kind) }
@@ -67,6 +47,12 @@ pub spec fn is_well_formed(language: Language, scope: Scope, judgment: Judgment)
 pub spec fn is_well_formed_in(language: Language, scope: Scope, rule: Rule) -> Bool {
   is_well_formed(language, scope, rule.conclusion)
     and every premise in rule.premises { is_well_formed(language, scope, premise) }
+}
+
+// This holds of each rule that's checked, even if one of its premises was malformed.
+pub spec fn fits_language(language: Language, rule: Rule) -> Bool {
+  rule.conclusion.relation != differs
+    and any scope: Scope { is_well_formed_in(language, scope, rule) }
 }
 
 // One choice of kinds for the rule's variables suits all of its judgments.
