@@ -10,7 +10,7 @@ import ./kinding
 import ./language { Declaration, Language, Relation, read_declarations }
 import ./overlap
 import ./rules { Exclusion, Rule }
-import ./soundness { checks_pass, declarations_are_true, rules_of, trust_is_safe }
+import ./soundness { declaration_checks_pass, declarations_are_true, rules_of, trust_is_safe }
 import ./sources { Source }
 import ./spelling { spells_exclusion, spells_rule }
 import ./theory { Theory }
@@ -75,12 +75,11 @@ spec fn all_pass(
   rules: [Rule],
   exclusions: [Exclusion],
 ) -> Bool {
-  theory.stands_for(language, rules, exclusions)
-    and every rule in rules { flow.can_be_ordered(rule) and answers.passes(language, rule) }
+  declaration_checks_pass(language, theory, rules, exclusions)
+    and every rule in rules { flow.can_be_ordered(rule) }
     and every _, relation in language.relations {
-      relation_passes(language, theory, relation, rules)
+      relation.is_partial or coverage.covers_every_input(language, relation, rules)
     }
-    and every each in exclusions { exclusion.is_preserved(theory, each) }
 }
 
 fn check_rules(

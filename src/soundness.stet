@@ -61,7 +61,8 @@ pub spec fn declarations_are_true(
   }
 }
 
-pub spec fn checks_pass(
+// The checks that bear on `unique` and `never` have passed. Flow and coverage play no part in that.
+pub spec fn declaration_checks_pass(
   language: Language,
   theory: Theory,
   rules: [Rule],
@@ -85,7 +86,7 @@ pub proof fn trust_is_safe(
   rules: [Rule],
   exclusions: [Exclusion],
 ) {
-  require checks_pass(language, theory, rules, exclusions)
+  require declaration_checks_pass(language, theory, rules, exclusions)
   claim declarations_are_true(language, rules, exclusions)
 
   prove every facts: List<Term> {
@@ -119,7 +120,7 @@ proof fn each_start_is_trusted(
   facts: List<Term>,
   count: Int,
 ) {
-  require checks_pass(language, theory, rules, exclusions), 0 <= count <= facts.size
+  require declaration_checks_pass(language, theory, rules, exclusions), 0 <= count <= facts.size
   require is_derivation(facts, rules), are_as_believed(facts, language, rules, exclusions)
   claim are_trusted(facts[..count], language, rules, exclusions)
   decreases count
@@ -182,7 +183,7 @@ proof fn one_answer_is_kept(
   earlier: List<Term>,
   later: [Term],
 ) {
-  require checks_pass(language, theory, rules, exclusions)
+  require declaration_checks_pass(language, theory, rules, exclusions)
   require are_trusted(earlier, language, rules, exclusions), all_follow(later, rules, earlier)
   require language.relations.get(relation.name) == relation
   require relation.is_unique, has_rules(relation.name, rules)
