@@ -2,19 +2,19 @@
 import scan
 import ./answers
 import ./coverage
-import ./exclusion
+import ./never_check
 import ./findings { Finding }
 import ./flow
 import ./forms
 import ./kinding
 import ./language { Declaration, Language, Relation, read_declarations }
 import ./overlap
-import ./rules { Exclusion, Rule }
+import ./rules { Never, Rule }
 import ./soundness { declaration_checks_pass, declarations_are_true, rules_of, trust_is_safe }
 import ./sources { Source }
-import ./spelling { spells_exclusion, spells_rule }
+import ./spelling { spells_never, spells_rule }
 import ./theory { Theory }
-import ./well_formed { is_well_formed_exclusion, is_well_formed_rule }
+import ./well_formed { is_well_formed_never, is_well_formed_rule }
 
 // `rule_count` is none if a mistake in the syntax or a declaration left the rules unchecked.
 pub data Report { findings: List<Finding>, rule_count: Size? }
@@ -43,7 +43,7 @@ spec fn were_read(
   written_rules: [Declaration],
   written_nevers: [Declaration],
   rules: [Rule],
-  exclusions: [Exclusion],
+  nevers: [Never],
 ) -> Bool {
   rules.size == written_rules.size
     and every at, rule in rules {
@@ -51,11 +51,11 @@ spec fn were_read(
         and rule.is_original()
         and is_well_formed_rule(language, rule)
     }
-    and exclusions.size == written_nevers.size
-    and every at, each in exclusions {
-      spells_exclusion(written_nevers[at].body, each)
+    and nevers.size == written_nevers.size
+    and every at, each in nevers {
+      spells_never(written_nevers[at].body, each)
         and each.is_original()
-        and is_well_formed_exclusion(language, each)
+        and is_well_formed_never(language, each)
     }
 }
 
@@ -69,13 +69,8 @@ spec fn relation_passes(
     and (relation.is_partial or coverage.covers_every_input(language, relation, rules))
 }
 
-spec fn all_pass(
-  language: Language,
-  theory: Theory,
-  rules: [Rule],
-  exclusions: [Exclusion],
-) -> Bool {
-  declaration_checks_pass(language, theory, rules, exclusions)
+spec fn all_pass(language: Language, theory: Theory, rules: [Rule], nevers: [Never]) -> Bool {
+  declaration_checks_pass(language, theory, rules, nevers)
     and every rule in rules { flow.can_be_ordered(rule) }
     and every _, relation in language.relations {
       relation.is_partial or coverage.covers_every_input(language, relation, rules)
@@ -92,16 +87,16 @@ fn check_rules(
   // If nothing is reported, then no check was skipped, for any rule, relation or `never`. And each
   // `unique` and `never` is then true of all that can be derived.
   claim if result.is_empty() {
-    any rules: List<Rule>, exclusions: List<Exclusion>, theory: Theory {
-      were_read(language, written_rules, written_nevers, rules, exclusions)
-        and all_pass(language, theory, rules, exclusions)
-        and declarations_are_true(language, rules, exclusions)
+    any rules: List<Rule>, nevers: List<Never>, theory: Theory {
+      were_read(language, written_rules, written_nevers, rules, nevers)
+        and all_pass(language, theory, rules, nevers)
+        and declarations_are_true(language, rules, nevers)
     }
   }
 
   var findings = List<Finding>()
   rules = kinding.read_rules(language, written_rules, edit findings)
-  exclusions = kinding.read_exclusions(language, written_nevers, edit findings)
+  nevers = kinding.read_nevers(language, written_nevers, edit findings)
   spec are_well_formed = findings.is_empty()
   for at, rule in rules {
     invariant if findings.is_empty() {
@@ -115,7 +110,7 @@ fn check_rules(
     findings.append(flow_findings)
   }
 
-  theory = Theory.new(language, rules, exclusions)
+  theory = Theory.new(language, rules, nevers)
   spec are_ordered = findings.is_empty()
   for name, relation in language.relations {
     invariant if findings.is_empty() {
@@ -130,21 +125,21 @@ fn check_rules(
   }
 
   spec relations_pass = findings.is_empty()
-  for at, each in exclusions {
+  for at, each in nevers {
     invariant if findings.is_empty() {
-      relations_pass and every done in exclusions[..at] { exclusion.is_preserved(theory, done) }
+      relations_pass and every done in nevers[..at] { never_check.is_preserved(theory, done) }
     }
 
-    findings.append(exclusion.check(theory, each))
+    findings.append(never_check.check(theory, each))
   }
 
   prove if findings.is_empty() {
-    were_read(language, written_rules, written_nevers, rules, exclusions)
+    were_read(language, written_rules, written_nevers, rules, nevers)
   }
 
-  prove if findings.is_empty() { all_pass(language, theory, rules, exclusions) }
-  prove if findings.is_empty() { declarations_are_true(language, rules, exclusions) } by {
-    trust_is_safe(language, theory, rules, exclusions)
+  prove if findings.is_empty() { all_pass(language, theory, rules, nevers) }
+  prove if findings.is_empty() { declarations_are_true(language, rules, nevers) } by {
+    trust_is_safe(language, theory, rules, nevers)
   }
 
   findings

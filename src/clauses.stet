@@ -3,7 +3,7 @@ import ./generations {
   agree_before, are_before, copy_of, in_generation, is_before, joined, joining_fills_the_copy,
   joining_keeps_earlier_terms,
 }
-import ./matching { Choice, agree, chosen, variable_list }
+import ./choices { Choice, agree, chosen, variable_list }
 import ./meaning { all_hold, applies }
 import ./rules { Rule, term_of }
 import ./terms { Term }

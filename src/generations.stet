@@ -1,5 +1,5 @@
 // Copies a term into a later generation, so that it shares no variable with the earlier ones.
-import ./matching { Choice, choice_of, chosen }
+import ./choices { Choice, choice_of, chosen }
 import ./terms { Term, Variable, occurs }
 
 pub spec fn is_before(generation: Int, term: Term) -> Bool {

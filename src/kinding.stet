@@ -4,11 +4,11 @@ import ./findings { Category, Finding }
 import ./forms { Form }
 import ./language { Declaration, Language, differs, find_bar, is_variable }
 import ./numerals { is_numeral }
-import ./rules { Argument, Exclusion, Judgment, Rule, Scope, are_apart }
-import ./spelling { spell_judgments, spells, spells_exclusion, spells_judgment, spells_rule }
+import ./rules { Argument, Never, Judgment, Rule, Scope, are_apart }
+import ./spelling { spell_judgments, spells, spells_never, spells_judgment, spells_rule }
 import ./terms { Term, Variable, occurs }
 import ./well_formed {
-  compares, extends, fits_language, has_kind, is_well_formed, is_well_formed_exclusion,
+  compares, extends, fits_language, has_kind, is_well_formed, is_well_formed_never,
   is_well_formed_in, is_well_formed_rule,
 }
 
@@ -124,41 +124,40 @@ fn read_alone(language: Language, rule: Size, form: Form, take scope: Scope) -> 
 }
 
 // Leaves out each `never` that has a malformed judgment.
-pub fn read_exclusions(
+pub fn read_nevers(
   language: Language,
   declarations: [Declaration],
   edit findings: List<Finding>,
-) -> List<Exclusion> {
+) -> List<Never> {
   proved require every declaration in declarations { declaration.body.size == 2 }
-  claim every exclusion in result { exclusion.is_original() }
+  claim every declared in result { declared.is_original() }
   claim findings.size >= (old findings).size
   claim if findings.size == (old findings).size {
-    result.size == declarations.size and every at, exclusion in result {
-      spells_exclusion(declarations[at].body, exclusion)
-        and is_well_formed_exclusion(language, exclusion)
+    result.size == declarations.size and every at, declared in result {
+      spells_never(declarations[at].body, declared) and is_well_formed_never(language, declared)
     }
   }
 
-  var exclusions = List<Exclusion>()
+  var nevers = List<Never>()
   for declaration in declarations {
-    if read_exclusion(language, declaration, edit findings) is some(each) { exclusions.push(each) }
+    if read_never(language, declaration, edit findings) is some(each) { nevers.push(each) }
   }
 
-  exclusions
+  nevers
 }
 
-fn read_exclusion(
+fn read_never(
   language: Language,
   declaration: Declaration,
   edit findings: List<Finding>,
-) -> Exclusion? {
+) -> Never? {
   proved require declaration.body.size == 2
-  claim if result is some(exclusion) { exclusion.is_original() }
+  claim if result is some(declared) { declared.is_original() }
   claim findings.size >= (old findings).size
   claim if findings.size == (old findings).size {
-    result is some(exclusion)
-      and spells_exclusion(declaration.body, exclusion)
-      and is_well_formed_exclusion(language, exclusion)
+    result is some(declared)
+      and spells_never(declaration.body, declared)
+      and is_well_formed_never(language, declared)
   }
 
   Declaration { offset, name, body, .. } = declaration
@@ -170,7 +169,7 @@ fn read_exclusion(
   findings.append(mistakes.map(mistake => found_in(name, mistake)))
 
   [first, second] = judgments else return none
-  Exclusion { offset, name, first, second }
+  Never { offset, name, first, second }
 }
 
 fn split_at_bar(body: [Form]) -> ([Form], Form)? {

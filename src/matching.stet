@@ -1,66 +1,53 @@
-// What it means for a term to match a pattern. Only claims and proofs use these.
-import ./terms { Term, Variable, occurs }
+// Matches a term against a pattern, choosing terms for the pattern's variables alone.
+import ./choices { Choice, chosen }
+import ./terms { Term, Variable }
 
-// A choice of a term for each of some variables.
-pub type Choice = SpecMap<Variable, Term>
+type Values = Map<Variable, Term>
 
-pub spec fn chosen(term: Term, choice: Choice) -> Term {
-  match term {
-    :variable(variable) => choice.get(variable) else term
-    :construct(name, parts) => :construct(name, parts.map(part => chosen(part, choice)))
+spec fn includes(choice: Choice, values: Values) -> Bool {
+  every variable: Variable {
+    if values.has(variable) { choice.get(variable) == values.get(variable) }
   }
 }
 
-pub spec fn agree(a: Term, b: Term, choice: Choice) -> Bool {
-  chosen(a, choice) == chosen(b, choice)
-}
-
-pub spec fn is_instance(term: Term, pattern: Term) -> Bool {
-  any choice: Choice { chosen(pattern, choice) == term }
-}
-
-pub spec fn variable_list(term: Term) -> List<Variable> {
-  claim every each: Variable { result.has(each) == occurs(each, term) }
-
-  match term {
-    :variable(variable) => [variable]
-    :construct(_, parts) => parts.flat_map(part => variable_list(part))
-  }
-}
-
-pub spec fn choice_of(variables: [Variable], value: fn(Variable) -> Term) -> Choice {
-  claim every each: Variable {
-    result.get(each) == if variables.has(each) { some(value(each)) } else { none }
-  }
-
-  last = variables.last() else return SpecMap<Variable, Term>()
-  choice_of(variables[..variables.size - 1], value).with_entry(last, value(last))
-}
-
-pub proof fn instance_of_instance(term: Term, middle: Term, pattern: Term) {
-  require is_instance(term, middle), is_instance(middle, pattern)
-  claim is_instance(term, pattern)
-
-  prove every first: Choice, second: Choice {
-    is_instance(chosen(chosen(pattern, first), second), pattern)
-  } by {
-    both = choice_of(variable_list(pattern), each => chosen(chosen(:variable(each), first), second))
-    two_choices_make_one(pattern, first, second, both)
-  }
-}
-
-pub proof fn two_choices_make_one(term: Term, first: Choice, second: Choice, both: Choice) {
-  require every each: Variable {
-    if occurs(each, term) {
-      both.get(each) == chosen(chosen(:variable(each), first), second)
+// Whether one choice turns the first pattern into `a`, and the second into `b`.
+pub fn match_together(patterns: (Term, Term), a: Term, b: Term) -> Bool {
+  claim if result {
+    any choice: Choice {
+      chosen(patterns.0, choice) == a and chosen(patterns.1, choice) == b
     }
   }
 
-  claim chosen(term, both) == chosen(chosen(term, first), second)
+  var values = Values()
+  is_match = matches(patterns.0, a, edit values) and matches(patterns.1, b, edit values)
+  prove includes(SpecMap.of(values), values)
+  is_match
+}
 
-  if term is :construct(_, parts) {
-    prove every part in parts { chosen(part, both) == chosen(chosen(part, first), second) } by {
-      two_choices_make_one(part, first, second, both)
+fn matches(pattern: Term, term: Term, edit values: Values) -> Bool {
+  claim every choice: Choice {
+    if result and includes(choice, values) {
+      includes(choice, old values) and chosen(pattern, choice) == term
+    }
+  }
+
+  match pattern {
+    :variable(variable) => values.get_or_insert(variable, term) == term
+    :construct(name, patterns) => {
+      :construct(other_name, parts) = term else return false
+      if name != other_name or patterns.size != parts.size { return false }
+      for at, part in parts {
+        invariant every choice: Choice {
+          if includes(choice, values) {
+            includes(choice, old values)
+              and every done in 0..at { chosen(patterns[done], choice) == parts[done] }
+          }
+        }
+
+        if not matches(patterns[at], part, edit values) { return false }
+      }
+
+      true
     }
   }
 }

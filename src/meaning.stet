@@ -1,8 +1,8 @@
 // What rules derive, and what it means for a declaration to be true. Only claims use these.
 // `facts` is always some of the judgments that hold, written as terms.
 import ./language { Language, Relation, differs }
-import ./matching { Choice, chosen }
-import ./rules { Exclusion, Judgment, Rule, term_of }
+import ./choices { Choice, chosen }
+import ./rules { Never, Judgment, Rule, term_of }
 import ./terms { Term }
 
 pub spec fn holds(judgment: Term, facts: [Term]) -> Bool {
@@ -91,19 +91,14 @@ pub spec fn never_both_hold(first: Term, second: Term, facts: [Term]) -> Bool {
   }
 }
 
-pub spec fn is_true(exclusion: Exclusion, facts: [Term]) -> Bool {
-  never_both_hold(term_of(exclusion.first), term_of(exclusion.second), facts)
+pub spec fn is_true(declared: Never, facts: [Term]) -> Bool {
+  never_both_hold(term_of(declared.first), term_of(declared.second), facts)
 }
 
 // What the checks assume of the facts that premises are drawn from.
-pub spec fn are_trusted(
-  facts: [Term],
-  language: Language,
-  rules: [Rule],
-  exclusions: [Exclusion],
-) -> Bool {
+pub spec fn are_trusted(facts: [Term], language: Language, rules: [Rule], nevers: [Never]) -> Bool {
   uniques_are_true(language, facts)
-    and every exclusion in exclusions { is_true(exclusion, facts) }
+    and every declared in nevers { is_true(declared, facts) }
     and every fact: Term {
       if holds(fact, facts) { is_backed(fact, rules, facts) }
     }

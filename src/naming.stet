@@ -1,5 +1,5 @@
 // Names the variables of a term that mixes two rules, so that it can be printed.
-import ./matching { Choice, choice_of, chosen, is_instance, variable_list }
+import ./choices { Choice, choice_of, chosen, is_instance, variable_list }
 import ./terms { Term, Variable, occurs, use_count }
 
 // A reader takes each name for one variable, and each `_` for a new one.

@@ -4,7 +4,7 @@ import ./clauses { Clause }
 import ./findings { Finding }
 import ./generations { are_before, is_before }
 import ./language { Language, Relation, differs }
-import ./matching {
+import ./choices {
   Choice, agree, choice_of, chosen, instance_of_instance, is_instance, variable_list,
 }
 import ./meaning { all_hold, applies, ask_the_same, compete, filled_in, no_two_apply }

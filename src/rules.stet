@@ -19,7 +19,7 @@ pub data Rule {
 }
 
 // Two judgments that are declared never to hold together.
-pub data Exclusion { offset: Size, name: Text, first: Judgment, second: Judgment }
+pub data Never { offset: Size, name: Text, first: Judgment, second: Judgment }
 
 pub spec fn Judgment.uses(self, variable: Variable) -> Bool {
   any argument in @arguments { occurs(variable, argument.term) }
@@ -40,7 +40,7 @@ pub spec fn Rule.is_original(self) -> Bool {
   }
 }
 
-pub spec fn Exclusion.is_original(self) -> Bool {
+pub spec fn Never.is_original(self) -> Bool {
   every variable: Variable {
     if @first.uses(variable) or @second.uses(variable) { variable.generation == 0 }
   }

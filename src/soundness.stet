@@ -2,15 +2,15 @@
 // assume them of premises, and a premise is derived before its conclusion. So no fact can be the
 // first to break one. Only claims use these.
 import ./answers { one_rule_gives_one_answer }
-import ./exclusion { is_preserved }
+import ./never_check { is_preserved }
 import ./language { Language, Relation, differs }
-import ./matching { Choice }
+import ./choices { Choice }
 import ./meaning {
   are_trusted, ask_the_same, filled_in, follows, gives_one_answer, has_one_answer, has_rules, holds,
   is_backed, is_true, no_two_apply, uniques_are_true,
 }
 import ./overlap { none_overlap, only_one_rule_applies }
-import ./rules { Exclusion, Rule }
+import ./rules { Never, Rule }
 import ./terms { Term }
 import ./theory { Theory }
 import ./well_formed { fits_language, is_well_formed_rule }
@@ -21,18 +21,13 @@ spec fn is_derivation(facts: [Term], rules: [Rule]) -> Bool {
 }
 
 // The declarations about relations with no rules are true.
-spec fn are_as_believed(
-  facts: [Term],
-  language: Language,
-  rules: [Rule],
-  exclusions: [Exclusion],
-) -> Bool {
+spec fn are_as_believed(facts: [Term], language: Language, rules: [Rule], nevers: [Never]) -> Bool {
   every _, relation in language.relations {
     if relation.is_unique and not has_rules(relation.name, rules) {
       has_one_answer(relation, facts)
     }
   }
-    and every each in exclusions {
+    and every each in nevers {
       (has_rules(each.first.relation, rules) and has_rules(each.second.relation, rules))
         or is_true(each, facts)
     }
@@ -43,20 +38,15 @@ pub spec fn rules_of(relation: Relation, rules: [Rule]) -> List<Rule> {
 }
 
 // What "0 problems" promises of all that the rules can derive.
-pub spec fn declarations_are_true(
-  language: Language,
-  rules: [Rule],
-  exclusions: [Exclusion],
-) -> Bool {
+pub spec fn declarations_are_true(language: Language, rules: [Rule], nevers: [Never]) -> Bool {
   every facts: List<Term> {
-    if is_derivation(facts, rules) and are_as_believed(facts, language, rules, exclusions) {
-      every each in exclusions { is_true(each, facts) }
-        and every _, relation in language.relations {
-          if relation.is_unique {
-            has_one_answer(relation, facts)
-              and no_two_apply(relation, rules_of(relation, rules), facts)
-          }
+    if is_derivation(facts, rules) and are_as_believed(facts, language, rules, nevers) {
+      every each in nevers { is_true(each, facts) } and every _, relation in language.relations {
+        if relation.is_unique {
+          has_one_answer(relation, facts)
+            and no_two_apply(relation, rules_of(relation, rules), facts)
         }
+      }
     }
   }
 }
@@ -66,9 +56,9 @@ pub spec fn declaration_checks_pass(
   language: Language,
   theory: Theory,
   rules: [Rule],
-  exclusions: [Exclusion],
+  nevers: [Never],
 ) -> Bool {
-  theory.stands_for(language, rules, exclusions)
+  theory.stands_for(language, rules, nevers)
     and every rule in rules {
       is_well_formed_rule(language, rule)
         and fits_language(language, rule)
@@ -77,26 +67,21 @@ pub spec fn declaration_checks_pass(
     and every _, relation in language.relations {
       if relation.is_unique { none_overlap(theory, rules_of(relation, rules)) }
     }
-    and every each in exclusions { is_preserved(theory, each) }
+    and every each in nevers { is_preserved(theory, each) }
 }
 
-pub proof fn trust_is_safe(
-  language: Language,
-  theory: Theory,
-  rules: [Rule],
-  exclusions: [Exclusion],
-) {
-  require declaration_checks_pass(language, theory, rules, exclusions)
-  claim declarations_are_true(language, rules, exclusions)
+pub proof fn trust_is_safe(language: Language, theory: Theory, rules: [Rule], nevers: [Never]) {
+  require declaration_checks_pass(language, theory, rules, nevers)
+  claim declarations_are_true(language, rules, nevers)
 
   prove every facts: List<Term> {
-    if is_derivation(facts, rules) and are_as_believed(facts, language, rules, exclusions) {
-      are_trusted(facts, language, rules, exclusions) and every _, relation in language.relations {
+    if is_derivation(facts, rules) and are_as_believed(facts, language, rules, nevers) {
+      are_trusted(facts, language, rules, nevers) and every _, relation in language.relations {
         if relation.is_unique { no_two_apply(relation, rules_of(relation, rules), facts) }
       }
     }
   } by {
-    each_start_is_trusted(language, theory, rules, exclusions, facts, facts.size)
+    each_start_is_trusted(language, theory, rules, nevers, facts, facts.size)
     prove every _, relation in language.relations {
       if relation.is_unique { no_two_apply(relation, rules_of(relation, rules), facts) }
     } by {
@@ -116,13 +101,13 @@ proof fn each_start_is_trusted(
   language: Language,
   theory: Theory,
   rules: [Rule],
-  exclusions: [Exclusion],
+  nevers: [Never],
   facts: List<Term>,
   count: Int,
 ) {
-  require declaration_checks_pass(language, theory, rules, exclusions), 0 <= count <= facts.size
-  require is_derivation(facts, rules), are_as_believed(facts, language, rules, exclusions)
-  claim are_trusted(facts[..count], language, rules, exclusions)
+  require declaration_checks_pass(language, theory, rules, nevers), 0 <= count <= facts.size
+  require is_derivation(facts, rules), are_as_believed(facts, language, rules, nevers)
+  claim are_trusted(facts[..count], language, rules, nevers)
   decreases count
 
   later = facts[..count]
@@ -131,21 +116,21 @@ proof fn each_start_is_trusted(
     // Without the last fact, every declaration is true. And no fact here needs that one as a
     // premise.
     earlier = facts[..count - 1]
-    each_start_is_trusted(language, theory, rules, exclusions, facts, count - 1)
+    each_start_is_trusted(language, theory, rules, nevers, facts, count - 1)
     start_follows(rules, facts, count, count - 1)
 
     prove every _, relation in language.relations {
       if relation.is_unique and has_rules(relation.name, rules) { has_one_answer(relation, later) }
     } by {
-      one_answer_is_kept(language, theory, rules, exclusions, relation, earlier, later)
+      one_answer_is_kept(language, theory, rules, nevers, relation, earlier, later)
     }
 
-    prove every each in exclusions {
+    prove every each in nevers {
       if has_rules(each.first.relation, rules) and has_rules(each.second.relation, rules) {
         is_true(each, later)
       }
     } by {
-      a_never_is_kept(language, theory, rules, exclusions, each, earlier, later)
+      a_never_is_kept(language, theory, rules, nevers, each, earlier, later)
     }
   }
 }
@@ -163,13 +148,13 @@ proof fn a_never_is_kept(
   language: Language,
   theory: Theory,
   rules: [Rule],
-  exclusions: [Exclusion],
-  each: Exclusion,
+  nevers: [Never],
+  each: Never,
   earlier: List<Term>,
   later: [Term],
 ) {
-  require theory.stands_for(language, rules, exclusions), is_preserved(theory, each)
-  require are_trusted(earlier, language, rules, exclusions), all_follow(later, rules, earlier)
+  require theory.stands_for(language, rules, nevers), is_preserved(theory, each)
+  require are_trusted(earlier, language, rules, nevers), all_follow(later, rules, earlier)
   require has_rules(each.first.relation, rules), has_rules(each.second.relation, rules)
   claim is_true(each, later)
 }
@@ -178,13 +163,13 @@ proof fn one_answer_is_kept(
   language: Language,
   theory: Theory,
   rules: [Rule],
-  exclusions: [Exclusion],
+  nevers: [Never],
   relation: Relation,
   earlier: List<Term>,
   later: [Term],
 ) {
-  require declaration_checks_pass(language, theory, rules, exclusions)
-  require are_trusted(earlier, language, rules, exclusions), all_follow(later, rules, earlier)
+  require declaration_checks_pass(language, theory, rules, nevers)
+  require are_trusted(earlier, language, rules, nevers), all_follow(later, rules, earlier)
   require language.relations.get(relation.name) == relation
   require relation.is_unique, has_rules(relation.name, rules)
   claim has_one_answer(relation, later)

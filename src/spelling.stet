@@ -1,6 +1,6 @@
 // What it means for a form to be read as it was written. Only claims use these.
 import ./forms { Form }
-import ./rules { Exclusion, Judgment, Rule }
+import ./rules { Never, Judgment, Rule }
 import ./terms { Term }
 
 pub spec fn spells(form: Form, term: Term) -> Bool {
@@ -52,8 +52,8 @@ pub spec fn spells_rule(body: [Form], rule: Rule) -> Bool {
       or spell_judgments(body[..max(body.size - 2, 0)], rule.premises))
 }
 
-pub spec fn spells_exclusion(body: [Form], exclusion: Exclusion) -> Bool {
+pub spec fn spells_never(body: [Form], declared: Never) -> Bool {
   body.size == 2
-    and spells_judgment(body[0], exclusion.first)
-    and spells_judgment(body[1], exclusion.second)
+    and spells_judgment(body[0], declared.first)
+    and spells_judgment(body[1], declared.second)
 }

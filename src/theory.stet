@@ -1,13 +1,13 @@
 // Tells when premises can't all hold, supposing that every `unique` and `never` is true.
 import ./clauses { Clause }
 import ./generations { are_before, is_before }
-import ./instances { match_together }
+import ./matching { match_together }
 import ./language { Language, differs }
-import ./matching { Choice, choice_of, chosen, two_choices_make_one, variable_list }
+import ./choices { Choice, choice_of, chosen, two_choices_make_one, variable_list }
 import ./meaning {
   all_hold, are_trusted, ask_the_same, follows, has_rules, holds, never_both_hold, uniques_are_true,
 }
-import ./rules { Exclusion, Rule, term_of }
+import ./rules { Never, Rule, term_of }
 import ./terms { Term }
 import ./unify { may_unify, unify }
 
@@ -16,7 +16,7 @@ part theory_lemmas
 pub type Theory {
   language: Language,
   clauses: Map<Text, List<Clause>>,  // A relation with no rules has no entry.
-  excluded: List<(Term, Term)>,
+  nevers: List<(Term, Term)>,
 }
   claim every _, own in @clauses {
     every clause in own { clause.is_original() }
@@ -35,20 +35,15 @@ spec fn Theory.defines(self, fact: Term) -> Bool {
 // The facts obey every declaration, and a relation with rules has only those that its rules give.
 pub spec fn Theory.trusts(self, facts: [Term]) -> Bool {
   uniques_are_true(@language, facts)
-    and every pair in @excluded { never_both_hold(pair.0, pair.1, facts) }
+    and every pair in @nevers { never_both_hold(pair.0, pair.1, facts) }
     and every fact: Term {
       if holds(fact, facts) and @defines(fact) { @gives(fact, facts) }
     }
 }
 
-pub spec fn Theory.stands_for(
-  self,
-  language: Language,
-  rules: [Rule],
-  exclusions: [Exclusion],
-) -> Bool {
+pub spec fn Theory.stands_for(self, language: Language, rules: [Rule], nevers: [Never]) -> Bool {
   every facts: List<Term> {
-    if are_trusted(facts, language, rules, exclusions) { @trusts(facts) }
+    if are_trusted(facts, language, rules, nevers) { @trusts(facts) }
   }
     and every fact: Term, facts: List<Term> {
       if follows(fact, rules, facts) { @gives(fact, facts) }
@@ -59,12 +54,12 @@ pub spec fn Theory.allows(self, premises: [Term], choice: Choice, facts: [Term])
   @trusts(facts) and all_hold(premises, choice, facts)
 }
 
-pub fn Theory.new(language: Language, rules: [Rule], exclusions: [Exclusion]) -> Theory {
+pub fn Theory.new(language: Language, rules: [Rule], nevers: [Never]) -> Theory {
   proved require every rule in rules { rule.is_original() }
-  claim result.stands_for(language, rules, exclusions)
+  claim result.stands_for(language, rules, nevers)
 
-  excluded = exclusions.map(each => (each.first.as_term(), each.second.as_term()))
-  Theory { language, clauses: clauses_by_relation(rules), excluded }
+  pairs = nevers.map(each => (each.first.as_term(), each.second.as_term()))
+  Theory { language, clauses: clauses_by_relation(rules), nevers: pairs }
 }
 
 spec fn files(clauses: Map<Text, List<Clause>>, rules: [Rule]) -> Bool {
@@ -145,7 +140,7 @@ fn Theory.without_clash(self, take premises: List<Term>, fresh: Size) -> List<Te
 
   // The quickest tests go first.
   is_clash = merged.any(denies_itself)
-    or @include_excluded_pair(merged)
+    or @include_a_never(merged)
     or merged.any(premise => @nothing_resembles(premise))
     or merged.any(premise => @nothing_fits(premise, fresh))
   if is_clash { none } else { merged }
@@ -245,18 +240,16 @@ fn Theory.nothing_fits(self, premise: Term, fresh: Size) -> Bool {
   clauses.all(clause => clause.fit(premise, fresh) is none)
 }
 
-fn Theory.include_excluded_pair(self, premises: [Term]) -> Bool {
+fn Theory.include_a_never(self, premises: [Term]) -> Bool {
   claim every choice: Choice, facts: List<Term> {
     if result { not @allows(premises, choice, facts) }
   } by {
-    prove every pair in @excluded {
-      excludes_its_cases(pair, choice, facts) or not @trusts(facts)
-    } by {
+    prove every pair in @nevers { no_case_holds(pair, choice, facts) or not @trusts(facts) } by {
       a_never_holds_of_each_case(pair, choice, facts)
     }
   }
 
-  @excluded.any(pair => premises.any(a => {
+  @nevers.any(pair => premises.any(a => {
     may_unify(pair.0, a) and premises.any(b => may_unify(pair.1, b) and match_together(pair, a, b))
   }))
 }

@@ -146,16 +146,16 @@ test "premises that disagree about a kind play no part, in either order" {
 }
 
 test "premises clash if they already include both judgments of a never" {
-  excluded = "(never N (many ?a ?b) (one (wrap ?b) _))"
-  expect are_kept_apart("(many ?b ?a)", "(one (wrap ?a) leaf)", excluded)
-  expect are_kept_apart("(one (wrap ?a) _) (many _ ?a)", "", excluded)
-  expect are_kept_apart("(one ?a ?c) (many ?a ?c)", "(one ?a ?d) (one (wrap ?d) _)", excluded)
+  declared = "(never N (many ?a ?b) (one (wrap ?b) _))"
+  expect are_kept_apart("(many ?b ?a)", "(one (wrap ?a) leaf)", declared)
+  expect are_kept_apart("(one (wrap ?a) _) (many _ ?a)", "", declared)
+  expect are_kept_apart("(one ?a ?c) (many ?a ?c)", "(one ?a ?d) (one (wrap ?d) _)", declared)
 
   // Only the never's variables may be chosen, and each just once.
-  expect not are_kept_apart("(many ?b ?a)", "(one (wrap ?b) leaf)", excluded)
-  expect not are_kept_apart("(many ?b ?a)", "(one ?b leaf)", excluded)
-  expect not are_kept_apart("(many ?a ?c)", "(one (wrap ?c) leaf)", excluded)
-  expect not are_kept_apart("(many ?a _)", "(one (wrap _) leaf)", excluded)
+  expect not are_kept_apart("(many ?b ?a)", "(one (wrap ?b) leaf)", declared)
+  expect not are_kept_apart("(many ?b ?a)", "(one ?b leaf)", declared)
+  expect not are_kept_apart("(many ?a ?c)", "(one (wrap ?c) leaf)", declared)
+  expect not are_kept_apart("(many ?a _)", "(one (wrap _) leaf)", declared)
 }
 
 test "one premise may be both judgments, and each blank in a never is its own variable" {

@@ -1,7 +1,7 @@
 // The steps behind the claims in theory.stet.
 part of theory
 
-spec fn excludes_its_cases(pair: (Term, Term), choice: Choice, facts: [Term]) -> Bool {
+spec fn no_case_holds(pair: (Term, Term), choice: Choice, facts: [Term]) -> Bool {
   every own: Choice {
     not (holds(chosen(chosen(pair.0, own), choice), facts)
       and holds(chosen(chosen(pair.1, own), choice), facts))
@@ -9,7 +9,7 @@ spec fn excludes_its_cases(pair: (Term, Term), choice: Choice, facts: [Term]) ->
 }
 
 proof fn a_never_holds_of_each_case(pair: (Term, Term), choice: Choice, facts: [Term]) {
-  claim if never_both_hold(pair.0, pair.1, facts) { excludes_its_cases(pair, choice, facts) }
+  claim if never_both_hold(pair.0, pair.1, facts) { no_case_holds(pair, choice, facts) }
 
   prove every own: Choice {
     any both: Choice {

@@ -1,6 +1,6 @@
 // Finds the most general term that matches two patterns, by Robinson's algorithm.
 import ./generations { are_before, is_before }
-import ./matching { Choice, agree, choice_of, chosen, is_instance, variable_list }
+import ./choices { Choice, agree, choice_of, chosen, is_instance, variable_list }
 import ./meaning { all_hold }
 import ./terms { Term, Variable, occurs }
 

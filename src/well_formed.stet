@@ -1,7 +1,7 @@
 // What it means for terms, judgments and rules to be well formed. Only claims use these.
 import ./language { Language, differs }
 import ./numerals { spells_numeral }
-import ./rules { Exclusion, Judgment, Rule, Scope }
+import ./rules { Never, Judgment, Rule, Scope }
 import ./terms { Term }
 
 // The kinds of the parts of one of the kind's constructs. It has those that it lists, and with
@@ -60,10 +60,10 @@ pub spec fn is_well_formed_rule(language: Language, rule: Rule) -> Bool {
   not rule.has_malformed_premise and any scope: Scope { is_well_formed_in(language, scope, rule) }
 }
 
-pub spec fn is_well_formed_exclusion(language: Language, exclusion: Exclusion) -> Bool {
+pub spec fn is_well_formed_never(language: Language, declared: Never) -> Bool {
   any scope: Scope {
-    is_well_formed(language, scope, exclusion.first)
-      and is_well_formed(language, scope, exclusion.second)
+    is_well_formed(language, scope, declared.first)
+      and is_well_formed(language, scope, declared.second)
   }
 }
 

@@ -2,28 +2,28 @@
 import ./clauses { Clause }
 import ./findings { Finding }
 import ./generations { is_before }
-import ./matching { Choice, chosen }
+import ./choices { Choice, chosen }
 import ./naming { with_distinct_names }
-import ./rules { Exclusion, term_of }
+import ./rules { Never, term_of }
 import ./terms { Term }
 import ./theory { Theory }
 
 // From facts that obey every declaration, no two rules give the two judgments.
-pub spec fn is_preserved(theory: Theory, exclusion: Exclusion) -> Bool {
+pub spec fn is_preserved(theory: Theory, declared: Never) -> Bool {
   every choice: Choice, facts: List<Term> {
     not (theory.trusts(facts)
-      and theory.gives(chosen(term_of(exclusion.first), choice), facts)
-      and theory.gives(chosen(term_of(exclusion.second), choice), facts))
+      and theory.gives(chosen(term_of(declared.first), choice), facts)
+      and theory.gives(chosen(term_of(declared.second), choice), facts))
   }
 }
 
 // The `never`'s variables are of generation 0, the first rule's of 1 and the second rule's of 2.
-pub fn check(theory: Theory, exclusion: Exclusion) -> List<Finding> {
-  proved require exclusion.is_original()
-  claim if result.is_empty() { is_preserved(theory, exclusion) }
+pub fn check(theory: Theory, declared: Never) -> List<Finding> {
+  proved require declared.is_original()
+  claim if result.is_empty() { is_preserved(theory, declared) }
 
-  first = exclusion.first.as_term()
-  second = exclusion.second.as_term()
+  first = declared.first.as_term()
+  second = declared.second.as_term()
   clauses = theory.clauses_for(first) else return []
   var doubts = List<Text>()
   for at, clause in clauses {
@@ -35,8 +35,8 @@ pub fn check(theory: Theory, exclusion: Exclusion) -> List<Finding> {
   }
 
   doubts.map(doubt => {
-    message = "in {exclusion.name}, {doubt}"
-    Finding { offset: exclusion.offset, category: :unproved, message }
+    message = "in {declared.name}, {doubt}"
+    Finding { offset: declared.offset, category: :unproved, message }
   })
 }
 
