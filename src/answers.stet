@@ -1,7 +1,7 @@
 // Reports the outputs of a rule that its inputs don't decide, in a relation with one answer.
+import ./choices { Choice, chosen }
 import ./findings { Finding }
 import ./language { Language, Mode, Relation, differs }
-import ./choices { Choice, chosen }
 import ./meaning { applies, ask_the_same, filled_in, gives_one_answer, uniques_are_true }
 import ./rules { Judgment, Rule }
 import ./terms { Term, Variable, occurs }

@@ -2,12 +2,12 @@
 import scan
 import ./answers
 import ./coverage
-import ./never_check
 import ./findings { Finding }
 import ./flow
 import ./forms
 import ./kinding
 import ./language { Declaration, Language, Relation, read_declarations }
+import ./never_check
 import ./overlap
 import ./rules { Never, Rule }
 import ./soundness { declaration_checks_pass, declarations_are_true, rules_of, trust_is_safe }

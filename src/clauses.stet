@@ -1,9 +1,9 @@
 // A rule as plain terms, which can be copied and unified. A judgment's relation heads its term.
+import ./choices { Choice, agree, chosen, variable_list }
 import ./generations {
   agree_before, are_before, copy_of, in_generation, is_before, joined, joining_fills_the_copy,
   joining_keeps_earlier_terms,
 }
-import ./choices { Choice, agree, chosen, variable_list }
 import ./meaning { all_hold, applies }
 import ./rules { Rule, term_of }
 import ./terms { Term }
@@ -43,8 +43,8 @@ pub spec fn Clause.copy_applies(self, generation: Size, choice: Choice, facts: [
   all_hold(@premises.map(premise => copy_of(premise, generation)), choice, facts)
 }
 
-// Makes a copy of the conclusion equal to the judgment. Where two variables meet, the copy's is
-// kept.
+// Makes a copy of the conclusion equal to the judgment. Of variables that are made equal, any one
+// may be kept.
 pub fn Clause.fit(self, judgment: Term, generation: Size) -> Unifier? {
   proved require @is_original() and is_before(generation, judgment)
   claim if result is some(unifier) { unifier.stays_before(generation + 1) }

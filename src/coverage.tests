@@ -1,8 +1,6 @@
 import random
 import ./forms { Form }
-import ./helpers {
-  Tree, applied, form_of, matches, problems, report, tree_kind, trees_up_to, written,
-}
+import ./helpers { applied, form_of, matches, problems, report, tree_kind, trees_up_to, written }
 
 fn uncovered(rules: Str) -> List<Text> {
   problems("{tree_kind} (relation f (in T) (out T)) {rules}")

@@ -2,8 +2,8 @@
 import ./findings { Category, Finding }
 import ./language { Mode }
 import ./rules { Judgment, Rule, lists }
-import ./schedule { Flow, Schedule, Step, can_run, is_known, is_needed, is_working_order }
-import ./terms { Variable, occurs }
+import ./schedule { Flow, Schedule, Step, is_known, is_needed, is_working_order }
+import ./terms { Variable }
 
 part flow_lemmas
 

@@ -4,12 +4,12 @@ import ./findings { Category, Finding }
 import ./forms { Form }
 import ./language { Declaration, Language, differs, find_bar, is_variable }
 import ./numerals { is_numeral }
-import ./rules { Argument, Never, Judgment, Rule, Scope, are_apart }
-import ./spelling { spell_judgments, spells, spells_never, spells_judgment, spells_rule }
+import ./rules { Argument, Judgment, Never, Rule, Scope, are_apart }
+import ./spelling { spell_judgments, spells, spells_judgment, spells_never, spells_rule }
 import ./terms { Term, Variable, occurs }
 import ./well_formed {
-  compares, extends, fits_language, has_kind, is_well_formed, is_well_formed_never,
-  is_well_formed_in, is_well_formed_rule,
+  extends, fits_language, has_kind, is_well_formed, is_well_formed_in, is_well_formed_never,
+  is_well_formed_rule,
 }
 
 // The kind of variables and numerals that are only ever compared with each other. Nothing gives

@@ -1,8 +1,8 @@
 // What rules derive, and what it means for a declaration to be true. Only claims use these.
 // `facts` is always some of the judgments that hold, written as terms.
-import ./language { Language, Relation, differs }
 import ./choices { Choice, chosen }
-import ./rules { Never, Judgment, Rule, term_of }
+import ./language { Language, Relation, differs }
+import ./rules { Judgment, Never, Rule, term_of }
 import ./terms { Term }
 
 pub spec fn holds(judgment: Term, facts: [Term]) -> Bool {

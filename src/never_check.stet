@@ -1,8 +1,8 @@
 // Reports the pairs of rules that may give both judgments of a `never`.
+import ./choices { Choice, chosen }
 import ./clauses { Clause }
 import ./findings { Finding }
 import ./generations { is_before }
-import ./choices { Choice, chosen }
 import ./naming { with_distinct_names }
 import ./rules { Never, term_of }
 import ./terms { Term }

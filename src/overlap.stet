@@ -1,12 +1,10 @@
 // Reports the pairs of rules whose conclusions accept the same inputs, unless their premises keep
 // them apart.
+import ./choices { Choice, agree, chosen, instance_of_instance, is_instance }
 import ./clauses { Clause }
 import ./findings { Finding }
-import ./generations { are_before, is_before }
+import ./generations { is_before }
 import ./language { Language, Relation, differs }
-import ./choices {
-  Choice, agree, choice_of, chosen, instance_of_instance, is_instance, variable_list,
-}
 import ./meaning { all_hold, applies, ask_the_same, compete, filled_in, no_two_apply }
 import ./naming { reads_as_meant, with_distinct_names }
 import ./rules { Judgment, Rule, are_apart, share_no_variable, term_of }

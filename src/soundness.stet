@@ -2,13 +2,12 @@
 // assume them of premises, and a premise is derived before its conclusion. So no fact can be the
 // first to break one. Only claims use these.
 import ./answers { one_rule_gives_one_answer }
-import ./never_check { is_preserved }
 import ./language { Language, Relation, differs }
-import ./choices { Choice }
 import ./meaning {
-  are_trusted, ask_the_same, filled_in, follows, gives_one_answer, has_one_answer, has_rules, holds,
-  is_backed, is_true, no_two_apply, uniques_are_true,
+  are_trusted, ask_the_same, follows, gives_one_answer, has_one_answer, has_rules, holds, is_backed,
+  is_true, no_two_apply,
 }
+import ./never_check { is_preserved }
 import ./overlap { none_overlap, only_one_rule_applies }
 import ./rules { Never, Rule }
 import ./terms { Term }

@@ -1,6 +1,6 @@
 // What it means for a form to be read as it was written. Only claims use these.
 import ./forms { Form }
-import ./rules { Never, Judgment, Rule }
+import ./rules { Judgment, Never, Rule }
 import ./terms { Term }
 
 pub spec fn spells(form: Form, term: Term) -> Bool {

@@ -1,13 +1,13 @@
 // Tells when premises can't all hold, supposing that every `unique` and `never` is true.
+import ./choices { Choice, choice_of, chosen, two_choices_make_one, variable_list }
 import ./clauses { Clause }
 import ./generations { are_before, is_before }
-import ./matching { match_together }
 import ./language { Language, differs }
-import ./choices { Choice, choice_of, chosen, two_choices_make_one, variable_list }
+import ./matching { match_together }
 import ./meaning {
-  all_hold, are_trusted, ask_the_same, follows, has_rules, holds, never_both_hold, uniques_are_true,
+  all_hold, are_trusted, follows, has_rules, holds, never_both_hold, uniques_are_true,
 }
-import ./rules { Never, Rule, term_of }
+import ./rules { Never, Rule }
 import ./terms { Term }
 import ./unify { may_unify, unify }
 

@@ -1,4 +1,5 @@
-// Compares the pairs that are reported with a slow model of the ticket's words, on drawn chapters.
+// Compares the pairs that are reported, on drawn chapters, with a slow model of what README.md says
+// keeps rules apart.
 import random
 import ./helpers { problems, tree_kind }
 

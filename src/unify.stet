@@ -1,6 +1,6 @@
 // Finds the most general term that matches two patterns, by Robinson's algorithm.
-import ./generations { are_before, is_before }
 import ./choices { Choice, agree, choice_of, chosen, is_instance, variable_list }
+import ./generations { are_before, is_before }
 import ./meaning { all_hold }
 import ./terms { Term, Variable, occurs }
 

@@ -1,7 +1,7 @@
 // What it means for terms, judgments and rules to be well formed. Only claims use these.
 import ./language { Language, differs }
 import ./numerals { spells_numeral }
-import ./rules { Never, Judgment, Rule, Scope }
+import ./rules { Judgment, Never, Rule, Scope }
 import ./terms { Term }
 
 // The kinds of the parts of one of the kind's constructs. It has those that it lists, and with
