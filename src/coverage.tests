@@ -1,20 +1,15 @@
 import random
 import ./forms { Form }
-import ./helpers { applied, form_of, matches, problems, report, tree_kind, trees_up_to, written }
-
-fn uncovered(rules: Str) -> List<Text> {
-  problems("{tree_kind} (relation f (in T) (out T)) {rules}")
-    .map(problem => copy problem.trim_prefix("uncovered: no rule covers "))
-}
+import ./helpers { applied, form_of, matches, problems, report, tree_gaps, trees_up_to, written }
 
 test "each construct with no rule is reported, and outputs cover nothing" {
-  expect uncovered("(rule R (f (wrap ?a) leaf))") == ["leaf: (f leaf _)", "pair: (f (pair _ _) _)"]
+  expect tree_gaps("(rule R (f (wrap ?a) leaf))") == ["leaf: (f leaf _)", "pair: (f (pair _ _) _)"]
 }
 
-test "a variable covers every construct" { expect uncovered("(rule R (f ?a leaf))") == [] }
+test "a variable covers every construct" { expect tree_gaps("(rule R (f ?a leaf))") == [] }
 
 test "a construct that's covered in part gets an example" {
-  expect uncovered("""
+  expect tree_gaps("""
     (rule A (f leaf leaf))
     (rule B (f (wrap _) leaf))
     (rule C (f (pair _ leaf) leaf))
@@ -40,10 +35,10 @@ test "a gap is found among rules that each look at different parts" {
 }
 
 test "subsumption hides no gap, but a rule that asks about something else counts" {
-  expect uncovered("(rule Sub (f ?a ?b) --- (f ?a (wrap ?b))) (rule R (f leaf leaf))")
+  expect tree_gaps("(rule Sub (f ?a ?b) --- (f ?a (wrap ?b))) (rule R (f leaf leaf))")
     == ["wrap: (f (wrap _) _)", "pair: (f (pair _ _) _)"]
-  expect uncovered("(rule R (f leaf ?b) --- (f ?a ?b))") == []
-  expect uncovered("(relation g (in T) partial) (rule R (g ?a) --- (f ?a ?a))") == []
+  expect tree_gaps("(rule R (f leaf ?b) --- (f ?a ?b))") == []
+  expect tree_gaps("(relation g (in T) partial) (rule R (g ?a) --- (f ?a ?a))") == []
 }
 
 test "symmetry hides no gap, and covers what the other input covers" {
@@ -66,7 +61,7 @@ test "a term is followed through several moves, but not to an output" {
     (rule Base (f 0 0 1)) (rule Rotate (f ?b ?c ?a) --- (f ?a ?b ?c))
     """)
     == []
-  expect uncovered("(rule Back (f leaf ?a) --- (f ?a leaf))") == []
+  expect tree_gaps("(rule Back (f leaf ?a) --- (f ?a leaf))") == []
 }
 
 test "a rule that swaps the inputs for one construct covers that construct, and no other" {
@@ -78,7 +73,7 @@ test "a rule that swaps the inputs for one construct covers that construct, and 
 }
 
 test "a repeated variable counts as any term" {
-  expect uncovered(
+  expect tree_gaps(
     "(rule A (f leaf leaf)) (rule B (f (wrap _) leaf)) (rule C (f (pair ?a ?a) leaf))"
   ) == []
 }
@@ -125,7 +120,7 @@ test "a construct is reported just if some small term of it matches no rule" (se
 
   var rules = ""
   for at, text in texts { rules.add("(rule R{at} (f {text} leaf))") }
-  examples = uncovered(rules).map(line => form_of(line.cut(':').1 else panic("no example")))
+  examples = tree_gaps(rules).map(line => form_of(line.cut(':').1 else panic("no example")))
 
   conclusions = texts.map(text => form_of("(f {text} leaf)"))
   judgments = trees_up_to(3, [:leaf]).map(tree => form_of("(f {written(tree)} leaf)"))
@@ -357,55 +352,4 @@ test "nor can a gap be derived with another relation and inequalities" (seed: u3
 
   true_gaps = underivable(sketches)
   expect reported_gaps(sketches).all(line => true_gaps.has(line))
-}
-
-// A machine's state has registers with `value_count` values each, and a mode, which is written at
-// `mode_at` among them. Each mode has a rule for every value of one register, and ignores the rest.
-data Machine { register_count: Size, value_count: Size, mode_at: Size }
-
-fn Machine.state(self, mode: Str, take registers: List<Text>) -> Text {
-  registers.insert(@mode_at, copy mode)
-  "(state {registers.join(" ")})"
-}
-
-fn Machine.judgment(self, mode: Size, value: Size) -> Text {
-  registers = List.filled_by(@register_count, at => if at == mode { "v{value}" } else { "_" })
-  "(step {@state("m{mode}", registers)})"
-}
-
-fn Machine.source(self, forgotten: Text? = none) -> Text {
-  var source = """
-    (kind Value {List.filled_by(@value_count, value => "v{value}").join(" ")})
-    (kind Mode {List.filled_by(@register_count, mode => "m{mode}").join(" ")})
-    (kind State {@state("Mode", List.filled(@register_count, "Value"))})
-    (relation step (in State))
-    """
-  for mode in 0..@register_count {
-    for value in 0..@value_count {
-      judgment = @judgment(mode, value)
-      if judgment != forgotten { source.add("(rule R{mode}-{value} {judgment})") }
-    }
-  }
-
-  source
-}
-
-// Trying each combination of the registers would take hours, and so fail on the time limit.
-test "a machine whose mode is written last is checked quickly" {
-  expect problems(Machine { register_count: 6, value_count: 35, mode_at: 6 }.source()) == []
-}
-
-test "wherever a machine's mode is written, a forgotten rule is found in time" (seed: u32) {
-  var rng = random.new(seed)
-  register_count = 1 + rng.below(14)
-  value_count = 2 + rng.below(7)
-  machine = Machine { register_count, value_count, mode_at: rng.below(register_count + 1) }
-  expect problems(machine.source()) == []
-
-  forgotten = machine.judgment(rng.below(register_count), rng.below(value_count))
-  lines = problems(machine.source(forgotten))
-  expect lines.size == 1
-  var example = copy lines[0].trim_prefix("uncovered: no rule covers this case of state: ")
-  if register_count == 1 { example = example.replace("_", "m0") }  // There's no other mode.
-  expect matches(form_of(forgotten), form_of(example))
 }

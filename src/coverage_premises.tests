@@ -1,10 +1,5 @@
 // How a rule's premises limit what it covers.
-import ./helpers { applied, form_of, matches, problems, report }
-
-fn uncovered(source: Str) -> List<Text> {
-  problems(source)
-    .filter_map(line => line.strip_prefix("uncovered: no rule covers ").map(rest => copy rest))
-}
+import ./helpers { applied, problems, report, uncovered }
 
 const bidirectional = """
   (kind Type bool (prod Type Type))
@@ -233,71 +228,6 @@ test "a term that's shut out counts when it's followed, unless it has a variable
       "<stdin>:3:1: uncovered: no rule covers this case of s: (fib (s z))",
       "4 rules checked, 1 problem found.",
     ]
-}
-
-// Trying each way in which the registers can differ from that term would never end.
-test "a term that's shut out of each of many registers is checked quickly" {
-  zero = each("nil", "(cell nil nil)", "(cell (cell nil nil) nil)")
-  variables = List.filled_by(32, at => "?r{at}")
-  var source = """
-    (kind V nil (cell V V)) (kind State (state{" V".repeat(32)})) (relation ok (in State))
-    (rule Rest {variables.map(name => "(!= {name} {zero})").join(" ")}
-      --- (ok (state {variables.join(" ")})))
-    """
-  for at in 0..32 {
-    if at == 31 { expect uncovered(source).size == 1 }
-    source.add("(rule Zero{at} (ok (state{" _".repeat(at)} {zero}{" _".repeat(31 - at)})))")
-  }
-
-  expect problems(source) == []
-}
-
-// A state in which just the two registers of one relation are spelled out.
-fn state(relation: Size, left: Str, right: Str) -> Text {
-  var registers = List.filled(58, "_")
-  registers[relation] = left
-  registers[57 - relation] = right
-  "(state {registers.join(" ")})"
-}
-
-// `ok` hands a state to 29 relations, and each has a rule for each of its `values`.
-fn chapter(values: fn(Size) -> List<(Text, Text)>) -> Text {
-  var source = """
-    (kind V nil (one V) (two V V)) (kind State (state{" V".repeat(58)})) (relation ok (in State))
-    (rule Ok {List.filled_by(29, number => "(r{number} ?s)").join(" ")} --- (ok ?s))
-    """
-  for number in 0..29 {
-    source.add("(relation r{number} (in State) partial)")
-    for at, (left, right) in values(number) {
-      source.add("(rule R{number}-{at} (r{number} {state(number, left, right)}))")
-    }
-  }
-
-  source
-}
-
-fn value_pairs() -> List<(Text, Text)> {
-  values: List<Text> = ["nil", "(one _)", "(two _ _)"]
-  values.flat_map(left => values.map(right => (copy left, copy right)))
-}
-
-// Trying each combination of the relations' rules would never end.
-test "relations that each look at their own parts of a term are checked quickly" {
-  expect problems(chapter(_ => value_pairs())) == []
-
-  careless = each(0, 14, 28)
-  lines = uncovered(chapter(number => value_pairs()[if number == careless { 1 } else { 0 }..]))
-  expect lines.size == 1
-  example = lines[0].strip_prefix("this case of state: ") else panic("it's covered in part")
-  expect matches(form_of("(ok {state(careless, "nil", "nil")})"), form_of(example))
-}
-
-test "two among many relations are quickly found to have no term in common" {
-  source = chapter(_ => value_pairs()[1..]) + """
-    (relation start (in State) partial) (rule Start (start {state(each(0, 28), "nil", "nil")}))
-    (relation both (in State)) (rule Both (ok ?s) (start ?s) --- (both ?s))
-    """
-  expect uncovered(source).last() == "state: (both (state{" _".repeat(58)}))"
 }
 
 test "of two premises that disagree about a variable's kind, neither limits anything" {

@@ -14,9 +14,21 @@ pub fn report(text: Str) -> List<Text> {
   checker.check(source).render("<stdin>", source).lines().map(line => copy line)
 }
 
+// Just the gaps among the problems, each from its subject on.
+pub fn uncovered(source: Str) -> List<Text> {
+  problems(source)
+    .filter_map(line => line.strip_prefix("uncovered: no rule covers ").map(rest => copy rest))
+}
+
 // Terms of a small language, for models that try every term.
 pub const tree_kind = "(kind T leaf (wrap T) (pair T T))"
 pub type Tree = x | y | leaf | wrap(Tree) | pair(Tree, Tree)
+
+// The gaps that rules leave in (f IN OUT) on trees. Any other problem is listed too, in full.
+pub fn tree_gaps(rules: Str) -> List<Text> {
+  problems("{tree_kind} (relation f (in T) (out T)) {rules}")
+    .map(problem => copy problem.trim_prefix("uncovered: no rule covers "))
+}
 
 pub fn written(tree: Tree) -> Text {
   match tree {
