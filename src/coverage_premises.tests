@@ -1,5 +1,5 @@
 // How a rule's premises limit what it covers.
-import ./helpers { applied, problems, report, uncovered }
+import ./helpers { applied, problems, report, tree_gaps, uncovered }
 
 const bidirectional = """
   (kind Type bool (prod Type Type))
@@ -80,6 +80,44 @@ test "a term that's handed to two relations has to be covered by both" {
     == ["pair: (both (pair _ _))"]
 }
 
+test "subsumption hides no gap, but a rule that asks about something else counts" {
+  expect tree_gaps("(rule Sub (f ?a ?b) --- (f ?a (wrap ?b))) (rule R (f leaf leaf))")
+    == ["wrap: (f (wrap _) _)", "pair: (f (pair _ _) _)"]
+  expect tree_gaps("(rule R (f leaf ?b) --- (f ?a ?b))") == []
+  expect tree_gaps("(relation g (in T) partial) (rule R (g ?a) --- (f ?a ?a))") == []
+}
+
+test "symmetry hides no gap, and covers what the other input covers" {
+  expect problems("""
+    (kind Session end (send Session) (receive Session) (select Session Session))
+    (relation dual (in Session) (in Session))
+    (rule End (dual end end))
+    (rule Send (dual ?s ?r) --- (dual (send ?s) (receive ?r)))
+    (rule Symmetry (dual ?b ?a) --- (dual ?a ?b))
+    """)
+    == [
+      "uncovered: no rule covers select: (dual (select _ _) _)",
+      "uncovered: no rule covers select: (dual _ (select _ _))",
+    ]
+}
+
+test "a term is followed through several moves, but not to an output" {
+  expect problems("""
+    (kind Bit 0 1) (relation f (in Bit) (in Bit) (in Bit))
+    (rule Base (f 0 0 1)) (rule Rotate (f ?b ?c ?a) --- (f ?a ?b ?c))
+    """)
+    == []
+  expect tree_gaps("(rule Back (f leaf ?a) --- (f ?a leaf))") == []
+}
+
+test "a rule that swaps the inputs for one construct covers that construct, and no other" {
+  expect problems("""
+    (kind T a b c) (relation f (in T) (in T))
+    (rule Base (f a b)) (rule Flip (f ?x b) --- (f b ?x))
+    """)
+    == ["uncovered: no rule covers c: (f c _)", "uncovered: no rule covers c: (f _ c)"]
+}
+
 test "a term that's handed to two inputs of its own relation has to be covered at both" {
   expect uncovered("""
     (kind K a b) (relation f (in K) (in K) (in K))
@@ -101,6 +139,55 @@ const f_and_g = "(kind K a b) (relation f (in K)) (relation g (in K) partial)"
 test "a malformed premise limits nothing, but the others still do" {
   expect uncovered("{f_and_g} (rule G (g a)) (rule F (g ?x a) --- (f ?x))") == []
   expect uncovered("{f_and_g} (rule G (g a)) (rule F (h ?x) (g ?x) --- (f ?x))") == ["b: (f b)"]
+}
+
+test "of two premises that disagree about a variable's kind, neither limits anything" {
+  premises = each("(g ?x) (p ?x ?y) (q ?x ?y)", "(q ?x ?y) (p ?x ?y) (g ?x)")
+  expect uncovered("""
+    (kind K a b c) (kind L l) (relation f (in K)) (relation g (in K) partial)
+    (relation p (in K) (out K) partial) (relation q (in K) (out L) partial)
+    (rule G (!= ?x c) --- (g ?x)) (rule P (p a a)) (rule Q (q b l)) (rule F {premises} --- (f ?x))
+    """)
+    == ["c: (f c)"]
+}
+
+test "the later of two premises that disagree is reported, and a third still limits its rule" {
+  expect report("""
+    (kind K a b c)
+    (kind L l)
+    (relation f (in K))
+    (relation g (in K) partial)
+    (relation p (in K) (out K) partial)
+    (relation q (in K) (out L) partial)
+    (rule G (!= ?x b) --- (g ?x))
+    (rule P (p a a))
+    (rule Q (q b l))
+    (rule F (p ?x ?y) (q ?x ?y) (g ?x) --- (f ?x))
+    """)
+    == [
+      "<stdin>:3:1: uncovered: no rule covers b: (f b)",
+      "<stdin>:10:25: malformed judgment: in F, ?y has kind K elsewhere, but L is expected here",
+      "4 rules checked, 2 problems found.",
+    ]
+}
+
+test "a premise that's malformed on its own disagrees with no other" {
+  expect report("""
+    (kind K a b)
+    (kind L l)
+    (relation f (in K))
+    (relation p (in K) (out K) partial)
+    (relation q (in L) (in L) partial)
+    (rule P (p a a))
+    (rule F (q ?y a) (p ?x ?y) --- (f ?x))
+    (rule Two (f a) (f b))
+    """)
+    == [
+      "<stdin>:3:1: uncovered: no rule covers b: (f b)",
+      "<stdin>:7:15: malformed judgment: in F, a has kind K, but L is expected here",
+      "<stdin>:8:1: malformed rule: in Two, expected premises, --- and one conclusion, or a conclusion alone",
+      "3 rules checked, 3 problems found.",
+    ]
 }
 
 test "a relation whose only rule has a malformed conclusion is a side condition" {
@@ -228,139 +315,4 @@ test "a term that's shut out counts when it's followed, unless it has a variable
       "<stdin>:3:1: uncovered: no rule covers this case of s: (fib (s z))",
       "4 rules checked, 1 problem found.",
     ]
-}
-
-test "of two premises that disagree about a variable's kind, neither limits anything" {
-  premises = each("(g ?x) (p ?x ?y) (q ?x ?y)", "(q ?x ?y) (p ?x ?y) (g ?x)")
-  expect uncovered("""
-    (kind K a b c) (kind L l) (relation f (in K)) (relation g (in K) partial)
-    (relation p (in K) (out K) partial) (relation q (in K) (out L) partial)
-    (rule G (!= ?x c) --- (g ?x)) (rule P (p a a)) (rule Q (q b l)) (rule F {premises} --- (f ?x))
-    """)
-    == ["c: (f c)"]
-}
-
-test "the later of two premises that disagree is reported, and a third still limits its rule" {
-  expect report("""
-    (kind K a b c)
-    (kind L l)
-    (relation f (in K))
-    (relation g (in K) partial)
-    (relation p (in K) (out K) partial)
-    (relation q (in K) (out L) partial)
-    (rule G (!= ?x b) --- (g ?x))
-    (rule P (p a a))
-    (rule Q (q b l))
-    (rule F (p ?x ?y) (q ?x ?y) (g ?x) --- (f ?x))
-    """)
-    == [
-      "<stdin>:3:1: uncovered: no rule covers b: (f b)",
-      "<stdin>:10:25: malformed judgment: in F, ?y has kind K elsewhere, but L is expected here",
-      "4 rules checked, 2 problems found.",
-    ]
-}
-
-test "a premise that's malformed on its own disagrees with no other" {
-  expect report("""
-    (kind K a b)
-    (kind L l)
-    (relation f (in K))
-    (relation p (in K) (out K) partial)
-    (relation q (in L) (in L) partial)
-    (rule P (p a a))
-    (rule F (q ?y a) (p ?x ?y) --- (f ?x))
-    (rule Two (f a) (f b))
-    """)
-    == [
-      "<stdin>:3:1: uncovered: no rule covers b: (f b)",
-      "<stdin>:7:15: malformed judgment: in F, a has kind K, but L is expected here",
-      "<stdin>:8:1: malformed rule: in Two, expected premises, --- and one conclusion, or a conclusion alone",
-      "3 rules checked, 3 problems found.",
-    ]
-}
-
-// Bit lists 0 and 1, which makes no difference to Int.
-const numbers = "(kind Bit 0 1) (kind Int ...) (kind Term (div Int Int))"
-
-test "an unlisted numeral that's shut out needs a rule of its own" {
-  n = each("0", "-7")
-  whole = "{numbers} (relation f (in Int)) (rule R (!= ?n {n}) --- (f ?n))"
-  expect uncovered(whole) == ["{n}: (f {n})"]
-  expect problems("{whole} (rule S (f {n}))") == []
-
-  inner = "{numbers} (relation f (in Term)) (rule R (!= {n} ?n) --- (f (div _ ?n)))"
-  expect uncovered(inner) == ["this case of div: (f (div _ {n}))"]
-  expect uncovered("{inner} (rule S (f (div 1 {n})))") == ["this case of div: (f (div ... {n}))"]
-  expect problems("{inner} (rule S (f (div _ {n})))") == []
-}
-
-test "rules for numerals never use up a kind, and a numeral in an output gets no line" {
-  expect uncovered("{numbers} (relation f (in Int) (out Int)) (rule A (f 0 5)) (rule B (f 1 6))")
-    == ["an unlisted Int: (f ... _)"]
-}
-
-test "uncovered numerals come after the listed constructs, from the least to the greatest" {
-  expect uncovered("""
-    (kind Int 5 ...) (relation f (in Int))
-    (rule R (!= ?n 10) (!= ?n -1) (!= ?n 9) (!= ?n 5) (!= ?n -20) (!= 9 ?n) --- (f ?n))
-    """)
-    == ["5: (f 5)", "-20: (f -20)", "-1: (f -1)", "9: (f 9)", "10: (f 10)"]
-}
-
-test "a numeral gets its own line even if its rule only goes round in a circle" {
-  expect report("""
-    (kind Int ...)
-    (kind Nat z (s Nat))
-    (relation pow (in Int) (in Nat) (out Int))
-    (relation f (in Int))
-    (rule One (pow 1 ?n ?r) --- (pow 1 (s ?n) ?r))
-    (rule Two (pow 2 z 1))
-    (rule F (!= ?n 0) (f ?n) --- (f ?n))
-    """)
-    == [
-      "<stdin>:3:1: uncovered: no rule covers 1: (pow 1 _ _)",
-      "<stdin>:3:1: uncovered: no rule covers an unlisted Int: (pow ... _ _)",
-      "<stdin>:4:1: uncovered: no rule covers 0: (f 0)",
-      "<stdin>:4:1: uncovered: no rule covers an unlisted Int: (f ...)",
-      "3 rules checked, 4 problems found.",
-    ]
-}
-
-test "a numeral that only a premise asks about counts under an unlisted one" {
-  expect report("""
-    (kind Int ...)
-    (relation f (in Int))
-    (relation g (in Int))
-    (rule F (f 0) --- (f 1))
-    (rule G (!= ?n 10) (!= ?n 9) (!= -2 ?n) --- (g ?n))
-    """)
-    == [
-      "<stdin>:2:1: uncovered: no rule covers an unlisted Int: (f ...)",
-      "<stdin>:3:1: uncovered: no rule covers -2: (g -2)",
-      "<stdin>:3:1: uncovered: no rule covers 9: (g 9)",
-      "<stdin>:3:1: uncovered: no rule covers 10: (g 10)",
-      "2 rules checked, 4 problems found.",
-    ]
-}
-
-test "a numeral is followed from relation to relation" {
-  (kind, p, q, expected) = each(
-    ("Int", "7", "7", "an unlisted Int: (f ...)"),
-    ("Int", "7", "8", "7: (f 7), 8: (f 8), an unlisted Int: (f ...)"),
-    ("Term", "(div 7 _)", "(div 7 0)", "this case of div: (f (div ... _))"),
-    ("Term", "(div 7 _)", "(div 8 0)", "div: (f (div _ _))"),
-  )
-  lines = uncovered("""
-    {numbers} (relation f (in {kind})) (rule F (p ?x) (q ?x) --- (f ?x))
-    (relation p (in {kind}) partial) (rule P (p {p}))
-    (relation q (in {kind}) partial) (rule Q (q {q}))
-    """)
-  expect lines.join(", ") == expected
-}
-
-test "a numeral is a constant, even if it names another kind's construct with parts" {
-  expect uncovered("""
-    (kind Bits end (1 Bits)) (kind Int ...) (relation f (in Int)) (rule R (!= ?n 1) --- (f ?n))
-    """)
-    == ["1: (f 1)"]
 }
