@@ -1,6 +1,7 @@
 // Compares coverage with a model that tries each small term against the conclusions' patterns.
 import random
 import ./forms { Form }
+import ./grammars { Grammar }
 import ./helpers { applied, form_of, matches, problems, tree_gaps, trees_up_to, written }
 
 test "a construct is reported just if some small term of it matches no rule" (seed: u32) {
@@ -43,29 +44,21 @@ const mixed_language = """
 
   """
 
-type Sort = n | b | t
-const input_sorts: List<(Size, Sort)> = [(0, :t), (2, :n), (3, :t)]
-
-fn heads(sort: Sort) -> List<(Text, List<Sort>)> {
-  match sort {
-    :n => [("0", []), ("7", [])]
-    :b => [("yes", []), ("no", [])]
-    :t => [("leaf", []), ("num", [:n]), ("tag", [:b, :t]), ("let", [:n, :t, :b])]
-  }
+const grammar = Grammar {
+  constructs: Map.of_pairs([
+    ("N", [("0", []), ("7", [])]),
+    ("B", [("yes", []), ("no", [])]),
+    ("T", [("leaf", []), ("num", ["N"]), ("tag", ["B", "T"]), ("let", ["N", "T", "B"])]),
+  ]),
 }
 
-// Has every construct in the top `depth` levels, and one constant of each kind below those.
-fn terms_of(sort: Sort, depth: Int) -> List<Text> {
-  if depth == 0 { return [heads(sort)[0].0] }
-  heads(sort)
-    .flat_map(((head, parts)) => applied(head, parts.map(part => terms_of(part, depth - 1))))
-}
+const input_kinds: List<(Size, Text)> = [(0, "T"), (2, "N"), (3, "T")]
 
 // Gives patterns that together cover nearly all of the kind.
-fn draw_patterns(sort: Sort, depth: Int, edit rng: random.Rng) -> List<Text> {
+fn draw_patterns(kind: Str, depth: Int, edit rng: random.Rng) -> List<Text> {
   if depth == 0 or rng.chance(0.45) { return ["_"] }
   var patterns = List<Text>()
-  for (head, parts) in heads(sort) {
+  for (head, parts) in grammar.constructs[kind] {
     if head == "7" or rng.chance(0.08) { continue }
     patterns.append(applied(head, parts.map(part => draw_patterns(part, depth - 1, edit rng))))
   }
@@ -115,8 +108,9 @@ fn add_rules(edit source: Text, at: Size, patterns: [Text], edit rng: random.Rng
 test "at each input, just the constructs with a term that no rule covers are reported" (seed: u32) {
   set_time_limit(120s)
   var rng = random.new(seed), source = "{mixed_language} (rule Base (f leaf no 0 leaf))"
-  covering = input_sorts.map(((at, sort)) => {
-    add_rules(edit source, at, draw_patterns(sort, 3, edit rng), edit rng) + [heads(sort)[0].0]
+  covering = input_kinds.map(((at, kind)) => {
+    add_rules(edit source, at, draw_patterns(kind, 3, edit rng), edit rng)
+      + [grammar.first_constant(kind)]
   })
 
   expect not problems(source).any(line => line.starts_with("malformed"))
@@ -125,10 +119,10 @@ test "at each input, just the constructs with a term that no rule covers are rep
     .map(line => form_of(line.cut_last(':').1?.replace("...", "7") else panic("no example")))
 
   var gap_count = 0
-  for index, (at, sort) in input_sorts {
+  for index, (at, kind) in input_kinds {
     patterns = covering[index].map(form_of)
     examples = reports.map(report => part_at(report, at)).filter(example => example.word() != "_")
-    terms = terms_of(sort, 3).map(form_of)
+    terms = grammar.terms_of(kind, 3).map(form_of)
     missed = terms.filter(term => not patterns.any(pattern => matches(pattern, term)))
     missed_heads = Set.of(missed.map(head_of))
     expect examples.map(head_of).sorted() == missed_heads.keys().sorted()

@@ -1,36 +1,39 @@
 // Compares coverage with a model that tries each term, on relations that hand terms to each other.
 import random
 import ./forms { Form }
+import ./grammars { Grammar }
 import ./helpers { applied, form_of, matches, problems }
 
 // No kind is recursive, so every term can be listed. The rules may have -1 and, as a T, 0, which
 // are unlisted. 7 stands for all other unlisted constants.
-const kinds = """
+const declared_kinds = """
   (kind N 0 ...) (kind B yes no) (kind P nil (cell B N))
   (kind T leaf (box P) (pair B P) (both B B) ...)
   """
 
-type Sort = n | b | p | t
-
-fn heads(sort: Sort) -> List<(Text, List<Sort>)> {
-  match sort {
-    :n => [("0", []), ("-1", []), ("7", [])]
-    :b => [("yes", []), ("no", [])]
-    :p => [("nil", []), ("cell", [:b, :n])]
-    :t => [
-      ("leaf", []),
-      ("box", [:p]),
-      ("pair", [:b, :p]),
-      ("both", [:b, :b]),
-      ("0", []),
-      ("7", []),
-    ]
-  }
+const grammar = Grammar {
+  constructs: Map.of_pairs([
+    ("N", [("0", []), ("-1", []), ("7", [])]),
+    ("B", [("yes", []), ("no", [])]),
+    ("P", [("nil", []), ("cell", ["B", "N"])]),
+    (
+      "T",
+      [
+        ("leaf", []),
+        ("box", ["P"]),
+        ("pair", ["B", "P"]),
+        ("both", ["B", "B"]),
+        ("0", []),
+        ("7", []),
+      ],
+    ),
+  ]),
 }
 
-fn terms_of(sort: Sort) -> List<Text> {
-  heads(sort).flat_map(((head, parts)) => applied(head, parts.map(terms_of)))
-}
+const kind_names = grammar.constructs.keys()
+
+// No term is deeper than this.
+fn all_terms(kind: Str) -> List<Text> { grammar.terms_of(kind, 3) }
 
 // Each relation has an input, an output and another input, all of kind T.
 const relations: List<Text> = ["f", "g", "h", "k"]
@@ -40,24 +43,24 @@ data Judgment { relation: Text, terms: List<Text> }
 data Rule { premises: List<Judgment>, conclusion: Judgment }
 
 // With so few names, variables are often repeated.
-fn draw_variable(sort: Sort, edit rng: random.Rng) -> Text { "?{sort.name}{rng.below(2)}" }
+fn draw_variable(kind: Str, edit rng: random.Rng) -> Text { "?{kind}{rng.below(2)}" }
 
-fn draw_pattern(sort: Sort, variable_chance: F64, edit rng: random.Rng) -> Text {
-  if rng.chance(variable_chance) { return draw_variable(sort, edit rng) }
-  listed = heads(sort).filter(((head, _)) => head != "7")
+fn draw_pattern(kind: Str, variable_chance: F64, edit rng: random.Rng) -> Text {
+  if rng.chance(variable_chance) { return draw_variable(kind, edit rng) }
+  listed = grammar.constructs[kind].filter(((head, _)) => head != "7")
   (name, parts) = listed[rng.below(listed.size)]
   applied(name, parts.map(part => [draw_pattern(part, 0.55, edit rng)]))[0]
 }
 
 fn draw_judgment(variable_chance: F64, edit rng: random.Rng) -> Judgment {
   relation = relations[rng.below(relations.size)]
-  Judgment { relation, terms: List.filled_by(3, _ => draw_pattern(:t, variable_chance, edit rng)) }
+  Judgment { relation, terms: List.filled_by(3, _ => draw_pattern("T", variable_chance, edit rng)) }
 }
 
 // Mostly between a variable and a construct, either way round.
 fn draw_inequality(edit rng: random.Rng) -> Judgment {
-  sort = Sort.all[rng.below(Sort.all.size)]
-  var terms: List<Text> = [draw_pattern(sort, 0.9, edit rng), draw_pattern(sort, 0.1, edit rng)]
+  kind = kind_names[rng.below(kind_names.size)]
+  var terms: List<Text> = [draw_pattern(kind, 0.9, edit rng), draw_pattern(kind, 0.1, edit rng)]
   rng.shuffle(edit terms)
   Judgment { relation: "!=", terms }
 }
@@ -87,7 +90,7 @@ fn draw_source(rules: [Rule], partial: [Text], edit rng: random.Rng) -> Text {
   }
 
   rng.shuffle(edit declarations)
-  "{kinds} {declarations.join("\n")}"
+  "{declared_kinds} {declarations.join("\n")}"
 }
 
 fn Rule.admits(self, pattern: Form, term: Form) -> Bool {
@@ -174,8 +177,8 @@ fn compare_with_model(rules: [Rule], edit rng: random.Rng) {
   expect not lines.any(line => line.starts_with("malformed"))
 
   var gaps = lines.filter_map(line => read_gap(line))
-  for (construct, parts) in heads(:t) {
-    terms = applied(construct, parts.map(terms_of)).map(form_of)
+  for (construct, parts) in grammar.constructs["T"] {
+    terms = applied(construct, parts.map(part => all_terms(part))).map(form_of)
     coverage = terms.map(term => (copy term, covered_at(term, rules)))
     for relation in relations.filter(name => not partial.has(name)) {
       for at in inputs {
@@ -218,9 +221,9 @@ test "in any order, just the constructs with an uncovered term are reported" (se
 // Shuts out anything from a few of each kind's terms to nearly all, which can use up a construct.
 fn shut_terms_out(edit rule: Rule, edit rng: random.Rng) {
   share = rng.float()
-  for sort in Sort.all {
-    variable = draw_variable(sort, edit rng)
-    for term in terms_of(sort) {
+  for kind in kind_names {
+    variable = draw_variable(kind, edit rng)
+    for term in all_terms(kind) {
       if not term.contains("7") and rng.chance(share) {
         rule.premises.push(Judgment { relation: "!=", terms: rng.sample([variable, term], 2) })
       }
@@ -250,7 +253,7 @@ test "a numeral's line doesn't depend on whether its rule covers anything" (seed
 fn damage(edit rule: Rule, edit rng: random.Rng) {
   for edit premise in rule.premises {
     for edit term in premise.terms {
-      [from, to] = rng.sample(Sort.all, 2) else panic("there are enough kinds")
+      [from, to] = rng.sample(kind_names, 2) else panic("there are enough kinds")
       term = term.replace(draw_variable(from, edit rng), draw_variable(to, edit rng))
     }
 
