@@ -9,10 +9,10 @@ const letter_language = """
   """
 
 // Each judgment is a relation's name, and then letters or variables.
-type Sketch { premises: List<List<Text>>, conclusion: List<Text> }
+type LetterRule { premises: List<List<Text>>, conclusion: List<Text> }
 
-fn draw_axioms(relation: Str, edit rng: random.Rng) -> List<Sketch> {
-  List.filled_by(rng.below(4), _ => Sketch {
+fn draw_axioms(relation: Str, edit rng: random.Rng) -> List<LetterRule> {
+  List.filled_by(rng.below(4), _ => LetterRule {
     premises: [],
     conclusion: draw(relation, letters, edit rng),
   })
@@ -23,12 +23,12 @@ fn draw(relation: Str, words: [Text], edit rng: random.Rng) -> List<Text> {
     + List.filled_by(if relation == "!=" { 2 } else { 3 }, _ => words[rng.below(words.size)])
 }
 
-fn derivable(sketches: [Sketch]) -> Set<List<Text>> {
-  var instances = copy sketches
+fn derivable(rules: [LetterRule]) -> Set<List<Text>> {
+  var instances = copy rules
   for variable in ["?x", "?y", "?z"] {
-    instances = instances.flat_map(sketch => letters.map(letter => Sketch {
-      premises: sketch.premises.map(premise => premise.map(word => word.replace(variable, letter))),
-      conclusion: sketch.conclusion.map(word => word.replace(variable, letter)),
+    instances = instances.flat_map(rule => letters.map(letter => LetterRule {
+      premises: rule.premises.map(premise => premise.map(word => word.replace(variable, letter))),
+      conclusion: rule.conclusion.map(word => word.replace(variable, letter)),
     }))
   }
 
@@ -48,8 +48,8 @@ fn holds(premise: List<Text>, derived: Set<List<Text>>) -> Bool {
 }
 
 // A line of the report for each letter and input that no derivation has together.
-fn underivable(sketches: [Sketch]) -> List<Text> {
-  derived = derivable(sketches).filter(judgment => judgment[0] == "f")
+fn underivable(rules: [LetterRule]) -> List<Text> {
+  derived = derivable(rules).filter(judgment => judgment[0] == "f")
   var lines = List<Text>()
   for at in 0..3 {
     for letter in letters.filter(each => not derived.any(judgment => judgment[1 + at] == each)) {
@@ -61,49 +61,49 @@ fn underivable(sketches: [Sketch]) -> List<Text> {
   lines
 }
 
-fn reported_gaps(sketches: [Sketch]) -> List<Text> {
+fn reported_gaps(rules: [LetterRule]) -> List<Text> {
   var source = copy letter_language
-  for at, sketch in sketches {
-    premises = sketch.premises.map(premise => "({premise.join(" ")})").join(" ")
-    source.add("(rule R{at} {premises} --- ({sketch.conclusion.join(" ")}))")
+  for at, rule in rules {
+    premises = rule.premises.map(premise => "({premise.join(" ")})").join(" ")
+    source.add("(rule R{at} {premises} --- ({rule.conclusion.join(" ")}))")
   }
 
   problems(source).filter(line => line.starts_with("uncovered"))
 }
 
 test "with rules that only rearrange inputs, the gaps are just what can't be derived" (seed: u32) {
-  var rng = random.new(seed), sketches = draw_axioms("f", edit rng)
+  var rng = random.new(seed), rules = draw_axioms("f", edit rng)
   for _ in 0..rng.below(3) {
     var asked: List<Text> = ["?x", "?y", "?z"]
     rng.shuffle(edit asked)
     asked.insert(0, "f")
-    sketches.push(Sketch { premises: [asked], conclusion: ["f", "?x", "?y", "?z"] })
+    rules.push(LetterRule { premises: [asked], conclusion: ["f", "?x", "?y", "?z"] })
   }
 
-  expect reported_gaps(sketches) == underivable(sketches)
+  expect reported_gaps(rules) == underivable(rules)
 }
 
 test "whatever the rules ask of their own relation, no gap can be derived" (seed: u32) {
-  var rng = random.new(seed), sketches = draw_axioms("f", edit rng)
+  var rng = random.new(seed), rules = draw_axioms("f", edit rng)
   words: List<Text> = ["?x", "?y", "?z", "?x", "?y", "?z", "a", "b"]
   for _ in 0..1 + rng.below(3) {
     premises = List.filled_by(1 + rng.below(2), _ => draw("f", words, edit rng))
-    sketches.push(Sketch { premises, conclusion: draw("f", words, edit rng) })
+    rules.push(LetterRule { premises, conclusion: draw("f", words, edit rng) })
   }
 
-  true_gaps = underivable(sketches)
-  expect reported_gaps(sketches).all(line => true_gaps.has(line))
+  true_gaps = underivable(rules)
+  expect reported_gaps(rules).all(line => true_gaps.has(line))
 }
 
 test "nor can a gap be derived with another relation and inequalities" (seed: u32) {
-  var rng = random.new(seed), sketches = draw_axioms("f", edit rng) + draw_axioms("g", edit rng)
+  var rng = random.new(seed), rules = draw_axioms("f", edit rng) + draw_axioms("g", edit rng)
   words: List<Text> = ["?x", "?y", "?z", "?x", "?y", "?z", "a", "b"]
   relations: List<Text> = ["f", "g", "!="]
   for _ in 0..1 + rng.below(4) {
     premises = List.filled_by(1 + rng.below(3), _ => draw(relations[rng.below(3)], words, edit rng))
-    sketches.push(Sketch { premises, conclusion: draw(relations[rng.below(2)], words, edit rng) })
+    rules.push(LetterRule { premises, conclusion: draw(relations[rng.below(2)], words, edit rng) })
   }
 
-  true_gaps = underivable(sketches)
-  expect reported_gaps(sketches).all(line => true_gaps.has(line))
+  true_gaps = underivable(rules)
+  expect reported_gaps(rules).all(line => true_gaps.has(line))
 }

@@ -1,11 +1,11 @@
-import ./helpers
+import ./helpers { problems }
 
-fn problems(rules: Str) -> List<Text> {
-  helpers.problems("(kind T leaf (pair T T)) (relation f (in T) (out T) partial) {rules}")
+fn problems_of(rules: Str) -> List<Text> {
+  problems("(kind T leaf (pair T T)) (relation f (in T) (out T) partial) {rules}")
 }
 
 test "values flow through patterns, and through premises in any order" {
-  expect problems("""
+  expect problems_of("""
     (rule R
       (f (pair ?c ?b) ?d)
       (f ?a (pair ?c _))
@@ -17,58 +17,61 @@ test "values flow through patterns, and through premises in any order" {
 }
 
 test "an output that nothing gives is reported once" {
-  expect problems("(rule R (f ?a (pair ?b ?b)))")
+  expect problems_of("(rule R (f ?a (pair ?b ?b)))")
     == ["unbound output: in R, ?b comes from nowhere in (f ?a (pair ?b ?b))"]
 }
 
 test "one blank doesn't give another" {
-  expect problems("(rule R (f _ _))") == ["unbound output: in R, _ comes from nowhere in (f _ _)"]
-  expect problems("(rule R (f _ (pair _ _)))").size == 2
+  expect problems_of("(rule R (f _ _))")
+    == ["unbound output: in R, _ comes from nowhere in (f _ _)"]
+  expect problems_of("(rule R (f _ (pair _ _)))").size == 2
 }
 
 test "a variable isn't known from another rule" {
-  expect problems("(rule R (f ?a ?a)) (rule S (f leaf ?a))")
+  expect problems_of("(rule R (f ?a ?a)) (rule S (f leaf ?a))")
     == ["unbound output: in S, ?a comes from nowhere in (f leaf ?a)"]
 }
 
 test "an input that nothing gives is reported, and not what follows from it" {
-  expect problems("(rule R (f ?typo ?b) (f ?b ?c) --- (f ?a ?c))")
+  expect problems_of("(rule R (f ?typo ?b) (f ?b ?c) --- (f ?a ?c))")
     == ["unbound input: in R, ?typo comes from nowhere in (f ?typo ?b)"]
 }
 
 test "premises can't wait for each other, or for themselves" {
-  expect problems("(rule R (f (pair ?a ?b) ?c) (f ?c ?b) (f ?a _) --- (f ?a ?c))")
+  expect problems_of("(rule R (f (pair ?a ?b) ?c) (f ?c ?b) (f ?a _) --- (f ?a ?c))")
     == ["circular premises: in R, (f (pair ?a ?b) ?c) waits for ?b; (f ?c ?b) waits for ?c"]
-  expect problems("(rule R (f ?b ?b) --- (f ?a ?a))")
+  expect problems_of("(rule R (f ?b ?b) --- (f ?a ?a))")
     == ["circular premises: in R, (f ?b ?b) waits for ?b"]
 }
 
 test "a malformed premise isn't reported a second time, as a missing value" {
-  expect problems("(rule R (g ?a ?b) --- (f ?a ?b))")
+  expect problems_of("(rule R (g ?a ?b) --- (f ?a ?b))")
     == ["malformed judgment: in R, there is no relation g"]
 }
 
 test "an inequality needs both sides, and gives nothing" {
-  expect problems("(rule R (!= ?a ?b) (f ?a ?b) --- (f ?a ?b))") == []
-  expect problems("(rule R (!= ?a ?b) --- (f ?a ?a))")
+  expect problems_of("(rule R (!= ?a ?b) (f ?a ?b) --- (f ?a ?b))") == []
+  expect problems_of("(rule R (!= ?a ?b) --- (f ?a ?a))")
     == ["unbound input: in R, ?b comes from nowhere in (!= ?a ?b)"]
-  expect problems("(rule R (!= ?b ?c) --- (f ?a ?a))") == [
+  expect problems_of("(rule R (!= ?b ?c) --- (f ?a ?a))") == [
     "unbound input: in R, ?b comes from nowhere in (!= ?b ?c)",
     "unbound input: in R, ?c comes from nowhere in (!= ?b ?c)",
   ]
 }
 
 test "a name is one variable, even if only inequalities use it" {
-  expect problems("(rule R (!= ?x ?x) --- (f ?a ?a))")
+  expect problems_of("(rule R (!= ?x ?x) --- (f ?a ?a))")
     == ["unbound input: in R, ?x comes from nowhere in (!= ?x ?x)"]
 }
 
 type Name = a | b | c | d
-type Sketch { inputs: [Name?; 2], outputs: [Name?; 2] }
-type Sketches = List<Sketch> where it.size <= 5
 
-fn written(sketch: Sketch) -> Text {
-  sides = [sketch.inputs, sketch.outputs].map(names => {
+// A judgment of f with a pair on each side, whose halves are variables or else leaf.
+type PairJudgment { inputs: [Name?; 2], outputs: [Name?; 2] }
+type Premises = List<PairJudgment> where it.size <= 5
+
+fn written(judgment: PairJudgment) -> Text {
+  sides = [judgment.inputs, judgment.outputs].map(names => {
     "(pair {names.map(name => name.map(each => "?{each.name}") else "leaf").join(" ")})"
   })
 
@@ -80,7 +83,7 @@ fn knows(known: [Name?], names: [Name?]) -> Bool {
 }
 
 // Tries every order.
-fn some_order_works(known: [Name?], premises: [Sketch], wanted: [Name?]) -> Bool {
+fn some_order_works(known: [Name?], premises: [PairJudgment], wanted: [Name?]) -> Bool {
   if premises.is_empty() { return knows(known, wanted) }
   for at, premise in premises {
     if not knows(known, premise.inputs) { continue }
@@ -91,15 +94,15 @@ fn some_order_works(known: [Name?], premises: [Sketch], wanted: [Name?]) -> Bool
   false
 }
 
-test "a rule passes just if some order works" (premises: Sketches, conclusion: Sketch) {
+test "a rule passes just if some order works" (premises: Premises, conclusion: PairJudgment) {
   rule = "(rule R {premises.map(written).join(" ")} --- {written(conclusion)})"
-  expect problems(rule).is_empty()
+  expect problems_of(rule).is_empty()
     == some_order_works(conclusion.inputs, premises, conclusion.outputs)
 }
 
 test "just the variables that nothing gives are said to come from nowhere" (
-  premises: Sketches,
-  conclusion: Sketch,
+  premises: Premises,
+  conclusion: PairJudgment,
 ) {
   given = conclusion.inputs + premises.flat_map(premise => copy premise.outputs[..])
   var expected = List<Text>()
@@ -114,6 +117,6 @@ test "just the variables that nothing gives are said to come from nowhere" (
     }
   }
 
-  found = problems("(rule R {premises.map(written).join(" ")} --- {written(conclusion)})")
+  found = problems_of("(rule R {premises.map(written).join(" ")} --- {written(conclusion)})")
   expect found.filter(problem => problem.starts_with("unbound")).sorted() == expected.sorted()
 }

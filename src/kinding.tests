@@ -127,18 +127,18 @@ test "a small judgment passes just if some kinds for its variables fit the gramm
 
 test "so does a generated one" (list: Tree, nat: Tree) { expect agrees_with_grammar(list, nat) }
 
-type Sketch = holds | length(Tree, Tree) | differ(Tree, Tree)
+type ListJudgment = holds | length(Tree, Tree) | differ(Tree, Tree)
 
-fn written_sketch(sketch: Sketch) -> Text {
-  match sketch {
+fn written_judgment(judgment: ListJudgment) -> Text {
+  match judgment {
     :holds => "holds"
     :length(list, nat) => "(length {written(list)} {written(nat)})"
     :differ(a, b) => "(!= {written(a)} {written(b)})"
   }
 }
 
-fn sketch_fits(sketch: Sketch, lists: [Word]) -> Bool {
-  match sketch {
+fn judgment_fits(judgment: ListJudgment, lists: [Word]) -> Bool {
+  match judgment {
     :holds => true
     :length(list, nat) => tree_fits(list, true, lists) and tree_fits(nat, false, lists)
     :differ(a, b) => [true, false].any(
@@ -153,8 +153,8 @@ test "a rule passes just if one choice of kinds fits all of its judgments" {
   set_time_limit(120s)
   x = tree(:x)
   y = tree(:y)
-  conclusions: List<Sketch> = [:holds, :length(x, tree(:zero)), :length(tree(:nil), y)]
-  premises: List<Sketch> = conclusions + [
+  conclusions: List<ListJudgment> = [:holds, :length(x, tree(:zero)), :length(tree(:nil), y)]
+  premises: List<ListJudgment> = conclusions + [
     :length(x, y),
     :length(y, x),
     :length(tree(:cons, [x, y]), tree(:succ, [x])),
@@ -173,10 +173,9 @@ test "a rule passes just if one choice of kinds fits all of its judgments" {
     for a in premises {
       for b in premises {
         for c in premises {
-          rule =
-            "(rule R {[a, b, c].map(written_sketch).join(" ")} --- {written_sketch(conclusion)})"
+          rule = "(rule R {[a, b, c].map(written_judgment).join(" ")} --- {written_judgment(conclusion)})"
           expect mistakes(rule).is_empty()
-            == choices.any(lists => [a, b, c, conclusion].all(each => sketch_fits(each, lists)))
+            == choices.any(lists => [a, b, c, conclusion].all(each => judgment_fits(each, lists)))
         }
       }
     }

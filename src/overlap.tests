@@ -101,39 +101,39 @@ test "renaming one rule's variables makes no overlap come or go" (a: Tree, b: Tr
 }
 
 // A rule for (g IN OUT IN).
-type Sketch { first: Tree, second: Tree, apart: List<(Tree, Tree)> }
+type TreeRule { first: Tree, second: Tree, apart: List<(Tree, Tree)> }
 
-fn draw_sketch(edit rng: random.Rng) -> Sketch {
+fn draw_rule(edit rng: random.Rng) -> TreeRule {
   // Variables are drawn more often than their share, so that many pairs of rules unify.
   patterns = trees_up_to(1, [:x, :y, :leaf]) + [:x, :y, :x, :y, :x, :y]
   sides: List<Tree> = [:x, :y, :x, :y, :leaf, :wrap(:x), :wrap(:y)]
   apart =
     List.filled_by(rng.below(3), _ => (sides[rng.below(sides.size)], sides[rng.below(sides.size)]))
-  Sketch {
+  TreeRule {
     first: patterns[rng.below(patterns.size)],
     second: patterns[rng.below(patterns.size)],
     apart,
   }
 }
 
-fn written_rule(at: Int, sketch: Sketch) -> Text {
-  premises = sketch.apart.map(((a, b)) => "(!= {written(a)} {written(b)})").join(" ")
+fn written_rule(at: Int, rule: TreeRule) -> Text {
+  premises = rule.apart.map(((a, b)) => "(!= {written(a)} {written(b)})").join(" ")
   output = if at % 2 == 0 { "leaf" } else { "(wrap ?x)" }
-  "(rule R{at} {premises} --- (g {written(sketch.first)} {output} {written(sketch.second)}))"
+  "(rule R{at} {premises} --- (g {written(rule.first)} {output} {written(rule.second)}))"
 }
 
 fn filled(tree: Tree, x: Str, y: Str) -> Text { written(tree).replace("?x", x).replace("?y", y) }
 
-fn holds_apart(sketch: Sketch, x: Str, y: Str) -> Bool {
-  sketch.apart.all(((a, b)) => filled(a, x, y) != filled(b, x, y))
+fn holds_apart(rule: TreeRule, x: Str, y: Str) -> Bool {
+  rule.apart.all(((a, b)) => filled(a, x, y) != filled(b, x, y))
 }
 
-fn small_questions(sketch: Sketch) -> Set<Text> {
+fn small_questions(rule: TreeRule) -> Set<Text> {
   values = trees_up_to(2, [:leaf]).map(written)
   var questions = Set<Text>()
   for x in values {
-    for y in values.filter(each => holds_apart(sketch, x, each)) {
-      questions.add("(g {filled(sketch.first, x, y)} _ {filled(sketch.second, x, y)})")
+    for y in values.filter(each => holds_apart(rule, x, each)) {
+      questions.add("(g {filled(rule.first, x, y)} _ {filled(rule.second, x, y)})")
     }
   }
 
@@ -141,31 +141,31 @@ fn small_questions(sketch: Sketch) -> Set<Text> {
 }
 
 // The reported term's variables are taken as constants, which differ from all else.
-fn applies_to(sketch: Sketch, reported: Str) -> Bool {
+fn applies_to(rule: TreeRule, reported: Str) -> Bool {
   var values = Map<Text, Text>()
-  conclusion = form_of("(g {written(sketch.first)} _ {written(sketch.second)})")
+  conclusion = form_of("(g {written(rule.first)} _ {written(rule.second)})")
   matches_with(conclusion, form_of(reported.replace("?", "some-")), edit values)
-    and holds_apart(sketch, values.get("?x") else "free-x", values.get("?y") else "free-y")
+    and holds_apart(rule, values.get("?x") else "free-x", values.get("?y") else "free-y")
 }
 
 test "among several rules with inequalities, just the pairs that share inputs are reported" (
   seed: u32,
 ) {
   var rng = random.new(seed)
-  sketches = List.filled_by(5, _ => draw_sketch(edit rng))
+  rules = List.filled_by(5, _ => draw_rule(edit rng))
   var source = "(relation g (in T) (out T) (in T) unique partial)"
-  for at, sketch in sketches { source.add(written_rule(at, sketch)) }
+  for at, rule in rules { source.add(written_rule(at, rule)) }
 
   lines = overlaps(source).filter(line => line.starts_with("overlap"))
-  questions = sketches.map(small_questions)
+  questions = rules.map(small_questions)
   var reported_count = 0
-  for later in 0..sketches.size {
+  for later in 0..rules.size {
     for earlier in 0..later {
       shared = questions[earlier].intersection(questions[later])
       start = "overlap: R{earlier} and R{later} both match "
       if lines.first_where(line => line.starts_with(start)) is some(line) {
         reported = line.trim_prefix(start)
-        expect applies_to(sketches[earlier], reported) and applies_to(sketches[later], reported)
+        expect applies_to(rules[earlier], reported) and applies_to(rules[later], reported)
         expect shared.all(each => matches(form_of(reported), form_of(each)))
         reported_count += 1
       } else {

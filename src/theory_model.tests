@@ -47,17 +47,17 @@ fn make_equal(left: Node, right: Node, edit values: Values) -> Bool {
   true
 }
 
-type Sketch { name: Text, premises: List<Node>, conclusion: Node }
+type ChapterRule { name: Text, premises: List<Node>, conclusion: Node }
 
-fn Sketch.marked(self, mark: Str) -> Sketch {
+fn ChapterRule.marked(self, mark: Str) -> ChapterRule {
   premises = @premises.map(premise => premise.marked(mark))
-  Sketch { name: @name, premises, conclusion: @conclusion.marked(mark) }
+  ChapterRule { name: @name, premises, conclusion: @conclusion.marked(mark) }
 }
 
 // Each relation has one input, and f and g have an output after it.
 const relations: List<Text> = ["p", "q", "f", "g"]
 
-type Chapter { uniques: List<Text>, nevers: List<(Text, Node, Node)>, rules: List<Sketch> }
+type Chapter { uniques: List<Text>, nevers: List<(Text, Node, Node)>, rules: List<ChapterRule> }
 
 fn Chapter.declarations(self) -> List<Text> {
   relations.map(name => {
@@ -72,7 +72,7 @@ fn problems_in(declarations: [Text]) -> List<Text> {
   problems("{tree_kind} {declarations.join("\n")}")
 }
 
-fn Chapter.rules_for(self, judgment: Node) -> List<Sketch> {
+fn Chapter.rules_for(self, judgment: Node) -> List<ChapterRule> {
   @rules.filter(rule => rule.conclusion.head == judgment.head)
 }
 
@@ -104,7 +104,7 @@ fn Chapter.each_fit(
   self,
   premise: Node,
   values: Values,
-  holds: fn(Sketch, Values) -> Bool,
+  holds: fn(ChapterRule, Values) -> Bool,
 ) -> Bool {
   rules = @rules_for(premise).map(rule => rule.marked("{values.size}{premise.under(values)}"))
   not rules.is_empty() and rules.all(rule => {
@@ -113,7 +113,7 @@ fn Chapter.each_fit(
   })
 }
 
-fn Chapter.keeps_apart(self, a: Sketch, b: Sketch, take values: Values) -> Bool {
+fn Chapter.keeps_apart(self, a: ChapterRule, b: ChapterRule, take values: Values) -> Bool {
   premises = a.premises + b.premises
   if @clash(premises, edit values) { return true }
   premises.any(premise => @each_fit(premise, values, (rule, matched) => {
@@ -177,10 +177,10 @@ fn draw_judgment(edit rng: random.Rng, heads: [Text], depth: Int) -> Node {
   Node { head, parts: List.filled_by(count, _ => draw_term(edit rng, depth)) }
 }
 
-fn draw_rule(edit rng: random.Rng, number: Int) -> Sketch {
+fn draw_rule(edit rng: random.Rng, number: Int) -> ChapterRule {
   heads = relations + ["!="]
   premises = List.filled_by(rng.below(4), _ => draw_judgment(edit rng, heads, rng.below(2)))
-  Sketch { name: "R{number}", premises, conclusion: draw_judgment(edit rng, relations, 2) }
+  ChapterRule { name: "R{number}", premises, conclusion: draw_judgment(edit rng, relations, 2) }
 }
 
 fn draw_chapter(edit rng: random.Rng, rule_count: Size) -> Chapter {
@@ -227,7 +227,7 @@ test "order doesn't change which pairs are reported, even if premises disagree o
 }
 
 // Each conclusion that the rule gives from these facts, with small terms for its variables.
-fn Sketch.conclusions(self, facts: [Node]) -> List<Node> {
+fn ChapterRule.conclusions(self, facts: [Node]) -> List<Node> {
   leaf = Node { head: "leaf" }
   terms = [leaf, Node { head: "wrap", parts: [leaf] }, Node { head: "pair", parts: [leaf, leaf] }]
   choices = terms.flat_map(x => terms.map(y => Values.of_pairs([("?x", copy x), ("?y", copy y)])))
