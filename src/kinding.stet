@@ -233,8 +233,9 @@ fn read_judgments(
     }
 
     invariant mistakes.size - (old mistakes).size == forms.size - unread.size - judgments.size
-    invariant extends(scope, old scope)
-    invariant every wider: Scope {
+
+    // A judgment stays well formed, whatever kinds the later ones add.
+    invariant extends(scope, old scope) and every wider: Scope {
       if extends(wider, scope) {
         every judgment in judgments { is_well_formed(language, wider, judgment) }
       }
@@ -278,8 +279,6 @@ fn read_judgment(language: Language, rule: Size, form: Form, edit scope: Scope) 
   var arguments = List<Argument>()
   for at, position in relation.positions {
     invariant arguments.size == at and grew_from(scope, old scope)
-    invariant every i, argument in arguments { spells(rest[i], argument.term) }
-    invariant every i, argument in arguments { argument.mode == relation.positions[i].mode }
     invariant every wider: Scope {
       if extends(wider, scope) {
         every i, argument in arguments {
@@ -370,7 +369,6 @@ fn read_term(language: Language, rule: Size, form: Form, kind: Str, edit scope: 
   var parts = List<Term>()
   for at, part_kind in part_kinds {
     invariant parts.size == at and grew_from(scope, old scope)
-    invariant every i, part in parts { spells(rest[i], part) }
     invariant every wider: Scope {
       if extends(wider, scope) {
         every i, part in parts { has_kind(language, wider, part, part_kinds[i]) }

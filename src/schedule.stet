@@ -86,6 +86,8 @@ fn Flow.sourceless(self) -> List<Variable> {
 
   gives = @steps.flat_map(step => step.gives)
   needs = @steps.flat_map(step => step.needs)
+
+  // Each list has just the variables that some step gives, or needs.
   prove every each: Variable {
     gives.has(each) == any step in @steps { step.gives.has(each) }
   }

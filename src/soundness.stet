@@ -116,6 +116,8 @@ proof fn each_start_is_trusted(
     // premise.
     earlier = facts[..count - 1]
     each_start_is_trusted(language, theory, rules, nevers, facts, count - 1)
+
+    // So all of these facts follow from ones that can be trusted.
     start_follows(rules, facts, count, count - 1)
 
     prove every _, relation in language.relations {

@@ -79,7 +79,10 @@ pub fn unify(a: Term, b: Term) -> Unifier? {
 
     match first_difference(left, right) {
       :same => {
+        // One choice turns the first pattern into the instance.
         proof bindings_are_a_choice(a, bindings)
+
+        // The same choice does that for the second.
         proof bindings_are_a_choice(b, bindings)
         return Unifier { bindings, instance: left }
       }
